@@ -1,0 +1,79 @@
+// These tests run the real main on a simulated network, disk and clock.
+import json
+import server/scenarios { power_loss, set_disk_fault, start, write_bytes }
+
+with scenarios
+
+fn with_server(scenario: fn()) {
+  scenarios.run(main, settings: ["--listen", "127.0.0.1:8090"], scenario)
+}
+
+// Sends text on the named connection, which stays open. Returns the reply, or "" if there's none.
+fn send(connection: Str, text: Str) -> Text {
+  write_bytes(connection, text, 10s).bytes().utf8_lossy().trim_end()
+}
+
+fn framed(body: Str) -> Text { "REPORT {body.size}\n{body}" }
+
+// `calls` has the functions' names, innermost first.
+fn crash(calls: Str) -> Text {
+  frames = calls.words().map(name => json.object().put("function", name).finish())
+  framed(`{"error":"TypeError","stack":[` + frames.join(",") + "]}")
+}
+
+fn refused(reason: Str) -> Text { json.object().put("refused", reason).finish() }
+
+test "reports of one crash land in one group, even after a power failure" {
+  with_server(() => {
+    expect send("app", crash("total main")) == `{"group":1}`
+    expect send("app", crash("save main")) == `{"group":2}`
+
+    power_loss()
+    start([])
+    expect send("later", crash("save main")) == `{"group":2}`
+    expect send("later", crash("load main")) == `{"group":3}`
+  })
+}
+
+test "a report may arrive in pieces, or together with the next" {
+  with_server(() => {
+    request = crash("total main")
+    expect send("app", request[..20]) == ""
+    expect send("app", "{request[20..]}\r\n{crash("save main")}").lines()
+      == [`{"group":1}`, `{"group":2}`]
+  })
+}
+
+test "a bad report is refused with a reason, and the connection carries on" {
+  with_server(() => {
+    expect send("app", framed(`{"stack":[]}`))
+      == `{"refused":"bad_report","why":"\"error\": is needed"}`
+    expect send("app", framed("")).starts_with(`{"refused":"bad_report"`)
+    expect send("app", crash("total main")) == `{"group":1}`
+  })
+}
+
+test "a bad line closes the connection, and what follows it isn't run" {
+  (line, reason) = each(
+    ("HELLO", "unknown_command"),
+    ("REPORT", "bad_request"),
+    ("REPORT -1", "bad_request"),
+    ("REPORT 1048577", "too_large"),
+    ("x".repeat(5_000), "too_large"),
+  )
+  with_server(() => {
+    reply = write_bytes("stranger", "{line}\n{crash("total main")}", 1s)
+    expect reply.bytes() == "{refused(reason)}\n"
+    expect reply.is_closed()
+    expect send("app", crash("save main")) == `{"group":1}`
+  })
+}
+
+test "a report that can't be saved isn't confirmed" {
+  with_server(() => {
+    set_disk_fault(:full)
+    expect send("app", crash("total main")) == refused("try_later")
+    set_disk_fault(:ok)
+    expect send("app", crash("save main")) == `{"group":1}`
+  })
+}

@@ -1,0 +1,17 @@
+// A crash report, as an application sends it in JSON.
+import json { Json }
+
+pub type ErrorType = Text where 1 <= it.size <= 1_024
+
+// One call in a stack.
+pub data Frame is Json {
+  function: Text? = none,
+  file: Text? = none,  // The source file, or else the binary.
+  line: Int? = none,
+  address: Text? = none,
+}
+
+pub data Report is Json {
+  error: ErrorType,
+  stack: List<Frame>,  // The call that crashed comes first.
+}
