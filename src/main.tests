@@ -77,3 +77,14 @@ test "a report that can't be saved isn't confirmed" {
     expect send("app", crash("save main")) == `{"group":1}`
   })
 }
+
+test "crashes that differ only in line numbers and addresses land together" {
+  with_server(() => {
+    for frame in [
+      `{"function":"total","file":"cart.c","line":12,"address":"0x4005d0"}`,
+      `{"function":"total+0x2f","file":"/build/7/cart.c","line":97}`,
+    ] {
+      expect send("app", framed(`{"error":"SIGSEGV","stack":[` + frame + "]}")) == `{"group":1}`
+    }
+  })
+}

@@ -1,0 +1,29 @@
+fn named(function: Str, file: Str = "") -> Text? { name_of(Frame { function, file }) }
+
+test "addresses and line numbers are removed from a function's name" {
+  function = each("parse", "parse+0x1c", "parse + 0x7FFF01", "parse:12", "parse:12:7", "0x40 parse")
+  expect named(function) == "parse"
+}
+
+test "names that only look like positions are kept" {
+  function = each("blur10x10", "Grid::3d", "to_0xff", "operator+", "sha256", "0xygen", "größe")
+  expect named(function) == function
+}
+
+expect named("operator++0x10") == "operator+"
+expect named("Cart$$Lambda/0x0000000800c03000.run") == "Cart$$Lambda.run"
+
+test "only a file's own name counts" {
+  file = each("cart.js", "/srv/v2/cart.js", `C:\app\cart.js`, "cart.js:3:9", "a/cart.js?v=1/2")
+  expect named("total", file) == "total (cart.js)"
+}
+
+test "a frame with no symbol has no name" {
+  expect named(each("", " ", "??", "0x7f3a9c00"), "app.so") is none
+  expect name_of(Frame { address: "0x7f3a9c00" }) is none
+}
+
+test "positions never change a name" (function: Text, file: Text, offset: u32, line: u32) {
+  moved = named("{function}+0x{offset.hex(1)}", "{file}:{line}")
+  expect moved == named("{function}+0x0", "{file}:1")
+}
