@@ -1,4 +1,4 @@
-// crashd --listen HOST:PORT [--data DIR]
+// crashd --listen HOST:PORT [--data DIR] [--library TEXT]...
 //
 // Collects crash reports, and sorts them into bugs. README.md describes the protocol.
 import cli
@@ -7,21 +7,23 @@ import system
 import tasks
 import server/listener
 import server/saved_state
+import ./libraries { Libraries, Marker }
 import ./state { database }
 import ./talk
 
 data Options is cli.Cli {
-  listen: net.Address,  // where applications and developers connect
-  data: cli.File?,      // the folder that holds the groups (data by default)
+  listen: net.Address,    // where applications and developers connect
+  data: cli.File?,        // the folder that holds the groups (data by default)
+  library: List<Marker>,  // how a library's functions begin, or a part of its files' paths
 }
 
-fn run_listener(address: net.Address) {
+fn run_listener(address: net.Address, libraries: Libraries) {
   has_listened = listener.serve(
     address.host,
     address.port,
     talk.options,
     port => Console.line("listening on {address.line_with_port(port)}"),
-    connection => talk.handle_connection(edit connection),
+    connection => talk.handle_connection(edit connection, libraries),
     talk.send_goodbye,
   )
   if not has_listened { tasks.quit(1) }
@@ -34,6 +36,6 @@ fn main() {
   options = cli.read<Options>("crashd")
   data: Path = options.data?.path() else "data"
   with saved_state.Store = database.open_in(data, saved_state.Options {}) {
-    database.upkeep().run(() => run_listener(options.listen))
+    database.upkeep().run(() => run_listener(options.listen, Libraries { extra: options.library }))
   }
 }

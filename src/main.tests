@@ -5,7 +5,7 @@ import server/scenarios { power_loss, set_disk_fault, start, write_bytes }
 with scenarios
 
 fn with_server(scenario: fn()) {
-  scenarios.run(main, settings: ["--listen", "127.0.0.1:8090"], scenario)
+  scenarios.run(main, settings: ["--listen", "127.0.0.1:8090", "--library", "okhttp3."], scenario)
 }
 
 // Sends text on the named connection, which stays open. Returns the reply, or "" if there's none.
@@ -85,6 +85,14 @@ test "crashes that differ only in line numbers and addresses land together" {
       `{"function":"total+0x2f","file":"/build/7/cart.c","line":97}`,
     ] {
       expect send("app", framed(`{"error":"SIGSEGV","stack":[` + frame + "]}")) == `{"group":1}`
+    }
+  })
+}
+
+test "crashes that differ only in library frames land together" {
+  with_server(() => {
+    for calls in ["fetch main", "java.net.URL.open okhttp3.Call.run fetch main"] {
+      expect send("app", crash(calls)) == `{"group":1}`
     }
   })
 }

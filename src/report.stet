@@ -9,6 +9,7 @@ pub data Frame is Json {
   file: Text? = none,  // The source file, or else the binary.
   line: Int? = none,
   address: Text? = none,
+  library: Bool? = none,  // Whether it's a library's code, if the sender knows.
 }
 
 pub data Report is Json {

@@ -5,6 +5,7 @@ import json
 import net
 import server/listener
 import server/rules
+import ./libraries { Libraries }
 import ./protocol
 import ./rejection { Rejection }
 import ./report { Report }
@@ -18,7 +19,7 @@ pub const options: listener.Options = listener.Options {
   files_per_connection: 0,
 }
 
-pub fn handle_connection(edit connection: listener.Connection) {
+pub fn handle_connection(edit connection: listener.Connection, libraries: Libraries) {
   loop {
     connection.mark_idle()  // A shutdown doesn't wait for a connection that is between requests.
     line = connection.read_line(protocol.max_line_size)
@@ -29,7 +30,7 @@ pub fn handle_connection(edit connection: listener.Connection) {
     reply = match request {
       :report(size) => {
         body = connection.read_exact(size)
-        receive_report(body) catch e { refusal_for(e) }
+        receive_report(body, libraries) catch e { refusal_for(e) }
       }
     }
 
@@ -45,12 +46,12 @@ pub fn send_goodbye(socket: net.Conn, reason: listener.EndReason) {
   }
 }
 
-fn receive_report(body: [u8]) -> Text {
+fn receive_report(body: [u8], libraries: Libraries) -> Text {
   report = json.decode<Report>(body) catch e {
     return json.object().put("refused", Rejection.bad_report.name).put("why", "{e}").finish()
   }
 
-  signature = Signature.of(report).digest()
+  signature = Signature.of(report, libraries).digest()
   group = database.change(rules.no_caller(), (state, _) => state.record(signature))
   json.object().put("group", Int(group)).finish()
 }
