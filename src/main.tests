@@ -96,3 +96,11 @@ test "crashes that differ only in library frames land together" {
     }
   })
 }
+
+test "crashes that differ only in recursion depth land together" {
+  with_server(() => {
+    for depth in [1, 2, 500] {
+      expect send("app", crash("leaf {"visit list ".repeat(depth)} main")) == `{"group":1}`
+    }
+  })
+}

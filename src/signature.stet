@@ -3,7 +3,13 @@ import json { Json }
 import sha256
 import ./calls
 import ./libraries { Libraries }
+import ./recursion
 import ./report { Frame, Report }
+
+// What runtimes call a stack overflow, in lower case and without separators.
+const overflow_errors: List<Text> = [
+  "stackoverflow", "recursionerror", "systemstackerror", "maximumcallstack", "toomuchrecursion",
+]
 
 pub type Digest = [u8; 32]
 
@@ -11,7 +17,20 @@ pub type Digest = [u8; 32]
 pub data Signature is Json { error: Text, calls: List<Text> }
 
 pub fn Signature.of(report: Report, libraries: Libraries) -> Signature {
-  Signature { error: report.error, calls: telling_calls(report.stack, libraries) }
+  stack = telling_calls(report.stack, libraries)
+
+  // A stack runs out at whichever call of a cycle happens to be next, and the sender may have cut
+  // it short, so the order of its calls says nothing.
+  if is_stack_overflow(report.error) {
+    return Signature { error: report.error, calls: Set.of(stack).keys().sorted() }
+  }
+
+  Signature { error: report.error, calls: recursion.collapse(stack) }
+}
+
+fn is_stack_overflow(error: Str) -> Bool {
+  letters = error.lower_ascii().replace(" ", "").replace("_", "").replace("-", "")
+  overflow_errors.any(name => letters.contains(name))
 }
 
 // Returns the application's own calls. If there are none, the libraries' are all that there is to

@@ -1,6 +1,8 @@
+import ./report { ErrorType }
+
 // `stack` has the functions' names, innermost first.
-fn calls_of(stack: Str) -> Text {
-  report = Report { error: "TypeError", stack: stack.words().map(function => Frame { function }) }
+fn calls_of(stack: Str, error: ErrorType = "TypeError") -> Text {
+  report = Report { error, stack: stack.words().map(function => Frame { function }) }
   Signature.of(report, Libraries {}).calls.join(" ")
 }
 
@@ -11,3 +13,46 @@ test "crashes that are wholly inside libraries are told apart by those frames" {
 }
 
 expect calls_of("") == ""
+
+expect calls_of("walk std::for_each walk std::for_each walk main") == "walk main"
+
+test "a stack overflow is one bug, wherever in its cycle the stack ran out" {
+  error: ErrorType = each("java.lang.StackOverflowError", "RecursionError", "stack-overflow")
+  expect calls_of(each("odd even odd even main", "even odd even main"), error) == "even main odd"
+  expect calls_of(each("odd even odd even", "even odd even odd"), error) == "even odd"
+}
+
+test "for any other error, it matters which function of a cycle crashed" {
+  expect calls_of("odd even odd even main") != calls_of("even odd even main")
+}
+
+type Function = parse | walk | visit | main | library | unnamed
+data Call { function: Function, line: Int, address: u32 }
+
+// `shift` moves every line and address, as a new build would.
+fn frames(stack: [Call], shift: u8) -> List<Frame> {
+  stack.map(call => Frame {
+    function: match call.function {
+      :unnamed => "0x{(Int(call.address) + shift).hex(8)}"
+      :library => "std::invoke"
+      else => "{call.function.name}+0x{shift.hex(1)}"
+    },
+    file: "/build/{shift}/app.cc:{shift}",
+    line: call.line -% Int(shift),
+    address: "0x{(Int(call.address) + shift).hex(8)}",
+  })
+}
+
+test "line numbers, addresses and depth never change a signature" (
+  inner: List<Call>,
+  cycle: List<Call>,
+  outer: List<Call>,
+  depth: u8,
+  shift: u8,
+) {
+  error: ErrorType = each("SIGSEGV", "StackOverflowError")
+  var deep = inner + cycle
+  for _ in 0..depth % 8 { deep.extend(cycle) }
+  expect Signature.of(Report { error, stack: frames(deep + outer, shift) }, Libraries {})
+    == Signature.of(Report { error, stack: frames(inner + cycle + outer, 0) }, Libraries {})
+}

@@ -1,0 +1,79 @@
+// Takes the recursion out of a stack.
+
+// Wherever a function was called again before it had returned, keeps one of its calls and drops all
+// that came between. So both `leaf visit main` and `leaf visit children visit main` become the
+// former. The stack is innermost first.
+pub fn collapse(calls: [Text]) -> List<Text> {
+  claim result == collapsed(calls)
+
+  var outermost = Map<Text, Size>()
+  for at, call in calls {
+    invariant every i in 0..at {
+      outermost.get(calls[i]) is some(last) and i <= last < at and calls[last] == calls[i]
+    }
+
+    outermost[call] = at
+  }
+
+  var kept = List<Text>(), next = 0
+  while next < calls.size {
+    invariant 0 <= next <= calls.size and kept + collapsed(calls[next..]) == collapsed(calls)
+
+    last = outermost.get(calls[next]) else panic("every call was entered above")
+    proof skips_to(calls[next..], last - next)
+    kept.push(calls[next])
+    next = last + 1
+  }
+
+  kept
+}
+
+spec fn collapsed(calls: [Text]) -> [Text] {
+  // Every call that's kept was in the stack, and the one that crashed stays first.
+  claim every call in result { calls.has(call) }
+  claim if calls.size > 0 { result.size > 0 and result[0] == calls[0] }
+
+  if calls.size == 0 { return [] }
+  [calls[0]] + collapsed(calls[(calls.find_last_where(call => call == calls[0]) else 0) + 1..])
+}
+
+proof fn skips_to(calls: [Text], last: Int) {
+  require 0 <= last < calls.size, calls[last] == calls[0]
+  require every i in last + 1..calls.size { calls[i] != calls[0] }
+  claim collapsed(calls) == [calls[0]] + collapsed(calls[last + 1..])
+}
+
+// **Depth.** Going once more around any cycle of calls, anywhere in a stack, changes nothing.
+pub proof fn depth_is_ignored(inner: [Text], cycle: [Text], outer: [Text]) {
+  claim collapsed(inner + cycle + cycle + outer) == collapsed(inner + cycle + outer)
+  decreases inner.size
+
+  shallow = inner + cycle + outer
+  deep = inner + cycle + cycle + outer
+  if cycle.size == 0 { return }
+  last = shallow.find_last_where(call => call == shallow[0]) else 0
+  skips_to(shallow, last)
+  if last < inner.size {
+    skips_to(deep, last)
+    depth_is_ignored(inner[last + 1..], cycle, outer)
+    prove deep[last + 1..] == inner[last + 1..] + cycle + cycle + outer
+    prove shallow[last + 1..] == inner[last + 1..] + cycle + outer
+  } else {
+    skips_to(deep, last + cycle.size)
+    prove deep[last + cycle.size + 1..] == shallow[last + 1..]
+  }
+}
+
+// A stack with no recursion loses nothing, so different bugs aren't run together.
+pub proof fn plain_stack_is_kept(calls: [Text]) {
+  require every i in 0..calls.size {
+    every j in 0..i { calls[i] != calls[j] }
+  }
+
+  claim collapsed(calls) == calls
+
+  if calls.size > 0 {
+    skips_to(calls, 0)
+    plain_stack_is_kept(calls[1..])
+  }
+}

@@ -1,0 +1,14 @@
+fn without_recursion(stack: Str) -> Text { collapse(stack.words().map(word => "{word}")).join(" ") }
+
+expect without_recursion("") == ""
+expect without_recursion("leaf walk walk walk main") == "leaf walk main"
+expect without_recursion("even odd even odd even odd main") == "even odd main"
+
+test "a crash at the root of a tree is the same as one further down" {
+  stack = each(
+    "leaf visit main",
+    "leaf visit list visit main",
+    "leaf visit map visit list list visit main",
+  )
+  expect without_recursion(stack) == "leaf visit main"
+}
