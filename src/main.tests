@@ -16,9 +16,11 @@ fn send(connection: Str, text: Str) -> Text {
 fn framed(body: Str) -> Text { "REPORT {body.size}\n{body}" }
 
 // `calls` has the functions' names, innermost first.
-fn crash(calls: Str) -> Text {
+fn crash(calls: Str, version: Str = "1.0") -> Text {
   frames = calls.words().map(name => json.object().put("function", name).finish())
-  framed(`{"error":"TypeError","stack":[` + frames.join(",") + "]}")
+  framed(
+    `{"error":"TypeError","version":` + json.quote(version) + `,"stack":[` + frames.join(",") + "]}"
+  )
 }
 
 fn refused(reason: Str) -> Text { json.object().put("refused", reason).finish() }
@@ -48,6 +50,7 @@ test "a bad report is refused with a reason, and the connection carries on" {
   with_server(() => {
     expect send("app", framed(`{"stack":[]}`))
       == `{"refused":"bad_report","why":"\"error\": is needed"}`
+    expect send("app", crash("total main", "latest")).contains("must be a version")
     expect send("app", framed("")).starts_with(`{"refused":"bad_report"`)
     expect send("app", crash("total main")) == `{"group":1}`
   })
@@ -84,7 +87,8 @@ test "crashes that differ only in line numbers and addresses land together" {
       `{"function":"total","file":"cart.c","line":12,"address":"0x4005d0"}`,
       `{"function":"total+0x2f","file":"/build/7/cart.c","line":97}`,
     ] {
-      expect send("app", framed(`{"error":"SIGSEGV","stack":[` + frame + "]}")) == `{"group":1}`
+      body = `{"error":"SIGSEGV","version":"1.0","stack":[` + frame + "]}"
+      expect send("app", framed(body)) == `{"group":1}`
     }
   })
 }

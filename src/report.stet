@@ -1,5 +1,6 @@
 // A crash report, as an application sends it in JSON.
 import json { Json }
+import ./version { Version }
 
 pub type ErrorType = Text where 1 <= it.size <= 1_024
 
@@ -14,5 +15,6 @@ pub data Frame is Json {
 
 pub data Report is Json {
   error: ErrorType,
+  version: Version,
   stack: List<Frame>,  // The call that crashed comes first.
 }

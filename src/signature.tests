@@ -1,9 +1,14 @@
 import ./report { ErrorType }
+import ./version
+
+fn signature_of(error: ErrorType, stack: List<Frame>) -> Signature {
+  report = Report { error, version: version.parse("1.0") else panic("it's a version"), stack }
+  Signature.of(report, Libraries {})
+}
 
 // `stack` has the functions' names, innermost first.
 fn calls_of(stack: Str, error: ErrorType = "TypeError") -> Text {
-  report = Report { error, stack: stack.words().map(function => Frame { function }) }
-  Signature.of(report, Libraries {}).calls.join(" ")
+  signature_of(error, stack.words().map(function => Frame { function })).calls.join(" ")
 }
 
 expect calls_of("std::abort total std::for_each ?? main __libc_start_main") == "total main"
@@ -53,6 +58,6 @@ test "line numbers, addresses and depth never change a signature" (
   error: ErrorType = each("SIGSEGV", "StackOverflowError")
   var deep = inner + cycle
   for _ in 0..depth % 8 { deep.extend(cycle) }
-  expect Signature.of(Report { error, stack: frames(deep + outer, shift) }, Libraries {})
-    == Signature.of(Report { error, stack: frames(inner + cycle + outer, 0) }, Libraries {})
+  expect signature_of(error, frames(deep + outer, shift))
+    == signature_of(error, frames(inner + cycle + outer, 0))
 }
