@@ -1,10 +1,11 @@
-// crashd --listen HOST:PORT [--data DIR] [--library TEXT]...
+// TOKENS=NAME:TOKEN,... crashd --listen HOST:PORT [--data DIR] [--library TEXT]...
 //
 // Collects crash reports, and sorts them into bugs. README.md describes the protocol.
 import cli
 import net
 import system
 import tasks
+import server/config
 import server/listener
 import server/saved_state
 import ./libraries { Libraries, Marker }
@@ -17,13 +18,13 @@ data Options is cli.Cli {
   library: List<Marker>,  // how a library's functions begin, or a part of its files' paths
 }
 
-fn run_listener(address: net.Address, libraries: Libraries) {
+fn run_listener(address: net.Address, settings: talk.Settings) {
   has_listened = listener.serve(
     address.host,
     address.port,
     talk.options,
     port => Console.line("listening on {address.line_with_port(port)}"),
-    connection => talk.handle_connection(edit connection, libraries),
+    connection => talk.handle_connection(edit connection, settings),
     talk.send_goodbye,
   )
   if not has_listened { tasks.quit(1) }
@@ -34,8 +35,13 @@ fn run_listener(address: net.Address, libraries: Libraries) {
 fn main() {
   system.private_file_modes()  // so that this machine's other users can't read the stacks
   options = cli.read<Options>("crashd")
+  settings = talk.Settings {
+    tokens: config.tokens_from_env("TOKENS"),
+    libraries: Libraries { extra: options.library },
+  }
+
   data: Path = options.data?.path() else "data"
   with saved_state.Store = database.open_in(data, saved_state.Options {}) {
-    database.upkeep().run(() => run_listener(options.listen, Libraries { extra: options.library }))
+    database.upkeep().run(() => run_listener(options.listen, settings))
   }
 }

@@ -1,16 +1,40 @@
 // These tests run the real main on a simulated network, disk and clock.
 import json
-import server/scenarios { power_loss, set_disk_fault, start, write_bytes }
+import tasks
+import server/scenarios { close, power_loss, set_disk_fault, start, write_bytes, write_bytes_until }
+import ./queries { Listing }
 
 with scenarios
 
+const token = "a-token-that-is-only-for-tests"
+
 fn with_server(scenario: fn()) {
-  scenarios.run(main, settings: ["--listen", "127.0.0.1:8090", "--library", "okhttp3."], scenario)
+  scenarios.run(
+    main,
+    settings: ["TOKENS=ann:{token}", "--listen", "127.0.0.1:8090", "--library", "okhttp3."],
+    scenario,
+  )
 }
 
 // Sends text on the named connection, which stays open. Returns the reply, or "" if there's none.
 fn send(connection: Str, text: Str) -> Text {
   write_bytes(connection, text, 10s).bytes().utf8_lossy().trim_end()
+}
+
+// Runs a command as a developer, on a new connection.
+fn ask(command: Str, connection: Str = "developer") -> Text {
+  replies = send(connection, "AUTH {token}\n{command}\n")
+  close(connection)
+  replies.lines().get(1) else ""
+}
+
+fn listing(command: Str = "LIST") -> Listing {
+  json.decode<Listing>(ask(command)) catch e { panic("that isn't a listing: {e}") }
+}
+
+// Returns each listed group's id and count.
+fn counts(command: Str = "LIST") -> List<(Int, Int)> {
+  listing(command).groups.map(summary => (summary.group, summary.reports))
 }
 
 fn framed(body: Str) -> Text { "REPORT {body.size}\n{body}" }
@@ -106,5 +130,48 @@ test "crashes that differ only in recursion depth land together" {
     for depth in [1, 2, 500] {
       expect send("app", crash("leaf {"visit list ".repeat(depth)} main")) == `{"group":1}`
     }
+  })
+}
+
+test "groups are listed with the most reports first, and the releases that they were seen in" {
+  with_server(() => {
+    _ = send("app", crash("save main"))
+    for version in ["1.9", "1.10", "1.2"] { _ = send("app", crash("total main", version)) }
+
+    expect counts() == [(2, 3), (1, 1)]
+    expect ask("LIST").starts_with(
+      `{"total_reports":4,"groups":[{"group":2,"reports":3,"error":"TypeError","at":"total",`
+        + `"oldest":"1.2","newest":"1.10","last_seen":"2027-03-01T09:`
+    )
+  })
+}
+
+test "a long list comes in pages" {
+  with_server(() => {
+    requests = List.filled_by(101, i => crash("call{i}")).join("")
+    _ = write_bytes_until("app", requests, 10s, reply => reply.contains(`{"group":101}`))
+    expect counts() == List.filled_by(100, i => (i + 1, 1))
+    next = "LIST {listing().next else ""}"
+    expect counts(next) == [(101, 1)]
+    expect listing(next).next is none
+  })
+}
+
+test "only a developer can run commands" {
+  command = each("LIST", "LIST cursor")
+  (greeting, reason) = each(("", "not_signed_in"), ("AUTH {token}x\n", "bad_token"))
+  with_server(() => {
+    expect send("ann", "AUTH {token}\n") == `{"developer":"ann"}`
+    reply = write_bytes("stranger", "{greeting}{command}\n", 1s)
+    expect reply.bytes() == "{refused(reason)}\n"
+    expect reply.is_closed()
+  })
+}
+
+test "applications that report a new crash at once make one group" {
+  with_server(() => {
+    replies = simulate(only: [], () => tasks.map_index(3, i => send("app-{i}", crash("total"))))
+    expect replies.all(reply => reply == `{"group":1}`)
+    expect counts() == [(1, 3)]
   })
 }

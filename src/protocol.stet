@@ -8,12 +8,20 @@ pub type ReportSize = Int where 0 <= it <= max_report_size
 
 pub type Request =
   | report(ReportSize)  // That many bytes of JSON follow the line.
+  | sign_in(token: Text)
+  | command(Command)
+
+// What only a developer may ask for.
+pub type Command = | list(cursor: Text)
 
 pub fn parse(line: [u8]) -> Request {
   text = line.utf8() else fail Rejection.unknown_command
   match text.words().list() {
     ["REPORT", size] => :report(ReportSize.of(parse_number(size)) else fail Rejection.too_large)
-    ["REPORT", ..] => fail Rejection.bad_request
+    ["AUTH", token] => :sign_in(token)
+    ["LIST"] => :command(:list(""))
+    ["LIST", cursor] => :command(:list(cursor))
+    ["REPORT" | "AUTH" | "LIST", ..] => fail Rejection.bad_request
     else => fail Rejection.unknown_command
   }
 }

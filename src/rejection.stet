@@ -4,5 +4,7 @@ pub type Rejection =
   | bad_request      // The command's arguments are wrong.
   | too_large        // The request is over a limit on its size.
   | bad_report       // The report isn't JSON, or one of its fields is wrong.
+  | bad_token        // The token isn't any developer's.
+  | not_signed_in    // The command is for developers, and the connection hasn't sent AUTH.
   | try_later        // The server is short of something, and nothing was saved.
   | maybe_saved      // The disk failed, and the change may or may not have been saved.

@@ -3,38 +3,63 @@
 import error
 import json
 import net
+import server/config
 import server/listener
 import server/rules
+import ./access { Developer }
+import ./commands
 import ./libraries { Libraries }
 import ./protocol
 import ./rejection { Rejection }
 import ./report { Report }
+import ./sightings { Sightings }
 import ./signature { Signature }
 import ./state { database }
+
+// What the operator chose.
+pub data Settings { tokens: config.Tokens, libraries: Libraries }
 
 pub const options: listener.Options = listener.Options {
   idle_timeout: 5m,
   request_read_timeout: 60s,
   shutdown_timeout: 4s,
   files_per_connection: 0,
+
+  // Anyone may report, so those who hold a connection open mustn't be able to shut out the rest.
+  evict_when_full: :any_idle,
 }
 
-pub fn handle_connection(edit connection: listener.Connection, libraries: Libraries) {
+pub fn handle_connection(edit connection: listener.Connection, settings: Settings) {
+  var signed_in: Developer? = none
   loop {
     connection.mark_idle()  // A shutdown doesn't wait for a connection that is between requests.
     line = connection.read_line(protocol.max_line_size)
     if line.trim().is_empty() { continue }
 
     // After a bad line there's no telling where the next request begins, so the connection ends.
-    request = protocol.parse(line) catch reason { return connection.send("{refusal(reason)}\n") }
+    request = protocol.parse(line) catch reason { return send(edit connection, refusal(reason)) }
     reply = match request {
       :report(size) => {
         body = connection.read_exact(size)
-        receive_report(body, libraries) catch e { refusal_for(e) }
+        receive_report(body, settings) catch e { refusal_for(e) }
+      }
+      :sign_in(token) => {
+        developer = access.sign_in(connection.socket, token, settings.tokens) catch reason {
+          return send(edit connection, refusal(reason))
+        }
+
+        greeting = json.object().put("developer", developer.name).finish()
+        signed_in = developer
+        connection.evict_when_full = :never
+        greeting
+      }
+      :command(command) => {
+        developer = signed_in else return send(edit connection, refusal(:not_signed_in))
+        commands.run(developer, command)
       }
     }
 
-    connection.send("{reply}\n")
+    send(edit connection, reply)
   }
 }
 
@@ -46,13 +71,18 @@ pub fn send_goodbye(socket: net.Conn, reason: listener.EndReason) {
   }
 }
 
-fn receive_report(body: [u8], libraries: Libraries) -> Text {
+fn send(edit connection: listener.Connection, reply: Str) { connection.send("{reply}\n") }
+
+fn receive_report(body: [u8], settings: Settings) -> Text {
   report = json.decode<Report>(body) catch e {
     return json.object().put("refused", Rejection.bad_report.name).put("why", "{e}").finish()
   }
 
-  signature = Signature.of(report, libraries).digest()
-  group = database.change(rules.no_caller(), (state, _) => state.record(signature))
+  signature = Signature.of(report, settings.libraries)
+  group = database.change(
+    rules.no_caller(),
+    (state, tx) => state.record(signature, Sightings.one(report.version, tx.now)),
+  )
   json.object().put("group", Int(group)).finish()
 }
 
