@@ -2,7 +2,7 @@
 import json
 import tasks
 import server/scenarios { close, power_loss, set_disk_fault, start, write_bytes, write_bytes_until }
-import ./queries { Listing }
+import ./queries { GroupDetails, Listing }
 
 with scenarios
 
@@ -30,6 +30,10 @@ fn ask(command: Str, connection: Str = "developer") -> Text {
 
 fn listing(command: Str = "LIST") -> Listing {
   json.decode<Listing>(ask(command)) catch e { panic("that isn't a listing: {e}") }
+}
+
+fn details(command: Str) -> GroupDetails {
+  json.decode<GroupDetails>(ask(command)) catch e { panic("those aren't details: {e}") }
 }
 
 // Returns each listed group's id and count.
@@ -141,7 +145,7 @@ test "groups are listed with the most reports first, and the releases that they 
     expect counts() == [(2, 3), (1, 1)]
     expect ask("LIST").starts_with(
       `{"total_reports":4,"groups":[{"group":2,"reports":3,"error":"TypeError","at":"total",`
-        + `"oldest":"1.2","newest":"1.10","last_seen":"2027-03-01T09:`
+        + `"variants":1,"oldest":"1.2","newest":"1.10","last_seen":"2027-03-01T09:`
     )
   })
 }
@@ -158,7 +162,7 @@ test "a long list comes in pages" {
 }
 
 test "only a developer can run commands" {
-  command = each("LIST", "LIST cursor")
+  command = each("LIST", "SHOW 1")
   (greeting, reason) = each(("", "not_signed_in"), ("AUTH {token}x\n", "bad_token"))
   with_server(() => {
     expect send("ann", "AUTH {token}\n") == `{"developer":"ann"}`
@@ -173,5 +177,36 @@ test "applications that report a new crash at once make one group" {
     replies = simulate(only: [], () => tasks.map_index(3, i => send("app-{i}", crash("total"))))
     expect replies.all(reply => reply == `{"group":1}`)
     expect counts() == [(1, 3)]
+  })
+}
+
+test "a group shows its variants, each with its own count" {
+  with_server(() => {
+    for call in ["std::stoi", "std::stod", "std::stoi"] { _ = send("app", crash("{call} parse")) }
+
+    shown = details("SHOW 1")
+    expect shown.summary.reports == 3
+    expect shown.variants.map(it => "{it.variant}: {it.reports} {it.calls[0]} {it.via[0]}")
+      == ["1: 2 parse std::stoi", "2: 1 parse std::stod"]
+    expect ask("SHOW 2") == refused("no_such_group")
+  })
+}
+
+test "a group's variants come in pages" {
+  with_server(() => {
+    for i in 0..21 { _ = send("app", crash("std::call{i} parse")) }
+
+    first = details("SHOW 1")
+    expect first.variants.size == 20 and first.summary.variants == 21
+    expect details("SHOW 1 {first.next else ""}").variants.map(it => it.variant) == [21]
+  })
+}
+
+test "stacks that differ only beyond what's shown are different bugs" {
+  with_server(() => {
+    common = List.filled_by(60, i => "call{i}").join(" ")
+    expect send("app", crash("{common} import")) == `{"group":1}`
+    expect send("app", crash("{common} export")) == `{"group":2}`
+    expect details("SHOW 2").variants[0].calls.size == 50
   })
 }

@@ -1,5 +1,6 @@
 // Parses the line that begins each request.
 import ./rejection { Rejection }
+import ./state { GroupId }
 
 pub const max_line_size = 4_096
 pub const max_report_size = 1 << 20
@@ -12,7 +13,7 @@ pub type Request =
   | command(Command)
 
 // What only a developer may ask for.
-pub type Command = | list(cursor: Text)
+pub type Command = list(cursor: Text) | show(group: GroupId, cursor: Text)
 
 pub fn parse(line: [u8]) -> Request {
   text = line.utf8() else fail Rejection.unknown_command
@@ -21,9 +22,13 @@ pub fn parse(line: [u8]) -> Request {
     ["AUTH", token] => :sign_in(token)
     ["LIST"] => :command(:list(""))
     ["LIST", cursor] => :command(:list(cursor))
-    ["REPORT" | "AUTH" | "LIST", ..] => fail Rejection.bad_request
+    ["SHOW", group] => :command(:show(parse_group(group), ""))
+    ["SHOW", group, cursor] => :command(:show(parse_group(group), cursor))
+    ["REPORT" | "AUTH" | "LIST" | "SHOW", ..] => fail Rejection.bad_request
     else => fail Rejection.unknown_command
   }
 }
+
+fn parse_group(word: Str) -> GroupId { GroupId(parse_number(word)) }
 
 fn parse_number(word: Str) -> Int { word.parse_digits(10) else fail Rejection.bad_request }

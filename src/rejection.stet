@@ -6,5 +6,6 @@ pub type Rejection =
   | bad_report       // The report isn't JSON, or one of its fields is wrong.
   | bad_token        // The token isn't any developer's.
   | not_signed_in    // The command is for developers, and the connection hasn't sent AUTH.
+  | no_such_group    // There never was such a group, or it has been merged into another.
   | try_later        // The server is short of something, and nothing was saved.
   | maybe_saved      // The disk failed, and the change may or may not have been saved.

@@ -1,6 +1,5 @@
 // Reduces a report to what identifies its bug.
 import json { Json }
-import sha256
 import ./calls
 import ./libraries { Libraries }
 import ./recursion
@@ -11,21 +10,27 @@ const overflow_errors: List<Text> = [
   "stackoverflow", "recursionerror", "systemstackerror", "maximumcallstack", "toomuchrecursion",
 ]
 
-pub type Digest = [u8; 32]
-
-// Reports with the same signature are the same bug.
+// Reports with the same signature are taken for the same bug.
 pub data Signature is Json { error: Text, calls: List<Text> }
 
-pub fn Signature.of(report: Report, libraries: Libraries) -> Signature {
+// A signature, and the calls that it left out but that might yet mean another bug. Reports of one
+// shape are a *variant*, which is the least that a developer can split from a group.
+pub data Shape is Json { signature: Signature, via: List<Text> }
+
+pub fn Shape.of(report: Report, libraries: Libraries) -> Shape {
   stack = telling_calls(report.stack, libraries)
 
   // A stack runs out at whichever call of a cycle happens to be next, and the sender may have cut
   // it short, so the order of its calls says nothing.
   if is_stack_overflow(report.error) {
-    return Signature { error: report.error, calls: Set.of(stack).keys().sorted() }
+    signature = Signature { error: report.error, calls: Set.of(stack).keys().sorted() }
+    return Shape { signature, via: [] }
   }
 
-  Signature { error: report.error, calls: recursion.collapse(stack) }
+  kept = recursion.collapse(stack)
+  var via = Set.of(stack).difference(Set.of(kept))
+  if failed_library_call(report.stack, libraries) is some(call) { via.add(call) }
+  Shape { signature: Signature { error: report.error, calls: kept }, via: via.keys().sorted() }
 }
 
 fn is_stack_overflow(error: Str) -> Bool {
@@ -40,4 +45,14 @@ fn telling_calls(stack: [Frame], libraries: Libraries) -> List<Text> {
   if own.is_empty() { stack.filter_map(frame => calls.name_of(frame)) } else { own }
 }
 
-pub fn Signature.digest(self) -> Digest { sha256.sha256(json.encode(self)) }
+// If the crash was inside a library, returns the function there that the application had called.
+fn failed_library_call(stack: [Frame], libraries: Libraries) -> Text? {
+  var latest: Text? = none
+  for frame in stack {
+    name = calls.name_of(frame) else continue
+    if not libraries.has(frame) { return latest }
+    latest = name
+  }
+
+  none
+}

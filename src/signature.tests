@@ -1,15 +1,19 @@
 import ./report { ErrorType }
 import ./version
 
-fn signature_of(error: ErrorType, stack: List<Frame>) -> Signature {
+fn shape_of(error: ErrorType, stack: List<Frame>) -> Shape {
   report = Report { error, version: version.parse("1.0") else panic("it's a version"), stack }
-  Signature.of(report, Libraries {})
+  Shape.of(report, Libraries {})
 }
 
 // `stack` has the functions' names, innermost first.
+fn named(stack: Str) -> List<Frame> { stack.words().map(function => Frame { function }) }
+
 fn calls_of(stack: Str, error: ErrorType = "TypeError") -> Text {
-  signature_of(error, stack.words().map(function => Frame { function })).calls.join(" ")
+  shape_of(error, named(stack)).signature.calls.join(" ")
 }
+
+fn via_of(stack: Str) -> Text { shape_of("TypeError", named(stack)).via.join(" ") }
 
 expect calls_of("std::abort total std::for_each ?? main __libc_start_main") == "total main"
 
@@ -31,6 +35,12 @@ test "for any other error, it matters which function of a cycle crashed" {
   expect calls_of("odd even odd even main") != calls_of("even odd even main")
 }
 
+test "a shape has the library call that failed, and the calls that went with the recursion" {
+  expect via_of("std::throw ?? std::stoi ?? parse std::invoke main") == "std::stoi"
+  expect via_of("query wrap search wrap checkout wrap main") == "checkout search"
+  expect via_of(each("walk walk walk main", "std::abort std::thread", "")) == ""
+}
+
 type Function = parse | walk | visit | main | library | unnamed
 data Call { function: Function, line: Int, address: u32 }
 
@@ -48,7 +58,7 @@ fn frames(stack: [Call], shift: u8) -> List<Frame> {
   })
 }
 
-test "line numbers, addresses and depth never change a signature" (
+test "line numbers, addresses and depth never change a shape" (
   inner: List<Call>,
   cycle: List<Call>,
   outer: List<Call>,
@@ -58,6 +68,6 @@ test "line numbers, addresses and depth never change a signature" (
   error: ErrorType = each("SIGSEGV", "StackOverflowError")
   var deep = inner + cycle
   for _ in 0..depth % 8 { deep.extend(cycle) }
-  expect signature_of(error, frames(deep + outer, shift))
-    == signature_of(error, frames(inner + cycle + outer, 0))
+  expect shape_of(error, frames(deep + outer, shift))
+    == shape_of(error, frames(inner + cycle + outer, 0))
 }

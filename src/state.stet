@@ -1,23 +1,53 @@
 // The stored data, and the changes that can be made to it.
 import server/saved_state
 import server/store
+import ./crash { Crash, Digest, Outline }
+import ./groups { Group }
+import ./rejection { Rejection }
 import ./sightings { Sightings }
-import ./signature { Digest, Signature }
 
+// Both count up from 1, and are never used again.
 pub type GroupId = distinct Int
+pub type VariantId = distinct Int
 
-pub data Group { signature: Digest, error: Text, at: Text?, reports: Size, seen: Sightings }
-pub data GroupIndexes { signature: store.Index<Digest>, rank: store.Index<Int> }
+// The reports of one shape. A group is made of one or more of these.
+pub data Variant {
+  group: GroupId,
+  signature: Digest,
+  shape: Digest,
+  reports: Size,
+  seen: Sightings,
+}
+
+pub data GroupIndexes { rank: store.Index<Int> }
 
 pub GroupIndexes is store.Indexes<GroupId, Group> {
-  fn add_keys(edit self, _id: GroupId, group: Group) {
-    @signature.add_unique(group.signature)
-    @rank.add(-group.reports)
+  fn add_keys(edit self, _id: GroupId, group: Group) { @rank.add(-group.reports) }
+}
+
+pub data VariantIndexes {
+  group: store.Index<GroupId>,
+  signature: store.Index<Digest>,
+  shape: store.Index<Digest>,
+}
+
+pub VariantIndexes is store.Indexes<VariantId, Variant> {
+  fn add_keys(edit self, _id: VariantId, variant: Variant) {
+    @group.add(variant.group)
+    @signature.add(variant.signature)
+    @shape.add_unique(variant.shape)
   }
 }
 
+pub type Groups = store.Table<GroupId, Group, store.InMemory, GroupIndexes>
+pub type Variants = store.Table<VariantId, Variant, store.InMemory, VariantIndexes>
+
 pub type State {
-  pub readonly groups: store.Table<GroupId, Group, store.InMemory, GroupIndexes> = store.Table(),
+  pub readonly groups: Groups = store.Table(),
+  pub readonly variants: Variants = store.Table(),
+
+  // This is apart from the variants, since every report writes one of those.
+  outlines: store.Table<VariantId, Outline> = store.Table(),
   pub readonly reports: Size = 0,  // How many have ever been received.
   groups_made: Int = 0,
 }
@@ -33,21 +63,72 @@ pub State is saved_state.Stored {
       == i128(after.reports) - i128(before.reports)
     kept_total = tx.keeps_rule("the groups' counts add up to the reports received", groups_add_up)
     proved require kept_total
+
+    variants_add_up = after.variants.totals_match(
+      before.variants,
+      key: variant => variant.group,
+      amount: variant => variant.reports,
+      totals: after.groups,
+      totals_before: before.groups,
+      total: group => group.reports,
+    )
+    tx.guard_rule("each group's count is the sum of its variants'", variants_add_up)
   }
 }
 
+// ## Reading
+
+pub fn State.group(self, id: GroupId) -> Group { @groups.get(id) else fail Rejection.no_such_group }
+
+// The oldest comes first.
+pub fn State.variants_of(
+  self,
+  id: GroupId,
+) -> store.Iter<VariantId, Variant, store.InMemory, store.ByIndex<VariantId>> {
+  @variants.all_with_key(it => it.group, id)
+}
+
+pub fn State.outline(self, id: VariantId) -> Outline {
+  @outlines.get(id) else panic("every variant has an outline")
+}
+
+// ## Reports
+
 // Counts a report, and returns the group that it landed in.
-pub fn State.record(edit self, signature: Signature, seen: Sightings) -> GroupId {
+pub fn State.record(edit self, crash: Crash, now: Moment) -> GroupId {
+  seen = Sightings.one(crash.version, now)
   @reports += 1
-  digest = signature.digest()
-  if @groups.find(it => it.signature, digest) is some((id, group)) {
-    @groups.put(id, Group { ..group, reports: group.reports + 1, seen: group.seen.plus(seen) })
-    return id
+  if @variants.find(it => it.shape, crash.shape) is some((id, known)) {
+    @variants.put(id, Variant { ..known, reports: known.reports + 1, seen: known.seen.plus(seen) })
+    @count_in_group(known.group, seen)
+    return known.group
   }
 
+  // A new variant joins the oldest one with the same signature.
+  relatives = @variants.all_with_key(it => it.signature, crash.signature).limit(1).values()
+  group = if relatives.first() is some(relative) {
+    @count_in_group(relative.group, seen)
+    relative.group
+  } else {
+    @add_group(Group(seen))
+  }
+
+  id = VariantId(@variants.size() + 1)
+  Crash { signature, shape, outline, .. } = crash
+  @variants.insert(id, Variant { group, signature, shape, reports: 1, seen })
+  @outlines.insert(id, outline)
+  group
+}
+
+fn State.count_in_group(edit self, id: GroupId, seen: Sightings) {
+  var group = @groups.get(id) else panic("every variant's group exists")
+  group.count_report(seen)
+  @groups.put(id, group)
+}
+
+fn State.add_group(edit self, take group: Group) -> GroupId {
   @groups_made += 1
   id = GroupId(@groups_made)
-  at = signature.calls.first()
-  @groups.insert(id, Group { signature: digest, error: signature.error, at, reports: 1, seen })
+  @groups.insert(id, group)
   id
 }

@@ -8,12 +8,11 @@ import server/listener
 import server/rules
 import ./access { Developer }
 import ./commands
+import ./crash { Crash }
 import ./libraries { Libraries }
 import ./protocol
 import ./rejection { Rejection }
 import ./report { Report }
-import ./sightings { Sightings }
-import ./signature { Signature }
 import ./state { database }
 
 // What the operator chose.
@@ -55,7 +54,7 @@ pub fn handle_connection(edit connection: listener.Connection, settings: Setting
       }
       :command(command) => {
         developer = signed_in else return send(edit connection, refusal(:not_signed_in))
-        commands.run(developer, command)
+        commands.run(developer, command) catch reason { refusal(reason) }
       }
     }
 
@@ -78,11 +77,8 @@ fn receive_report(body: [u8], settings: Settings) -> Text {
     return json.object().put("refused", Rejection.bad_report.name).put("why", "{e}").finish()
   }
 
-  signature = Signature.of(report, settings.libraries)
-  group = database.change(
-    rules.no_caller(),
-    (state, tx) => state.record(signature, Sightings.one(report.version, tx.now)),
-  )
+  crash = Crash.of(report, settings.libraries)
+  group = database.change(rules.no_caller(), (state, tx) => state.record(crash, tx.now))
   json.object().put("group", Int(group)).finish()
 }
 

@@ -1,0 +1,37 @@
+// What is saved of a report. It's worked out before the change that saves it, so that other writes
+// don't wait for that, and it's small however large the report was.
+import json { Json }
+import sha256
+import ./libraries { Libraries }
+import ./report { Report }
+import ./signature { Shape }
+import ./version { Version }
+
+const max_calls_shown = 50
+const max_call_size = 300
+
+pub type Digest = [u8; 32]
+
+// The start of a variant's shape, for a person to read.
+pub data Outline { error: Text, calls: List<Text>, via: List<Text> }
+
+// The digests cover the whole stack, though the outline may not.
+pub data Crash { signature: Digest, shape: Digest, outline: Outline, version: Version }
+
+pub fn Crash.of(report: Report, libraries: Libraries) -> Crash {
+  shape = Shape.of(report, libraries)
+  Crash {
+    signature: sha256.sha256(json.encode(shape.signature)),
+    shape: sha256.sha256(json.encode(shape)),
+    outline: Outline {
+      error: report.error,
+      calls: shortened(shape.signature.calls),
+      via: shortened(shape.via),
+    },
+    version: report.version,
+  }
+}
+
+fn shortened(calls: [Text]) -> List<Text> {
+  calls.first_items(max_calls_shown).map(call => "{call.first_bytes(max_call_size)}")
+}
