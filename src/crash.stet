@@ -2,10 +2,10 @@
 // don't wait for that, and it's small however large the report was.
 import json { Json }
 import sha256
+import ./examples { Example }
 import ./libraries { Libraries }
 import ./report { Report }
 import ./signature { Shape }
-import ./version { Version }
 
 const max_calls_shown = 50
 const max_call_size = 300
@@ -16,7 +16,7 @@ pub type Digest = [u8; 32]
 pub data Outline { error: Text, calls: List<Text>, via: List<Text> }
 
 // The digests cover the whole stack, though the outline may not.
-pub data Crash { signature: Digest, shape: Digest, outline: Outline, version: Version }
+pub data Crash { signature: Digest, shape: Digest, outline: Outline, example: Example }
 
 pub fn Crash.of(report: Report, libraries: Libraries) -> Crash {
   shape = Shape.of(report, libraries)
@@ -28,7 +28,7 @@ pub fn Crash.of(report: Report, libraries: Libraries) -> Crash {
       calls: shortened(shape.signature.calls),
       via: shortened(shape.via),
     },
-    version: report.version,
+    example: Example.of(report),
   }
 }
 

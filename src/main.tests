@@ -210,3 +210,17 @@ test "stacks that differ only beyond what's shown are different bugs" {
     expect details("SHOW 2").variants[0].calls.size == 50
   })
 }
+
+test "a few examples are kept as they were sent" {
+  with_server(() => {
+    for line in 1..=5 {
+      frame = json.object().put("function", "total+0x1f").put("line", line).finish()
+      _ = send("app", framed(`{"error":"E","version":"1.0","stack":[` + frame + "]}"))
+    }
+
+    examples = details("SHOW 1").variants[0].examples
+    expect examples.map(example => example.stack[0].line else 0) == [1, 2, 3]
+    expect json.encode(examples[0])
+      == `{"version":"1.0","depth":1,"stack":[{"function":"total+0x1f","line":1}]}`
+  })
+}

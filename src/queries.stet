@@ -1,5 +1,6 @@
 // What developers can read. Each answer comes from one version of the State.
 import json { Json }
+import ./examples { Example }
 import ./groups { Group }
 import ./state { GroupId, State, Variant, VariantId }
 import ./version { Version }
@@ -26,6 +27,7 @@ pub data VariantDetails is Json {
   via: List<Text>,
   oldest: Version,
   newest: Version,
+  examples: List<Example>,
 }
 
 pub data Listing is Json { total_reports: Int, groups: List<GroupSummary>, next: Text? }
@@ -71,5 +73,6 @@ fn describe(state: State, id: VariantId, variant: Variant) -> VariantDetails {
     via: outline.via,
     oldest: variant.seen.oldest,
     newest: variant.seen.newest,
+    examples: state.examples_of(id),
   }
 }

@@ -2,6 +2,7 @@
 import server/saved_state
 import server/store
 import ./crash { Crash, Digest, Outline }
+import ./examples { Example }
 import ./groups { Group }
 import ./rejection { Rejection }
 import ./sightings { Sightings }
@@ -46,8 +47,9 @@ pub type State {
   pub readonly groups: Groups = store.Table(),
   pub readonly variants: Variants = store.Table(),
 
-  // This is apart from the variants, since every report writes one of those.
+  // These are apart from the variants, since every report writes one of those.
   outlines: store.Table<VariantId, Outline> = store.Table(),
+  examples: store.Table<VariantId, List<Example>> = store.Table(),
   pub readonly reports: Size = 0,  // How many have ever been received.
   groups_made: Int = 0,
 }
@@ -92,15 +94,23 @@ pub fn State.outline(self, id: VariantId) -> Outline {
   @outlines.get(id) else panic("every variant has an outline")
 }
 
+pub fn State.examples_of(self, id: VariantId) -> List<Example> {
+  @examples.get(id) else panic("every variant has examples")
+}
+
 // ## Reports
 
 // Counts a report, and returns the group that it landed in.
 pub fn State.record(edit self, crash: Crash, now: Moment) -> GroupId {
-  seen = Sightings.one(crash.version, now)
+  seen = Sightings.one(crash.example.version, now)
   @reports += 1
   if @variants.find(it => it.shape, crash.shape) is some((id, known)) {
     @variants.put(id, Variant { ..known, reports: known.reports + 1, seen: known.seen.plus(seen) })
     @count_in_group(known.group, seen)
+    if examples.after_offer(@examples_of(id), crash.example) is some(kept) {
+      @examples.put(id, kept)
+    }
+
     return known.group
   }
 
@@ -114,9 +124,10 @@ pub fn State.record(edit self, crash: Crash, now: Moment) -> GroupId {
   }
 
   id = VariantId(@variants.size() + 1)
-  Crash { signature, shape, outline, .. } = crash
+  Crash { signature, shape, outline, example } = crash
   @variants.insert(id, Variant { group, signature, shape, reports: 1, seen })
   @outlines.insert(id, outline)
+  @examples.insert(id, [example])
   group
 }
 

@@ -1,0 +1,42 @@
+// The few reports that are kept of each variant, with their line numbers and addresses.
+import json { Json }
+import ./report { Frame, Report }
+import ./version { Version }
+
+const max_examples = 3
+const max_frames = 50
+const max_field_size = 200
+
+// A report, cut down to its innermost frames. `depth` is how many it had.
+pub data Example is Json { version: Version, depth: Int, stack: List<Frame> }
+
+pub fn Example.of(report: Report) -> Example {
+  stack = report.stack.first_items(max_frames).map(frame => shortened(frame))
+  Example { version: report.version, depth: report.stack.size, stack }
+}
+
+fn shortened(frame: Frame) -> Frame {
+  Frame {
+    ..frame,
+    function: frame.function.map(text => "{text.first_bytes(max_field_size)}"),
+    file: frame.file.map(text => "{text.last_bytes(max_field_size)}"),
+    address: frame.address.map(text => "{text.first_bytes(max_field_size)}"),
+  }
+}
+
+// Returns the examples to keep now, or none if they stay as they are. The first few are kept, and
+// after that only one from a newer release than any of them, so most reports write no example.
+pub fn after_offer(kept: [Example], offered: Example) -> List<Example>? {
+  require kept.size <= max_examples
+
+  spec now_kept = result else kept
+  claim 1 <= now_kept.size <= max_examples
+  claim if kept.size > 0 { now_kept[0] == kept[0] }
+
+  if kept.size < max_examples { return kept + [offered] }
+  if not kept.all(example => example.version.is_older_than(offered.version)) { return none }
+
+  // The very first one stays, and of the other two the one from the newer release.
+  other = if kept[2].version.is_older_than(kept[1].version) { kept[1] } else { kept[2] }
+  [kept[0], other, offered]
+}

@@ -1,0 +1,34 @@
+import ./version
+
+// Offers an example from each release in turn, and returns those kept, as (release, turn).
+fn kept_of(releases: [u8]) -> List<(Text, Int)> {
+  var kept = List<Example>()
+  for turn, release in releases {
+    offered = Example {
+      version: version.parse("{release}") else panic("it's a version"),
+      depth: turn,
+      stack: [],
+    }
+
+    if after_offer(kept, offered) is some(changed) { kept = changed }
+  }
+
+  kept.map(example => ("{example.version}", example.depth))
+}
+
+expect kept_of([1, 1, 1, 1, 1]) == [("1", 0), ("1", 1), ("1", 2)]
+expect kept_of([1, 3, 2, 4, 4, 0]) == [("1", 0), ("3", 1), ("4", 3)]
+
+test "there's always an example from the newest release" (releases: List<u8>) {
+  newest = releases.max() else return
+  expect kept_of(releases).any(((release, _)) => release == "{newest}")
+}
+
+test "an example is small, however large its report was" {
+  frame = Frame { function: "é".repeat(999), file: "{"dir/".repeat(99)}cart.c", line: 7 }
+  release = version.parse("1") else panic("it's a version")
+  example = Example.of(Report { error: "E", version: release, stack: List.filled(900, frame) })
+  expect example.depth == 900 and example.stack.size == 50
+  expect example.stack[0]
+    == Frame { function: "é".repeat(100), file: "r/{"dir/".repeat(48)}cart.c", line: 7 }
+}
