@@ -1,13 +1,37 @@
 // Carries out a developer's command, and returns the reply.
 import json
+import server/rules
 import ./access { Developer }
-import ./protocol { Command }
+import ./protocol { Command, Change }
 import ./queries
-import ./state { database }
+import ./state { database, GroupId, State }
 
-pub fn run(_developer: Developer, command: Command) -> Text {
+pub fn run(developer: Developer, command: Command) -> Text {
   match command {
-    :list(cursor) => json.encode(queries.list(database.state(), cursor))
+    :list(stage, cursor) => json.encode(queries.list(database.state(), stage, cursor))
     :show(group, cursor) => json.encode(queries.show(database.state(), group, cursor))
+    :change(change) => {
+      summary = database.change(rules.no_caller(), (state, _) => {
+        group = apply(edit state, change)
+        queries.summary_of(state, group)
+      })
+
+      Log.line("{developer.name} ran {change.name} on group {summary.group}")
+      json.encode(summary)
+    }
+  }
+}
+
+// Returns the group to show in the reply.
+fn apply(edit state: State, change: Change) -> GroupId {
+  match change {
+    :fix(group, release) => {
+      state.mark_fixed(group, release)
+      group
+    }
+    :unfix(group) => {
+      state.mark_open(group)
+      group
+    }
   }
 }

@@ -36,6 +36,12 @@ fn details(command: Str) -> GroupDetails {
   json.decode<GroupDetails>(ask(command)) catch e { panic("those aren't details: {e}") }
 }
 
+// Returns a group's status, as in "open" or "fixed 1.2".
+fn status_of(group: Int) -> Text {
+  summary = details("SHOW {group}").summary
+  if summary.fix is some(fix) { "{summary.status.name} {fix}" } else { summary.status.name }
+}
+
 // Returns each listed group's id and count.
 fn counts(command: Str = "LIST") -> List<(Int, Int)> {
   listing(command).groups.map(summary => (summary.group, summary.reports))
@@ -88,6 +94,8 @@ test "a bad line closes the connection, and what follows it isn't run" {
   (line, reason) = each(
     ("HELLO", "unknown_command"),
     ("REPORT", "bad_request"),
+    ("LIST broken", "bad_request"),
+    ("FIX 1 soon", "bad_request"),
     ("REPORT -1", "bad_request"),
     ("REPORT 1048577", "too_large"),
     ("x".repeat(5_000), "too_large"),
@@ -144,8 +152,8 @@ test "groups are listed with the most reports first, and the releases that they 
 
     expect counts() == [(2, 3), (1, 1)]
     expect ask("LIST").starts_with(
-      `{"total_reports":4,"groups":[{"group":2,"reports":3,"error":"TypeError","at":"total",`
-        + `"variants":1,"oldest":"1.2","newest":"1.10","last_seen":"2027-03-01T09:`
+      `{"total_reports":4,"groups":[{"group":2,"status":"open","reports":3,"error":"TypeError",`
+        + `"at":"total","variants":1,"oldest":"1.2","newest":"1.10","last_seen":"2027-03-01T09:`
     )
   })
 }
@@ -155,14 +163,14 @@ test "a long list comes in pages" {
     requests = List.filled_by(101, i => crash("call{i}")).join("")
     _ = write_bytes_until("app", requests, 10s, reply => reply.contains(`{"group":101}`))
     expect counts() == List.filled_by(100, i => (i + 1, 1))
-    next = "LIST {listing().next else ""}"
+    next = "LIST all {listing().next else ""}"
     expect counts(next) == [(101, 1)]
     expect listing(next).next is none
   })
 }
 
 test "only a developer can run commands" {
-  command = each("LIST", "SHOW 1")
+  command = each("LIST", "SHOW 1", "FIX 1 1.0", "UNFIX 1")
   (greeting, reason) = each(("", "not_signed_in"), ("AUTH {token}x\n", "bad_token"))
   with_server(() => {
     expect send("ann", "AUTH {token}\n") == `{"developer":"ann"}`
@@ -222,5 +230,56 @@ test "a few examples are kept as they were sent" {
     expect examples.map(example => example.stack[0].line else 0) == [1, 2, 3]
     expect json.encode(examples[0])
       == `{"version":"1.0","depth":1,"stack":[{"function":"total+0x1f","line":1}]}`
+  })
+}
+
+test "a report from a release older than the fix is counted, and doesn't reopen the bug" {
+  with_server(() => {
+    _ = send("app", crash("total main", "1.2"))
+    expect ask("FIX 1 1.10").starts_with(`{"group":1,"status":"fixed","fix":"1.10",`)
+    for version in ["1.2", "1.9.9", "1.10.0-rc2"] { _ = send("app", crash("total main", version)) }
+    _ = send("app", crash("std::stoi total main", "1.9"))
+
+    expect status_of(1) == "fixed 1.10"
+    expect counts("LIST fixed") == [(1, 5)]
+    expect counts("LIST reopened") == []
+  })
+}
+
+test "a report from the fix's release or a newer one reopens the bug, until it's fixed again" {
+  version = each("1.10", "1.10.0+linux", "1.11-rc1", "2")
+  calls = each("total main", "std::stoi total main")
+  with_server(() => {
+    for first in ["total main", "save main", "load main"] { _ = send("app", crash(first)) }
+    for command in ["FIX 1 1.10", "FIX 2 1.10"] { _ = ask(command) }
+    _ = send("app", crash(calls, version))
+    _ = send("app", crash(calls, "1.0"))
+
+    expect status_of(1) == "reopened 1.10"
+    expect counts("LIST reopened") == [(1, 3)]
+    expect counts("LIST fixed") == [(2, 1)]
+    expect counts("LIST open") == [(3, 1)]
+
+    _ = ask("FIX 1 3.0")
+    _ = send("app", crash(calls, version))
+    expect status_of(1) == "fixed 3.0"
+  })
+}
+
+test "an earlier report with a far higher version doesn't undo a fix" {
+  with_server(() => {
+    _ = send("app", crash("total main", "999"))
+    _ = ask("FIX 1 1.5")
+    _ = send("app", crash("total main", "1.4"))
+    expect status_of(1) == "fixed 1.5"
+  })
+}
+
+test "a fix can be taken back" {
+  with_server(() => {
+    _ = send("app", crash("total main"))
+    for command in ["FIX 1 1.5", "UNFIX 1"] { _ = ask(command) }
+    expect status_of(1) == "open"
+    for command in ["FIX 2 1.5", "UNFIX 2"] { expect ask(command) == refused("no_such_group") }
   })
 }

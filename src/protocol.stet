@@ -1,6 +1,8 @@
 // Parses the line that begins each request.
+import ./groups { Stage }
 import ./rejection { Rejection }
 import ./state { GroupId }
+import ./version { Version }
 
 pub const max_line_size = 4_096
 pub const max_report_size = 1 << 20
@@ -13,21 +15,37 @@ pub type Request =
   | command(Command)
 
 // What only a developer may ask for.
-pub type Command = list(cursor: Text) | show(group: GroupId, cursor: Text)
+pub type Command =
+  | list(stage: Stage?, cursor: Text)
+  | show(group: GroupId, cursor: Text)
+  | change(Change)
+
+pub type Change = fix(group: GroupId, release: Version) | unfix(group: GroupId)
 
 pub fn parse(line: [u8]) -> Request {
   text = line.utf8() else fail Rejection.unknown_command
   match text.words().list() {
     ["REPORT", size] => :report(ReportSize.of(parse_number(size)) else fail Rejection.too_large)
     ["AUTH", token] => :sign_in(token)
-    ["LIST"] => :command(:list(""))
-    ["LIST", cursor] => :command(:list(cursor))
+    ["LIST"] => :command(:list(none, ""))
+    ["LIST", stage] => :command(:list(parse_stage(stage), ""))
+    ["LIST", stage, cursor] => :command(:list(parse_stage(stage), cursor))
     ["SHOW", group] => :command(:show(parse_group(group), ""))
     ["SHOW", group, cursor] => :command(:show(parse_group(group), cursor))
-    ["REPORT" | "AUTH" | "LIST" | "SHOW", ..] => fail Rejection.bad_request
+    ["FIX", group, release] => :command(:change(:fix(parse_group(group), parse_version(release))))
+    ["UNFIX", group] => :command(:change(:unfix(parse_group(group))))
+    ["REPORT" | "AUTH" | "LIST" | "SHOW" | "FIX" | "UNFIX", ..] => fail Rejection.bad_request
     else => fail Rejection.unknown_command
   }
 }
+
+fn parse_stage(word: Str) -> Stage? {
+  if word == "all" { return none }
+  stage = Stage.from_name(word) else fail Rejection.bad_request
+  stage
+}
+
+fn parse_version(word: Str) -> Version { version.parse(word) else fail Rejection.bad_request }
 
 fn parse_group(word: Str) -> GroupId { GroupId(parse_number(word)) }
 

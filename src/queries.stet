@@ -1,7 +1,7 @@
 // What developers can read. Each answer comes from one version of the State.
 import json { Json }
 import ./examples { Example }
-import ./groups { Group }
+import ./groups { Stage }
 import ./state { GroupId, State, Variant, VariantId }
 import ./version { Version }
 
@@ -10,6 +10,8 @@ const variants_per_page = 20
 
 pub data GroupSummary is Json {
   group: Int,
+  status: Stage,
+  fix: Version?,
   reports: Int,
   error: Text,
   at: Text?,  // The first of its calls, if the stack named any.
@@ -33,26 +35,35 @@ pub data VariantDetails is Json {
 pub data Listing is Json { total_reports: Int, groups: List<GroupSummary>, next: Text? }
 pub data GroupDetails is Json { summary: GroupSummary, variants: List<VariantDetails>, next: Text? }
 
-// Lists the groups with the most reports first.
-pub fn list(state: State, cursor: Str) -> Listing {
-  ranked = state.groups.all_by(it => it.rank)
-  page = ranked.page(cursor, groups_per_page, (id, group) => summarize(state, id, group))
+// Lists the groups with the most reports first, either all of them or those at one stage.
+pub fn list(state: State, only: Stage?, cursor: Str) -> Listing {
+  page = if only is some(stage) {
+    ranked = state.groups.all_by(it => it.rank_in_stage).under(stage.name)
+    ranked.page(cursor, groups_per_page, (id, _) => summary_of(state, id))
+  } else {
+    ranked = state.groups.all_by(it => it.rank)
+    ranked.page(cursor, groups_per_page, (id, _) => summary_of(state, id))
+  }
+
   Listing { total_reports: state.reports, groups: page.items, next: page.next }
 }
 
 pub fn show(state: State, id: GroupId, cursor: Str) -> GroupDetails {
-  summary = summarize(state, id, state.group(id))
+  summary = summary_of(state, id)
   members = state.variants_of(id)
   page = members.page(cursor, variants_per_page, (key, variant) => describe(state, key, variant))
   GroupDetails { summary, variants: page.items, next: page.next }
 }
 
 // A group goes by the error and the call of its oldest variant.
-fn summarize(state: State, id: GroupId, group: Group) -> GroupSummary {
+pub fn summary_of(state: State, id: GroupId) -> GroupSummary {
+  group = state.group(id)
   oldest = state.variants_of(id).limit(1).keys().first() else panic("no group is empty")
   outline = state.outline(oldest)
   GroupSummary {
     group: Int(id),
+    status: group.status.stage(),
+    fix: group.status.fix(),
     reports: group.reports,
     error: outline.error,
     at: outline.calls.first(),

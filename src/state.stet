@@ -3,9 +3,10 @@ import server/saved_state
 import server/store
 import ./crash { Crash, Digest, Outline }
 import ./examples { Example }
-import ./groups { Group }
+import ./groups { Group, Status }
 import ./rejection { Rejection }
 import ./sightings { Sightings }
+import ./version { Version }
 
 // Both count up from 1, and are never used again.
 pub type GroupId = distinct Int
@@ -20,10 +21,13 @@ pub data Variant {
   seen: Sightings,
 }
 
-pub data GroupIndexes { rank: store.Index<Int> }
+pub data GroupIndexes { rank: store.Index<Int>, rank_in_stage: store.Index<(Text, Int)> }
 
 pub GroupIndexes is store.Indexes<GroupId, Group> {
-  fn add_keys(edit self, _id: GroupId, group: Group) { @rank.add(-group.reports) }
+  fn add_keys(edit self, _id: GroupId, group: Group) {
+    @rank.add(-group.reports)
+    @rank_in_stage.add((group.status.stage().name, -group.reports))
+  }
 }
 
 pub data VariantIndexes {
@@ -100,35 +104,58 @@ pub fn State.examples_of(self, id: VariantId) -> List<Example> {
 
 // ## Reports
 
+spec fn reports_in(table: Groups, id: GroupId) -> Int { table.row(id)?.reports else 0 }
+
 // Counts a report, and returns the group that it landed in.
 pub fn State.record(edit self, crash: Crash, now: Moment) -> GroupId {
-  seen = Sightings.one(crash.example.version, now)
-  @reports += 1
-  if @variants.find(it => it.shape, crash.shape) is some((id, known)) {
-    @variants.put(id, Variant { ..known, reports: known.reports + 1, seen: known.seen.plus(seen) })
-    @count_in_group(known.group, seen)
-    if examples.after_offer(@examples_of(id), crash.example) is some(kept) {
-      @examples.put(id, kept)
+  // **Reopening.** A fixed bug is reopened exactly when the report lands in it, and comes from a
+  // release that isn't older than the fix.
+  claim every id: GroupId {
+    if (old @groups).row(id)?.status is some(:fixed(fix)) {
+      comes_back = id == result and not crash.example.version.is_older_than(fix)
+      @groups.row(id)?.status == if comes_back { Status.reopened(fix) } else { Status.fixed(fix) }
     }
-
-    return known.group
   }
 
-  // A new variant joins the oldest one with the same signature.
-  relatives = @variants.all_with_key(it => it.signature, crash.signature).limit(1).values()
-  group = if relatives.first() is some(relative) {
-    @count_in_group(relative.group, seen)
-    relative.group
+  // **Counting.** The report adds one to the group that it landed in, and nothing to any other.
+  claim every id: GroupId {
+    reports_in(@groups, id) == reports_in(old @groups, id) + if id == result { 1 } else { 0 }
+  }
+
+  seen = Sightings.one(crash.example.version, now)
+  group = if @group_for(crash) is some(known) {
+    @count_in_group(known, seen)
+    known
   } else {
     @add_group(Group(seen))
   }
 
-  id = VariantId(@variants.size() + 1)
-  Crash { signature, shape, outline, example } = crash
-  @variants.insert(id, Variant { group, signature, shape, reports: 1, seen })
-  @outlines.insert(id, outline)
-  @examples.insert(id, [example])
+  @count_in_variant(crash, group, seen)
+  @reports += 1
   group
+}
+
+// A crash follows its variant, wherever that has been moved. A new variant joins the oldest one
+// with the same signature.
+fn State.group_for(self, crash: Crash) -> GroupId? {
+  if @variants.find(it => it.shape, crash.shape) is some((_, known)) { return known.group }
+  relatives = @variants.all_with_key(it => it.signature, crash.signature).limit(1).values()
+  relatives.first()?.group
+}
+
+fn State.count_in_variant(edit self, crash: Crash, group: GroupId, seen: Sightings) {
+  claim identical(@groups, old @groups)
+
+  Crash { signature, shape, outline, example } = crash
+  if @variants.find(it => it.shape, shape) is some((id, known)) {
+    @variants.put(id, Variant { ..known, reports: known.reports + 1, seen: known.seen.plus(seen) })
+    if examples.after_offer(@examples_of(id), example) is some(kept) { @examples.put(id, kept) }
+  } else {
+    id = VariantId(@variants.size() + 1)
+    @variants.insert(id, Variant { group, signature, shape, reports: 1, seen })
+    @outlines.insert(id, outline)
+    @examples.insert(id, [example])
+  }
 }
 
 fn State.count_in_group(edit self, id: GroupId, seen: Sightings) {
@@ -142,4 +169,14 @@ fn State.add_group(edit self, take group: Group) -> GroupId {
   id = GroupId(@groups_made)
   @groups.insert(id, group)
   id
+}
+
+// ## Fixes
+
+pub fn State.mark_fixed(edit self, id: GroupId, fix: Version) {
+  if not @groups.update(id, group => group.mark_fixed(fix)) { fail Rejection.no_such_group }
+}
+
+pub fn State.mark_open(edit self, id: GroupId) {
+  if not @groups.update(id, group => group.mark_open()) { fail Rejection.no_such_group }
 }

@@ -54,7 +54,12 @@ pub fn handle_connection(edit connection: listener.Connection, settings: Setting
       }
       :command(command) => {
         developer = signed_in else return send(edit connection, refusal(:not_signed_in))
-        commands.run(developer, command) catch reason { refusal(reason) }
+        commands.run(developer, command) catch e {
+          match e {
+            Rejection(reason) => refusal(reason)
+            error.Error(failure) => refusal_for(failure)
+          }
+        }
       }
     }
 
