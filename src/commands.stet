@@ -33,5 +33,9 @@ fn apply(edit state: State, change: Change) -> GroupId {
       state.mark_open(group)
       group
     }
+    :merge(from, into) => {
+      state.merge(from, into)
+      into
+    }
   }
 }

@@ -50,3 +50,39 @@ pub fn Group.count_report(edit self, report: Sightings) {
 pub fn Group.mark_fixed(edit self, fix: Version) { @status = :fixed(fix) }
 
 pub fn Group.mark_open(edit self) { @status = :open }
+
+// Takes in another group's reports. The two are one bug, which isn't gone until the later of their
+// fixes, and has come back if a side that wasn't marked fixed has been seen since then.
+pub fn Group.absorb(edit self, other: Group) {
+  claim @reports == old @reports + other.reports
+  claim (@status is :open) == (old @status is :open and other.status is :open)
+
+  // No fix is lost or moved earlier, which would let an old release reopen the bug.
+  claim keeps_fix(@status, old @status) and keeps_fix(@status, other.status)
+
+  // Two fixed bugs stay fixed, and a bug that's still crashing after the fix isn't hidden.
+  claim if @status.fix() is some(fix) {
+    (@status is :reopened(_)) == ((old self).is_live_in(fix) or other.is_live_in(fix))
+  }
+
+  var status = merged_fix(@status, other.status)
+  if @status is not :fixed(_) { status = status.after_sighting(@seen.newest) }
+  if other.status is not :fixed(_) { status = status.after_sighting(other.seen.newest) }
+  self = Group { reports: @reports + other.reports, seen: @seen.plus(other.seen), status }
+}
+
+fn merged_fix(a: Status, b: Status) -> Status {
+  match (a.fix(), b.fix()) {
+    (some(one), some(another)) => :fixed(version.newer(one, another))
+    (some(fix), none) | (none, some(fix)) => :fixed(fix)
+    (none, none) => :open
+  }
+}
+
+spec fn keeps_fix(merged: Status, side: Status) -> Bool {
+  if side.fix() is some(fix) { merged.fix() is some(kept) and not kept.is_older_than(fix) }
+}
+
+spec fn Group.is_live_in(self, release: Version) -> Bool {
+  @status is not :fixed(_) and not @seen.newest.is_older_than(release)
+}

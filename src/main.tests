@@ -170,7 +170,7 @@ test "a long list comes in pages" {
 }
 
 test "only a developer can run commands" {
-  command = each("LIST", "SHOW 1", "FIX 1 1.0", "UNFIX 1")
+  command = each("LIST", "SHOW 1", "FIX 1 1.0", "UNFIX 1", "MERGE 1 2")
   (greeting, reason) = each(("", "not_signed_in"), ("AUTH {token}x\n", "bad_token"))
   with_server(() => {
     expect send("ann", "AUTH {token}\n") == `{"developer":"ann"}`
@@ -281,5 +281,57 @@ test "a fix can be taken back" {
     for command in ["FIX 1 1.5", "UNFIX 1"] { _ = ask(command) }
     expect status_of(1) == "open"
     for command in ["FIX 2 1.5", "UNFIX 2"] { expect ask(command) == refused("no_such_group") }
+  })
+}
+
+test "a merged group has both groups' reports, and gets their later ones" {
+  with_server(() => {
+    for calls in ["total", "save", "save", "load"] { _ = send("app", crash(calls)) }
+    expect ask("MERGE 2 1").starts_with(`{"group":1,"status":"open","reports":3,`)
+    expect counts() == [(1, 3), (3, 1)]
+    expect listing().total_reports == 4
+
+    for calls in ["save", "std::stoi save"] { expect send("app", crash(calls)) == `{"group":1}` }
+    expect send("app", crash("print")) == `{"group":4}`
+    expect ask("SHOW 2") == refused("no_such_group")
+  })
+}
+
+test "a merge needs two groups" {
+  with_server(() => {
+    _ = send("app", crash("total"))
+    expect ask("MERGE 1 1") == refused("same_group")
+    for command in ["MERGE 1 2", "MERGE 2 1"] { expect ask(command) == refused("no_such_group") }
+    expect counts() == [(1, 1)]
+  })
+}
+
+test "a merge keeps the later fix, so a release between the two doesn't reopen the bug" {
+  merge = each("MERGE 1 2", "MERGE 2 1")
+  with_server(() => {
+    for calls in ["total", "save"] { _ = send("app", crash(calls)) }
+    for command in ["FIX 1 1.5", "FIX 2 2.0", merge] { _ = ask(command) }
+    _ = send("app", crash("total", "1.7"))
+    expect counts("LIST fixed").map(it => it.1) == [3]
+  })
+}
+
+test "a duplicate that's merged with a fixed bug reopens it only if it was seen since the fix" {
+  (version, status) = each(("1.4", "fixed 1.5"), ("1.5", "reopened 1.5"))
+  (merge, merged) = each(("MERGE 1 2", 2), ("MERGE 2 1", 1))
+  with_server(() => {
+    _ = send("app", crash("total"))
+    _ = send("app", crash("save", version))
+    for command in ["FIX 1 1.5", merge] { _ = ask(command) }
+    expect status_of(merged) == status
+  })
+}
+
+test "when two developers merge two groups into each other at once, only one succeeds" {
+  with_server(() => {
+    for calls in ["total", "save"] { _ = send("app", crash(calls)) }
+    replies = simulate(only: [], () => tasks.map(["MERGE 1 2", "MERGE 2 1"], it => ask(it, it)))
+    expect replies.count(reply => reply == refused("no_such_group")) == 1
+    expect counts().map(it => it.1) == [2]
   })
 }

@@ -20,7 +20,10 @@ pub type Command =
   | show(group: GroupId, cursor: Text)
   | change(Change)
 
-pub type Change = fix(group: GroupId, release: Version) | unfix(group: GroupId)
+pub type Change =
+  | fix(group: GroupId, release: Version)
+  | unfix(group: GroupId)
+  | merge(from: GroupId, into: GroupId)
 
 pub fn parse(line: [u8]) -> Request {
   text = line.utf8() else fail Rejection.unknown_command
@@ -34,7 +37,9 @@ pub fn parse(line: [u8]) -> Request {
     ["SHOW", group, cursor] => :command(:show(parse_group(group), cursor))
     ["FIX", group, release] => :command(:change(:fix(parse_group(group), parse_version(release))))
     ["UNFIX", group] => :command(:change(:unfix(parse_group(group))))
-    ["REPORT" | "AUTH" | "LIST" | "SHOW" | "FIX" | "UNFIX", ..] => fail Rejection.bad_request
+    ["MERGE", from, into] => :command(:change(:merge(parse_group(from), parse_group(into))))
+    ["REPORT" | "AUTH" | "LIST" | "SHOW" | "FIX" | "UNFIX" | "MERGE", ..] =>
+      fail Rejection.bad_request
     else => fail Rejection.unknown_command
   }
 }

@@ -7,5 +7,6 @@ pub type Rejection =
   | bad_token        // The token isn't any developer's.
   | not_signed_in    // The command is for developers, and the connection hasn't sent AUTH.
   | no_such_group    // There never was such a group, or it has been merged into another.
+  | same_group       // A group can't be merged into itself.
   | try_later        // The server is short of something, and nothing was saved.
   | maybe_saved      // The disk failed, and the change may or may not have been saved.

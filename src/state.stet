@@ -180,3 +180,28 @@ pub fn State.mark_fixed(edit self, id: GroupId, fix: Version) {
 pub fn State.mark_open(edit self, id: GroupId) {
   if not @groups.update(id, group => group.mark_open()) { fail Rejection.no_such_group }
 }
+
+// ## Merging and splitting
+
+// Moves all of one group's variants into another, and removes it.
+pub fn State.merge(edit self, from: GroupId, into: GroupId) {
+  // **Merging.** It leaves the total unchanged, and any two groups can be merged.
+  claim @groups.sum_change(old @groups, group => group.reports) == 0 and @reports == old @reports
+  claim succeeds == (from != into and old @groups.has(from) and old @groups.has(into))
+  claim if succeeds {
+    reports_in(@groups, into) == reports_in(old @groups, into) + reports_in(old @groups, from)
+  }
+
+  if from == into { fail Rejection.same_group }
+  var merged = @group(into)
+  merged.absorb(@group(from))
+  @groups.put(into, merged)
+  @groups.remove(from)
+  move_variants(edit @variants, @variants_of(from).keys(), into)
+}
+
+fn move_variants(edit variants: Variants, ids: [VariantId], to: GroupId) {
+  for id in ids {
+    if not variants.update(id, variant => { variant.group = to }) { panic("the variant exists") }
+  }
+}
