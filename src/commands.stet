@@ -37,5 +37,6 @@ fn apply(edit state: State, change: Change) -> GroupId {
       state.merge(from, into)
       into
     }
+    :split(group, variants) => state.split(group, variants)
   }
 }

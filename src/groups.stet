@@ -86,3 +86,17 @@ spec fn keeps_fix(merged: Status, side: Status) -> Bool {
 spec fn Group.is_live_in(self, release: Version) -> Bool {
   @status is not :fixed(_) and not @seen.newest.is_older_than(release)
 }
+
+// Returns a group for some of this one's reports. It has the same status, except that a part which
+// had no hand in reopening the bug is fixed again.
+pub fn Group.part(self, reports: Size, seen: Sightings) -> Group {
+  claim result.reports == reports and result.status.fix() == @status.fix()
+  claim (result.status is :reopened(_))
+    == (@status is :reopened(fix) and not seen.newest.is_older_than(fix))
+
+  if @status is :reopened(fix) {
+    return Group { reports, seen, status: Status.fixed(fix).after_sighting(seen.newest) }
+  }
+
+  Group { reports, seen, status: @status }
+}

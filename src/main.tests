@@ -96,6 +96,7 @@ test "a bad line closes the connection, and what follows it isn't run" {
     ("REPORT", "bad_request"),
     ("LIST broken", "bad_request"),
     ("FIX 1 soon", "bad_request"),
+    ("SPLIT 1", "bad_request"),
     ("REPORT -1", "bad_request"),
     ("REPORT 1048577", "too_large"),
     ("x".repeat(5_000), "too_large"),
@@ -170,7 +171,7 @@ test "a long list comes in pages" {
 }
 
 test "only a developer can run commands" {
-  command = each("LIST", "SHOW 1", "FIX 1 1.0", "UNFIX 1", "MERGE 1 2")
+  command = each("LIST", "SHOW 1", "FIX 1 1.0", "UNFIX 1", "MERGE 1 2", "SPLIT 1 2")
   (greeting, reason) = each(("", "not_signed_in"), ("AUTH {token}x\n", "bad_token"))
   with_server(() => {
     expect send("ann", "AUTH {token}\n") == `{"developer":"ann"}`
@@ -333,5 +334,63 @@ test "when two developers merge two groups into each other at once, only one suc
     replies = simulate(only: [], () => tasks.map(["MERGE 1 2", "MERGE 2 1"], it => ask(it, it)))
     expect replies.count(reply => reply == refused("no_such_group")) == 1
     expect counts().map(it => it.1) == [2]
+  })
+}
+
+test "a split takes a variant's reports and examples to a new group, and its later reports follow" {
+  with_server(() => {
+    for call in ["stoi", "stod", "stod", "stol"] { _ = send("app", crash("std::{call} parse")) }
+    expect ask("SPLIT 1 2 3 2").starts_with(`{"group":2,"status":"open","reports":3,`)
+    expect counts() == [(2, 3), (1, 1)]
+    expect listing().total_reports == 4
+    expect details("SHOW 2").variants.map(it => it.examples.size) == [2, 1]
+
+    expect send("app", crash("std::stod parse parse parse")) == `{"group":2}`
+    expect send("app", crash("std::stof parse")) == `{"group":1}`
+  })
+}
+
+test "a split undoes a merge" {
+  with_server(() => {
+    for calls in ["total", "save", "save"] { _ = send("app", crash(calls)) }
+    for command in ["MERGE 2 1", "SPLIT 1 2"] { _ = ask(command) }
+    expect counts() == [(3, 2), (1, 1)]
+    expect send("app", crash("std::stoi save")) == `{"group":3}`
+  })
+}
+
+test "a split that's refused changes nothing" {
+  with_server(() => {
+    for calls in ["parse", "std::stoi parse", "save"] { _ = send("app", crash(calls)) }
+    expect ask("SPLIT 1 1 2") == refused("empty_part")
+    for command in ["SPLIT 1 2 3", "SPLIT 1 9"] { expect ask(command) == refused("not_in_group") }
+    expect ask("SPLIT 9 1") == refused("no_such_group")
+    expect counts() == [(1, 2), (2, 1)]
+  })
+}
+
+test "when a reopened group is split, only the part that came back stays reopened" {
+  with_server(() => {
+    _ = send("app", crash("parse", "1.0"))
+    _ = ask("FIX 1 1.5")
+    _ = send("app", crash("std::stoi parse", "1.6"))
+    _ = ask("SPLIT 1 2")
+    expect status_of(1) == "fixed 1.5" and status_of(2) == "reopened 1.5"
+  })
+}
+
+test "reports that arrive during a merge and a split are all counted" {
+  with_server(() => {
+    for calls in ["parse", "std::stoi parse", "save"] { _ = send("app", crash(calls)) }
+    _ = simulate(
+      only: [],
+      () => tasks.all(
+        () => ask("MERGE 2 1", "merger"),
+        () => ask("SPLIT 1 2", "splitter"),
+        () => send("one", crash("save")),
+        () => send("another", crash("std::stoi parse")),
+      ),
+    )
+    expect counts() == [(1, 3), (3, 2)]
   })
 }

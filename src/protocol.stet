@@ -1,7 +1,7 @@
 // Parses the line that begins each request.
 import ./groups { Stage }
 import ./rejection { Rejection }
-import ./state { GroupId }
+import ./state { GroupId, VariantId }
 import ./version { Version }
 
 pub const max_line_size = 4_096
@@ -24,10 +24,12 @@ pub type Change =
   | fix(group: GroupId, release: Version)
   | unfix(group: GroupId)
   | merge(from: GroupId, into: GroupId)
+  | split(group: GroupId, variants: Set<VariantId>)
 
 pub fn parse(line: [u8]) -> Request {
   text = line.utf8() else fail Rejection.unknown_command
-  match text.words().list() {
+  words = text.words().list()
+  match words {
     ["REPORT", size] => :report(ReportSize.of(parse_number(size)) else fail Rejection.too_large)
     ["AUTH", token] => :sign_in(token)
     ["LIST"] => :command(:list(none, ""))
@@ -38,7 +40,9 @@ pub fn parse(line: [u8]) -> Request {
     ["FIX", group, release] => :command(:change(:fix(parse_group(group), parse_version(release))))
     ["UNFIX", group] => :command(:change(:unfix(parse_group(group))))
     ["MERGE", from, into] => :command(:change(:merge(parse_group(from), parse_group(into))))
-    ["REPORT" | "AUTH" | "LIST" | "SHOW" | "FIX" | "UNFIX" | "MERGE", ..] =>
+    ["SPLIT", group, _, ..] =>
+      :command(:change(:split(parse_group(group), parse_variants(words[2..]))))
+    ["REPORT" | "AUTH" | "LIST" | "SHOW" | "FIX" | "UNFIX" | "MERGE" | "SPLIT", ..] =>
       fail Rejection.bad_request
     else => fail Rejection.unknown_command
   }
@@ -53,5 +57,9 @@ fn parse_stage(word: Str) -> Stage? {
 fn parse_version(word: Str) -> Version { version.parse(word) else fail Rejection.bad_request }
 
 fn parse_group(word: Str) -> GroupId { GroupId(parse_number(word)) }
+
+fn parse_variants(words: [Str]) -> Set<VariantId> {
+  Set.of(words.map(word => VariantId(parse_number(word))))
+}
 
 fn parse_number(word: Str) -> Int { word.parse_digits(10) else fail Rejection.bad_request }

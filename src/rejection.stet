@@ -8,5 +8,7 @@ pub type Rejection =
   | not_signed_in    // The command is for developers, and the connection hasn't sent AUTH.
   | no_such_group    // There never was such a group, or it has been merged into another.
   | same_group       // A group can't be merged into itself.
+  | not_in_group     // A variant to be split off isn't in that group.
+  | empty_part       // A split has to leave a variant on each side.
   | try_later        // The server is short of something, and nothing was saved.
   | maybe_saved      // The disk failed, and the change may or may not have been saved.

@@ -200,6 +200,36 @@ pub fn State.merge(edit self, from: GroupId, into: GroupId) {
   move_variants(edit @variants, @variants_of(from).keys(), into)
 }
 
+// Moves some of a group's variants into a new group, which it returns.
+pub fn State.split(edit self, id: GroupId, chosen: Set<VariantId>) -> GroupId {
+  // **Splitting.** It leaves the total unchanged, and the two groups share what the one had.
+  claim @groups.sum_change(old @groups, group => group.reports) == 0 and @reports == old @reports
+  claim if succeeds {
+    reports_in(@groups, id) + reports_in(@groups, result) == reports_in(old @groups, id)
+  }
+
+  whole = @group(id)
+  var leaving = List<Variant>(), staying = List<Variant>()
+  for row in @variants_of(id) {
+    if chosen.has(row.key()) { leaving.push(row.value()) } else { staying.push(row.value()) }
+  }
+
+  if leaving.size != chosen.size { fail Rejection.not_in_group }
+  leaving_seen = sightings_of(leaving) else fail Rejection.empty_part
+  staying_seen = sightings_of(staying) else fail Rejection.empty_part
+  moved = leaving.sum(variant => variant.reports)
+  @groups.put(id, whole.part(whole.reports - moved, staying_seen))
+  new_id = @add_group(whole.part(moved, leaving_seen))
+  move_variants(edit @variants, chosen.keys(), new_id)
+  new_id
+}
+
+fn sightings_of(variants: [Variant]) -> Sightings? {
+  var seen = (try variants.first()).seen
+  for variant in variants[1..] { seen = seen.plus(variant.seen) }
+  seen
+}
+
 fn move_variants(edit variants: Variants, ids: [VariantId], to: GroupId) {
   for id in ids {
     if not variants.update(id, variant => { variant.group = to }) { panic("the variant exists") }
