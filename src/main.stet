@@ -1,4 +1,4 @@
-// TOKENS=NAME:TOKEN,... crashd --listen HOST:PORT [--data DIR] [--library TEXT]...
+// TOKENS=NAME:TOKEN,... crashd --listen HOST:PORT [--data DIR] [--library TEXT]... [--quota N]
 //
 // Collects crash reports, and sorts them into bugs. README.md describes the protocol.
 import cli
@@ -7,15 +7,19 @@ import system
 import tasks
 import server/config
 import server/listener
+import server/rate
 import server/saved_state
 import ./libraries { Libraries, Marker }
 import ./state { database }
 import ./talk
 
+type Quota = Int where 1 <= it <= 1_000_000_000
+
 data Options is cli.Cli {
   listen: net.Address,    // where applications and developers connect
   data: cli.File?,        // the folder that holds the groups (data by default)
   library: List<Marker>,  // how a library's functions begin, or a part of its files' paths
+  quota: Quota = 1_000,   // how many new variants one address may report in an hour
 }
 
 fn run_listener(address: net.Address, settings: talk.Settings) {
@@ -38,6 +42,7 @@ fn main() {
   settings = talk.Settings {
     tokens: config.tokens_from_env("TOKENS"),
     libraries: Libraries { extra: options.library },
+    new_variants: rate.Rate { name: "new variants", n: options.quota, per: 1h },
   }
 
   data: Path = options.data?.path() else "data"

@@ -1,7 +1,9 @@
 // These tests run the real main on a simulated network, disk and clock.
 import json
 import tasks
-import server/scenarios { close, power_loss, set_disk_fault, start, write_bytes, write_bytes_until }
+import server/scenarios {
+  close, power_loss, set_disk_fault, start, wait, write_bytes, write_bytes_until,
+}
 import ./queries { GroupDetails, Listing }
 
 with scenarios
@@ -393,4 +395,20 @@ test "reports that arrive during a merge and a split are all counted" {
     )
     expect counts() == [(1, 3), (3, 2)]
   })
+}
+
+test "one address can add only so many new crashes in an hour, but known ones are still counted" {
+  scenarios.run(
+    main,
+    settings: ["TOKENS=ann:{token}", "--listen", "127.0.0.1:8090", "--quota", "2"],
+    () => {
+      for calls in ["total", "total", "save"] { _ = send("app", crash(calls)) }
+      expect send("another", crash("load")) == refused("over_quota")
+      expect send("another", crash("total")) == `{"group":1}`
+
+      wait(61m)
+      expect send("later", crash("load")) == `{"group":3}`
+      expect counts() == [(1, 3), (2, 1), (3, 1)]
+    },
+  )
 }

@@ -10,5 +10,6 @@ pub type Rejection =
   | same_group       // A group can't be merged into itself.
   | not_in_group     // A variant to be split off isn't in that group.
   | empty_part       // A split has to leave a variant on each side.
+  | over_quota       // The sender's address has reported too many new crashes in the last hour.
   | try_later        // The server is short of something, and nothing was saved.
   | maybe_saved      // The disk failed, and the change may or may not have been saved.

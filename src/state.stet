@@ -94,6 +94,10 @@ pub fn State.variants_of(
   @variants.all_with_key(it => it.group, id)
 }
 
+pub fn State.has_variant(self, crash: Crash) -> Bool {
+  @variants.count_by(it => it.shape, crash.shape) > 0
+}
+
 pub fn State.outline(self, id: VariantId) -> Outline {
   @outlines.get(id) else panic("every variant has an outline")
 }

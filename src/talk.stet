@@ -5,6 +5,7 @@ import json
 import net
 import server/config
 import server/listener
+import server/rate
 import server/rules
 import ./access { Developer }
 import ./commands
@@ -16,7 +17,7 @@ import ./report { Report }
 import ./state { database }
 
 // What the operator chose.
-pub data Settings { tokens: config.Tokens, libraries: Libraries }
+pub data Settings { tokens: config.Tokens, libraries: Libraries, new_variants: rate.Rate }
 
 pub const options: listener.Options = listener.Options {
   idle_timeout: 5m,
@@ -40,7 +41,7 @@ pub fn handle_connection(edit connection: listener.Connection, settings: Setting
     reply = match request {
       :report(size) => {
         body = connection.read_exact(size)
-        receive_report(body, settings) catch e { refusal_for(e) }
+        receive_report(body, connection.source(), settings) catch e { refusal_for(e) }
       }
       :sign_in(token) => {
         developer = access.sign_in(connection.socket, token, settings.tokens) catch reason {
@@ -77,12 +78,19 @@ pub fn send_goodbye(socket: net.Conn, reason: listener.EndReason) {
 
 fn send(edit connection: listener.Connection, reply: Str) { connection.send("{reply}\n") }
 
-fn receive_report(body: [u8], settings: Settings) -> Text {
+fn receive_report(body: [u8], source: u64, settings: Settings) -> Text {
   report = json.decode<Report>(body) catch e {
     return json.object().put("refused", Rejection.bad_report.name).put("why", "{e}").finish()
   }
 
   crash = Crash.of(report, settings.libraries)
+
+  // Only a new variant takes up more room, so a storm of known crashes is never turned away.
+  if not database.state().has_variant(crash)
+      and not rate.spend(settings.new_variants, "{source}", 1) {
+    return refusal(:over_quota)
+  }
+
   group = database.change(rules.no_caller(), (state, tx) => state.record(crash, tx.now))
   json.object().put("group", Int(group)).finish()
 }
