@@ -1,0 +1,166 @@
+// Compares the State with a model that keeps every report, and works everything out from those.
+import ./libraries { Libraries }
+import ./report { Frame, Report }
+import ./version
+
+// These are few, so that steps often meet.
+type Site = total | save | load
+type Cause = own_code | stoi | stod
+type Release = Int where 8 <= it <= 11
+type Id = Int where 1 <= it <= 5
+type Depth = Int where 1 <= it <= 3
+
+type Step =
+  | report(site: Site, cause: Cause, release: Release, depth: Depth)
+  | fix(group: Id, release: Release)
+  | unfix(group: Id)
+  | merge(from: Id, into: Id)
+  | split(group: Id, variant: Id)
+
+fn version_of(release: Int) -> Version { version.parse("1.{release}") else panic("it's a version") }
+
+fn crash_of(site: Site, cause: Cause, release: Int, depth: Depth) -> Crash {
+  var stack = List.filled(depth, Frame { function: site.name, line: release })
+  if cause is not :own_code { stack.insert(0, Frame { function: "std::{cause.name}" }) }
+  Crash.of(Report { error: "E", version: version_of(release), stack }, Libraries {})
+}
+
+// Returns the group that a report landed in or a split made, 0 for the rest, or none if refused.
+fn State.take_step(edit self, step: Step) -> Int? {
+  {
+    match step {
+      :report(site, cause, release, depth) => {
+        return Int(@record(crash_of(site, cause, release, depth), Moment.epoch()))
+      }
+      :split(group, variant) => return Int(@split(GroupId(group), Set.of([VariantId(variant)])))
+      :fix(group, release) => @mark_fixed(GroupId(group), version_of(release))
+      :unfix(group) => @mark_open(GroupId(group))
+      :merge(from, into) => @merge(GroupId(from), GroupId(into))
+    }
+  } catch _ {
+    return none
+  }
+
+  0
+}
+
+data Received { kind: (Site, Cause), release: Int, group: Int }
+data Bug { fix: Int? = none, is_back: Bool = false }
+
+type Model {
+  received: List<Received> = [],
+  kinds: List<(Site, Cause)> = [],  // Variant n is at n - 1.
+  bugs: Map<Int, Bug> = Map(),
+  bugs_made: Int = 0,
+}
+
+fn Model.add_bug(edit self, bug: Bug) -> Int {
+  @bugs_made += 1
+  @bugs[@bugs_made] = bug
+  @bugs_made
+}
+
+fn Model.was_seen_since(self, group: Int, fix: Int?) -> Bool {
+  fix is some(first) and @received.any(it => it.group == group and it.release >= first)
+}
+
+fn Model.take_step(edit self, step: Step) -> Int? {
+  match step {
+    :report(site, cause, release, _) => {
+      same = @received.first_where(it => it.kind == (site, cause))?.group
+      similar = @received.first_where(it => it.kind.0 == site)?.group
+      group = same else similar else @add_bug(Bug {})
+      @received.push(Received { kind: (site, cause), release, group })
+      @kinds.push_unique((site, cause))
+      edit bug = try @bugs.get(group)
+      if bug.fix is some(fix) and release >= fix { bug.is_back = true }
+      return group
+    }
+    :fix(group, release) => {
+      if not @bugs.has(group) { return none }
+      @bugs[group] = Bug { fix: release }
+    }
+    :unfix(group) => {
+      if not @bugs.has(group) { return none }
+      @bugs[group] = Bug {}
+    }
+    :merge(from, into) => {
+      if from == into { return none }
+      sides = [(from, copy try @bugs.get(from)), (into, copy try @bugs.get(into))]
+      fix = sides.filter_map(((_, bug)) => bug.fix).max()
+      is_back =
+        sides.any(((id, bug)) => (bug.fix is none or bug.is_back) and @was_seen_since(id, fix))
+      @bugs[into] = Bug { fix, is_back }
+      _ = @bugs.swap_remove(from)
+      for edit it in @received {
+        if it.group == from { it.group = into }
+      }
+    }
+    :split(group, variant) => {
+      kind = try @kinds.get(variant - 1)
+      members = @received.filter(it => it.group == group)
+      if members.all(it => it.kind == kind) or members.all(it => it.kind != kind) { return none }
+      bug = copy try @bugs.get(group)
+      new_group = @add_bug(bug)
+      for edit it in @received {
+        if it.kind == kind { it.group = new_group }
+      }
+
+      for id in [group, new_group] {
+        @bugs[id] = Bug { ..bug, is_back: bug.is_back and @was_seen_since(id, bug.fix) }
+      }
+
+      return new_group
+    }
+  }
+
+  0
+}
+
+fn rules_allow(before: State, after: State) -> Bool {
+  var tx = saved_state.fake_tx("", Moment.epoch())
+  saved_state.run_rules(before, after, edit tx)
+  tx.broken_rule is none
+}
+
+fn expect_agreement(state: State, model: Model) {
+  expect state.reports == model.received.size and state.groups.size() == model.bugs.size
+  for id, bug in model.bugs {
+    group = state.groups.get(GroupId(id)) else panic("a group is missing")
+    releases = model.received.filter(it => it.group == id).map(it => it.release)
+    expect group.reports == releases.size
+    expect group.seen.oldest == releases.min().map(release => version_of(release))
+    expect group.seen.newest == releases.max().map(release => version_of(release))
+    expect group.status.fix() == bug.fix.map(release => version_of(release))
+    expect (group.status is :reopened(_)) == bug.is_back
+  }
+}
+
+test "the State agrees with a list of every report" (steps: List<Step>) {
+  // These give the other steps some groups to work on.
+  opening: List<Step> = [
+    :report(:total, :own_code, 8, 1),
+    :report(:total, :stoi, 10, 1),
+    :report(:save, :own_code, 9, 1),
+  ]
+  var state = State {}, model = Model {}
+  for step in opening + steps {
+    before = copy state
+    expect state.take_step(step) == model.take_step(step)
+    expect rules_allow(before, state)
+    expect_agreement(state, model)
+  }
+}
+
+test "the rules refuse a change that makes the counts disagree" {
+  var before = State {}
+  for site in Site.all {
+    _ = before.record(crash_of(site, :own_code, 8, 1), Moment.epoch())
+  }
+
+  var miscounted = copy before, misplaced = copy before
+  miscounted.reports += 1
+  move_variants(edit misplaced.variants, [VariantId(1)], GroupId(2))
+  expect not rules_allow(before, miscounted)
+  expect not rules_allow(before, misplaced)
+}
