@@ -2,7 +2,7 @@
 import json
 import tasks
 import server/scenarios {
-  close, power_loss, set_disk_fault, start, wait, write_bytes, write_bytes_until,
+  close, power_loss, send_sigterm, set_disk_fault, start, wait, write_bytes, write_bytes_until,
 }
 import ./queries { GroupDetails, Listing }
 
@@ -411,4 +411,51 @@ test "one address can add only so many new crashes in an hour, but known ones ar
       expect counts() == [(1, 3), (2, 1), (3, 1)]
     },
   )
+}
+
+// These run many times, each with a different fault inside `simulate`: a crash, a power loss, a
+// full disk or a failed sync, at each write and sync in turn.
+test "whatever fails, a confirmed report is counted once, and reopens its bug" {
+  with_server(() => {
+    _ = send("app", crash("total"))
+    _ = ask("FIX 1 1.5")
+    reply = simulate(() => send("app", crash("total", "1.6")))
+
+    was_saved = counts() == [(1, 2)] and status_of(1) == "reopened 1.5"
+    was_dropped = counts() == [(1, 1)] and status_of(1) == "fixed 1.5"
+    expect was_saved or was_dropped
+    if reply == `{"group":1}` { expect was_saved }
+    if reply == refused("try_later") { expect was_dropped }
+  })
+}
+
+test "whatever fails, a merge or a split happens whole or not at all" {
+  (command, expected) = each(("MERGE 2 1", "[(1, 3)]"), ("SPLIT 1 2", "[(1, 1), (2, 1), (3, 1)]"))
+  with_server(() => {
+    for calls in ["parse", "std::stoi parse", "save"] { _ = send("app", crash(calls)) }
+    reply = simulate(() => ask(command))
+
+    was_dropped = counts() == [(1, 2), (2, 1)]
+    expect "{counts()}" == expected or (was_dropped and not reply.starts_with(`{"group"`))
+    expect listing().total_reports == 3
+  })
+}
+
+test "a shutdown answers a report that's being saved, and drops one that's half sent" {
+  with_server(() => {
+    expect send("slow", crash("save")[..20]) == ""
+    set_disk_fault(:slow(1s))
+    (reply, _) = tasks.all(
+      () => send("app", crash("total")),
+      () => {
+        wait(100ms)
+        send_sigterm()
+      },
+    )
+    expect reply == `{"group":1}`
+
+    set_disk_fault(:ok)
+    start([])
+    expect counts() == [(1, 1)]
+  })
 }
