@@ -92,6 +92,16 @@ test "a bad report is refused with a reason, and the connection carries on" {
   })
 }
 
+test "a large report is grouped or refused as a small one is" {
+  with_server(() => {
+    for depth in [1, 2_000] {
+      expect send("app", crash("walk ".repeat(depth))) == `{"group":1}`
+    }
+
+    expect send("app", crash("walk ".repeat(2_000), "latest")).contains("must be a version")
+  })
+}
+
 test "a bad line closes the connection, and what follows it isn't run" {
   (line, reason) = each(
     ("HELLO", "unknown_command"),

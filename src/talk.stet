@@ -1,5 +1,6 @@
 // Handles one connection. Each request gets one line of JSON, and a write gets it only once it's
 // safely on disk.
+import cores
 import error
 import json
 import net
@@ -15,6 +16,8 @@ import ./protocol
 import ./rejection { Rejection }
 import ./report { Report }
 import ./state { database }
+
+const max_quick_report_size = 16 << 10
 
 // What the operator chose.
 pub data Settings { tokens: config.Tokens, libraries: Libraries, new_variants: rate.Rate }
@@ -79,11 +82,11 @@ pub fn send_goodbye(socket: net.Conn, reason: listener.EndReason) {
 fn send(edit connection: listener.Connection, reply: Str) { connection.send("{reply}\n") }
 
 fn receive_report(body: [u8], source: u64, settings: Settings) -> Text {
-  report = json.decode<Report>(body) catch e {
+  decoded = decode_crash(body, settings.libraries) catch e {
     return json.object().put("refused", Rejection.bad_report.name).put("why", "{e}").finish()
   }
 
-  crash = Crash.of(report, settings.libraries)
+  crash = decoded else return refusal(:try_later)
 
   // Only a new variant takes up more room, so a storm of known crashes is never turned away.
   if not database.state().has_variant(crash)
@@ -93,6 +96,13 @@ fn receive_report(body: [u8], source: u64, settings: Settings) -> Text {
 
   group = database.change(rules.no_caller(), (state, tx) => state.record(crash, tx.now))
   json.object().put("group", Int(group)).finish()
+}
+
+// A large report takes tens of milliseconds, so it's read on another thread. Returns none if that
+// was canceled.
+fn decode_crash(body: [u8], libraries: Libraries) -> Crash? {
+  if body.size <= max_quick_report_size { return Crash.of(json.decode<Report>(body), libraries) }
+  cores.compute(() => Crash.of(json.decode<Report>(body), libraries))
 }
 
 fn refusal(reason: Rejection) -> Text { json.object().put("refused", reason.name).finish() }
