@@ -11,7 +11,9 @@ pub fn run(developer: Developer, command: Command) -> Text {
     :list(stage, cursor) => json.encode(queries.list(database.state(), stage, cursor))
     :show(group, cursor) => json.encode(queries.show(database.state(), group, cursor))
     :change(change) => {
-      summary = database.change(rules.no_caller(), (state, _) => {
+      summary = database.change(rules.no_caller(), (state, tx) => {
+        // A flood of new crashes mustn't stop developers from marking the known ones.
+        if change is :fix(_, _) { tx.allow_when_full() }
         group = apply(edit state, change)
         queries.summary_of(state, group)
       })

@@ -19,6 +19,9 @@ import ./state { database }
 
 const max_quick_report_size = 16 << 10
 
+// While the store is full, a storm of reports would otherwise flood the log.
+const failure_lines = rate.Rate { name: "failed saves", n: 10, per: 1m }
+
 // What the operator chose.
 pub data Settings { tokens: config.Tokens, libraries: Libraries, new_variants: rate.Rate }
 
@@ -108,6 +111,6 @@ fn decode_crash(body: [u8], libraries: Libraries) -> Crash? {
 fn refusal(reason: Rejection) -> Text { json.object().put("refused", reason.name).finish() }
 
 fn refusal_for(failure: error.Error) -> Text {
-  Log.line("can't save a change: {failure}")
+  if rate.spend(failure_lines, "", 1) { Log.line("can't save a change: {failure}") }
   refusal(if failure.had_no_effect() { :try_later } else { :maybe_saved })
 }

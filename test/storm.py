@@ -1,5 +1,6 @@
 #!/usr/bin/env python3
-# Runs the built server on real sockets: a storm of reports, the largest requests, and a kill.
+# Runs the built server on real sockets: a storm of reports, the largest requests, a kill and
+# a full store.
 import json, os, random, socket, subprocess
 from concurrent.futures import ThreadPoolExecutor
 
@@ -8,10 +9,10 @@ TOKEN = "a-token-that-is-only-for-tests"
 MAX_REPORT = 1 << 20
 
 
-def start_server():
+def start_server(**settings):
     server = subprocess.Popen(
-        [os.environ["PROGRAM"], "--listen", f"127.0.0.1:{PORT}"],
-        env={**os.environ, "TOKENS": f"ann:{TOKEN}"},
+        [os.environ["PROGRAM"], "--listen", f"127.0.0.1:{PORT}", "--quota", "100000"],
+        env={**os.environ, "TOKENS": f"ann:{TOKEN}", **settings},
         stdout=subprocess.PIPE,
     )
     assert server.stdout.readline().startswith(b"listening"), "the server didn't start"
@@ -27,10 +28,13 @@ class Client:
         self.socket.sendall(line.encode() + b"\n" + body)
         return json.loads(self.replies.readline())
 
-    def report(self, error, version, stack, size=0):
+    def send_report(self, error, version, stack, size=0):
         report = {"error": error, "version": version, "stack": stack}
         body = json.dumps(report, separators=(",", ":")).encode().ljust(size)
-        return self.ask(f"REPORT {len(body)}", body)["group"]
+        return self.ask(f"REPORT {len(body)}", body)
+
+    def report(self, *parts):
+        return self.send_report(*parts)["group"]
 
 
 def developer():
@@ -77,6 +81,18 @@ def check_largest_reports():
     assert client.ask(f"REPORT {MAX_REPORT + 1}") == {"refused": "too_large"}
 
 
+def check_full_store():
+    client = Client()
+    for i in range(20_000):
+        stack = [{"function": f"f{i}_{depth}".ljust(300, "x")} for depth in range(50)]
+        reply = client.send_report("E", "1", stack)
+        if "refused" in reply:
+            break
+    assert reply == {"refused": "try_later"}, reply
+    client.report("IndexError", "1.4", noisy_stack(0, random.Random(0)))
+    assert developer().ask("FIX 2 1.5")["status"] == "fixed"
+
+
 server = start_server()
 try:
     check_storm()
@@ -87,8 +103,9 @@ try:
 
     server.kill()
     server.wait()
-    server = start_server()
+    server = start_server(STET_MEMORY="64M")
     assert developer().ask("LIST") == before
+    check_full_store()
 
     server.terminate()
     assert server.wait(20) == 0, "the server didn't stop cleanly"
