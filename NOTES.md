@@ -12,3 +12,27 @@
 3. Merging and splitting groups leaves the total count of reports unchanged.
 4. A report that the server confirmed is counted once, in one group, even after a crash or a power failure.
 5. Nobody but a developer reads the crashes, or merges, splits or fixes a group.
+
+## Other rules
+**Grouping**
+- A call is its function's name and its file's name, without the folder. So stacks need their symbols or source maps applied before they're sent, and a renamed function or file makes a new group.
+- A frame with no function's name is ignored. Reports with no names at all are grouped by their error alone.
+- If every named frame is a library's, those frames are used.
+- If the error names a stack overflow, the calls are compared as a set, since the stack may run out anywhere in a cycle. For any other error, crashes in different functions of a cycle are different bugs.
+- A new variant joins the group of the oldest variant with the same error and calls.
+- A developer's split overrides rule 1: it can part crashes that failed in different library calls, or recursed through different functions. It can't part those that differ only in lines, addresses or how often a cycle repeats.
+- Changing `--library` doesn't regroup old reports, so a known bug may then start a new group.
+
+**Releases and fixes**
+- Versions compare by their numbers, so 1.2 is 1.2.0. A prerelease comes before its release, rc9 before rc10, and what follows a `+` is ignored. A report with any other form of version, or one over 128 bytes, is refused.
+- Only reports that arrive after a FIX can reopen the bug, unless it's later merged while it isn't fixed.
+- Both parts of a split keep the group's fix, even if one got it by a merge. Of a reopened group, a part that hasn't been seen since the fix is fixed again.
+
+**Counts and examples**
+- Reports have no ids, so one that's sent again after `maybe_saved` or a lost reply may be counted twice.
+- A variant keeps its first three examples. After that, one from a newer release than any of them replaces the second or the third. An example has its innermost 50 frames, and 200 bytes of each field.
+- SHOW gives 50 of a variant's calls and 300 bytes of each, though all of the stack is compared.
+- A merged group's id is gone, and no id is used again.
+- A group whose count changes while a list is being paged may be on two pages or on none.
+- Nothing is ever deleted. When memory is short, a report that needs more room gets `try_later`, while other reports are still counted and FIX still works.
+- A connection is closed after five idle minutes, or sooner if the server is full and it isn't a developer's. A request has a minute to arrive.

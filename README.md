@@ -1,2 +1,64 @@
 # Crash Report Grouper
-A TCP server that sorts crash reports into distinct bugs. SPEC.md says what it's for.
+A TCP server that sorts crash reports into distinct bugs. It ignores addresses, line numbers, library frames and recursion, and keeps a few examples of each bug. Developers list the groups, merge or split them, mark them fixed, and see which have come back.
+
+## Running it
+Build it with `stet build`, and start it in bash:
+
+    secret=$(head -c 16 /dev/urandom | base64)
+    TOKENS="ann:$secret" tmp/main --listen 127.0.0.1:9000 &
+
+`TOKENS` has a `name:token` pair for each developer, with commas between. The connection isn't encrypted, so put a TLS proxy in front of a public port. The other options are:
+
+- `--data DIR`: where the groups are saved (`data` by default).
+- `--library TEXT`: a frame is a library's if its function begins with this or its file's path contains it. It can be repeated, and adds to the lists in src/libraries.stet.
+- `--quota N`: how many new variants one address may report in an hour (1,000 by default). Known ones aren't limited.
+
+Then, once it's listening, in the same shell:
+
+    exec 3<> /dev/tcp/127.0.0.1/9000
+    ask() { printf '%s\n' "$@" >&3; head -n 1 <&3; }
+    report() { ask "REPORT $(printf %s "$1" | wc -c)" "$1"; }
+
+    report '{"error":"KeyError","version":"1.4","stack":[{"function":"total","line":12}]}'
+    ask "AUTH $secret"
+    ask "FIX 1 1.5"
+    report '{"error":"KeyError","version":"1.6","stack":[{"function":"total","line":40}]}'
+    ask "LIST reopened"
+
+The last reply is like this, on one line:
+
+    {"total_reports":2,"groups":[{"group":1,"status":"reopened","fix":"1.5","reports":2,"error":"KeyError",
+    "at":"total","variants":1,"oldest":"1.4","newest":"1.6","last_seen":"2027-01-06T09:00:00.123Z"}]}
+
+## The protocol
+A request is a line of words, of up to 4,096 bytes, and its reply is one line of JSON. A write is answered once it's on disk. Blank lines are skipped.
+
+| Request | What it does |
+|-|-|
+| `REPORT size`, and then that many bytes | Counts a report, and replies with its group. Anyone may send it |
+| `AUTH token` | Signs a developer in, which the requests below need |
+| `LIST [all\|open\|fixed\|reopened [cursor]]` | Lists 100 groups, with the most reports first |
+| `SHOW group [cursor]` | Shows a group and 20 of its variants, with their examples |
+| `FIX group version` | Marks it fixed. The version is the first release that has the fix |
+| `UNFIX group` | Makes it open again, and forgets the fix |
+| `MERGE from into` | Moves all of one group into another |
+| `SPLIT group variant…` | Moves those variants to a new group |
+
+A reply with a `next` has more pages, and that's the cursor. The last four reply with the group that they changed or made. A refusal is like `{"refused":"no_such_group"}`, and src/rejection.stet explains each word. The server closes the connection after a line that it can't parse, a bad token, or a command before `AUTH`.
+
+**A report** is up to 1 MiB of JSON. `error` is the error's type, without its message, in up to 1,024 bytes. `version` is like `1.4.2` or `v2.0-rc1+linux`. `stack` lists the frames, innermost first, and each may have a `function`, a `file`, a `line`, an `address` as text, and `library`, which overrides the server's guess at whether it's a library's code.
+
+**A group** starts as the reports that have the same error and the same calls of the application's own. Where a function recursed, one of its calls is kept, and those in between are dropped. **A variant** is a part of a group: the reports that also failed in the same library call, and recursed through the same functions. A split moves whole variants, with their counts and examples, and their later reports follow them.
+
+## What's proved
+- A report reopens a fixed group exactly when it lands in that group and its release isn't older than the fix. No merge or split leaves a group reopened whose newest release is older than its fix, and a merge never loses a fix or moves it earlier.
+- Merging and splitting leave the total count unchanged. A report adds one to its own group and nothing to any other, and after every change the groups' counts add up to the reports received.
+- Collapsing gives the same calls however many more times a cycle repeats, keeps the call that crashed, and leaves a stack with no recursion as it is. A frame's `line` and `address` have no effect on its name.
+- The order of releases is consistent. That it's the right order, with 1.9 before 1.10, is only tested.
+- A variant keeps one to three examples, always including its first.
+- Signing in succeeds only if the token check accepted the token. The compiler checks that running a command takes that sign-in.
+
+The proofs take the store library's word for how its tables work. That each group's count is the sum of its variants' is checked on every change, and nothing is saved if it isn't.
+
+## What's only tested
+Which group a report lands in is only tested as a whole, on examples and on generated stacks. That includes spotting library frames, stripping numbers from names, and stack overflows. Merges, splits and fixes are also compared with a model that keeps every report. The protocol, races, the quota, and that confirmed writes survive crashes and power failures are tested in simulation. test/storm.py runs the built server with 50 senders, the largest reports and a full store.
