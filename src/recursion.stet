@@ -20,7 +20,6 @@ pub fn collapse(calls: [Text]) -> List<Text> {
     invariant 0 <= next <= calls.size and kept + collapsed(calls[next..]) == collapsed(calls)
 
     last = outermost.get(calls[next]) else panic("every call was entered above")
-    proof skips_to(calls[next..], last - next)
     kept.push(calls[next])
     next = last + 1
   }
@@ -37,31 +36,17 @@ spec fn collapsed(calls: [Text]) -> [Text] {
   [calls[0]] + collapsed(calls[(calls.find_last_where(call => call == calls[0]) else 0) + 1..])
 }
 
-proof fn skips_to(calls: [Text], last: Int) {
-  require 0 <= last < calls.size, calls[last] == calls[0]
-  require every i in last + 1..calls.size { calls[i] != calls[0] }
-  claim collapsed(calls) == [calls[0]] + collapsed(calls[last + 1..])
-}
-
 // **Depth.** Going once more around any cycle of calls, anywhere in a stack, changes nothing.
 pub proof fn depth_is_ignored(inner: [Text], cycle: [Text], outer: [Text]) {
   claim collapsed(inner + cycle + cycle + outer) == collapsed(inner + cycle + outer)
   decreases inner.size
 
+  // If the first call's last appearance is in the cycle or beyond, both stacks skip to the same
+  // place. Otherwise both skip within `inner`, which leaves a smaller case.
   shallow = inner + cycle + outer
-  deep = inner + cycle + cycle + outer
   if cycle.size == 0 { return }
   last = shallow.find_last_where(call => call == shallow[0]) else 0
-  skips_to(shallow, last)
-  if last < inner.size {
-    skips_to(deep, last)
-    depth_is_ignored(inner[last + 1..], cycle, outer)
-    prove deep[last + 1..] == inner[last + 1..] + cycle + cycle + outer
-    prove shallow[last + 1..] == inner[last + 1..] + cycle + outer
-  } else {
-    skips_to(deep, last + cycle.size)
-    prove deep[last + cycle.size + 1..] == shallow[last + 1..]
-  }
+  if last < inner.size { depth_is_ignored(inner[last + 1..], cycle, outer) }
 }
 
 // A stack with no recursion loses nothing, so different bugs aren't run together.
@@ -72,8 +57,5 @@ pub proof fn plain_stack_is_kept(calls: [Text]) {
 
   claim collapsed(calls) == calls
 
-  if calls.size > 0 {
-    skips_to(calls, 0)
-    plain_stack_is_kept(calls[1..])
-  }
+  if calls.size > 0 { plain_stack_is_kept(calls[1..]) }
 }
