@@ -51,11 +51,11 @@ A reply with a `next` has more pages, and that's the cursor. The last four reply
 **A group** starts as the reports that have the same error and the same calls of the application's own. Where a function recursed, one of its calls is kept, and those in between are dropped. **A variant** is a part of a group: the reports that also failed in the same library call, and recursed through the same functions. A split moves whole variants, with their counts and examples, and their later reports follow them.
 
 ## What's proved
-- A report reopens a fixed group exactly when it lands in that group and its release isn't older than the fix. No merge or split leaves a group reopened whose newest release is older than its fix, and a merge never loses a fix or moves it earlier.
+- A report reopens a fixed group exactly when it lands in that group and its release isn't older than the fix. No change leaves a group reopened whose `newest` release is older than its fix, and a merge never loses a fix or moves it earlier. Working out `newest` for the parts of a split is only tested.
 - Merging and splitting leave the total count unchanged. A report adds one to its own group and nothing to any other, and after every change the groups' counts add up to the reports received.
 - Collapsing gives the same calls however many more times a cycle repeats, keeps the call that crashed, and leaves a stack with no recursion as it is. A frame's `line` and `address` have no effect on its name.
 - The order of releases is consistent. That it's the right order, with 1.9 before 1.10, is only tested.
-- A variant keeps one to three examples, always including its first.
+- Choosing examples leaves one to three, and never drops the first.
 - Signing in succeeds only if the token check accepted the token. The compiler checks that running a command takes that sign-in.
 
 The proofs take the store library's word for how its tables work. That each group's count is the sum of its variants' is checked on every change, and nothing is saved if it isn't.

@@ -79,7 +79,7 @@ fn merged_fix(a: Status, b: Status) -> Status {
   }
 }
 
-spec fn keeps_fix(merged: Status, side: Status) -> Bool {
+pub spec fn keeps_fix(merged: Status, side: Status) -> Bool {
   if side.fix() is some(fix) { merged.fix() is some(kept) and not kept.is_older_than(fix) }
 }
 

@@ -196,6 +196,13 @@ pub fn State.merge(edit self, from: GroupId, into: GroupId) {
     reports_in(@groups, into) == reports_in(old @groups, into) + reports_in(old @groups, from)
   }
 
+  // The group that's saved has a fix no earlier than either side's.
+  claim if succeeds and @groups.row(into) is some(saved) {
+    every id in [from, into] {
+      if (old @groups).row(id) is some(side) { groups.keeps_fix(saved.status, side.status) }
+    }
+  }
+
   if from == into { fail Rejection.same_group }
   var merged = @group(into)
   merged.absorb(@group(from))
