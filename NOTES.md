@@ -1,11 +1,5 @@
 # Notes
 
-## Open questions about the spec
-- **Does a report from the very release that has the fix reopen the bug?** The spec says that a "newer" release does and an "older" one doesn't. Here a fix names the first release that contains it, so a crash in that release shows that the fix failed, and reopens the bug.
-- **What is a merged group's status?** The spec doesn't say. Here it takes the later of the two fixes, and is reopened only if a side that wasn't marked fixed has been seen in that release or a newer one. So merging an old duplicate into a fixed bug leaves it fixed.
-- **Do several products share a server?** A report has no product name, and versions of different products can't be compared. Here each product needs a server of its own.
-- **Who may do what?** Here anyone who can reach the port may report, since a secret that ships in an application isn't one. Everything else takes a developer's token. So a stranger can make up a report, and with it reopen a bug.
-
 ## Rules that must always hold
 1. Crashes that differ only in line numbers, addresses, library frames or recursion depth land together.
 2. A report from a release older than the fix never reopens a bug, and one from the fix's release or a newer one always does.
@@ -14,6 +8,10 @@
 5. Nobody but a developer reads the crashes, or merges, splits or fixes a group.
 
 ## Other rules
+**Senders**
+- A server serves one product, since a report names none, and different products' versions can't be compared.
+- Anyone who can reach the port may report, since a secret that ships in an application isn't one. So a stranger can make up a report, and with it reopen a bug.
+
 **Grouping**
 - A call is its function's name and its file's name, without the folder. So stacks need their symbols or source maps applied before they're sent, and a renamed function or file makes a new group.
 - A frame with no function's name is ignored. Reports with no names at all are grouped by their error alone.
@@ -25,6 +23,8 @@
 
 **Releases and fixes**
 - Versions compare by their numbers, so 1.2 is 1.2.0. A prerelease comes before its release, rc9 before rc10, and what follows a `+` is ignored. A report with any other form of version, or one over 128 bytes, is refused.
+- A fix names the first release that has it, so a crash in that very release reopens the bug.
+- A merged group takes the later of the two fixes. It's reopened only if a side that wasn't marked fixed has been seen in that release or a newer one, so merging an old duplicate into a fixed bug leaves it fixed.
 - Only reports that arrive after a FIX can reopen the bug, unless it's later merged while it isn't fixed.
 - Both parts of a split keep the group's fix, even if one got it by a merge. Of a reopened group, a part that hasn't been seen since the fix is fixed again.
 
