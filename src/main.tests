@@ -158,6 +158,57 @@ test "crashes that differ only in recursion depth land together" {
   })
 }
 
+// As `crash`, from a runtime that keeps only the innermost ten frames.
+fn cut_crash(calls: Str, version: Str = "1.0") -> Text {
+  crash(calls.words().list().first_items(10).join(" "), version)
+}
+
+fn walk_crash(depth: Size, version: Str = "1.0") -> Text {
+  cut_crash("leaf {"walk ".repeat(depth)} render page main start", version)
+}
+
+test "a recursive crash is one bug wherever its stack is cut, whichever depth comes first" {
+  depths = each(List.filled_by(12, i => i + 1), List.filled_by(12, i => 12 - i))
+  with_server(() => {
+    for depth in depths { expect send("app", walk_crash(depth)) == `{"group":1}` }
+    expect counts() == [(1, 12)]
+  })
+}
+
+test "so is one that recurses through two functions" {
+  depths = each(List.filled_by(7, i => i), List.filled_by(7, i => 6 - i))
+  with_server(() => {
+    for depth in depths {
+      _ = send("app", cut_crash("leaf walk {"visit walk ".repeat(depth)} render page main"))
+    }
+
+    expect counts() == [(1, 7)]
+  })
+}
+
+test "a fix covers its bug's cut stacks, which reopen it only from a new enough release" {
+  with_server(() => {
+    _ = send("app", walk_crash(1))
+    _ = ask("FIX 1 1.1")
+    _ = send("app", walk_crash(12))
+    expect counts() == [(1, 2)] and status_of(1) == "fixed 1.1"
+
+    _ = send("app", walk_crash(7, "1.2"))
+    expect counts() == [(1, 3)] and status_of(1) == "reopened 1.1"
+  })
+}
+
+test "a cut stack can be split from a whole one, and later reports follow the split" {
+  with_server(() => {
+    for depth in [1, 12] { _ = send("app", walk_crash(depth)) }
+    expect details("SHOW 1").variants.map(it => it.variant) == [1, 2]
+    expect ask("SPLIT 1 2").starts_with(`{"group":2,`)
+    expect send("app", walk_crash(11)) == `{"group":2}`
+    expect send("app", walk_crash(2)) == `{"group":1}`
+    expect listing().total_reports == 4
+  })
+}
+
 test "groups are listed with the most reports first, and the releases that they were seen in" {
   with_server(() => {
     _ = send("app", crash("save main"))
