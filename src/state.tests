@@ -1,7 +1,8 @@
-// Compares the State with a model that keeps every report, and works everything out from those.
 import ./libraries { Libraries }
-import ./report { Frame, Report }
+import ./report { ErrorType, Frame, Report }
 import ./version
+
+// ## A model that keeps every report, and works everything out from those
 
 // These are few, so that steps often meet.
 type Site = total | save | load
@@ -163,4 +164,46 @@ test "the rules refuse a change that makes the counts disagree" {
   move_variants(edit misplaced.variants, [VariantId(1)], GroupId(2))
   expect not rules_allow(before, miscounted)
   expect not rules_allow(before, misplaced)
+}
+
+// ## Which reports land together
+
+type Few = Int where 0 <= it <= 4
+type Turns = Int where 1 <= it <= 40
+
+fn State.send_frames(edit self, stack: List<Frame>, error: ErrorType = "TypeError") -> GroupId {
+  report = Report { error, version: version_of(8), stack }
+  @record(Crash.of(report, Libraries {}), Moment.epoch())
+}
+
+// `calls` has the functions' names, innermost first.
+fn State.send(edit self, calls: [Text], error: ErrorType = "TypeError") -> GroupId {
+  @send_frames(calls.map(function => Frame { function }), error)
+}
+
+fn names(prefix: Str, count: Size) -> List<Text> { List.filled_by(count, i => "{prefix}{i}") }
+
+fn repeated(cycle: [Text], times: Size) -> List<Text> {
+  List.filled_by(cycle.size * times, i => cycle[i % cycle.size])
+}
+
+// `spare` is how many frames the sender keeps beyond the first repeated one, if it has a limit.
+data Run { depth: Turns, spare: u8? }
+
+test "a bug is one group at any depth, wherever it's cut and in any order" (
+  inner: Few,
+  others: Few,
+  outer: Few,
+  ends_as_it_began: Bool,
+  runs: List<Run>,
+) {
+  cycle = ["walk"] + names("visit", others)
+  var state = State {}
+  for run in runs {
+    var calls = names("leaf", inner) + repeated(cycle, run.depth)
+    if ends_as_it_began { calls.push("walk") }
+    calls.extend(names("main", outer))
+    if run.spare is some(spare) { calls.truncate(inner + cycle.size + 1 + spare) }
+    expect state.send(calls) == GroupId(1)
+  }
 }
