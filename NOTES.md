@@ -1,11 +1,12 @@
 # Notes
 
 ## Rules that must always hold
-1. Crashes that differ only in line numbers, addresses, library frames or recursion depth land together.
+1. Crashes that differ only in line numbers, addresses, library frames or recursion depth land together. No report is parted from another by how often a cycle repeats in a whole stack.
 2. A report from a release older than the fix never reopens a bug, and one from the fix's release or a newer one always does.
 3. Merging and splitting groups leaves the total count of reports unchanged.
 4. A report that the server confirmed is counted once, in one group, even after a crash or a power failure.
 5. Nobody but a developer reads the crashes, or merges, splits or fixes a group.
+6. A report never moves earlier reports from one group to another.
 
 ## Other rules
 **Senders**
@@ -17,8 +18,10 @@
 - A frame with no function's name is ignored. Reports with no names at all are grouped by their error alone.
 - If every named frame is a library's, those frames are used.
 - If the error names a stack overflow, the calls are compared as a set, since the stack may run out anywhere in a cycle. For any other error, crashes in different functions of a cycle are different bugs.
-- A new variant joins the group of the oldest variant with the same error and calls.
-- A developer's split overrides rule 1: it can part crashes that failed in different library calls, or recursed through different functions. It can't part those that differ only in lines, addresses or how often a cycle repeats.
+- A new variant joins the group of the oldest variant with the same error and calls. Only if there's none does the server guess, as README.md describes, and then it takes the oldest variant that fits.
+- A longer stack doesn't join a cut one whose group already has a stack that shows no recursion.
+- Stacks that show no recursion are told apart by all their calls. But one that has the same calls as a recursive one goes where that went, by rule 1.
+- A developer's split overrides rule 1: it can part crashes that failed in different library calls, recursed through different functions, or were cut at different calls. It can't part those that differ only in lines, addresses or how often a cycle repeats.
 - Changing `--library` doesn't regroup old reports, so a known bug may then start a new group.
 
 **Releases and fixes**

@@ -50,6 +50,12 @@ A reply with a `next` has more pages, and that's the cursor. The last four reply
 
 **A group** starts as the reports that have the same error and the same calls of the application's own. Where a function recursed, one of its calls is kept, and those in between are dropped. **A variant** is a part of a group: the reports that also failed in the same library call, and recursed through the same functions. A split moves whole variants, with their counts and examples, and their later reports follow them.
 
+## Where a report can't settle it
+**Cut stacks.** A stack that shows recursion may have lost its outer frames. So it's grouped with a stack that begins with the same error and calls, whichever arrives first: `leaf walk walk walk` lands with `leaf walk render main`. A turn of a cycle that's unfinished at the stack's end is left out. It's a guess, so each stays a variant of its own, which SPLIT can move. Its limits are:
+- If the bug has several callers, the cut stack goes with the first to be reported, and the others keep their own groups.
+- The stack is compared exactly if it shows no function twice, or if over 1,024 calls are left after collapsing.
+- The two stay apart if the lost frames would have collapsed some that were kept, as when the cut falls in a branch of the recursion that isn't seen further in.
+
 ## What's proved
 - A report reopens a fixed group exactly when it lands in that group and its release isn't older than the fix. No change leaves a group reopened whose `newest` release is older than its fix, and a merge never loses a fix or moves it earlier. Working out `newest` for the parts of a split is only tested.
 - Merging and splitting leave the total count unchanged. A report adds one to its own group and nothing to any other, and after every change the groups' counts add up to the reports received.

@@ -2,10 +2,11 @@
 // don't wait for that, and it's small however large the report was.
 import json { Json }
 import sha256
+import ./clues { Clue }
 import ./examples { Example }
 import ./libraries { Libraries }
 import ./report { Report }
-import ./signature { Shape }
+import ./signature { Shape, Trace }
 
 const max_calls_shown = 50
 const max_call_size = 300
@@ -16,13 +17,15 @@ pub type Digest = [u8; 32]
 pub data Outline { error: Text, calls: List<Text>, via: List<Text> }
 
 // The digests cover the whole stack, though the outline may not.
-pub data Crash { signature: Digest, shape: Digest, outline: Outline, example: Example }
+pub data Crash { signature: Digest, shape: Digest, clue: Clue, outline: Outline, example: Example }
 
 pub fn Crash.of(report: Report, libraries: Libraries) -> Crash {
-  shape = Shape.of(report, libraries)
+  trace = Trace.of(report, libraries)
+  shape = Shape.of(trace)
   Crash {
     signature: sha256.sha256(json.encode(shape.signature)),
     shape: sha256.sha256(json.encode(shape)),
+    clue: Clue.of(trace),
     outline: Outline {
       error: report.error,
       calls: shortened(shape.signature.calls),

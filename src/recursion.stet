@@ -27,6 +27,27 @@ pub fn collapse(calls: [Text]) -> List<Text> {
   kept
 }
 
+// Returns the collapsed calls that a longer stack would begin with, if this one was cut from it.
+// That leaves out an unfinished turn of a cycle, so the stem of `leaf walk visit walk visit` is
+// `leaf walk`. A stack that shows no recursion has none.
+pub fn stem(calls: [Text]) -> List<Text>? {
+  var kept = collapse(calls)
+  if kept.size == calls.size { return none }
+
+  var spans = Map<Text, (Size, Size)>()
+  for at, call in calls { spans.get_or_insert(call, (at, at)).1 = at }
+
+  // The last call is part of a cycle if it's also seen inside the one before it.
+  while kept is [.., callee, caller] {
+    (_, callee_end) = spans.get(callee) else panic("every call was entered above")
+    (caller_start, _) = spans.get(caller) else panic("every call was entered above")
+    if caller_start > callee_end { break }
+    _ = kept.pop()
+  }
+
+  kept
+}
+
 spec fn collapsed(calls: [Text]) -> [Text] {
   // Every call that's kept was in the stack, and the one that crashed stays first.
   claim every call in result { calls.has(call) }

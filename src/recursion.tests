@@ -12,3 +12,15 @@ test "a crash at the root of a tree is the same as one further down" {
   )
   expect without_recursion(stack) == "leaf visit main"
 }
+
+fn stem_of(stack: Str) -> Text? { (try stem(stack.words().map(word => "{word}"))).join(" ") }
+
+test stem_of {
+  ""                                     => none
+  "leaf walk main"                       => none
+  "leaf walk walk"                       => "leaf walk"
+  "leaf walk walk render main"           => "leaf walk render main"
+  "leaf walk visit list walk visit list" => "leaf walk"
+  "leaf walk visit walk visit main"      => "leaf walk visit main"
+  "leaf walk walk render render"         => "leaf walk render"
+}

@@ -10,6 +10,17 @@ const overflow_errors: List<Text> = [
   "stackoverflow", "recursionerror", "systemstackerror", "maximumcallstack", "toomuchrecursion",
 ]
 
+// A report without its incidental frames. Its calls still have their recursion.
+pub data Trace { error: Text, calls: List<Text>, library_call: Text? }
+
+pub fn Trace.of(report: Report, libraries: Libraries) -> Trace {
+  Trace {
+    error: report.error,
+    calls: telling_calls(report.stack, libraries),
+    library_call: failed_library_call(report.stack, libraries),
+  }
+}
+
 // Reports with the same signature are taken for the same bug.
 pub data Signature is Json { error: Text, calls: List<Text> }
 
@@ -17,23 +28,23 @@ pub data Signature is Json { error: Text, calls: List<Text> }
 // shape are a *variant*, which is the least that a developer can split from a group.
 pub data Shape is Json { signature: Signature, via: List<Text> }
 
-pub fn Shape.of(report: Report, libraries: Libraries) -> Shape {
-  stack = telling_calls(report.stack, libraries)
+pub fn Shape.of(trace: Trace) -> Shape {
+  Trace { error, calls: stack, library_call } = trace
 
   // A stack runs out at whichever call of a cycle happens to be next, and the sender may have cut
   // it short, so the order of its calls says nothing.
-  if is_stack_overflow(report.error) {
-    signature = Signature { error: report.error, calls: Set.of(stack).keys().sorted() }
+  if is_stack_overflow(error) {
+    signature = Signature { error, calls: Set.of(stack).keys().sorted() }
     return Shape { signature, via: [] }
   }
 
   kept = recursion.collapse(stack)
   var via = Set.of(stack).difference(Set.of(kept))
-  if failed_library_call(report.stack, libraries) is some(call) { via.add(call) }
-  Shape { signature: Signature { error: report.error, calls: kept }, via: via.keys().sorted() }
+  if library_call is some(call) { via.add(call) }
+  Shape { signature: Signature { error, calls: kept }, via: via.keys().sorted() }
 }
 
-fn is_stack_overflow(error: Str) -> Bool {
+pub fn is_stack_overflow(error: Str) -> Bool {
   letters = error.lower_ascii().replace(" ", "").replace("_", "").replace("-", "")
   overflow_errors.any(name => letters.contains(name))
 }

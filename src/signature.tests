@@ -3,7 +3,7 @@ import ./version
 
 fn shape_of(error: ErrorType, stack: List<Frame>) -> Shape {
   report = Report { error, version: version.parse("1.0") else panic("it's a version"), stack }
-  Shape.of(report, Libraries {})
+  Shape.of(Trace.of(report, Libraries {}))
 }
 
 // `stack` has the functions' names, innermost first.

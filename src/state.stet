@@ -1,6 +1,7 @@
 // The stored data, and the changes that can be made to it.
 import server/saved_state
 import server/store
+import ./clues { Clue, Trail }
 import ./crash { Crash, Digest, Outline }
 import ./examples { Example }
 import ./groups { Group, Status }
@@ -44,6 +45,16 @@ pub VariantIndexes is store.Indexes<VariantId, Variant> {
   }
 }
 
+data ClueIndexes { trail: store.Index<Trail> }
+
+ClueIndexes is store.Indexes<VariantId, Clue> {
+  fn add_keys(edit self, _id: VariantId, clue: Clue) {
+    match clue {
+      :plain(trail) | :recursive(trail) => @trail.add(trail)
+    }
+  }
+}
+
 pub type Groups = store.Table<GroupId, Group, store.InMemory, GroupIndexes>
 pub type Variants = store.Table<VariantId, Variant, store.InMemory, VariantIndexes>
 
@@ -54,6 +65,7 @@ pub type State {
   // These are apart from the variants, since every report writes one of those.
   outlines: store.Table<VariantId, Outline> = store.Table(),
   examples: store.Table<VariantId, List<Example>> = store.Table(),
+  clues: store.Table<VariantId, Clue, store.InMemory, ClueIndexes> = store.Table(),
   pub readonly reports: Size = 0,  // How many have ever been received.
   groups_made: Int = 0,
 }
@@ -140,25 +152,56 @@ pub fn State.record(edit self, crash: Crash, now: Moment) -> GroupId {
 }
 
 // A crash follows its variant, wherever that has been moved. A new variant joins the oldest one
-// with the same signature.
+// with the same signature, and failing that, goes by its clue.
 fn State.group_for(self, crash: Crash) -> GroupId? {
   if @variants.find(it => it.shape, crash.shape) is some((_, known)) { return known.group }
   relatives = @variants.all_with_key(it => it.signature, crash.signature).limit(1).values()
-  relatives.first()?.group
+  relatives.first()?.group else @guess_group(crash.clue)
+}
+
+fn State.guess_group(self, clue: Clue) -> GroupId? {
+  match clue {
+    :plain(trail) => @group_continued_by(trail)
+    :recursive(stem) => @group_beginning_with(stem) else @group_continued_by(stem)
+  }
+}
+
+fn State.group_beginning_with(self, stem: Trail) -> GroupId? {
+  @group_of(try @clues.all_by(it => it.trail).with_prefix(stem).keys().min())
+}
+
+// Returns the group of a stem that this trail is the first to continue. Otherwise one cut stack
+// would gather the crashes of all its callers.
+fn State.group_continued_by(self, trail: Trail) -> GroupId? {
+  // Whatever sorts between a stem and this trail has continued the stem already.
+  nearest = @clues.all_by(it => it.trail).through(trail).reversed().limit(1).values()
+  :recursive(stem) = try nearest.first() else return none
+  is_continued = @clues.all_by(it => it.trail).with_prefix(stem).after(stem).limit(1).count() > 0
+  if is_continued or not trail.starts_with(stem) { return none }
+
+  // Stacks that show no recursion stay apart.
+  group = try @group_beginning_with(stem)
+  if @variants_of(group).keys().any(id => @clues.get(id) is some(:plain(_))) { none } else { group }
+}
+
+fn State.group_of(self, id: VariantId) -> GroupId {
+  @variants.get(id)?.group else panic("every clue has a variant")
 }
 
 fn State.count_in_variant(edit self, crash: Crash, group: GroupId, seen: Sightings) {
   claim identical(@groups, old @groups)
 
-  Crash { signature, shape, outline, example } = crash
+  Crash { signature, shape, clue, outline, example } = crash
   if @variants.find(it => it.shape, shape) is some((id, known)) {
     @variants.put(id, Variant { ..known, reports: known.reports + 1, seen: known.seen.plus(seen) })
     if examples.after_offer(@examples_of(id), example) is some(kept) { @examples.put(id, kept) }
+    if @clues.read(id, saved => saved.rank() < clue.rank()) == true { @clues.put(id, clue) }
   } else {
     id = VariantId(@variants.size() + 1)
     @variants.insert(id, Variant { group, signature, shape, reports: 1, seen })
     @outlines.insert(id, outline)
     @examples.insert(id, [example])
+    @clues.insert(id, clue)
   }
 }
 

@@ -1,4 +1,5 @@
 import ./libraries { Libraries }
+import ./recursion
 import ./report { ErrorType, Frame, Report }
 import ./version
 
@@ -206,4 +207,72 @@ test "a bug is one group at any depth, wherever it's cut and in any order" (
     if run.spare is some(spare) { calls.truncate(inner + cycle.size + 1 + spare) }
     expect state.send(calls) == GroupId(1)
   }
+}
+
+// Returns the groups that these stacks land in, on an empty server.
+fn groups_of(stacks: [Str], error: ErrorType = "TypeError") -> List<Int> {
+  var state = State {}
+  stacks.map(stack => Int(state.send(stack.words().map(word => "{word}"), error)))
+}
+
+test "a cut stack doesn't bring together the crashes of two callers" {
+  cut = "leaf walk walk walk"
+  (render, export) = each(
+    ("leaf walk render main", "leaf walk export main"),
+    ("leaf walk export main", "leaf walk render main"),
+    ("leaf walk walk render main", "leaf walk walk export main"),
+    ("leaf walk walk export main", "leaf walk walk render main"),
+  )
+  expect groups_of([cut, render, export]) == [1, 1, 2]
+  expect groups_of([render, cut, export]) == [1, 1, 2]
+  expect groups_of([render, export, cut]) == [1, 2, 1]
+}
+
+test "a stem is made of whole names, and belongs to one error" {
+  expect groups_of(["leaf walk walk", "leaf walker main"]) == [1, 2]
+
+  var state = State {}
+  expect state.send(["walk", "walk"], "KeyError") != state.send(["walk", "main"], "TypeError")
+}
+
+test "a stem may have 1,024 calls, and a longer one is compared exactly" {
+  (size, group) = each((1_024, 1), (1_025, 2))
+  cut = names("leaf", size - 1) + ["walk", "walk"]
+  (first, second) = each((cut, cut + ["main"]), (cut + ["main"], cut))
+  var state = State {}
+  _ = state.send(first)
+  expect state.send(second) == GroupId(group)
+}
+
+// These are few, so that one stack often begins with another.
+type Name = leaf | walk | visit
+type Stack = List<Name> where it.size <= 5
+
+test "whatever came before, depth parts no whole stacks, and a guess joins no two plain ones" (
+  stacks: List<Stack>,
+) {
+  var state = State {}, seen = Map<List<Text>, GroupId>(), plain_groups = Set<GroupId>()
+  for stack in stacks {
+    calls = stack.map(it => "{it.name}")
+    collapsed = recursion.collapse(calls)
+    group = state.send(calls)
+    if seen.get(collapsed) is some(earlier) {
+      expect group == earlier
+    } else if collapsed == calls {
+      expect not plain_groups.has(group)
+    }
+
+    seen[collapsed] = group
+    if collapsed == calls { plain_groups.add(group) }
+  }
+}
+
+test "a stack that has been seen without recursion stands for no longer one" {
+  expect groups_of(["leaf walk walk", "leaf walk", "leaf walk render"]) == [1, 1, 2]
+  expect groups_of([
+    "leaf walk walk",
+    "leaf walk walk render",
+    "leaf walk",
+    "leaf walk render main",
+  ]) == [1, 1, 1, 2]
 }

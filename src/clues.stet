@@ -1,0 +1,40 @@
+// What links reports whose signatures differ, but that are probably one bug. It's a guess, so a
+// clue is no part of a shape, and what it brings together can be split again.
+import codec
+import sha256
+import ./recursion
+import ./signature { Trace }
+
+// The store limits the size of an index's keys.
+const max_trail_calls = 1_024
+
+// An error and some calls, as a short hash of each. One stack begins with another just when its
+// trail does, so an index of trails finds the stacks that a cut one may have come from.
+pub type Trail = Text
+
+pub type Clue =
+  | plain(Trail)      // The stack is taken to be whole.
+  | recursive(Trail)  // It may have been cut short, and this is its stem.
+
+pub fn Clue.of(trace: Trace) -> Clue {
+  if not signature.is_stack_overflow(trace.error)
+      and recursion.stem(trace.calls) is some(stem)
+      and stem.size <= max_trail_calls {
+    return :recursive(trail_of(trace.error, stem))
+  }
+
+  :plain(trail_of(trace.error, recursion.collapse(trace.calls)))
+}
+
+// A variant's reports may give different clues, and it keeps the first of the highest rank. Once
+// one has shown no recursion, the variant no longer stands for longer stacks.
+pub table Clue.rank(self) -> Int {
+  :recursive(_) => 0
+  :plain(_)     => 1
+}
+
+fn trail_of(error: Str, calls: [Text]) -> Trail {
+  short_hash(error) + calls.first_items(max_trail_calls).map(call => short_hash(call)).join("")
+}
+
+fn short_hash(name: Str) -> Text { codec.hex(sha256.sha256(name)[..8]) }
