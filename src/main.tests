@@ -52,11 +52,15 @@ fn counts(command: Str = "LIST") -> List<(Int, Int)> {
 fn framed(body: Str) -> Text { "REPORT {body.size}\n{body}" }
 
 // `calls` has the functions' names, innermost first.
-fn crash(calls: Str, version: Str = "1.0") -> Text {
+fn crash(calls: Str, version: Str = "1.0", error: Str = "TypeError") -> Text {
   frames = calls.words().map(name => json.object().put("function", name).finish())
-  framed(
-    `{"error":"TypeError","version":` + json.quote(version) + `,"stack":[` + frames.join(",") + "]}"
-  )
+  crash_in(frames.join(","), version, error)
+}
+
+// `frames` has the stack's frames in JSON, with commas between.
+fn crash_in(frames: Str, version: Str = "1.0", error: Str = "TypeError") -> Text {
+  head = `{"error":` + json.quote(error) + `,"version":` + json.quote(version)
+  framed(head + `,"stack":[` + frames + "]}")
 }
 
 fn refused(reason: Str) -> Text { json.object().put("refused", reason).finish() }
@@ -206,6 +210,45 @@ test "a cut stack can be split from a whole one, and later reports follow the sp
     expect send("app", walk_crash(11)) == `{"group":2}`
     expect send("app", walk_crash(2)) == `{"group":1}`
     expect listing().total_reports == 4
+  })
+}
+
+// A stack that ran out, from a runtime that keeps the innermost 1,024 frames.
+fn overflow(helpers: Str, cycle: Str, turns: Size = 512, outer: Str = "") -> Text {
+  calls = "{helpers} {"{cycle} ".repeat(turns)} {outer}"
+  crash(calls.words().list().first_items(1_024).join(" "), error: "StackOverflowError")
+}
+
+test "a runaway recursion is one bug, whichever helper ran out, with or without its outer frames" {
+  reports = [
+    overflow("key size", "walk visit"),
+    overflow("label weigh", "visit walk"),
+    overflow("", "visit walk"),
+    overflow("", "walk visit", 400, "main"),
+  ]
+  first = each(0..4)
+  with_server(() => {
+    for i in 0..4 { _ = send("app", reports[(first + i) % 4]) }
+    expect counts() == [(1, 4)]
+
+    expect ask("SPLIT 1 2").starts_with(`{"group":2,`)
+    expect send("app", reports[(first + 1) % 4]) == `{"group":2}`
+    expect send("app", reports[first]) == `{"group":1}`
+  })
+}
+
+test "different crash sites, callers and runaway cycles are different bugs" {
+  reports = [
+    crash("leaf walk walk render main"),
+    crash("twig walk walk render main"),
+    crash("total checkout main"),
+    crash("total refund main"),
+    overflow("key size", "walk visit"),
+    overflow("key size", "parse expr"),
+  ]
+  with_server(() => {
+    for report in reports { _ = send("app", report) }
+    expect counts() == List.filled_by(6, i => (i + 1, 1))
   })
 }
 
