@@ -276,3 +276,25 @@ test "a stack that has been seen without recursion stands for no longer one" {
     "leaf walk render main",
   ]) == [1, 1, 1, 2]
 }
+
+type Loop = walk | parse
+
+// `phase` is where in the cycle it called its helpers, and `helpers` says which and how many.
+data Runaway { cycle: Loop, phase: Few, helpers: (Name, Few), outer: Few, run: Run }
+
+test "overflows land together just when they ran away in the same cycle" (
+  others: Few,
+  overflows: List<Runaway>,
+) {
+  var state = State {}, cycles = List<Loop>()
+  for Runaway { cycle, phase, helpers: (helper, size), outer, run } in overflows {
+    turn = ["{cycle.name}"] + names("visit", others)
+    var calls = names("{helper.name}_help", size)
+      + repeated(turn, run.depth + 5)[phase..]
+      + names("main", outer)
+    if run.spare is some(spare) { calls.truncate(size + turn.size + 1 + spare) }
+
+    cycles.push_unique(cycle)
+    expect cycles.get(Int(state.send(calls, "StackOverflowError")) - 1) == cycle
+  }
+}
