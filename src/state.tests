@@ -196,6 +196,7 @@ test "a bug is one group at any depth, wherever it's cut and in any order" (
   others: Few,
   outer: Few,
   ends_as_it_began: Bool,
+  most_spare: u8?,
   runs: List<Run>,
 ) {
   cycle = ["walk"] + names("visit", others)
@@ -204,7 +205,13 @@ test "a bug is one group at any depth, wherever it's cut and in any order" (
     var calls = names("leaf", inner) + repeated(cycle, run.depth)
     if ends_as_it_began { calls.push("walk") }
     calls.extend(names("main", outer))
-    if run.spare is some(spare) { calls.truncate(inner + cycle.size + 1 + spare) }
+
+    // Stacks that show no recursion are compared exactly, so those all get the longest cut.
+    shows_recursion = run.depth > 1 or ends_as_it_began
+    for limit in [most_spare, if shows_recursion { run.spare } else { none }] {
+      if limit is some(spare) { calls.truncate(inner + cycle.size + 1 + spare) }
+    }
+
     expect state.send(calls) == GroupId(1)
   }
 }
