@@ -17,7 +17,7 @@
 - A call is its function's name and its file's name, without the folder. So stacks need their symbols or source maps applied before they're sent, and a renamed function or file makes a new group.
 - A frame with no function's name is ignored. Reports with no names at all are grouped by their error alone.
 - If every named frame is a library's, those frames are used.
-- If the error names a stack overflow, the calls are compared as a set, since the stack may run out anywhere in a cycle. For any other error, crashes in different functions of a cycle are different bugs.
+- If the error names a stack overflow, a variant is the set of its calls, in any order, and variants are grouped by their cycle. For any other error, crashes in different functions of a cycle are different bugs.
 - A new variant joins the group of the oldest variant with the same error and calls. Only if there's none does the server guess, as README.md describes, and then it takes the oldest variant that fits.
 - A longer stack doesn't join a cut one whose group already has a stack that shows no recursion.
 - Stacks that show no recursion are told apart by all their calls. But one that has the same calls as a recursive one goes where that went, by rule 1.

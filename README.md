@@ -56,6 +56,10 @@ A reply with a `next` has more pages, and that's the cursor. The last four reply
 - The stack is compared exactly if it shows no function twice, or if over 1,024 calls are left after collapsing.
 - The two stay apart if the lost frames would have collapsed some that were kept, as when the cut falls in a branch of the recursion that isn't seen further in.
 
+**Stack overflows** with the same error are grouped by their cycle, whichever helper ran out and whatever called it. The cycle is the function that the stack has most often, and all that come between the middle half of its calls. Overflows with other helpers or outer frames are separate variants. The limits are:
+- Two bugs that run away in the same functions share a group until it's split, and a recursion that takes different branches each time may make several.
+- If the application's own frames show no function twice, there's no cycle, and all of them are compared.
+
 ## What's proved
 - A report reopens a fixed group exactly when it lands in that group and its release isn't older than the fix. No change leaves a group reopened whose `newest` release is older than its fix, and a merge never loses a fix or moves it earlier. Working out `newest` for the parts of a split is only tested.
 - Merging and splitting leave the total count unchanged. A report adds one to its own group and nothing to any other, and after every change the groups' counts add up to the reports received.

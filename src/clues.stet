@@ -1,9 +1,11 @@
 // What links reports whose signatures differ, but that are probably one bug. It's a guess, so a
 // clue is no part of a shape, and what it brings together can be split again.
 import codec
+import json
 import sha256
+import ./crash { Digest }
 import ./recursion
-import ./signature { Trace }
+import ./signature { Signature, Trace }
 
 // The store limits the size of an index's keys.
 const max_trail_calls = 1_024
@@ -15,11 +17,14 @@ pub type Trail = Text
 pub type Clue =
   | plain(Trail)      // The stack is taken to be whole.
   | recursive(Trail)  // It may have been cut short, and this is its stem.
+  | overflow(Digest)  // It ran out, and this stands for the error and the cycle.
 
 pub fn Clue.of(trace: Trace) -> Clue {
-  if not signature.is_stack_overflow(trace.error)
-      and recursion.stem(trace.calls) is some(stem)
-      and stem.size <= max_trail_calls {
+  if signature.is_stack_overflow(trace.error) {
+    if recursion.runaway_cycle(trace.calls) is some(cycle) {
+      return :overflow(sha256.sha256(json.encode(Signature { error: trace.error, calls: cycle })))
+    }
+  } else if recursion.stem(trace.calls) is some(stem) and stem.size <= max_trail_calls {
     return :recursive(trail_of(trace.error, stem))
   }
 
@@ -27,10 +32,12 @@ pub fn Clue.of(trace: Trace) -> Clue {
 }
 
 // A variant's reports may give different clues, and it keeps the first of the highest rank. Once
-// one has shown no recursion, the variant no longer stands for longer stacks.
+// one has shown no recursion, the variant no longer stands for longer stacks. But an overflow's
+// cycle is worth keeping, whichever report shows it.
 pub table Clue.rank(self) -> Int {
   :recursive(_) => 0
   :plain(_)     => 1
+  :overflow(_)  => 2
 }
 
 fn trail_of(error: Str, calls: [Text]) -> Trail {

@@ -1,4 +1,4 @@
-// Takes the recursion out of a stack.
+// Finds the recursion in a stack, and takes it out.
 
 // Wherever a function was called again before it had returned, keeps one of its calls and drops all
 // that came between. So both `leaf visit main` and `leaf visit children visit main` become the
@@ -46,6 +46,20 @@ pub fn stem(calls: [Text]) -> List<Text>? {
   }
 
   kept
+}
+
+// Returns the functions of the cycle that filled a stack, sorted, or none if it shows no recursion.
+pub fn runaway_cycle(calls: [Text]) -> List<Text>? {
+  var places = Map<Text, List<Size>>()
+  for at, call in calls { places.get_or_insert(call, []).push(at) }
+
+  // In a tie the outer function wins, since helpers are at the inner end.
+  commonest = try places.values().max_by(found => (found.size, found[0]))
+  if commonest.size < 2 { return none }
+
+  // Only the middle turns count, since a helper or a caller may use that function too.
+  skipped = (commonest.size - 1) / 4
+  Set.of(calls[commonest[skipped]..commonest[commonest.size - 1 - skipped]]).keys().sorted()
 }
 
 spec fn collapsed(calls: [Text]) -> [Text] {

@@ -24,3 +24,22 @@ test stem_of {
   "leaf walk visit walk visit main"      => "leaf walk visit main"
   "leaf walk walk render render"         => "leaf walk render"
 }
+
+fn cycle_of(stack: Str) -> Text? {
+  (try runaway_cycle(stack.words().map(word => "{word}"))).join(" ")
+}
+
+test cycle_of {
+  ""                                    => none
+  "key size walk main"                  => none
+  "key walk walk"                       => "walk"
+  "key size walk visit list walk visit" => "list visit walk"
+  "print print walk visit walk"         => "visit walk"
+}
+
+test "a cycle leaves out helpers and callers, even those that repeat or that call into it" {
+  helpers = each("", "print print print", "key walk size walk", "visit key visit")
+  outer = each("", "wrap render wrap main", "render walk main")
+  turns = "walk visit walk list ".repeat(20)
+  expect cycle_of("{helpers} {turns} {outer}") == "list visit walk"
+}

@@ -45,12 +45,13 @@ pub VariantIndexes is store.Indexes<VariantId, Variant> {
   }
 }
 
-data ClueIndexes { trail: store.Index<Trail> }
+data ClueIndexes { trail: store.Index<Trail>, cycle: store.Index<Digest> }
 
 ClueIndexes is store.Indexes<VariantId, Clue> {
   fn add_keys(edit self, _id: VariantId, clue: Clue) {
     match clue {
       :plain(trail) | :recursive(trail) => @trail.add(trail)
+      :overflow(cycle) => @cycle.add(cycle)
     }
   }
 }
@@ -163,6 +164,9 @@ fn State.guess_group(self, clue: Clue) -> GroupId? {
   match clue {
     :plain(trail) => @group_continued_by(trail)
     :recursive(stem) => @group_beginning_with(stem) else @group_continued_by(stem)
+    :overflow(cycle) => {
+      @group_of(try @clues.all_with_key(it => it.cycle, cycle).limit(1).keys().first())
+    }
   }
 }
 

@@ -305,3 +305,13 @@ test "overflows land together just when they ran away in the same cycle" (
     expect cycles.get(Int(state.send(calls, "StackOverflowError")) - 1) == cycle
   }
 }
+
+test "overflows that show no recursion are told apart by all their calls" {
+  expect groups_of(["key size", "key size main", "label", "key key"], "StackOverflowError")
+    == [1, 2, 3, 4]
+}
+
+test "an overflow's cycle is learned even if its first report didn't show it" {
+  stacks = ["walk visit main", "walk visit walk visit main", "key visit walk visit"]
+  expect groups_of(stacks, "StackOverflowError") == [1, 1, 1]
+}
