@@ -252,6 +252,26 @@ test "different crash sites, callers and runaway cycles are different bugs" {
   })
 }
 
+test "crashes in anonymous functions are told apart by their files, and shown with them" {
+  router = `{"function":"next","file":"node_modules/router/route.js"}`
+  with_server(() => {
+    for i, file in ["cart.js", "login.js", "search.js"] {
+      frame = json.object().put("file", file).put("line", 3).finish()
+      expect send("app", crash_in("{frame},{router}")) == json.object().put("group", i + 1).finish()
+    }
+
+    for frames in [
+      `{"file":"cart.js","line":40}`,
+      `{"file":"libfoo.so","address":"0x1f"},{"function":"??"},{"file":"cart.js","line":3}`,
+    ] {
+      expect send("app", crash_in("{frames},{router}")) == `{"group":1}`
+    }
+
+    expect listing().groups.map(it => it.at else "")
+      == ["<anonymous> (cart.js)", "<anonymous> (login.js)", "<anonymous> (search.js)"]
+  })
+}
+
 test "groups are listed with the most reports first, and the releases that they were seen in" {
   with_server(() => {
     _ = send("app", crash("save main"))
