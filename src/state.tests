@@ -315,3 +315,41 @@ test "an overflow's cycle is learned even if its first report didn't show it" {
   stacks = ["walk visit main", "walk visit walk visit main", "key visit walk visit"]
   expect groups_of(stacks, "StackOverflowError") == [1, 1, 1]
 }
+
+// ## Frames
+
+type Source = cart | login
+type Spelling = missing | empty | named
+type Noise = bare_address | binary | unknown_symbol | library | anonymous_library
+
+// A place in the application's code, as a runtime writes it, with the frames inside it.
+data Place { source: Source, function: Spelling, line: Int?, address: Text?, noise: List<Noise> }
+
+table Noise.frame(self) -> Frame {
+  :bare_address      => Frame { address: "0x1f" }
+  :binary            => Frame { file: "/opt/libfoo.so.1", line: 0, address: "0x1f" }
+  :unknown_symbol    => Frame { function: "??" }
+  :library           => Frame { function: "next", file: "node_modules/router/route.js" }
+  :anonymous_library => Frame { file: "node_modules/router/index.js", line: 9 }
+}
+
+fn Place.frames(self) -> List<Frame> {
+  function: Text? = match @function {
+    :missing => none
+    :empty => ""
+    :named => "total"
+  }
+
+  own = Frame { function, file: "src/{@source.name}.js", line: @line, address: @address }
+  @noise.map(it => it.frame()) + [own]
+}
+
+test "crashes land together just when they're in the same file and function" (
+  one: Place,
+  another: Place,
+) {
+  is_same =
+    one.source == another.source and (one.function is :named) == (another.function is :named)
+  var state = State {}
+  expect (state.send_frames(one.frames()) == state.send_frames(another.frames())) == is_same
+}
