@@ -1,5 +1,8 @@
 # Notes
 
+## Open questions about the spec
+- **Are two anonymous calls in one file recursion?** They look alike, so here they are, which keeps rule 1 for an anonymous function that does recurse. The cost is that the calls between them only tell variants apart, so crashes that differ just there share a group until it's split. That matters most where an application is bundled into one file.
+
 ## Rules that must always hold
 1. Crashes that differ only in line numbers, addresses, library frames or recursion depth land together. No report is parted from another by how often a cycle repeats in a whole stack.
 2. A report from a release older than the fix never reopens a bug, and one from the fix's release or a newer one always does.
@@ -15,8 +18,8 @@
 
 **Grouping**
 - A call is its function's name and its file's name, without the folder. So stacks need their symbols or source maps applied before they're sent, and a renamed function or file makes a new group.
-- A frame with no function's name is ignored. Reports with no names at all are grouped by their error alone.
-- If every named frame is a library's, those frames are used.
+- A frame whose function is `??` or only an address is ignored, whatever its file. Reports whose frames are all ignored are grouped by their error alone.
+- If every frame that counts is a library's, those frames are used.
 - If the error names a stack overflow, a variant is the set of its calls, in any order, and variants are grouped by their cycle. For any other error, crashes in different functions of a cycle are different bugs.
 - A new variant joins the group of the oldest variant with the same error and calls. Only if there's none does the server guess, as README.md describes, and then it takes the oldest variant that fits.
 - A longer stack doesn't join a cut one whose group already has a stack that shows no recursion.

@@ -5,15 +5,31 @@ const digits = ascii_set("0123456789")
 const hex_digits = ascii_set("0123456789abcdefABCDEF")
 const word_bytes = ascii_set_where(c => c is 'a'..='z' | 'A'..='Z' | '0'..='9' | '_')
 
-// Returns a name such as "total (cart.py)", or none if the frame has no function's name. The file
-// is part of it because many languages don't qualify their functions' names.
+const binary_extensions: List<Text> = [
+  "so", "dylib", "dll", "exe", "sys", "bin", "out", "elf", "o", "a", "ko", "node", "pyd", "wasm",
+  "jar", "apk", "dex", "odex", "oat", "app", "framework", "bundle",
+]
+
+// Returns a name such as "total (cart.py)" or "<anonymous> (cart.js)", or none if the frame has no
+// symbols. The file is part of it because many languages don't qualify their functions' names.
 pub fn name_of(frame: Frame) -> Text? {
-  function = without_positions(try frame.function)
+  file = without_positions(base_name(frame.file else ""))
+  written = frame.function else ""
+  if written.is_blank() and is_source(file) { return "<anonymous> ({file})" }
+  function = without_positions(written)
 
   // Debuggers write "??" for a function that they have no symbol for.
   if function.trim_chars("?").is_empty() { return none }
-  file = without_positions(base_name(frame.file else ""))
   if file.is_empty() { function } else { "{function} ({file})" }
+}
+
+// This goes by the name alone, so that a frame's line and address make no difference. A number at
+// the end is a binary's version, as in "libc.so.6".
+fn is_source(file: Str) -> Bool {
+  (_, after_dot) = file.cut_last('.')
+  ending = after_dot else return false
+  extension = ending[..ending.skip(0, word_bytes)].lower_ascii()
+  extension.get(0) is some('a'..='z') and not binary_extensions.has(extension)
 }
 
 // A file's folder depends on where the program was built or installed, and a URL's query on when.

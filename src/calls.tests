@@ -23,6 +23,19 @@ test "a frame with no symbol has no name" {
   expect name_of(Frame { address: "0x7f3a9c00" }) is none
 }
 
+test "a frame with a source file and no function is an anonymous call in that file" {
+  file = each("cart.js", `C:\app\cart.js`, "cart.js:3:9", "https://shop.example/cart.js?v=1.so")
+  expect name_of(Frame { function: each(none, "", " "), file }) == "<anonymous> (cart.js)"
+}
+
+test "a binary isn't taken for a source file" {
+  file = each("", "shop", "/opt/v1.x/shop", "SHOP.EXE", "libfoo.so.1", "libfoo.so+0x1f", "[vdso]")
+  expect name_of(Frame { file, line: 3 }) is none
+}
+
+expect named("", "libfoo.so (deleted)") is none
+expect named(each("??", "0x7f3a9c00"), "cart.c") is none
+
 test "positions never change a name" (function: Text, file: Text, offset: u32, line: u32) {
   moved = named("{function}+0x{offset.hex(1)}", "{file}:{line}")
   expect moved == named("{function}+0x0", "{file}:1")

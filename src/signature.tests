@@ -23,6 +23,12 @@ test "crashes that are wholly inside libraries are told apart by those frames" {
 
 expect calls_of("") == ""
 
+test "one file's anonymous functions look alike, so what's between two only tells variants apart" {
+  stack = [Frame { file: "a.js", line: 3 }, Frame { function: "total" }, Frame { file: "a.js" }]
+  shape = shape_of("TypeError", stack)
+  expect shape.signature.calls == ["<anonymous> (a.js)"] and shape.via == ["total"]
+}
+
 expect calls_of("walk std::for_each walk std::for_each walk main") == "walk main"
 
 test "a stack overflow is one bug, wherever in its cycle the stack ran out" {
