@@ -7,8 +7,9 @@ import ./crash { Digest }
 import ./recursion
 import ./signature { Signature, Trace }
 
-// The store limits the size of an index's keys.
+// A trail has to fit in an index's key, which may take 8,192 bytes.
 const max_trail_calls = 1_024
+const hash_size = 7
 
 // An error and some calls, as a short hash of each. One stack begins with another just when its
 // trail does, so an index of trails finds the stacks that a cut one may have come from.
@@ -44,4 +45,4 @@ fn trail_of(error: Str, calls: [Text]) -> Trail {
   short_hash(error) + calls.first_items(max_trail_calls).map(call => short_hash(call)).join("")
 }
 
-fn short_hash(name: Str) -> Text { codec.hex(sha256.sha256(name)[..8]) }
+fn short_hash(name: Str) -> Text { codec.base64(sha256.sha256(name)).first_bytes(hash_size) }

@@ -346,6 +346,13 @@ test "stacks that differ only beyond what's shown are different bugs" {
   })
 }
 
+test "a stack with very many different calls is saved, and found by a cut one" {
+  with_server(() => {
+    expect send("app", crash(List.filled_by(1_100, i => "call{i}").join(" "))) == `{"group":1}`
+    expect send("app", crash("call0 call1 call1")) == `{"group":1}`
+  })
+}
+
 test "a few examples are kept as they were sent" {
   with_server(() => {
     for line in 1..=5 {
