@@ -3,7 +3,10 @@
 import codec
 import json
 import sha256
-import ./crash { Digest }
+import ./crash { Digest, Outline }
+import ./examples { Example }
+import ./libraries { Libraries }
+import ./report { Report }
 import ./recursion
 import ./signature { Signature, Trace }
 
@@ -30,6 +33,20 @@ pub fn Clue.of(trace: Trace) -> Clue {
   }
 
   :plain(trail_of(trace.error, recursion.collapse(trace.calls)))
+}
+
+// Works out a clue for a variant that was saved without one. An example is only the inner end of a
+// stack, which is enough to show an overflow's cycle, but otherwise has to have all the calls.
+pub fn Clue.recover(outline: Outline, kept: [Example], libraries: Libraries) -> Clue {
+  found = kept.filter_map(example => {
+    report = Report { error: outline.error, version: example.version, stack: example.stack }
+    trace = Trace.of(report, libraries)
+    clue = Clue.of(trace)
+    is_enough = clue is :overflow(_) or outline.calls.all(call => trace.calls.has(call))
+    if is_enough { clue } else { none }
+  })
+
+  found.max_by(clue => clue.rank()) else :plain(trail_of(outline.error, outline.calls))
 }
 
 // A variant's reports may give different clues, and it keeps the first of the highest rank. Once

@@ -8,6 +8,7 @@ import tasks
 import server/config
 import server/listener
 import server/rate
+import server/rules
 import server/saved_state
 import ./libraries { Libraries, Marker }
 import ./state { database }
@@ -20,6 +21,21 @@ data Options is cli.Cli {
   data: cli.File?,        // the folder that holds the groups (data by default)
   library: List<Marker>,  // how a library's functions begin, or a part of its files' paths
   quota: Quota = 1_000,   // how many new variants one address may report in an hour
+}
+
+const clues_per_change = 200
+
+// If the store is too full for this, the server still runs, and the next start does the rest.
+fn recover_clues(libraries: Libraries) {
+  ids = database.state().variants_without_clues()
+  for batch in ids.chunks(clues_per_change) {
+    database.change(
+      rules.no_caller(),
+      (state, _) => state.recover_clues(batch, libraries),
+    ) catch e {
+      return Log.line("can't prepare old variants for matching: {e}")
+    }
+  }
 }
 
 fn run_listener(address: net.Address, settings: talk.Settings) {
@@ -47,6 +63,7 @@ fn main() {
 
   data: Path = options.data?.path() else "data"
   with saved_state.Store = database.open_in(data, saved_state.Options {}) {
+    recover_clues(settings.libraries)
     database.upkeep().run(() => run_listener(options.listen, settings))
   }
 }

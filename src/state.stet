@@ -5,6 +5,7 @@ import ./clues { Clue, Trail }
 import ./crash { Crash, Digest, Outline }
 import ./examples { Example }
 import ./groups { Group, Status }
+import ./libraries { Libraries }
 import ./rejection { Rejection }
 import ./sightings { Sightings }
 import ./version { Version }
@@ -220,6 +221,19 @@ fn State.add_group(edit self, take group: Group) -> GroupId {
   id = GroupId(@groups_made)
   @groups.insert(id, group)
   id
+}
+
+// ## Data from before there were clues
+
+pub fn State.variants_without_clues(self) -> List<VariantId> {
+  if @clues.size() == @variants.size() { return [] }
+  @variants.all().keys().filter(id => not @clues.has(id))
+}
+
+pub fn State.recover_clues(edit self, ids: [VariantId], libraries: Libraries) {
+  for id in ids {
+    @clues.insert(id, Clue.recover(@outline(id), @examples_of(id), libraries))
+  }
 }
 
 // ## Fixes

@@ -353,3 +353,34 @@ test "crashes land together just when they're in the same file and function" (
   var state = State {}
   expect (state.send_frames(one.frames()) == state.send_frames(another.frames())) == is_same
 }
+
+// ## Data from before there were clues
+
+test "an old variant is matched by its examples, or by its calls if its stack was too long" {
+  turns = "walk visit list ".repeat(100)
+  (error, saved, later, group): (ErrorType, Text, Text, Int) = each(
+    ("TypeError", "leaf walk main", "leaf walk walk", 1),
+    ("TypeError", "leaf {turns} walk visit", "leaf walk main", 1),
+    ("TypeError", "leaf {turns} walk render main", "leaf walk walk render", 1),
+    ("TypeError", "leaf {turns} walk render main", "leaf walk export main", 2),
+    ("TypeError", "leaf walk", "leaf walk main", 2),
+    ("StackOverflowError", "key {turns} main", "label {turns}", 1),
+  )
+  var state = State {}
+  _ = state.send(saved.words().map(word => "{word}"), error)
+  state.clues.clear()
+
+  state.recover_clues(state.variants_without_clues(), Libraries {})
+  expect state.variants_without_clues() == []
+  expect state.send(later.words().map(word => "{word}"), error) == GroupId(group)
+}
+
+test "an old variant that has no clue yet still gets its reports" {
+  var state = State {}
+  _ = state.send(["leaf", "walk", "walk"])
+  state.clues.clear()
+
+  expect state.send(["leaf", "walk"]) == GroupId(1)
+  expect state.send(["twig"]) == GroupId(2)
+  expect state.variants_without_clues() == [VariantId(1)]
+}
