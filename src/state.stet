@@ -140,6 +140,11 @@ pub fn State.record(edit self, crash: Crash, now: Moment) -> GroupId {
     reports_in(@groups, id) == reports_in(old @groups, id) + if id == result { 1 } else { 0 }
   }
 
+  // **Staying put.** The report moves no variant, and so no earlier report, to another group.
+  claim every id: VariantId {
+    if (old @variants).row(id) is some(earlier) { @variants.row(id)?.group == earlier.group }
+  }
+
   seen = Sightings.one(crash.example.version, now)
   group = if @group_for(crash) is some(known) {
     @count_in_group(known, seen)
@@ -195,6 +200,9 @@ fn State.group_of(self, id: VariantId) -> GroupId {
 
 fn State.count_in_variant(edit self, crash: Crash, group: GroupId, seen: Sightings) {
   claim identical(@groups, old @groups)
+  claim every id: VariantId {
+    if (old @variants).row(id) is some(earlier) { @variants.row(id)?.group == earlier.group }
+  }
 
   Crash { signature, shape, clue, outline, example } = crash
   if @variants.find(it => it.shape, shape) is some((id, known)) {
