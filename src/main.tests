@@ -315,6 +315,13 @@ test "applications that report a new crash at once make one group" {
   })
 }
 
+test "a deep, a middling and a shallow report that arrive at once make one group" {
+  with_server(() => {
+    _ = simulate(only: [], () => tasks.map([1, 7, 12], it => send("app-{it}", walk_crash(it))))
+    expect counts() == [(1, 3)]
+  })
+}
+
 test "a group shows its variants, each with its own count" {
   with_server(() => {
     for call in ["std::stoi", "std::stod", "std::stoi"] { _ = send("app", crash("{call} parse")) }
