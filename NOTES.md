@@ -25,6 +25,7 @@
 - A longer stack doesn't join a cut one whose group already has a stack that shows no recursion.
 - Stacks that show no recursion are told apart by all their calls. But one that has the same calls as a recursive one goes where that went, by rule 1.
 - A developer's split overrides rule 1: it can part crashes that failed in different library calls, recursed through different functions, or were cut at different calls. It can't part those that differ only in lines, addresses or how often a cycle repeats.
+- If memory runs short while older data is being prepared at startup, the server logs it and runs. Until a later start has room, the variants that are left get their known crashes, but no guesses.
 - Changing `--library` doesn't regroup old reports, so a known bug may then start a new group.
 
 **Releases and fixes**

@@ -53,7 +53,7 @@ A reply with a `next` has more pages, and that's the cursor. The last four reply
 ## Where a report can't settle it
 **Cut stacks.** A stack that shows recursion may have lost its outer frames. So it's grouped with a stack that begins with the same error and calls, whichever arrives first: `leaf walk walk walk` lands with `leaf walk render main`. A turn of a cycle that's unfinished at the stack's end is left out. It's a guess, so each stays a variant of its own, which SPLIT can move. Its limits are:
 - If the bug has several callers, the cut stack goes with the first to be reported, and the others keep their own groups.
-- The stack is compared exactly if it shows no function twice, or if over 1,024 calls are left after collapsing.
+- A whole stack with recursion looks like a cut one. And a cut stack is taken to be whole if it shows no function twice, or if over 1,024 calls are left after collapsing.
 - The two stay apart if the lost frames would have collapsed some that were kept, as when the cut falls in a branch of the recursion that isn't seen further in.
 
 **Stack overflows** with the same error are grouped by their cycle, whichever helper ran out and whatever called it. The cycle is the function that the stack has most often, and all that come between the middle half of its calls. Overflows with other helpers or outer frames are separate variants. The limits are:
@@ -67,6 +67,7 @@ A reply with a `next` has more pages, and that's the cursor. The last four reply
 ## What's proved
 - A report reopens a fixed group exactly when it lands in that group and its release isn't older than the fix. No change leaves a group reopened whose `newest` release is older than its fix, and a merge never loses a fix or moves it earlier. Working out `newest` for the parts of a split is only tested.
 - Merging and splitting leave the total count unchanged. A report adds one to its own group and nothing to any other, and after every change the groups' counts add up to the reports received.
+- A report never moves a variant, and so an earlier report, to another group.
 - Collapsing gives the same calls however many more times a cycle repeats, keeps the call that crashed, and leaves a stack with no recursion as it is. A frame's `line` and `address` have no effect on its name.
 - The order of releases is consistent. That it's the right order, with 1.9 before 1.10, is only tested.
 - Choosing examples leaves one to three, and never drops the first.
@@ -75,4 +76,4 @@ A reply with a `next` has more pages, and that's the cursor. The last four reply
 The proofs take the store library's word for how its tables work. That each group's count is the sum of its variants' is checked on every change, and nothing is saved if it isn't.
 
 ## What's only tested
-Which group a report lands in is only tested as a whole, on examples and on generated stacks. That includes spotting library frames, stripping numbers from names, and stack overflows. Merges, splits and fixes are also compared with a model that keeps every report. The protocol, races, the quota, and that confirmed writes survive crashes and power failures are tested in simulation. test/storm.py runs the built server with 50 senders, the largest reports and a full store.
+Which group a report lands in is only tested as a whole, on examples and on generated stacks. That includes spotting library frames, stripping numbers from names, anonymous functions, cut stacks and stack overflows. Merges, splits and fixes are also compared with a model that keeps every report. The protocol, races, the quota, and that confirmed writes survive crashes and power failures are tested in simulation. test/storm.py runs the built server with 50 senders, the largest reports and a full store, and test/upgrade.py runs it on data that an older build saved.

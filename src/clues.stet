@@ -6,8 +6,8 @@ import sha256
 import ./crash { Digest, Outline }
 import ./examples { Example }
 import ./libraries { Libraries }
-import ./report { Report }
 import ./recursion
+import ./report { Report }
 import ./signature { Signature, Trace }
 
 // A trail has to fit in an index's key, which may take 8,192 bytes.
