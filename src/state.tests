@@ -1,123 +1,94 @@
 import ./libraries { Libraries }
+import ./model { Answer, Model, rank_of, Received, Sent, Step }
+import ./protocol { Change }
+import ./queries
 import ./recursion
 import ./report { ErrorType, Frame, Report }
 import ./version
 
-// ## A model that keeps every report, and works everything out from those
-
-// These are few, so that steps often meet.
-type Site = total | save | load
-type Cause = own_code | stoi | stod
-type Release = Int where 8 <= it <= 11
-type Id = Int where 1 <= it <= 5
-type Depth = Int where 1 <= it <= 3
-
-type Step =
-  | report(site: Site, cause: Cause, release: Release, depth: Depth)
-  | fix(group: Id, release: Release)
-  | unfix(group: Id)
-  | merge(from: Id, into: Id)
-  | split(group: Id, variant: Id)
-
 fn version_of(release: Int) -> Version { version.parse("1.{release}") else panic("it's a version") }
 
-fn crash_of(site: Site, cause: Cause, release: Int, depth: Depth) -> Crash {
-  var stack = List.filled(depth, Frame { function: site.name, line: release })
-  if cause is not :own_code { stack.insert(0, Frame { function: "std::{cause.name}" }) }
-  Crash.of(Report { error: "E", version: version_of(release), stack }, Libraries {})
-}
+// ## Against the model
 
-// Returns the group that a report landed in or a split made, 0 for the rest, or none if refused.
-fn State.take_step(edit self, step: Step) -> Int? {
+fn State.answer(edit self, change: Change) -> Answer {
   {
+    match change {
+      :fix(group, release) => @mark_fixed(group, release)
+      :unfix(group) => @mark_open(group)
+      :merge(from, into) => @merge(from, into)
+      :split(group, variants) => return :group(Int(@split(group, variants)))
+    }
+  } catch reason {
+    return :refused(reason)
+  }
+
+  match change {
+    :fix(group, _) | :unfix(group) | :merge(_, group) | :split(group, _) => :group(Int(group))
+  }
+}
+
+fn expect_summary(reports: [Received], count: Int, oldest: Version, newest: Version) {
+  ranks = reports.map(it => it.sent.release.rank)
+  expect count == ranks.size and rank_of(oldest) == ranks.min() and rank_of(newest) == ranks.max()
+}
+
+fn expect_agreement(state: State, expected: Model) {
+  listing = queries.list(state, none, "")
+  expect listing.total_reports == expected.received.size
+  expect listing.groups.map(it => it.group)
+    == expected.bugs.keys().sorted_by(id => (-expected.reports_in(id).size, id))
+
+  for id, bug in expected.bugs {
+    shown = queries.show(state, GroupId(id), "")
+    group = shown.summary
+    expect_summary(expected.reports_in(id), group.reports, group.oldest, group.newest)
+    expect group.fix.map(fix => rank_of(fix)) == bug.fix
+    expect (group.status is :reopened) == bug.is_back
+
+    expect shown.variants.map(it => it.variant) == expected.variants_in(id)
+    for variant in shown.variants {
+      reports = expected.received.filter(it => it.variant == variant.variant)
+      expect_summary(reports, variant.reports, variant.oldest, variant.newest)
+      expect variant.examples.size == min(reports.size, 3)
+      expect variant.examples[0].stack == reports[0].sent.report().stack
+    }
+  }
+}
+
+fn compare(steps: [Step]) {
+  var state = State {}, expected = Model {}
+  for step in steps {
+    before = copy state
     match step {
-      :report(site, cause, release, depth) => {
-        return Int(@record(crash_of(site, cause, release, depth), Moment.epoch()))
+      :report(sent) => {
+        group = state.record(Crash.of(sent.report(), Libraries {}), Moment.epoch())
+        expect Int(group) == expected.receive(sent)
       }
-      :split(group, variant) => return Int(@split(GroupId(group), Set.of([VariantId(variant)])))
-      :fix(group, release) => @mark_fixed(GroupId(group), version_of(release))
-      :unfix(group) => @mark_open(GroupId(group))
-      :merge(from, into) => @merge(GroupId(from), GroupId(into))
+      :order(order) => {
+        change = expected.change_for(order)
+        expect state.answer(change) == expected.apply(change)
+      }
     }
-  } catch _ {
-    return none
+
+    expect rules_allow(before, state)
+    expect_agreement(state, expected)
   }
-
-  0
 }
 
-data Received { kind: (Site, Cause), release: Int, group: Int }
-data Bug { fix: Int? = none, is_back: Bool = false }
+test "the State agrees with a list of every report" (steps: List<Step>) {
+  set_time_limit(120s)
 
-type Model {
-  received: List<Received> = [],
-  kinds: List<(Site, Cause)> = [],  // Variant n is at n - 1.
-  bugs: Map<Int, Bug> = Map(),
-  bugs_made: Int = 0,
+  // These give the other steps some groups to work on.
+  opening: List<Step> = [
+    :report(Sent { site: :total }),
+    :report(Sent { site: :total, cause: :stoi, release: :v10 }),
+    :report(Sent { site: :total, cause: :stod, release: :v10_rc9 }),
+    :report(Sent { site: :save, release: :v9 }),
+  ]
+  compare(opening + steps)
 }
 
-fn Model.add_bug(edit self, bug: Bug) -> Int {
-  @bugs_made += 1
-  @bugs[@bugs_made] = bug
-  @bugs_made
-}
-
-fn Model.was_seen_since(self, group: Int, fix: Int?) -> Bool {
-  fix is some(first) and @received.any(it => it.group == group and it.release >= first)
-}
-
-fn Model.take_step(edit self, step: Step) -> Int? {
-  match step {
-    :report(site, cause, release, _) => {
-      same = @received.first_where(it => it.kind == (site, cause))?.group
-      similar = @received.first_where(it => it.kind.0 == site)?.group
-      group = same else similar else @add_bug(Bug {})
-      @received.push(Received { kind: (site, cause), release, group })
-      @kinds.push_unique((site, cause))
-      edit bug = try @bugs.get(group)
-      if bug.fix is some(fix) and release >= fix { bug.is_back = true }
-      return group
-    }
-    :fix(group, release) => {
-      if not @bugs.has(group) { return none }
-      @bugs[group] = Bug { fix: release }
-    }
-    :unfix(group) => {
-      if not @bugs.has(group) { return none }
-      @bugs[group] = Bug {}
-    }
-    :merge(from, into) => {
-      if from == into { return none }
-      sides = [(from, copy try @bugs.get(from)), (into, copy try @bugs.get(into))]
-      fix = sides.filter_map(((_, bug)) => bug.fix).max()
-      is_back =
-        sides.any(((id, bug)) => (bug.fix is none or bug.is_back) and @was_seen_since(id, fix))
-      @bugs[into] = Bug { fix, is_back }
-      _ = @bugs.swap_remove(from)
-      for edit it in @received {
-        if it.group == from { it.group = into }
-      }
-    }
-    :split(group, variant) => {
-      kind = try @kinds.get(variant - 1)
-      members = @received.filter(it => it.group == group)
-      if members.all(it => it.kind == kind) or members.all(it => it.kind != kind) { return none }
-      bug = copy try @bugs.get(group)
-      new_group = @add_bug(bug)
-      for edit it in @received {
-        if it.kind == kind { it.group = new_group }
-      }
-
-      for id in [group, new_group] {
-        @bugs[id] = Bug { ..bug, is_back: bug.is_back and @was_seen_since(id, bug.fix) }
-      }
-
-      return new_group
-    }
-  }
-
-  0
-}
+// ## The store's rules
 
 fn rules_allow(before: State, after: State) -> Bool {
   var tx = saved_state.fake_tx("", Moment.epoch())
@@ -125,40 +96,9 @@ fn rules_allow(before: State, after: State) -> Bool {
   tx.broken_rule is none
 }
 
-fn expect_agreement(state: State, model: Model) {
-  expect state.reports == model.received.size and state.groups.size() == model.bugs.size
-  for id, bug in model.bugs {
-    group = state.groups.get(GroupId(id)) else panic("a group is missing")
-    releases = model.received.filter(it => it.group == id).map(it => it.release)
-    expect group.reports == releases.size
-    expect group.seen.oldest == releases.min().map(release => version_of(release))
-    expect group.seen.newest == releases.max().map(release => version_of(release))
-    expect group.status.fix() == bug.fix.map(release => version_of(release))
-    expect (group.status is :reopened(_)) == bug.is_back
-  }
-}
-
-test "the State agrees with a list of every report" (steps: List<Step>) {
-  // These give the other steps some groups to work on.
-  opening: List<Step> = [
-    :report(:total, :own_code, 8, 1),
-    :report(:total, :stoi, 10, 1),
-    :report(:save, :own_code, 9, 1),
-  ]
-  var state = State {}, model = Model {}
-  for step in opening + steps {
-    before = copy state
-    expect state.take_step(step) == model.take_step(step)
-    expect rules_allow(before, state)
-    expect_agreement(state, model)
-  }
-}
-
 test "the rules refuse a change that makes the counts disagree" {
   var before = State {}
-  for site in Site.all {
-    _ = before.record(crash_of(site, :own_code, 8, 1), Moment.epoch())
-  }
+  for site in ["total", "save", "load"] { _ = before.send([site]) }
 
   var miscounted = copy before, misplaced = copy before
   miscounted.reports += 1
