@@ -58,6 +58,13 @@ pub table Clue.rank(self) -> Int {
   :overflow(_)  => 2
 }
 
+pub fn Clue.trail(self) -> Trail? {
+  match self {
+    :plain(trail) | :recursive(trail) => trail
+    :overflow(_) => none
+  }
+}
+
 fn trail_of(error: Str, calls: [Text]) -> Trail {
   short_hash(error) + calls.first_items(max_trail_calls).map(call => short_hash(call)).join("")
 }

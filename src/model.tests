@@ -1,15 +1,36 @@
 // A model of the server that keeps every report, and works everything out from those. It's written
 // from NOTES.md and README.md, and uses none of the server's rules.
+import random
 import ./protocol { Change }
 import ./rejection { Rejection }
-import ./report { Frame, Report }
+import ./report { ErrorType, Frame, Report }
 import ./state { GroupId, VariantId }
 import ./version { Version }
 
 // ## What's drawn
 
+// A site's stack is its inner calls, some turns of its cycle, and its outer calls. The rest is
+// worked out by hand: the calls that are `kept`, those that only tell variants apart, and the stem
+// or the runaway cycle that's its `clue` if it shows recursion.
+pub table Site | inner: Str | turn: Str | outer: Str | kept: Str      | via: Str | clue: Str {
+  total        | ""         | "total"   | ""         | "total"        | ""       | "total"
+  save         | ""         | "save"    | ""         | "save"         | ""       | "save"
+  load         | ""         | "load"    | ""         | "load"         | ""       | "load"
+  from_a       | "tip"      | "go"      | "a top"    | "tip go a top" | ""       | "tip go a top"
+  from_b       | "tip"      | "go"      | "b top"    | "tip go b top" | ""       | "tip go b top"
+  cut          | "tip"      | "go"      | ""         | "tip go"       | ""       | "tip go"
+  cut_at_a     | "tip"      | "go"      | "a"        | "tip go a"     | ""       | "tip go a"
+  cut_in_turn  | "tip"      | "go hop"  | ""         | "tip go hop"   | ""       | "tip go"
+  cut_at_turn  | "tip"      | "go hop"  | "go"       | "tip go"       | "hop"    | "tip go"
+  overflow     | ""         | "go hop"  | "top"      | "go hop top"   | ""       | "go hop"
+  overflow_key | "key"      | "go hop"  | ""         | "go hop key"   | ""       | "go hop"
+  overflow_tip | "tip"      | "hop go"  | ""         | "go hop tip"   | ""       | "go hop"
+  overflow_go  | "tip"      | "go"      | ""         | "go tip"       | ""       | "go"
+}
+
+fn Site.is_overflow(self) -> Bool { @name.starts_with("overflow") }
+
 // These are few, so that steps often meet.
-pub type Site = total | save | load
 pub type Cause = own_code | stoi | stod
 pub type Depth = Int where 1 <= it <= 3
 pub type Id = Int where 1 <= it <= 5
@@ -34,10 +55,29 @@ pub fn rank_of(release: Version) -> Int {
 
 pub data Sent { site: Site, cause: Cause = :own_code, release: Release = :v8, depth: Depth = 1 }
 
+fn Sent.calls(self) -> List<Text> {
+  "{@site.inner} {"{@site.turn} ".repeat(@depth)} {@site.outer}".words().map(word => "{word}")
+}
+
 pub fn Sent.report(self) -> Report {
-  var stack = List.filled(@depth, Frame { function: @site.name, line: @release.rank })
+  var stack = @calls().map(function => Frame { function, line: @release.rank })
   if @cause is not :own_code { stack.insert(0, Frame { function: "std::{@cause.name}" }) }
-  Report { error: "E", version: @release.version(), stack }
+  error: ErrorType = if @site.is_overflow() { "StackOverflowError" } else { "E" }
+  Report { error, version: @release.version(), stack }
+}
+
+fn Sent.signature(self) -> (Bool, Str) { (@site.is_overflow(), @site.kept) }
+
+fn Sent.is_variant_of(self, other: Sent) -> Bool {
+  @signature() == other.signature()
+    and (@site.is_overflow() or (@site.via, @cause) == (other.site.via, other.cause))
+}
+
+fn Sent.shows_recursion(self) -> Bool { Set.of(@calls()).size < @calls().size }
+
+// The calls that a longer stack would begin with.
+fn Sent.start(self) -> Text {
+  "{if @shows_recursion() { @site.clue } else { @site.kept }} "
 }
 
 // An id as it is, which may be wrong, or the nth of those that would be right.
@@ -95,11 +135,43 @@ fn Model.was_seen_since(self, group: Int, fix: Int?) -> Bool {
   fix is some(first) and @reports_in(group).any(it => it.sent.release.rank >= first)
 }
 
+// Returns the report that each variant is known by, oldest variant first. That's its first with no
+// recursion, or for an overflow its first with some, and failing that, its very first.
+fn Model.telling_reports(self) -> List<Received> {
+  List.filled_by(@variants_made, i => {
+    reports = @received.filter(it => it.variant == i + 1)
+    reports.first_where(it => it.sent.shows_recursion() == it.sent.site.is_overflow())
+      else reports[0]
+  })
+}
+
+fn Model.guess(self, sent: Sent) -> Int? {
+  known = @telling_reports()
+  peers = known.filter(it => it.sent.site.is_overflow() == sent.site.is_overflow())
+  recursive = peers.filter(it => it.sent.shows_recursion())
+  if sent.site.is_overflow() {
+    return recursive.first_where(
+      it => sent.shows_recursion() and it.sent.site.clue == sent.site.clue
+    )?.group
+  }
+
+  longer =
+    peers.first_where(it => sent.shows_recursion() and it.sent.start().starts_with(sent.start()))
+  shorter = recursive.first_where(cut => {
+    stem = cut.sent.start()
+    is_continued = peers.any(it => it.sent.start() != stem and it.sent.start().starts_with(stem))
+    has_plain = known.any(it => it.group == cut.group and not it.sent.shows_recursion())
+    sent.start().starts_with(stem) and not is_continued and not has_plain
+  })
+
+  longer?.group else shorter?.group
+}
+
 // Returns the group that the report lands in.
 pub fn Model.receive(edit self, sent: Sent) -> Int {
-  similar = @received.filter(it => it.sent.site == sent.site)
-  same = similar.first_where(it => it.sent.cause == sent.cause)
-  group = same?.group else similar.first()?.group else @add_bug(Bug {})
+  similar = @received.filter(it => it.sent.signature() == sent.signature())
+  same = similar.first_where(it => it.sent.is_variant_of(sent))
+  group = same?.group else similar.first()?.group else @guess(sent) else @add_bug(Bug {})
   if same is none { @variants_made += 1 }
   @received.push(Received { sent, variant: same?.variant else @variants_made, group })
 
@@ -173,4 +245,29 @@ fn Model.split(edit self, group: GroupId, chosen: [Int]) -> Int {
   }
 
   new_group
+}
+
+// ## Long histories
+
+// Generated lists are mostly too short to reach a guess that follows a merge and a split. These
+// steps are many, and keep to a few sites.
+pub fn long_history(seed: u64, size: Size) -> List<Step> {
+  var rng = random.new(seed)
+  var sites = List<Site>(), steps = List<Step>()
+  while steps.size < size {
+    if steps.size % 8 == 0 { sites.push(Site.all[rng.below(Site.all.size)]) }
+    site = sites[rng.below(sites.size)]
+    cause = Cause.all[rng.below(Cause.all.size)]
+    release = Release.all[rng.below(Release.all.size)]
+    picks = List.filled_by(3, _ => Pick.nth(1 + rng.below(5)))
+    steps.push(match rng.below(12) {
+      0 | 1 => :order(:fix(picks[0], release))
+      2 => :order(:unfix(picks[0]))
+      3 => :order(:merge(picks[0], picks[1]))
+      4 | 5 => :order(:split(picks[0], [picks[1], picks[2]]))
+      else => :report(Sent { site, cause, release, depth: 1 + rng.below(3) })
+    })
+  }
+
+  steps
 }

@@ -185,13 +185,20 @@ fn State.group_beginning_with(self, stem: Trail) -> GroupId? {
 fn State.group_continued_by(self, trail: Trail) -> GroupId? {
   // Whatever sorts between a stem and this trail has continued the stem already.
   nearest = @clues.all_by(it => it.trail).through(trail).reversed().limit(1).values()
-  :recursive(stem) = try nearest.first() else return none
+  stem = try (try nearest.first()).trail()
+  if not trail.starts_with(stem) { return none }
   is_continued = @clues.all_by(it => it.trail).with_prefix(stem).after(stem).limit(1).count() > 0
-  if is_continued or not trail.starts_with(stem) { return none }
+  if is_continued { return none }
 
-  // Stacks that show no recursion stay apart.
-  group = try @group_beginning_with(stem)
-  if @variants_of(group).keys().any(id => @clues.get(id) is some(:plain(_))) { none } else { group }
+  // Splits may have spread the stem's variants over several groups. Stacks that show no recursion
+  // stay apart, so it takes the first group that has none.
+  cut = @clues.all_with_key(it => it.trail, stem).keys().filter(id => not @is_plain(id))
+  candidates = Set.of(cut.map(id => @group_of(id))).keys()
+  candidates.first_where(group => not @variants_of(group).keys().any(id => @is_plain(id)))
+}
+
+fn State.is_plain(self, id: VariantId) -> Bool {
+  @clues.read(id, clue => clue is :plain(_)) == true
 }
 
 fn State.group_of(self, id: VariantId) -> GroupId {

@@ -32,6 +32,12 @@ fn expect_summary(reports: [Received], count: Int, oldest: Version, newest: Vers
   expect count == ranks.size and rank_of(oldest) == ranks.min() and rank_of(newest) == ranks.max()
 }
 
+fn show_all(state: State, id: GroupId, cursor: Str = "") -> queries.GroupDetails {
+  var shown = queries.show(state, id, cursor)
+  if shown.next is some(next) { shown.variants.append(show_all(state, id, next).variants) }
+  shown
+}
+
 fn expect_agreement(state: State, expected: Model) {
   listing = queries.list(state, none, "")
   expect listing.total_reports == expected.received.size
@@ -39,7 +45,7 @@ fn expect_agreement(state: State, expected: Model) {
     == expected.bugs.keys().sorted_by(id => (-expected.reports_in(id).size, id))
 
   for id, bug in expected.bugs {
-    shown = queries.show(state, GroupId(id), "")
+    shown = show_all(state, GroupId(id))
     group = shown.summary
     expect_summary(expected.reports_in(id), group.reports, group.oldest, group.newest)
     expect group.fix.map(fix => rank_of(fix)) == bug.fix
@@ -86,6 +92,11 @@ test "the State agrees with a list of every report" (steps: List<Step>) {
     :report(Sent { site: :save, release: :v9 }),
   ]
   compare(opening + steps)
+}
+
+test "it agrees over long histories too, where guesses meet merges, splits and fixes" (seed: u64) {
+  set_time_limit(120s)
+  compare(model.long_history(seed, 48))
 }
 
 // ## The store's rules
@@ -222,6 +233,15 @@ test "a stack that has been seen without recursion stands for no longer one" {
     "leaf walk",
     "leaf walk render main",
   ]) == [1, 1, 1, 2]
+}
+
+test "a cut stack takes a longer one once it's split from a plain one, whichever came first" {
+  cut: List<Text> = ["leaf", "walk", "walk"]
+  plain: List<Text> = ["std::stoi", "leaf", "walk"]
+  var state = State {}
+  for calls in each([cut, plain], [plain, cut]) { _ = state.send(calls) }
+  _ = state.split(GroupId(1), Set.of([VariantId(each(1, 2))]))
+  expect state.send(["leaf", "walk", "render"]) == state.send(cut)
 }
 
 type Loop = walk | parse
