@@ -39,7 +39,9 @@ fn base_name(path: Str) -> Text {
 }
 
 // Removes addresses, as in "parse+0x1c", and line and column numbers, as in "cart.js:12:7".
-fn without_positions(text: Str) -> Text {
+pub fn without_positions(text: Str) -> Text {
+  if not text.has(':') and not text.contains("0x") { return text.trim() }
+
   var kept = "", from = 0, at = 0
   while at < text.size {
     if address_end(text.bytes, at) is some(end) {

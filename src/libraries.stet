@@ -1,4 +1,5 @@
 // Tells a library's frames from the application's own.
+import ./calls
 import ./report { Frame }
 
 // A function is a library's if its name begins with one of these.
@@ -24,9 +25,18 @@ pub fn Libraries.has(self, frame: Frame) -> Bool {
   // The application knows its own code better than a list of names can.
   if frame.library is some(is_library) { return is_library }
 
-  function = frame.function else ""
-  path = "/{frame.file else ""}".replace("\\", "/")
-  known_namespaces.any(namespace => function.starts_with(namespace))
-    or known_places.any(place => path.contains(place))
+  // An address mustn't hide a namespace, as in "0x7f3a std::abort", or pass for a marker.
+  function = calls.without_positions(frame.function else "")
+  if known_namespaces.any(namespace => function.starts_with(namespace)) { return true }
+
+  path = if frame.file is some(file) { path_of(file) } else { "/" }
+  known_places.any(place => path.contains(place))
     or @extra.any(marker => function.starts_with(marker) or path.contains(marker))
+}
+
+// A folder keeps its numbers, since a marker may name a host's port.
+fn path_of(file: Str) -> Text {
+  written = "/{file}".replace("\\", "/")
+  (folder, name) = written.cut_last('/')
+  "{folder}/{calls.without_positions(name else "")}"
 }

@@ -77,3 +77,21 @@ test "line numbers, addresses and depth never change a shape" (
   expect shape_of(error, frames(deep + outer, shift))
     == shape_of(error, frames(inner + cycle + outer, 0))
 }
+
+test "a position in a frame's text doesn't decide whether it's a library's" {
+  libraries = Libraries { extra: ["db"] }
+  (bare, placed) = each(
+    (Frame { function: "std::abort" }, Frame { function: "0x7f3a std::abort" }),
+    (Frame { function: "db.query" }, Frame { function: "0x7f3a db.query+0x1c" }),
+    (
+      Frame { function: "total", file: "bin/shop" },
+      Frame { function: "total", file: "bin/shop+0x1db" },
+    ),
+    (
+      Frame { function: "total", file: "src/node" },
+      Frame { function: "total", file: "src/node:12" },
+    ),
+  )
+  expect telling_calls([placed, Frame { function: "main" }], libraries)
+    == telling_calls([bare, Frame { function: "main" }], libraries)
+}
