@@ -20,6 +20,9 @@ pub data Outline { error: Text, calls: List<Text>, via: List<Text> }
 pub data Crash { signature: Digest, shape: Digest, clue: Clue, outline: Outline, example: Example }
 
 pub fn Crash.of(report: Report, libraries: Libraries) -> Crash {
+  // **The release.** The one that's compared with a fix is the one that the report names.
+  claim result.example.version == report.version
+
   trace = Trace.of(report, libraries)
   shape = Shape.of(trace)
   Crash {

@@ -135,6 +135,17 @@ pub fn State.record(edit self, crash: Crash, now: Moment) -> GroupId {
     }
   }
 
+  // **Other statuses.** An open or a reopened bug stays as it is, with its fix, and a new one is
+  // open.
+  claim every id: GroupId {
+    if (old @groups).row(id) is some(earlier) and earlier.status is not :fixed(_) {
+      @groups.row(id)?.status == earlier.status
+    }
+  }
+
+  claim if (old @groups).row(result) is none { @groups.row(result)?.status == Status.open }
+  claim @groups.differs_only_at(old @groups, result)
+
   // **Counting.** The report adds one to the group that it landed in, and nothing to any other.
   claim every id: GroupId {
     reports_in(@groups, id) == reports_in(old @groups, id) + if id == result { 1 } else { 0 }
@@ -246,6 +257,12 @@ pub fn State.variants_without_clues(self) -> List<VariantId> {
 }
 
 pub fn State.recover_clues(edit self, ids: [VariantId], libraries: Libraries) {
+  // **Upgrading.** It gives each of these variants a clue, and changes nothing else.
+  claim identical(self, State { ..old self, clues: @clues })
+  claim every id: VariantId {
+    if ids.has(id) { @clues.row(id) is not none } else { @clues.row(id) == (old @clues).row(id) }
+  }
+
   for id in ids {
     @clues.insert(id, Clue.recover(@outline(id), @examples_of(id), libraries))
   }
@@ -254,11 +271,28 @@ pub fn State.recover_clues(edit self, ids: [VariantId], libraries: Libraries) {
 // ## Fixes
 
 pub fn State.mark_fixed(edit self, id: GroupId, fix: Version) {
+  // **Fixing.** Any group can be marked fixed in any release, and nothing else changes.
+  claim succeeds == old @groups.has(id)
+  claim if succeeds { @groups.row(id)?.status == Status.fixed(fix) }
+  claim @differs_only_in_status(old self, id)
+
   if not @groups.update(id, group => group.mark_fixed(fix)) { fail Rejection.no_such_group }
 }
 
 pub fn State.mark_open(edit self, id: GroupId) {
+  // **Unfixing.** Any group can be made open, which forgets its fix, and nothing else changes.
+  claim succeeds == old @groups.has(id)
+  claim if succeeds { @groups.row(id)?.status == Status.open }
+  claim @differs_only_in_status(old self, id)
+
   if not @groups.update(id, group => group.mark_open()) { fail Rejection.no_such_group }
+}
+
+spec fn State.differs_only_in_status(self, before: State, id: GroupId) -> Bool {
+  identical(self, State { ..before, groups: @groups })
+    and @groups.differs_only_at(before.groups, id)
+    and @groups.row(id)?.reports == before.groups.row(id)?.reports
+    and @groups.row(id)?.seen == before.groups.row(id)?.seen
 }
 
 // ## Merging and splitting
