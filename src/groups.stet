@@ -83,7 +83,7 @@ pub spec fn keeps_fix(merged: Status, side: Status) -> Bool {
   if side.fix() is some(fix) { merged.fix() is some(kept) and not kept.is_older_than(fix) }
 }
 
-spec fn Group.is_live_in(self, release: Version) -> Bool {
+pub spec fn Group.is_live_in(self, release: Version) -> Bool {
   @status is not :fixed(_) and not @seen.newest.is_older_than(release)
 }
 
