@@ -58,6 +58,17 @@ pub table Clue.rank(self) -> Int {
   :overflow(_)  => 2
 }
 
+// Whether two clues may be of one bug: they have the same cycle, or one may be cut from the other.
+pub spec fn Clue.fits(self, other: Clue) -> Bool {
+  match (self, other) {
+    (:overflow(cycle), :overflow(another)) => cycle == another
+    (:recursive(stem), :plain(trail)) | (:plain(trail), :recursive(stem)) => trail.starts_with(stem)
+    (:recursive(stem), :recursive(another)) =>
+      stem.starts_with(another) or another.starts_with(stem)
+    else => false
+  }
+}
+
 pub fn Clue.trail(self) -> Trail? {
   match self {
     :plain(trail) | :recursive(trail) => trail
