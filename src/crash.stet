@@ -5,7 +5,7 @@ import sha256
 import ./clues { Clue }
 import ./examples { Example }
 import ./libraries { Libraries }
-import ./report { Report }
+import ./report { Frame, Report }
 import ./signature { Shape, Trace }
 
 const max_calls_shown = 50
@@ -40,4 +40,80 @@ pub fn Crash.of(report: Report, libraries: Libraries) -> Crash {
 
 fn shortened(calls: [Text]) -> List<Text> {
   calls.first_items(max_calls_shown).map(call => "{call.first_bytes(max_call_size)}")
+}
+
+// ## What makes no difference
+// These hold whatever the reports' versions are. Each is an equality, so it can be repeated and
+// combined with the others.
+
+// **Positions.** Reports that differ only in their frames' lines and addresses are one variant.
+pub proof fn positions_are_ignored(a: Report, b: Report, libraries: Libraries) {
+  require Crash.of(a, libraries) returns _, Crash.of(b, libraries) returns _
+  require a.error == b.error, signature.differ_only_in_positions(a.stack, b.stack)
+  claim Crash.of(a, libraries).is_twin_of(Crash.of(b, libraries))
+
+  signature.trace_ignores_positions(a.stack, b.stack, libraries)
+  same_calls_agree(a, b, libraries)
+}
+
+// **Depth.** So are reports that differ only by one more turn of a cycle of frames.
+pub proof fn depth_is_ignored(
+  a: Report,
+  b: Report,
+  inner: [Frame],
+  cycle: [Frame],
+  outer: [Frame],
+  libraries: Libraries,
+) {
+  require Crash.of(a, libraries) returns _, Crash.of(b, libraries) returns _
+  require a.error == b.error
+  require a.stack == inner + cycle + outer, b.stack == inner + cycle + cycle + outer
+  claim Crash.of(a, libraries).is_twin_of(Crash.of(b, libraries))
+
+  signature.trace_ignores_depth(inner, cycle, outer, libraries)
+  same_calls_agree(a, b, libraries)
+}
+
+// **Library frames.** Adding them, or nameless frames, anywhere in a stack that has a call of the
+// application's own leaves its signature as it was.
+pub proof fn library_frames_are_ignored(
+  a: Report,
+  b: Report,
+  inner: [Frame],
+  added: [Frame],
+  outer: [Frame],
+  libraries: Libraries,
+) {
+  require Crash.of(a, libraries) returns _, Crash.of(b, libraries) returns _
+  require a.error == b.error, a.stack == inner + outer, b.stack == inner + added + outer
+  require every frame in added { signature.own_name(frame, libraries) is none }
+  require any frame in a.stack { signature.own_name(frame, libraries) is not none }
+  claim Crash.of(a, libraries).signature == Crash.of(b, libraries).signature
+
+  prove signature.own_names(added, libraries).size == 0
+  prove signature.own_names(a.stack, libraries).size > 0
+  prove signature.told(a.stack, libraries) == signature.told(b.stack, libraries)
+
+  same_calls_agree(a, b, libraries)
+}
+
+proof fn same_calls_agree(a: Report, b: Report, libraries: Libraries) {
+  require Crash.of(a, libraries) returns _, Crash.of(b, libraries) returns _
+  require a.error == b.error
+  require signature.have_same_calls(
+    signature.told(a.stack, libraries),
+    signature.told(b.stack, libraries),
+  )
+  claim Crash.of(a, libraries).signature == Crash.of(b, libraries).signature
+  claim if signature.failed_call(a.stack, libraries) == signature.failed_call(b.stack, libraries) {
+    Crash.of(a, libraries).shape == Crash.of(b, libraries).shape
+  }
+
+  one = Trace.of(a, libraries)
+  another = Trace.of(b, libraries)
+  signature.shapes_agree(one, another, Shape.of(one), Shape.of(another))
+}
+
+spec fn Crash.is_twin_of(self, other: Crash) -> Bool {
+  @signature == other.signature and @shape == other.shape
 }

@@ -62,7 +62,7 @@ pub fn runaway_cycle(calls: [Text]) -> List<Text>? {
   Set.of(calls[commonest[skipped]..commonest[commonest.size - 1 - skipped]]).keys().sorted()
 }
 
-spec fn collapsed(calls: [Text]) -> [Text] {
+pub spec fn collapsed(calls: [Text]) -> [Text] {
   // Every call that's kept was in the stack, and the one that crashed stays first.
   claim every call in result { calls.has(call) }
   claim if calls.size > 0 { result.size > 0 and result[0] == calls[0] }

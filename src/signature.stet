@@ -1,4 +1,6 @@
 // Reduces a report to what identifies its bug.
+part signature_proofs
+
 import json { Json }
 import ./calls
 import ./libraries { Libraries }
@@ -14,6 +16,9 @@ const overflow_errors: List<Text> = [
 pub data Trace { error: Text, calls: List<Text>, library_call: Text? }
 
 pub fn Trace.of(report: Report, libraries: Libraries) -> Trace {
+  claim result.error == report.error and result.calls == told(report.stack, libraries)
+  claim result.library_call == failed_call(report.stack, libraries)
+
   Trace {
     error: report.error,
     calls: telling_calls(report.stack, libraries),
@@ -29,6 +34,8 @@ pub data Signature is Json { error: Text, calls: List<Text> }
 pub data Shape is Json { signature: Signature, via: List<Text> }
 
 pub fn Shape.of(trace: Trace) -> Shape {
+  claim result.is_shape_of(trace)
+
   Trace { error, calls: stack, library_call } = trace
 
   // A stack runs out at whichever call of a cycle happens to be next, and the sender may have cut
@@ -52,14 +59,25 @@ pub fn is_stack_overflow(error: Str) -> Bool {
 // Returns the application's own calls. If there are none, the libraries' are all that there is to
 // go by.
 fn telling_calls(stack: [Frame], libraries: Libraries) -> List<Text> {
-  own = stack.filter_map(frame => if libraries.has(frame) { none } else { calls.name_of(frame) })
+  claim result == told(stack, libraries)
+
+  own = stack.filter_map(frame => own_name(frame, libraries))
   if own.is_empty() { stack.filter_map(frame => calls.name_of(frame)) } else { own }
+}
+
+pub fn own_name(frame: Frame, libraries: Libraries) -> Text? {
+  if libraries.has(frame) { none } else { calls.name_of(frame) }
 }
 
 // If the crash was inside a library, returns the function there that the application had called.
 fn failed_library_call(stack: [Frame], libraries: Libraries) -> Text? {
+  claim result == failed_call(stack, libraries)
+
   var latest: Text? = none
-  for frame in stack {
+  for at, frame in stack {
+    invariant latest == all_names(stack[..at]).last()
+    invariant every i in 0..at { own_name(stack[i], libraries) is none }
+
     name = calls.name_of(frame) else continue
     if not libraries.has(frame) { return latest }
     latest = name
