@@ -86,6 +86,24 @@ pub State is saved_state.Stored {
     kept_total = tx.keeps_rule("the groups' counts add up to the reports received", groups_add_up)
     proved require kept_total
 
+    // So whatever counts reports moves none, and whatever moves them leaves the total alone.
+    is_counting = after.reports != before.reports
+    variants_last = after.variants.all_changes(before.variants, (_, earlier, later) => {
+      was = earlier else return true
+      later is some(now)
+        and now.shape == was.shape
+        and now.signature == was.signature
+        and if is_counting {
+          now.group == was.group and now.reports >= was.reports
+        } else {
+          now.reports == was.reports
+        }
+    })
+
+    kept_variants =
+      tx.keeps_rule("no variant loses a report, or moves as one is counted", variants_last)
+    proved require kept_variants
+
     variants_add_up = after.variants.totals_match(
       before.variants,
       key: variant => variant.group,

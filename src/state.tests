@@ -118,6 +118,28 @@ test "the rules refuse a change that makes the counts disagree" {
   expect not rules_allow(before, misplaced)
 }
 
+test "the rules refuse a change that both counts a report and moves earlier ones" {
+  var before = State {}
+  for site in ["total", "save"] { _ = before.send([site]) }
+
+  var after = copy before
+  after.merge(GroupId(1), GroupId(2))
+  expect rules_allow(before, after)
+  _ = after.send(["load"])
+  expect not rules_allow(before, after)
+}
+
+test "the rules refuse a change that forgets a variant, even if the counts add up" {
+  var before = State {}
+  _ = before.send(["total"])
+
+  var after = copy before
+  after.variants.remove(VariantId(1))
+  after.groups.remove(GroupId(1))
+  after.reports = 0
+  expect not rules_allow(before, after)
+}
+
 // ## Which reports land together
 
 type Few = Int where 0 <= it <= 4

@@ -8,6 +8,7 @@ import server/config
 import server/listener
 import server/rate
 import server/rules
+import server/saved_state
 import ./access { Developer }
 import ./commands
 import ./crash { Crash }
@@ -15,7 +16,7 @@ import ./libraries { Libraries }
 import ./protocol
 import ./rejection { Rejection }
 import ./report { Report }
-import ./state { database }
+import ./state { database, GroupId, State }
 
 const max_quick_report_size = 16 << 10
 
@@ -85,6 +86,10 @@ pub fn send_goodbye(socket: net.Conn, reason: listener.EndReason) {
 fn send(edit connection: listener.Connection, reply: Str) { connection.send("{reply}\n") }
 
 fn receive_report(body: [u8], source: u64, settings: Settings) -> Text {
+  // **Once.** A request makes one change at most, which records the crash that its body describes.
+  claim saved_state.Database.change.calls.size <= 1
+  claim before State.record(_, recorded, _) { is_crash_in(body, settings.libraries, recorded) }
+
   decoded = decode_crash(body, settings.libraries) catch e {
     return json.object().put("refused", Rejection.bad_report.name).put("why", "{e}").finish()
   }
@@ -104,8 +109,14 @@ fn receive_report(body: [u8], source: u64, settings: Settings) -> Text {
 // A large report takes tens of milliseconds, so it's read on another thread. Returns none if that
 // was canceled.
 fn decode_crash(body: [u8], libraries: Libraries) -> Crash? {
+  claim if succeeds and result is some(decoded) { is_crash_in(body, libraries, decoded) }
+
   if body.size <= max_quick_report_size { return Crash.of(json.decode<Report>(body), libraries) }
   cores.compute(() => Crash.of(json.decode<Report>(body), libraries))
+}
+
+spec fn is_crash_in(body: [u8], libraries: Libraries, decoded: Crash) -> Bool {
+  json.decode<Report>(body) returns report and Crash.of(report, libraries) == decoded
 }
 
 fn refusal(reason: Rejection) -> Text { json.object().put("refused", reason.name).finish() }
