@@ -5,3 +5,7 @@ limits src/main.stet
   may listen on $--listen
   may read $BACKUP_SENT
   may edit $--data, data
+  only src/commands may use src/queries.stet, src/state.State.merge, src/state.State.split
+  only src/commands may use src/state.State.mark_fixed, src/state.State.mark_open
+  only src/queries may use src/state.State.outline, src/state.State.examples_of
+  nobody may use saved_state.Tx.skip_proof

@@ -186,6 +186,28 @@ fn State.add_group(edit self, take group: Group) -> GroupId {
   id
 }
 
+// **Secrecy.** Anyone may report, and so learn whether a crash is known and which group it lands
+// in. Neither depends on a group's status, fix, count or releases, or on a variant's examples or
+// outline.
+pub fn hides_details(
+  take state: State,
+  crash: Crash,
+  now: Moment,
+  group: (GroupId, Group),
+  variant: (VariantId, Outline, List<Example>),
+) -> Bool fails nothing {
+  claim result
+
+  var other = copy state
+
+  // allow(lost-edit): it's only there to be compared.
+  if other.groups.has(group.0) { other.groups.put(group.0, group.1) }
+  other.outlines.put(variant.0, variant.1)
+  other.examples.put(variant.0, variant.2)
+  state.has_variant(crash) == other.has_variant(crash)
+    and state.record(crash, now) == other.record(crash, now)
+}
+
 // ## Terms for the claims
 
 spec fn reports_in(table: Groups, id: GroupId) -> Int { table.row(id)?.reports else 0 }

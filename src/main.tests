@@ -18,6 +18,14 @@ fn with_server(scenario: fn()) {
   )
 }
 
+fn with_quota_of_two(scenario: fn()) {
+  scenarios.run(
+    main,
+    settings: ["TOKENS=ann:{token}", "--listen", "127.0.0.1:8090", "--quota", "2"],
+    scenario,
+  )
+}
+
 // Sends text on the named connection, which stays open. Returns the reply, or "" if there's none.
 fn send(connection: Str, text: Str) -> Text {
   write_bytes(connection, text, 10s).bytes().utf8_lossy().trim_end()
@@ -307,6 +315,45 @@ test "only a developer can run commands" {
   })
 }
 
+test "a stranger gets the same replies whatever a bug's examples, count and fix are" {
+  frame = json.object().put("function", "total").put("address", each("0xcafe", "0xf00d")).finish()
+  (version, count) = each(("1.0", 1), ("3.0", 4))
+  command = each("UNFIX 1", "FIX 1 1.5", "FIX 1 9.0")
+  with_quota_of_two(() => {
+    for _ in 0..count { _ = send("app", crash_in(frame, version)) }
+    _ = ask(command)
+
+    requests = [
+      crash("total", "2.0"),
+      crash("save"),
+      crash("load"),
+      framed("\{}"),
+      "SHOW {each(1, 9)}\n",
+    ]
+    expect requests.map(request => send("stranger", request)) == [
+      `{"group":1}`,
+      `{"group":2}`,
+      refused("over_quota"),
+      `{"refused":"bad_report","why":"\"error\": is needed"}`,
+      refused("not_signed_in"),
+    ]
+  })
+}
+
+test "a stranger's command changes nothing" {
+  command = each("FIX 1 1.0", "UNFIX 2", "MERGE 1 2", "SPLIT 1 2")
+  with_server(() => {
+    for calls in ["parse", "std::stoi parse", "save"] { _ = send("app", crash(calls)) }
+    _ = ask("FIX 2 1.5")
+    before = ask("LIST")
+    _ = send("stranger", "{each("", "AUTH {token}x\n")}{command}\n")
+    expect ask("LIST") == before
+
+    _ = ask(command)
+    expect ask("LIST") != before
+  })
+}
+
 test "applications that report a new crash at once make one group" {
   with_server(() => {
     replies = simulate(only: [], () => tasks.map_index(3, i => send("app-{i}", crash("total"))))
@@ -536,19 +583,15 @@ test "reports that arrive during a merge and a split are all counted" {
 }
 
 test "one address can add only so many new crashes in an hour, but known ones are still counted" {
-  scenarios.run(
-    main,
-    settings: ["TOKENS=ann:{token}", "--listen", "127.0.0.1:8090", "--quota", "2"],
-    () => {
-      for calls in ["total", "total", "save"] { _ = send("app", crash(calls)) }
-      expect send("another", crash("load")) == refused("over_quota")
-      expect send("another", crash("total")) == `{"group":1}`
+  with_quota_of_two(() => {
+    for calls in ["total", "total", "save"] { _ = send("app", crash(calls)) }
+    expect send("another", crash("load")) == refused("over_quota")
+    expect send("another", crash("total")) == `{"group":1}`
 
-      wait(61m)
-      expect send("later", crash("load")) == `{"group":3}`
-      expect counts() == [(1, 3), (2, 1), (3, 1)]
-    },
-  )
+    wait(61m)
+    expect send("later", crash("load")) == `{"group":3}`
+    expect counts() == [(1, 3), (2, 1), (3, 1)]
+  })
 }
 
 // These run many times, each with a different fault inside `simulate`: a crash, a power loss, a

@@ -37,6 +37,9 @@ pub const options: listener.Options = listener.Options {
 }
 
 pub fn handle_connection(edit connection: listener.Connection, settings: Settings) {
+  // **Developers only.** A command runs only after a sign-in on this same connection.
+  claim before commands.run(_, _) { access.sign_in(tokens: settings.tokens) returned _ }
+
   var signed_in: Developer? = none
   loop {
     connection.mark_idle()  // A shutdown doesn't wait for a connection that is between requests.
@@ -90,10 +93,21 @@ fn receive_report(body: [u8], source: u64, settings: Settings) -> Text {
   claim saved_state.Database.change.calls.size <= 1
   claim before State.record(_, recorded, _) { is_crash_in(body, settings.libraries, recorded) }
 
-  decoded = decode_crash(body, settings.libraries) catch e {
-    return json.object().put("refused", Rejection.bad_report.name).put("why", "{e}").finish()
+  // **The reply.** It names a group only if the store has saved the report there. Otherwise it's a
+  // bare refusal, or says what's wrong with the body, so it never quotes what's stored.
+  claim if succeeds {
+    (any saved_state.Database<State>.change<GroupId>(_, _, _) returned saved {
+      result == confirmation(saved)
+    })
+      or (any reason: Rejection { result == refusal(reason) })
+      or any decode_crash(_, _) failed fault { result == bad_report(fault) }
   }
 
+  claim before confirmation(group) {
+    any State.record(_, _, _) returned landed { landed == group }
+  }
+
+  decoded = decode_crash(body, settings.libraries) catch e { return bad_report(e) }
   crash = decoded else return refusal(:try_later)
 
   // Only a new variant takes up more room, so a storm of known crashes is never turned away.
@@ -103,7 +117,7 @@ fn receive_report(body: [u8], source: u64, settings: Settings) -> Text {
   }
 
   group = database.change(rules.no_caller(), (state, tx) => state.record(crash, tx.now))
-  json.object().put("group", Int(group)).finish()
+  confirmation(group)
 }
 
 // A large report takes tens of milliseconds, so it's read on another thread. Returns none if that
@@ -117,6 +131,12 @@ fn decode_crash(body: [u8], libraries: Libraries) -> Crash? {
 
 spec fn is_crash_in(body: [u8], libraries: Libraries, decoded: Crash) -> Bool {
   json.decode<Report>(body) returns report and Crash.of(report, libraries) == decoded
+}
+
+fn confirmation(group: GroupId) -> Text { json.object().put("group", Int(group)).finish() }
+
+fn bad_report(fault: json.Error) -> Text {
+  json.object().put("refused", Rejection.bad_report.name).put("why", "{fault}").finish()
 }
 
 fn refusal(reason: Rejection) -> Text { json.object().put("refused", reason.name).finish() }
