@@ -4,6 +4,8 @@ import tasks
 import server/scenarios {
   close, power_loss, send_sigterm, set_disk_fault, start, wait, write_bytes, write_bytes_until,
 }
+import ./model { Model }
+import ./protocol { Change }
 import ./queries { GroupDetails, Listing }
 
 with scenarios
@@ -582,6 +584,72 @@ test "reports that arrive during a merge and a split are all counted" {
   })
 }
 
+test "a report that races a fix is counted, and reopens the bug only from a new enough release" {
+  version = each("1.4", "1.5")
+  with_server(() => {
+    _ = send("app", crash("total"))
+    (fixed, _) = simulate(
+      only: [],
+      () => tasks.all(() => ask("FIX 1 1.5"), () => send("app", crash("total", version))),
+    )
+
+    came_later = fixed.contains(`"reports":1,`)
+    expect counts() == [(1, 2)]
+    expect status_of(1)
+      == if came_later and version == "1.5" { "reopened 1.5" } else { "fixed 1.5" }
+  })
+}
+
+fn command_for(change: Change) -> Text {
+  match change {
+    :fix(group, release) => "FIX {Int(group)} {release}"
+    :unfix(group) => "UNFIX {Int(group)}"
+    :merge(from, into) => "MERGE {Int(from)} {Int(into)}"
+    :split(group, variants) => "SPLIT {Int(group)} {variants.map(it => "{Int(it)}").join(" ")}"
+  }
+}
+
+test "the server agrees with the model, across a power failure" (seed: u64) {
+  set_time_limit(120s)
+  steps = model.long_history(seed, 32)
+  with_server(() => {
+    var expected = Model {}
+    for i, step in steps {
+      match step {
+        :report(sent) => {
+          reply = send("app-{i}", framed(json.encode(sent.report())))
+          expect reply == json.object().put("group", expected.receive(sent)).finish()
+        }
+        :order(order) => {
+          change = expected.change_for(order)
+          reply = ask(command_for(change))
+          match expected.apply(change) {
+            :group(id) => expect reply.starts_with(`{"group":` + "{id},")
+            :refused(reason) => expect reply == refused(reason.name)
+          }
+        }
+      }
+
+      if i == Int(seed % 32) {
+        power_loss()
+        start([])
+      }
+    }
+
+    for stage in ["open", "fixed", "reopened"] {
+      listed = listing("LIST {stage}").groups.sorted_by(it => it.group)
+      expect listed.map(it => it.group)
+        == expected.bugs
+          .filter_map((id, bug) => if bug.stage() == stage { id } else { none })
+          .sorted()
+      for summary in listed {
+        expect summary.reports == expected.reports_in(summary.group).size
+        expect summary.fix.map(fix => model.rank_of(fix)) == expected.bugs[summary.group].fix
+      }
+    }
+  })
+}
+
 test "one address can add only so many new crashes in an hour, but known ones are still counted" {
   with_quota_of_two(() => {
     for calls in ["total", "total", "save"] { _ = send("app", crash(calls)) }
@@ -607,6 +675,24 @@ test "whatever fails, a confirmed report is counted once, and reopens its bug" {
     expect was_saved or was_dropped
     if reply == `{"group":1}` { expect was_saved }
     if reply == refused("try_later") { expect was_dropped }
+  })
+}
+
+test "whatever fails, reports that are saved together are each counted once if confirmed" {
+  set_time_limit(120s)
+  sites = ["total", "save", "load"]
+  with_server(() => {
+    replies = simulate(() => tasks.map(sites, site => send(site, crash(site))))
+
+    saved = listing()
+    expect saved.total_reports == saved.groups.size and saved.groups.all(it => it.reports == 1)
+    for i, site in sites {
+      group = saved.groups.first_where(it => it.at == site)?.group
+      if replies[i] == refused("try_later") { expect group is none }
+      if replies[i].starts_with(`{"group"`) {
+        expect group is some(id) and replies[i] == json.object().put("group", id).finish()
+      }
+    }
   })
 }
 

@@ -106,6 +106,10 @@ pub type Answer = group(Int) | refused(Rejection)
 pub data Received { sent: Sent, variant: Int, group: Int }
 pub data Bug { fix: Int? = none, is_back: Bool = false }
 
+pub fn Bug.stage(self) -> Str {
+  if @fix is none { "open" } else if @is_back { "reopened" } else { "fixed" }
+}
+
 pub data Model {
   received: List<Received> = [],
   bugs: Map<Int, Bug> = Map(),
