@@ -3,6 +3,8 @@ part of state
 
 // Counts a report, and returns the group that it landed in.
 pub fn State.record(edit self, crash: Crash, now: Moment) -> GroupId {
+  spec sighting = Sightings.one(crash.example.version, now)
+
   // **Reopening.** A fixed bug is reopened exactly when the report lands in it, and comes from a
   // release that isn't older than the fix.
   claim every id: GroupId {
@@ -28,6 +30,12 @@ pub fn State.record(edit self, crash: Crash, now: Moment) -> GroupId {
     reports_in(@groups, id) == reports_in(old @groups, id) + if id == result { 1 } else { 0 }
   }
 
+  claim if (old @groups).row(result) is some(earlier) {
+    @groups.row(result)?.seen == earlier.seen.plus(sighting)
+  } else {
+    @groups.row(result)?.seen == sighting
+  }
+
   // **Staying put.** The report moves no variant, and so no earlier report, to another group.
   claim every id: VariantId {
     if (old @variants).row(id) is some(earlier) { @variants.row(id)?.group == earlier.group }
@@ -46,14 +54,7 @@ pub fn State.record(edit self, crash: Crash, now: Moment) -> GroupId {
   claim if (old @groups).row(result) is not none { (old self).has_relative_in(result, crash) }
 
   // **Remembering.** It's counted in the variant of its shape, so that later reports can follow.
-  claim is_counted(
-    old @variants,
-    @variants,
-    crash,
-    result,
-    Sightings.one(crash.example.version, now),
-  )
-
+  claim is_counted(old @variants, @variants, crash, result, sighting)
   claim every id: VariantId {
     @clues.row(id) == (old @clues).row(id)
       or (@clues.row(id) == crash.clue and @variants.row(id)?.shape == crash.shape)

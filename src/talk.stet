@@ -39,6 +39,7 @@ pub const options: listener.Options = listener.Options {
 pub fn handle_connection(edit connection: listener.Connection, settings: Settings) {
   // **Developers only.** A command runs only after a sign-in on this same connection.
   claim before commands.run(_, _) { access.sign_in(tokens: settings.tokens) returned _ }
+  claim never uses saved_state.Store except [commands.run, is_known, save]
 
   var signed_in: Developer? = none
   loop {
@@ -111,13 +112,18 @@ fn receive_report(body: [u8], source: u64, settings: Settings) -> Text {
   crash = decoded else return refusal(:try_later)
 
   // Only a new variant takes up more room, so a storm of known crashes is never turned away.
-  if not database.state().has_variant(crash)
-      and not rate.spend(settings.new_variants, "{source}", 1) {
+  if not is_known(crash) and not rate.spend(settings.new_variants, "{source}", 1) {
     return refusal(:over_quota)
   }
 
-  group = database.change(rules.no_caller(), (state, tx) => state.record(crash, tx.now))
-  confirmation(group)
+  confirmation(save(crash))
+}
+
+// A stranger reaches the store only through these two. state.hides_details says what they hide.
+fn is_known(crash: Crash) -> Bool { database.state().has_variant(crash) }
+
+fn save(crash: Crash) -> GroupId {
+  database.change(rules.no_caller(), (state, tx) => state.record(crash, tx.now))
 }
 
 // A large report takes tens of milliseconds, so it's read on another thread. Returns none if that
