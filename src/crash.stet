@@ -91,7 +91,6 @@ pub proof fn library_frames_are_ignored(
   claim Crash.of(a, libraries).signature == Crash.of(b, libraries).signature
 
   prove signature.own_names(added, libraries).size == 0
-  prove signature.own_names(a.stack, libraries).size > 0
   prove signature.told(a.stack, libraries) == signature.told(b.stack, libraries)
 
   same_calls_agree(a, b, libraries)

@@ -51,21 +51,8 @@ pub proof fn trace_ignores_positions(a: [Frame], b: [Frame], libraries: Librarie
   claim told(a, libraries) == told(b, libraries)
   claim failed_call(a, libraries) == failed_call(b, libraries)
 
-  prove every i in 0..a.size {
-    calls.name_of(a[i]) == calls.name_of(b[i])
-      and own_name(a[i], libraries) == own_name(b[i], libraries)
-  } by {
-    names_ignore_position(a[i], b[i], libraries)
-  }
-
   prove own_names(a, libraries) == own_names(b, libraries)
   prove every n in 0..=a.size { all_names(a[..n]) == all_names(b[..n]) }
-}
-
-proof fn names_ignore_position(a: Frame, b: Frame, libraries: Libraries) {
-  require b == Frame { ..a, line: b.line, address: b.address }
-  claim calls.name_of(a) == calls.name_of(b)
-  claim own_name(a, libraries) == own_name(b, libraries)
 }
 
 pub proof fn trace_ignores_depth(
@@ -105,14 +92,11 @@ proof fn names_add_up(inner: [Frame], outer: [Frame], libraries: Libraries) {
     }
 
   first_own_exists(inner, libraries)
-  first_own_exists(outer, libraries)
   if first_own(inner, libraries) is some(at) {
     prove first_own(inner + outer, libraries) == at
-    prove (inner + outer)[..at] == inner[..at]
   } else if first_own(outer, libraries) is some(at) {
     prove first_own(inner + outer, libraries) == inner.size + at
     prove (inner + outer)[..inner.size + at] == inner + outer[..at]
-    prove all_names(inner + outer[..at]) == all_names(inner) + all_names(outer[..at])
   }
 }
 
