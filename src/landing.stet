@@ -69,6 +69,7 @@ pub fn State.record(edit self, crash: Crash, now: Moment) -> GroupId {
   }
 
   @count_in_variant(crash, group, seen)
+  proof counting_keeps_signatures_together(old @variants, @variants, crash, group, seen)
   @reports += 1
   group
 }
@@ -81,12 +82,7 @@ fn State.group_for(self, crash: Crash) -> GroupId? {
   }
 
   claim if result is some(group) { @has_relative_in(group, crash) }
-  claim if has_signatures_together(@variants)
-      and every id: VariantId { @variants.row(id)?.shape != crash.shape } {
-    every id: VariantId {
-      if @variants.row(id)?.signature == crash.signature { result == @variants.row(id)?.group }
-    }
-  }
+  claim joins_its_signature(@variants, crash, result)
 
   if @variants.find(it => it.shape, crash.shape) is some((_, known)) { return known.group }
   relatives = @variants.all_with_key(it => it.signature, crash.signature).limit(1).keys()
@@ -175,6 +171,16 @@ fn State.count_in_variant(edit self, crash: Crash, group: GroupId, seen: Sightin
 }
 
 fn State.count_in_group(edit self, id: GroupId, seen: Sightings) {
+  claim if (old @groups).row(id)?.status is some(:fixed(fix)) {
+    @groups.row(id)?.status
+      == if seen.newest.is_older_than(fix) { Status.fixed(fix) } else { Status.reopened(fix) }
+  } else {
+    @groups.row(id)?.status == (old @groups).row(id)?.status
+  }
+
+  claim @groups.differs_only_at(old @groups, id)
+  claim reports_in(@groups, id) == reports_in(old @groups, id) + 1
+
   var group = @groups.get(id) else panic("every variant's group exists")
   group.count_report(seen)
   @groups.put(id, group)
@@ -239,7 +245,8 @@ spec fn is_counted(
     and every id: VariantId {
       match (before.row(id), after.row(id)) {
         (none, some(new)) => new
-          == Variant { group, signature: crash.signature, shape: crash.shape, reports: 1, seen }
+            == Variant { group, signature: crash.signature, shape: crash.shape, reports: 1, seen }
+          and every other: VariantId { before.row(other)?.shape != crash.shape }
         (some(known), some(now)) if known.shape == crash.shape => now.reports == known.reports + 1
           and now == Variant { ..known, reports: now.reports, seen: known.seen.plus(seen) }
         (was, now) => was == now
@@ -261,6 +268,27 @@ spec fn has_signatures_together(table: Variants) -> Bool {
 
 pub proof fn new_state_has_signatures_together() {
   claim has_signatures_together(State {}.variants)
+}
+
+// Whether a new variant for this crash would be in the same group as all that share its signature.
+spec fn joins_its_signature(table: Variants, crash: Crash, group: GroupId?) -> Bool {
+  if has_signatures_together(table)
+      and every id: VariantId { table.row(id)?.shape != crash.shape } {
+    every id: VariantId {
+      if table.row(id)?.signature == crash.signature { group == table.row(id)?.group }
+    }
+  }
+}
+
+proof fn counting_keeps_signatures_together(
+  before: Variants,
+  after: Variants,
+  crash: Crash,
+  group: GroupId,
+  seen: Sightings,
+) {
+  require is_counted(before, after, crash, group, seen), joins_its_signature(before, crash, group)
+  claim if has_signatures_together(before) { has_signatures_together(after) }
 }
 
 spec fn State.has_relative_in(self, group: GroupId, crash: Crash) -> Bool {
