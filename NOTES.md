@@ -1,6 +1,8 @@
 # Notes
 
 ## Open questions about the spec
+- **May a sender know its report's group?** Here the reply names it. Ids count up and only new variants get `over_quota`, so a stranger who sends a stack can tell whether it was known, which of their stacks share a group, and how many groups have been made. Rule 5 is taken to allow that, since hiding it would change the protocol.
+- **Should a report from before a FIX keep a split's part reopened?** Here it does if its release isn't older than the fix, since a variant doesn't record which reports came after the FIX. So a mistaken version such as 999 can leave a part reopened until it gets another FIX.
 - **Are two anonymous calls in one file recursion?** They look alike, so here they are, which keeps rule 1 for an anonymous function that does recurse. The cost is that the calls between them only tell variants apart, so crashes that differ just there share a group until it's split. That matters most where an application is bundled into one file.
 
 ## Rules that must always hold
@@ -19,6 +21,7 @@
 **Grouping**
 - A call is its function's name and its file's name, without the folder. So stacks need their symbols or source maps applied before they're sent, and a renamed function or file makes a new group.
 - A frame whose function is `??` or only an address is ignored, whatever its file. Reports whose frames are all ignored are grouped by their error alone.
+- Addresses and line numbers are taken out of a function's name and a file's name, though not its folder, before they're compared with the library lists or `--library`.
 - If every frame that counts is a library's, those frames are used.
 - If the error names a stack overflow, a variant is the set of its calls, in any order, and variants are grouped by their cycle. For any other error, crashes in different functions of a cycle are different bugs.
 - A new variant joins the group of the oldest variant with the same error and calls. Only if there's none does the server guess, as README.md describes, and then it takes the oldest variant that fits.
@@ -33,7 +36,7 @@
 - A fix names the first release that has it, so a crash in that very release reopens the bug.
 - A merged group takes the later of the two fixes. It's reopened only if a side that wasn't marked fixed has been seen in that release or a newer one, so merging an old duplicate into a fixed bug leaves it fixed.
 - Only reports that arrive after a FIX can reopen the bug, unless it's later merged while it isn't fixed.
-- Both parts of a split keep the group's fix, even if one got it by a merge. Of a reopened group, a part that hasn't been seen since the fix is fixed again.
+- Both parts of a split keep the group's fix, even if one got it by a merge. Of a reopened group, a part that has only been seen in releases older than the fix is fixed again.
 
 **Counts and examples**
 - Reports have no ids, so one that's sent again after `maybe_saved` or a lost reply may be counted twice.

@@ -62,18 +62,46 @@ A reply with a `next` has more pages, and that's the cursor. The last four reply
 
 **Anonymous functions.** A frame with a source file, whose `function` is missing or empty, is a call such as `<anonymous> (cart.js)`. A file is a source file if its extension begins with a letter and isn't a binary's, such as `.so` or `.dll` (src/calls.stet has the list). So a nameless frame in `shop`, `libfoo.so` or `libc.so.6` is ignored, with a line or without. The limit is that one file's anonymous functions look alike: their crashes are told apart only by the other frames, and two of them in one stack are taken for recursion.
 
-**Older data.** Groups that were saved before these rules stay as they are, so merge any duplicates by hand. A known crash goes to its group, unless it has anonymous frames. The first start reads the saved examples before it listens, so that new depths and helpers find the old groups too, as far as those 50 frames show. An older build can't open the data after that.
+**Older data.** Groups that were saved before these rules stay as they are, so merge any duplicates by hand. A known crash goes to its group, unless it has anonymous frames, or one whose address or line used to decide whether it was a library's, as in `0x7f3a std::abort`. The first start reads the saved examples before it listens, so that new depths and helpers find the old groups too, as far as those 50 frames show. An older build can't open the data after that.
 
 ## What's proved
-- A report reopens a fixed group exactly when it lands in that group and its release isn't older than the fix. No change leaves a group reopened whose `newest` release is older than its fix, and a merge never loses a fix or moves it earlier. Working out `newest` for the parts of a split is only tested.
-- Merging and splitting leave the total count unchanged. A report adds one to its own group and nothing to any other, and after every change the groups' counts add up to the reports received.
-- A report never moves a variant, and so an earlier report, to another group.
-- Collapsing gives the same calls however many more times a cycle repeats, keeps the call that crashed, and leaves a stack with no recursion as it is. A frame's `line` and `address` have no effect on its name.
-- The order of releases is consistent. That it's the right order, with 1.9 before 1.10, is only tested.
-- Choosing examples leaves one to three, and never drops the first.
-- Signing in succeeds only if the token check accepted the token. The compiler checks that running a command takes that sign-in.
+**Landing together** (src/crash.stet, src/landing.stet)
+- Reports have the same variant if they differ only in their versions, their frames' `line` and `address` fields, or how many more times a cycle of frames repeats in a whole stack.
+- Adding library or nameless frames, to a stack that has a call of the application's own, leaves its *signature* as it was. That's the error and calls that it's grouped by.
+- A report is counted in its variant, and goes to that variant's group. A new variant goes to the group of the oldest with its signature. So until there's been a split, neither reports nor merges part the variants of one signature.
+- A report joins an existing group only if a variant there has its signature, is its own, or fits it as a cut stack or an overflow. That compares hashes, so that different calls give different ones is only tested.
+- Collapsing keeps the call that crashed, and leaves a stack with no recursion as it is.
 
-The proofs take the store library's word for how its tables work. That each group's count is the sum of its variants' is checked on every change, and nothing is saved if it isn't.
+**Fixes** (src/landing.stet, src/state.stet, src/groups.stet)
+- A report reopens a fixed group exactly when it lands in that group and the release in its body isn't older than the fix. It changes no other status and no fix, and a new group is open.
+- FIX and UNFIX are refused only for a group that doesn't exist, and change nothing but its status.
+- No change leaves a group reopened whose `newest` release is older than its fix.
+- The order of releases is consistent. That it's the right order, with 1.9 before 1.10, is only tested.
+
+**Merging and splitting** (src/regrouping.stet)
+- Any two groups can be merged, and a split succeeds exactly when it names some of a group's variants, but not all, and no others. Just the variants concerned move, and no other group changes. A refusal changes nothing.
+- A merged group has the later of the two fixes. It's reopened exactly when a side that wasn't marked fixed has a `newest` release that isn't older than that fix.
+- Both parts of a split keep the fix. One is reopened exactly when the whole was, and one of its own variants has a `newest` release that isn't older than the fix.
+
+**Counts** (`State.rules`, src/talk.stet)
+- Merging and splitting leave the total count unchanged. A report adds one to its own group and nothing to any other, and after every change the groups' counts add up to the reports received.
+- No change removes a variant or lowers its count, and one that counts a report moves no variant, and so no earlier report, to another group.
+- A REPORT makes one change at most, and is answered with a group only once the store says that it's saved.
+- Preparing older data adds clues for the guesses, and changes nothing else.
+- Choosing examples leaves one to three, and never drops the first.
+
+**Developers only** (src/talk.stet, src/access.stet)
+- Signing in succeeds only if the token check accepted the token, and a command runs only after a sign-in on the same connection. Apart from commands, a connection can only ask the store whether a variant is known, and record a report.
+- Whether a variant is known, and which group a report lands in, don't depend on a group's status, fix, count or releases, or on a variant's examples. NOTES.md says what a sender can still learn. The proof leaves out timing, and refusals for lack of room.
+
+**Where the proofs stop.** They take the store library's word for how its tables work and what it has saved. They're about calls that return, so a request that they say succeeds can still fail for lack of memory, disk or time. That none panics is only tested.
+
+## What's checked as it runs
+That each group's count is the sum of its variants' is checked on every change, and nothing is saved if it isn't. That's what holds each part of a split to the right count.
 
 ## What's only tested
-Which group a report lands in is only tested as a whole, on examples and on generated stacks. That includes spotting library frames, stripping numbers from names, anonymous functions, cut stacks and stack overflows. Merges, splits and fixes are also compared with a model that keeps every report. The protocol, races, the quota, and that confirmed writes survive crashes and power failures are tested in simulation. test/storm.py runs the built server with 50 senders, the largest reports and a full store, and test/upgrade.py runs it on data that an older build saved.
+- **Reading a stack:** spotting library frames, stripping numbers from names, anonymous functions, and finding a cut stack's stem or an overflow's cycle, on examples and generated stacks.
+- **The guesses:** that a cut stack or an overflow does find its group, and which it takes of several. src/model.tests is a model that keeps every report, and it's compared with the stored state on drawn histories that mix those with prereleases, fixes, merges and splits of several variants.
+- **The protocol:** parsing, that each command runs the change that it names, and what LIST and SHOW reply. The model is also compared with the whole server, across a power failure.
+- **Races, the quota and failures,** including that confirmed writes survive crashes and power failures, in simulation.
+- **The built server:** test/storm.py runs it with 50 senders, the largest reports and a full store. test/upgrade.py runs it on data that an older build saved.

@@ -88,7 +88,7 @@ pub spec fn Group.is_live_in(self, release: Version) -> Bool {
 }
 
 // Returns a group for some of this one's reports. It has the same status, except that a part which
-// had no hand in reopening the bug is fixed again.
+// has only been seen in releases older than the fix is fixed again.
 pub fn Group.part(self, reports: Size, seen: Sightings) -> Group {
   claim result.reports == reports and result.status.fix() == @status.fix()
   claim (result.status is :reopened(_))

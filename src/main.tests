@@ -568,6 +568,16 @@ test "when a reopened group is split, only the part that came back stays reopene
   })
 }
 
+test "a split goes by each part's releases, even those that were reported before the FIX" {
+  with_server(() => {
+    _ = send("app", crash("parse", "999"))
+    _ = ask("FIX 1 1.5")
+    _ = send("app", crash("std::stoi parse", "1.6"))
+    _ = ask("SPLIT 1 2")
+    expect status_of(1) == "reopened 1.5" and status_of(2) == "reopened 1.5"
+  })
+}
+
 test "reports that arrive during a merge and a split are all counted" {
   with_server(() => {
     for calls in ["parse", "std::stoi parse", "save"] { _ = send("app", crash(calls)) }
