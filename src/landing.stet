@@ -69,6 +69,8 @@ pub fn State.record(edit self, crash: Crash, now: Moment) -> GroupId {
   }
 
   @count_in_variant(crash, group, seen)
+
+  // Only a new variant could part a signature, and `group_for` has put it with the others.
   proof counting_keeps_signatures_together(old @variants, @variants, crash, group, seen)
   @reports += 1
   group

@@ -93,8 +93,10 @@ proof fn names_add_up(inner: [Frame], outer: [Frame], libraries: Libraries) {
 
   first_own_exists(inner, libraries)
   if first_own(inner, libraries) is some(at) {
+    // The outer frames play no part.
     prove first_own(inner + outer, libraries) == at
   } else if first_own(outer, libraries) is some(at) {
+    // All of the inner frames come before the application's first call.
     prove first_own(inner + outer, libraries) == inner.size + at
     prove (inner + outer)[..inner.size + at] == inner + outer[..at]
   }
