@@ -1,11 +1,15 @@
 #!/usr/bin/env python3
 # Fills the built server's memory with new crashes, and then sends it known ones. A scene can't do
 # this, since its simulated shortage is so deep that the store refuses even a FIX.
-import json, os, socket, subprocess
+import json, os, random, socket, subprocess
 
 PORT = int(os.environ["PORT"])
 TOKEN = "a-token-that-is-only-for-tests"
 TRY_LATER = {"refused": "try_later"}
+
+# The releases are in order, and some take more room to save than others.
+RELEASES = ["1.0", "1.4.12-beta.3", "1.5", "1.6.10-rc1+linux.x86-64", "2"]
+FIX = RELEASES.index("1.5")
 
 
 def ask(line, body=""):
@@ -38,6 +42,43 @@ def fill():
         assert reply == TRY_LATER, reply
 
 
+# A crash, and the count and status that its group should have.
+class Bug:
+    def __init__(self, group, rng):
+        self.group, self.reports, self.status = group, 0, "open"
+        self.calls = [f"shop.Page{group}.step{i}" for i in range(rng.randint(1, 60))]
+
+    def crash(self, rng):
+        release = rng.randrange(len(RELEASES))
+        calls = self.calls + self.calls[-1:] * rng.randrange(3)
+        reply = report(calls, RELEASES[release])
+        assert reply == {"group": self.group}, (self.group, reply)
+        self.reports += 1
+        if self.status == "fixed" and release >= FIX:
+            self.status = "reopened"
+
+    def fix(self):
+        assert ask(f"FIX {self.group} {RELEASES[FIX]}")["status"] == "fixed"
+        self.status = "fixed"
+
+
+def draw_bugs(rng):
+    bugs = [Bug(group, rng) for group in range(2, 200)]
+    for bug in bugs:
+        for _ in range(rng.randint(1, 3)):
+            bug.crash(rng)
+    return bugs
+
+
+def check_bugs_carry_on(bugs, rng):
+    for bug in rng.choices(bugs, k=600):
+        if rng.random() < 0.3:
+            bug.fix()
+        else:
+            bug.crash(rng)
+        assert summary(bug.group) == (bug.status, bug.reports), bug.group
+
+
 server = subprocess.Popen(
     [os.environ["PROGRAM"], "--listen", f"127.0.0.1:{PORT}", "--quota", "100000"],
     env={**os.environ, "TOKENS": f"ann:{TOKEN}", "STET_MEMORY": "64M"},
@@ -50,8 +91,11 @@ try:
     calls = [f"shop.Checkout.step{i}" for i in range(50)]
     assert report(calls) == {"group": 1}
     ask("FIX 1 1.5")
+    rng = random.Random(1)
+    bugs = draw_bugs(rng)
 
     fill()
+    check_bugs_carry_on(bugs, rng)
     reply = report(calls, "1.6")
     assert reply == {"group": 1}, reply
     assert summary(1) == ("reopened", 2)
