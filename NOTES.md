@@ -44,5 +44,5 @@
 - SHOW gives 50 of a variant's calls and 300 bytes of each, though all of the stack is compared.
 - A merged group's id is gone, and no id is used again.
 - A group whose count changes while a list is being paged may be on two pages or on none.
-- Nothing is ever deleted. When memory is short, a report that needs more room gets `try_later`, while other reports are still counted and FIX still works.
+- Nothing is ever deleted. Once the data takes 70% of the memory limit, new variants get `try_later` and no more examples are kept. Known crashes are still counted and still reopen their bugs. From 75%, a report or a SPLIT that needs any room gets `try_later` too, while FIX still works.
 - A connection is closed after five idle minutes, or sooner if the server is full and it isn't a developer's. A request has a minute to arrive.

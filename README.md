@@ -104,4 +104,4 @@ That each group's count is the sum of its variants' is checked on every change, 
 - **The guesses:** that a cut stack or an overflow does find its group, and which it takes of several. src/model.tests is a model that keeps every report, and it's compared with the stored state on drawn histories that mix those with prereleases, fixes, merges and splits of several variants.
 - **The protocol:** parsing, that each command runs the change that it names, and what LIST and SHOW reply. The model is also compared with the whole server, across a power failure.
 - **Races, the quota and failures,** including that confirmed writes survive crashes and power failures, in simulation.
-- **The built server:** test/storm.py runs it with 50 senders, the largest reports and a full store. test/upgrade.py runs it on data that an older build saved.
+- **The built server:** test/storm.py runs it with 50 senders, the largest reports and a full store. test/full_store.py sends known crashes and fixes to a full store, and test/upgrade.py runs it on data that an older build saved.

@@ -1,8 +1,9 @@
 // Counts a report, in the group that it belongs to.
 part of state
 
-// Counts a report, and returns the group that it landed in.
-pub fn State.record(edit self, crash: Crash, now: Moment) -> GroupId {
+// Counts a report, and returns the group that it landed in. Without `has_room`, a known variant
+// gets no new example.
+pub fn State.record(edit self, crash: Crash, now: Moment, has_room: Bool = true) -> GroupId {
   spec sighting = Sightings.one(crash.example.version, now)
 
   // **Reopening.** A fixed bug is reopened exactly when the report lands in it, and comes from a
@@ -68,7 +69,7 @@ pub fn State.record(edit self, crash: Crash, now: Moment) -> GroupId {
     @add_group(Group(seen))
   }
 
-  @count_in_variant(crash, group, seen)
+  @count_in_variant(crash, group, seen, has_room)
 
   // Only a new variant could part a signature, and `group_for` has put it with the others.
   proof counting_keeps_signatures_together(old @variants, @variants, crash, group, seen)
@@ -141,7 +142,13 @@ fn State.group_of(self, id: VariantId) -> GroupId {
   @variants.get(id)?.group else panic("every clue has a variant")
 }
 
-fn State.count_in_variant(edit self, crash: Crash, group: GroupId, seen: Sightings) {
+fn State.count_in_variant(
+  edit self,
+  crash: Crash,
+  group: GroupId,
+  seen: Sightings,
+  has_room: Bool,
+) {
   claim identical(@groups, old @groups)
   claim every id: VariantId {
     if (old @variants).row(id) is some(earlier) { @variants.row(id)?.group == earlier.group }
@@ -161,7 +168,10 @@ fn State.count_in_variant(edit self, crash: Crash, group: GroupId, seen: Sightin
   Crash { signature, shape, clue, outline, example } = crash
   if @variants.find(it => it.shape, shape) is some((id, known)) {
     @variants.put(id, Variant { ..known, reports: known.reports + 1, seen: known.seen.plus(seen) })
-    if examples.after_offer(@examples_of(id), example) is some(kept) { @examples.put(id, kept) }
+    if has_room and examples.after_offer(@examples_of(id), example) is some(kept) {
+      @examples.put(id, kept)
+    }
+
     if @clues.read(id, saved => saved.rank() < clue.rank()) == true { @clues.put(id, clue) }
   } else {
     id = VariantId(@variants.size() + 1)
@@ -202,6 +212,7 @@ pub fn hides_details(
   take state: State,
   crash: Crash,
   now: Moment,
+  has_room: Bool,
   group: (GroupId, Group),
   variant: (VariantId, Outline, List<Example>),
 ) -> Bool fails nothing {
@@ -214,7 +225,7 @@ pub fn hides_details(
   other.outlines.put(variant.0, variant.1)
   other.examples.put(variant.0, variant.2)
   state.has_variant(crash) == other.has_variant(crash)
-    and state.record(crash, now) == other.record(crash, now)
+    and state.record(crash, now, has_room) == other.record(crash, now, has_room)
 }
 
 // ## Terms for the claims

@@ -99,6 +99,13 @@ test "it agrees over long histories too, where guesses meet merges, splits and f
   compare(model.long_history(seed, 48))
 }
 
+test "without room, a report is counted but isn't kept as an example" {
+  var state = State {}
+  crash = Crash.of(Sent { site: :total }.report(), Libraries {})
+  for has_room in [true, false, true, false] { _ = state.record(crash, Moment.epoch(), has_room) }
+  expect state.reports == 4 and state.examples_of(VariantId(1)).size == 2
+}
+
 // ## The store's rules
 
 fn rules_allow(before: State, after: State) -> Bool {

@@ -92,7 +92,7 @@ fn send(edit connection: listener.Connection, reply: Str) { connection.send("{re
 fn receive_report(body: [u8], source: u64, settings: Settings) -> Text {
   // **Once.** A request makes one change at most, which records the crash that its body describes.
   claim saved_state.Database.change.calls.size <= 1
-  claim before State.record(_, recorded, _) { is_crash_in(body, settings.libraries, recorded) }
+  claim before State.record(_, recorded, _, _) { is_crash_in(body, settings.libraries, recorded) }
 
   // **The reply.** It names a group only if the store has saved the report there. Otherwise it's a
   // bare refusal, or says what's wrong with the body, so it never quotes what's stored.
@@ -105,25 +105,32 @@ fn receive_report(body: [u8], source: u64, settings: Settings) -> Text {
   }
 
   claim before confirmation(group) {
-    any State.record(_, _, _) returned landed { landed == group }
+    any State.record(_, _, _, _) returned landed { landed == group }
   }
 
   decoded = decode_crash(body, settings.libraries) catch e { return bad_report(e) }
   crash = decoded else return refusal(:try_later)
 
-  // Only a new variant takes up more room, so a storm of known crashes is never turned away.
-  if not is_known(crash) and not rate.spend(settings.new_variants, "{source}", 1) {
-    return refusal(:over_quota)
+  // New variants and examples stop a little before the store is full. That leaves it the few bytes
+  // that a known crash may need, so one is still counted, and still reopens its bug.
+  has_room = config.has_memory_for_growth()
+  if not is_known(crash) {
+    if not has_room {
+      log_failure("memory is short, so new crashes are being refused")
+      return refusal(:try_later)
+    }
+
+    if not rate.spend(settings.new_variants, "{source}", 1) { return refusal(:over_quota) }
   }
 
-  confirmation(save(crash))
+  confirmation(save(crash, has_room))
 }
 
 // A stranger reaches the store only through these two. state.hides_details says what they hide.
 fn is_known(crash: Crash) -> Bool { database.state().has_variant(crash) }
 
-fn save(crash: Crash) -> GroupId {
-  database.change(rules.no_caller(), (state, tx) => state.record(crash, tx.now))
+fn save(crash: Crash, has_room: Bool) -> GroupId {
+  database.change(rules.no_caller(), (state, tx) => state.record(crash, tx.now, has_room))
 }
 
 // A large report takes tens of milliseconds, so it's read on another thread. Returns none if that
@@ -148,6 +155,10 @@ fn bad_report(fault: json.Error) -> Text {
 fn refusal(reason: Rejection) -> Text { json.object().put("refused", reason.name).finish() }
 
 fn refusal_for(failure: error.Error) -> Text {
-  if rate.spend(failure_lines, "", 1) { Log.line("can't save a change: {failure}") }
+  log_failure("can't save a change: {failure}")
   refusal(if failure.had_no_effect() { :try_later } else { :maybe_saved })
+}
+
+fn log_failure(line: LogLine) {
+  if rate.spend(failure_lines, "", 1) { Log.line(line) }
 }
