@@ -672,6 +672,24 @@ test "one address can add only so many new crashes in an hour, but known ones ar
   })
 }
 
+test "a new crash takes one from the quota, however many send it while it's being saved" {
+  with_quota_of_two(() => {
+    set_disk_fault(:slow(1s))
+    expect tasks.map_index(4, i => send("app-{i}", crash("total"))).all(it => it == `{"group":1}`)
+    expect send("app", crash("save")) == `{"group":2}`
+  })
+}
+
+test "or however often it's sent again after try_later" {
+  with_quota_of_two(() => {
+    set_disk_fault(:full)
+    for _ in 0..3 { expect send("app", crash("total")) == refused("try_later") }
+    set_disk_fault(:ok)
+    expect send("app", crash("total")) == `{"group":1}`
+    expect send("app", crash("save")) == `{"group":2}`
+  })
+}
+
 // These run many times, each with a different fault inside `simulate`: a crash, a power loss, a
 // full disk or a failed sync, at each write and sync in turn.
 test "whatever fails, a confirmed report is counted once, and reopens its bug" {
