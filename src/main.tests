@@ -690,6 +690,38 @@ test "or however often it's sent again after try_later" {
   })
 }
 
+type Site = total | save | load | print
+type DiskState = healthy | slow | full
+
+// Some reports that arrive at once.
+data Burst { disk: DiskState, sites: List<Site> } where sites.size <= 4
+type Bursts = List<Burst> where it.size <= 4
+
+test "a quota of two lets in two crashes and no others, whatever the timing or the disk" (
+  bursts: Bursts,
+) {
+  set_time_limit(120s)
+  with_quota_of_two(() => {
+    var let_in = Set<Site>(), kept_out = Set<Site>()
+    for Burst { disk, sites } in bursts {
+      set_disk_fault(
+        match disk {
+          :healthy => :ok
+          :slow => :slow(1s)
+          :full => :full
+        },
+        optional: true,
+      )
+      replies = tasks.map_index(sites.size, i => send("app-{i}", crash(sites[i].name)))
+      for i, site in sites {
+        if replies[i] == refused("over_quota") { kept_out.add(site) } else { let_in.add(site) }
+      }
+
+      expect let_in.size == min(let_in.union(kept_out).size, 2) and not let_in.has_any(kept_out)
+    }
+  })
+}
+
 // These run many times, each with a different fault inside `simulate`: a crash, a power loss, a
 // full disk or a failed sync, at each write and sync in turn.
 test "whatever fails, a confirmed report is counted once, and reopens its bug" {
