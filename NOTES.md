@@ -17,6 +17,7 @@
 **Senders**
 - A server serves one product, since a report names none, and different products' versions can't be compared.
 - Anyone who can reach the port may report, since a secret that ships in an application isn't one. So a stranger can make up a report, and with it reopen a bug.
+- A new variant takes one from an address's quota, even if it couldn't be saved, and sending it again within the hour takes no more. A restart resets the quotas.
 
 **Grouping**
 - A call is its function's name and its file's name, without the folder. So stacks need their symbols or source maps applied before they're sent, and a renamed function or file makes a new group.

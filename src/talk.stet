@@ -14,6 +14,7 @@ import ./commands
 import ./crash { Crash }
 import ./libraries { Libraries }
 import ./protocol
+import ./quota
 import ./rejection { Rejection }
 import ./report { Report }
 import ./state { database, GroupId, State }
@@ -120,7 +121,7 @@ fn receive_report(body: [u8], source: u64, settings: Settings) -> Text {
       return refusal(:try_later)
     }
 
-    if not rate.spend(settings.new_variants, "{source}", 1) { return refusal(:over_quota) }
+    if not quota.admits(settings.new_variants, source, crash.shape) { return refusal(:over_quota) }
   }
 
   confirmation(save(crash, has_room))
