@@ -156,6 +156,28 @@ test "crashes that differ only in line numbers and addresses land together" {
   })
 }
 
+test "so do those whose positions are written as Apple's, .NET's or MSVC's tools write them" {
+  (one, another) = each(
+    (`{"function":"total + 28"}`, `{"function":"total + 44"}`),
+    (
+      `{"function":"Total","file":"Cart.cs:line 42"}`,
+      `{"function":"Total","file":"Cart.cs:line 57"}`,
+    ),
+    (`{"function":"total","file":"cart.cpp(42)"}`, `{"function":"total","file":"cart.cpp(57)"}`),
+  )
+  with_server(() => {
+    for frame in [one, another] { expect send("app", crash_in(frame)) == `{"group":1}` }
+  })
+}
+
+test "bare addresses neither part one crash nor join two" {
+  with_server(() => {
+    expect send("app", crash("[0x4005d0] total [0x400700] main")) == `{"group":1}`
+    expect send("app", crash("[0x4005d0] save [0x400700] main")) == `{"group":2}`
+    expect send("app", crash("00007ff6a1b2c3d4 total main")) == `{"group":1}`
+  })
+}
+
 test "crashes that differ only in library frames land together" {
   with_server(() => {
     for calls in ["fetch main", "java.net.URL.open okhttp3.Call.run fetch main"] {
