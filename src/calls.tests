@@ -40,3 +40,40 @@ test "positions never change a name" (function: Text, file: Text, offset: u32, l
   moved = named("{function}+0x{offset.hex(1)}", "{file}:{line}")
   expect moved == named("{function}+0x0", "{file}:1")
 }
+
+test "a name with a position after it is just that name" (n: u32) {
+  suffix = each(
+    "+0x{n.hex(1)}",
+    "+0X{n.hex(1).upper_ascii()}",
+    " + 0x{n.hex(8)}",
+    "+0x{n.hex(1)}/0x40",
+    "+{n}",
+    " + {n}",
+    ":{n}",
+    ":{n}:7",
+    ":line {n}",
+    "({n})",
+    "({n},7)",
+  )
+  function = each(
+    "total",
+    "sha256",
+    "größe",
+    "-[Cart total:]",
+    "total(int)",
+    "at<N+1>",
+    "operator+",
+    "operator/",
+    "[]",
+    "4821",
+  )
+  expect named("{function}{suffix}") == function
+  expect named(function, "Cart+Total2.m{suffix}") == "{function} (Cart+Total2.m)"
+}
+
+test "an address alone is no name, however it's written" (address: u32) {
+  hex = address.hex(1)
+  written = each("0x{hex}", "+0x{hex}", "0X{hex}", address.hex(16), "00007FF6{address.hex(8)}")
+  (open, close) = each(("", ""), ("[", "]"), ("(", ")"), ("<", ">"))
+  expect named("{open}{written}{close}", "shop") is none
+}
