@@ -21,8 +21,8 @@
 
 **Grouping**
 - A call is its function's name and its file's name, without the folder. So stacks need their symbols or source maps applied before they're sent, and a renamed function or file makes a new group.
-- A frame whose function is `??` or only an address is ignored, whatever its file. Reports whose frames are all ignored are grouped by their error alone.
-- Addresses and line numbers are taken out of a function's name and a file's name, though not its folder, before they're compared with the library lists or `--library`.
+- A frame whose function is `??` or only an address is ignored, whatever its file. The address may be in brackets, and needs no `0x` if it has eight hex digits or more and begins with 0 to 9. Reports whose frames are all ignored are grouped by their error alone.
+- Addresses and line numbers are taken out of a function's name and a file's name, though not its folder, before they're compared with the library lists or `--library`. Those are `0x1c`, `:12` and `:line 12` anywhere, and `+ 28`, `(12)` and `(12,7)` at the end. Any other number is part of the name, such as a hash in a bundle's file name.
 - If every frame that counts is a library's, those frames are used.
 - If the error names a stack overflow, a variant is the set of its calls, in any order, and variants are grouped by their cycle. For any other error, crashes in different functions of a cycle are different bugs.
 - A new variant joins the group of the oldest variant with the same error and calls. Only if there's none does the server guess, as README.md describes, and then it takes the oldest variant that fits.

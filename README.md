@@ -62,7 +62,7 @@ A reply with a `next` has more pages, and that's the cursor. The last four reply
 
 **Anonymous functions.** A frame with a source file, whose `function` is missing or empty, is a call such as `<anonymous> (cart.js)`. A file is a source file if its extension begins with a letter and isn't a binary's, such as `.so` or `.dll` (src/calls.stet has the list). So a nameless frame in `shop`, `libfoo.so` or `libc.so.6` is ignored, with a line or without. The limit is that one file's anonymous functions look alike: their crashes are told apart only by the other frames, and two of them in one stack are taken for recursion.
 
-**Older data.** Groups that were saved before these rules stay as they are, so merge any duplicates by hand. A known crash goes to its group, unless it has anonymous frames, or one whose address or line used to decide whether it was a library's, as in `0x7f3a std::abort`. The first start reads the saved examples before it listens, so that new depths and helpers find the old groups too, as far as those 50 frames show. An older build can't open the data after that.
+**Older data.** Groups that were saved before these rules stay as they are, so merge any duplicates by hand. A known crash goes to its group, unless it has anonymous frames, or a position in a frame's text that an older build didn't see past, as in `0x7f3a std::abort`, `total + 28` or `[0x4005d0]`. The first start reads the saved examples before it listens, so that new depths and helpers find the old groups too, as far as those 50 frames show. An older build can't open the data after that.
 
 ## What's proved
 **Landing together** (src/crash.stet, src/landing.stet)

@@ -19,8 +19,23 @@ pub fn name_of(frame: Frame) -> Text? {
   function = without_positions(written)
 
   // Debuggers write "??" for a function that they have no symbol for.
-  if function.trim_chars("?").is_empty() { return none }
+  if function.trim_chars("?").is_empty() or is_address(written) { return none }
   if file.is_empty() { function } else { "{function} ({file})" }
+}
+
+// One may be in brackets, or have no "0x". But a short number may be a name, as in a bundle.
+fn is_address(text: Str) -> Bool {
+  number = without_brackets(text.trim()).trim_prefix("+")
+  address_end(number.bytes, 0) == number.size
+    or (number.size >= 8 and number[0].is_digit() and number.skip(0, hex_digits) == number.size)
+}
+
+fn without_brackets(text: Str) -> Str {
+  if text.bytes is ['[', .., ']'] | ['(', .., ')'] | ['<', .., '>'] {
+    text[1..text.size - 1]
+  } else {
+    text
+  }
 }
 
 // This goes by the name alone, so that a frame's line and address make no difference. A number at
@@ -39,13 +54,37 @@ fn base_name(path: Str) -> Text {
 }
 
 // Removes addresses, as in "parse+0x1c", and line and column numbers, as in "cart.js:12:7".
-pub fn without_positions(text: Str) -> Text {
-  if not text.has(':') and not text.contains("0x") { return text.trim() }
+pub fn without_positions(text: Str) -> Text { without_last_number(without_marked_numbers(text)) }
+
+// Removes an offset, as in "parse + 28", or a line, as in "cart.cpp(42,7)". Anywhere but at the
+// end, those may be part of the name, as in "at<N+1>".
+fn without_last_number(name: Str) -> Text {
+  if name.cut_last('+') is (before, some(offset)) and is_decimal(offset.trim_start()) {
+    return before.trim_end()
+  }
+
+  if name.strip_suffix(")") is some(open)
+      and open.cut_last('(') is (before, some(inside))
+      and inside.split(',').all(it => is_decimal(it)) {
+    return before.trim_end()
+  }
+
+  name
+}
+
+fn is_decimal(text: Str) -> Bool { number_end(text.bytes, 0, digits) == text.size }
+
+// Removes the numbers that follow "0x", ":" or ":line ", wherever they are.
+fn without_marked_numbers(text: Str) -> Text {
+  if not text.has(':') and not text.contains("0x") and not text.contains("0X") {
+    return text.trim()
+  }
 
   var kept = "", from = 0, at = 0
   while at < text.size {
     if address_end(text.bytes, at) is some(end) {
-      kept.add(text[from..at].trim_end().trim_suffix("+").trim_suffix("/").trim_end())
+      before = text[from..at].trim_end()
+      kept.add((before.strip_suffix("+") else before.trim_suffix("/")).trim_end())
       from = end
       at = end
     } else if line_number_end(text.bytes, at) is some(end) {
@@ -62,12 +101,14 @@ pub fn without_positions(text: Str) -> Text {
 }
 
 fn address_end(text: [u8], at: Size) -> Int? {
-  if is_in_word(text, at - 1) or not text[at..].starts_with("0x") { return none }
+  if is_in_word(text, at - 1) or text[at..] is not ['0', 'x' | 'X', ..] { return none }
   number_end(text, at + 2, hex_digits)
 }
 
 fn line_number_end(text: [u8], at: Size) -> Int? {
-  if text[at] == ':' { number_end(text, at + 1, digits) } else { none }
+  if text[at] != ':' { return none }
+  mark = if text[at..].starts_with(":line ") { ":line " } else { ":" }
+  number_end(text, at + mark.size, digits)
 }
 
 // Returns where the number that begins at `from` ends, or none if there's no whole number there.

@@ -68,7 +68,11 @@ test "a name with a position after it is just that name" (n: u32) {
     "4821",
   )
   expect named("{function}{suffix}") == function
-  expect named(function, "Cart+Total2.m{suffix}") == "{function} (Cart+Total2.m)"
+
+  // Only a function has a size after it. In a file's path, a "/" ends a folder.
+  if not suffix.has('/') {
+    expect named(function, "Cart+Total2.m{suffix}") == "{function} (Cart+Total2.m)"
+  }
 }
 
 test "an address alone is no name, however it's written" (address: u32) {
