@@ -32,3 +32,10 @@ test "the operator can add libraries" {
   expect libraries.has(Frame { function: "dial", file: "vendor/net/dial.go" })
   expect not libraries.has(Frame { function: "shop.okhttp3.Glue.run" })
 }
+
+test "a marker may be a Windows folder" {
+  expect Libraries { extra: [`\vendor\`] }.has(Frame {
+    function: "dial",
+    file: `C:\shop\vendor\net.php`,
+  })
+}
