@@ -39,3 +39,14 @@ test "a marker may be a Windows folder" {
     file: `C:\shop\vendor\net.php`,
   })
 }
+
+test "any part of a file's folder, as it's written, marks it as a library's" (
+  before: Text,
+  marker: Marker,
+  after: Text,
+) {
+  slash = each("/", `\`)
+  folder: Marker = each(marker, "{slash}{marker}", "{marker}{slash}")
+  file = "{before}{folder}{after}{slash}net.php"
+  expect Libraries { extra: [folder] }.has(Frame { function: "dial", file })
+}
