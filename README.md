@@ -10,7 +10,7 @@ Build it with `stet build`, and start it in bash:
 `TOKENS` has a `name:token` pair for each developer, with commas between. The connection isn't encrypted, so put a TLS proxy in front of a public port. The other options are:
 
 - `--data DIR`: where the groups are saved (`data` by default).
-- `--library TEXT`: a frame is a library's if its function begins with this or its file's path contains it. It can be repeated, and adds to the lists in src/libraries.stet.
+- `--library TEXT`: a frame is a library's if its function begins with this or its file's path contains it, with `\` and `/` taken to be the same in a path. It can be repeated, and adds to the lists in src/libraries.stet.
 - `--quota N`: how many new variants one address may report in an hour (1,000 by default). Known ones aren't limited.
 
 Then, once it's listening, in the same shell:

@@ -31,12 +31,14 @@ pub fn Libraries.has(self, frame: Frame) -> Bool {
 
   path = if frame.file is some(file) { path_of(file) } else { "/" }
   known_places.any(place => path.contains(place))
-    or @extra.any(marker => function.starts_with(marker) or path.contains(marker))
+    or @extra.any(marker => function.starts_with(marker) or path.contains(with_slashes(marker)))
 }
 
 // A folder keeps its numbers, since a marker may name a host's port.
 fn path_of(file: Str) -> Text {
-  written = "/{file}".replace("\\", "/")
+  written = with_slashes("/{file}")
   (folder, name) = written.cut_last('/')
   "{folder}/{calls.without_positions(name else "")}"
 }
+
+fn with_slashes(path: Str) -> Text { path.replace("\\", "/") }
