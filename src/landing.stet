@@ -192,6 +192,9 @@ fn State.count_in_group(edit self, id: GroupId, seen: Sightings) {
 
   claim @groups.differs_only_at(old @groups, id)
   claim reports_in(@groups, id) == reports_in(old @groups, id) + 1
+  claim if (old @groups).row(id) is some(earlier) {
+    @groups.row(id)?.seen == earlier.seen.plus(seen)
+  }
 
   var group = @groups.get(id) else panic("every variant's group exists")
   group.count_report(seen)
