@@ -2,8 +2,15 @@
 
 ## Open questions about the spec
 - **May a sender know its report's group?** Here the reply names it. Ids count up and only new variants get `over_quota`, so a stranger who sends a stack can tell whether it was known, which of their stacks share a group, and how many groups have been made. Rule 5 is taken to allow that, since hiding it would change the protocol.
-- **Should a report from before a FIX keep a split's part reopened?** Here it does if its release isn't older than the fix, since a variant doesn't record which reports came after the FIX. So a mistaken version such as 999 can leave a part reopened until it gets another FIX.
+- **Should a report from before a FIX keep a split's part reopened?** Here it does if its release isn't older than the fix, since a variant doesn't record which reports came after the FIX. So a mistaken version such as 999 can leave a part reopened until it gets another FIX. It also stops later releases from giving that variant an example.
 - **Are two anonymous calls in one file recursion?** They look alike, so here they are, which keeps rule 1 for an anonymous function that does recurse. The cost is that the calls between them only tell variants apart, so crashes that differ just there share a group until it's split. That matters most where an application is bundled into one file.
+- **Should a proxy pass on the sender's address?** README.md advises a TLS proxy, but the server then sees one address. So everyone shares a quota, and one stranger can shut out all new crashes for an hour at a time. The alternative is to read the PROXY protocol, or to serve TLS here.
+- **Should a split give a bug back the status that it had before a merge?** Here it doesn't. So an open bug that's merged with a fixed one by mistake, and then split off, is left marked fixed until UNFIX. The alternative is to save a status for each variant.
+- **Is an overflow inside a library grouped by the application's frames?** Here it is. So runaways in `deepcopy` and in `json` share a group if both were called under the same two uses of one wrapper, which passes for their cycle. The alternative is to look for the cycle among all the frames.
+- **Are `RangeError` and `SIGSEGV` overflows when the stack is full of recursion?** Here only the error's name decides. JavaScript and C have no name for an overflow, so theirs make a group for each helper that ran out, unless the sender calls it `StackOverflow`.
+- **Is `1.4.2-5-gabc` older than 1.4.2?** Here it's a prerelease, as in SemVer, though `git describe` means a later build by it. So after a FIX in that build, a report from 1.4.2 reopens the bug.
+- **Is `<unknown>` a function's name?** Here any word is, so two such frames pass for recursion, and the calls between them only tell variants apart. The alternative is a list of each runtime's placeholders, to be ignored as `??` is.
+- **Should each reply in a batch be sent at once?** Here the replies to reports that arrive together are sent together, so if the server dies partway, those that it saved may be sent and counted again. Sending each at once would lose more of the reports of a sender that exits without reading.
 
 ## Rules that must always hold
 1. Crashes that differ only in line numbers, addresses, library frames or recursion depth land together. No report is parted from another by how often a cycle repeats in a whole stack.
@@ -24,7 +31,7 @@
 - A frame whose function is `??` or only an address is ignored, whatever its file. The address may be in brackets, and needs no `0x` if it has eight hex digits or more and begins with 0 to 9. Reports whose frames are all ignored are grouped by their error alone.
 - Addresses and line numbers are taken out of a function's name and a file's name, though not its folder, before they're compared with the library lists or `--library`. Those are `0x1c`, `:12` and `:line 12` anywhere, and `+ 28`, `(12)` and `(12,7)` at the end. Any other number is part of the name, such as a hash in a bundle's file name.
 - If every frame that counts is a library's, those frames are used.
-- If the error names a stack overflow, a variant is the set of its calls, in any order, and variants are grouped by their cycle. For any other error, crashes in different functions of a cycle are different bugs.
+- If the error names a stack overflow, a variant is the set of its calls, in any order, and variants are grouped by their cycle. Its `calls` are shown sorted, and `at` is just the first of those, such as Python's `<module>`. For any other error, crashes in different functions of a cycle are different bugs.
 - A new variant joins the group of the oldest variant with the same error and calls. Only if there's none does the server guess, as README.md describes, and then it takes the oldest variant that fits.
 - A longer stack doesn't join a cut one whose group already has a stack that shows no recursion.
 - Stacks that show no recursion are told apart by all their calls. But one that has the same calls as a recursive one goes where that went, by rule 1.
@@ -41,9 +48,10 @@
 
 **Counts and examples**
 - Reports have no ids, so one that's sent again after `maybe_saved` or a lost reply may be counted twice.
+- A sender that closes without reading its replies may lose all but the first of the reports that it sent together.
 - A variant keeps its first three examples. After that, one from a newer release than any of them replaces the second or the third. An example has its innermost 50 frames, and 200 bytes of each field.
 - SHOW gives 50 of a variant's calls and 300 bytes of each, though all of the stack is compared.
 - A merged group's id is gone, and no id is used again.
-- A group whose count changes while a list is being paged may be on two pages or on none.
+- A group whose count changes while a list is being paged may be on two pages or on none. A cursor that isn't that list's gets the first page.
 - Nothing is ever deleted. Once the data takes 70% of the memory limit, new variants get `try_later` and no more examples are kept. Known crashes are still counted and still reopen their bugs. From 75%, a report or a SPLIT that needs any room gets `try_later` too, while FIX still works.
 - A connection is closed after five idle minutes, or sooner if the server is full and it isn't a developer's. A request has a minute to arrive.

@@ -11,7 +11,7 @@ Build it with `stet build`, and start it in bash:
 
 - `--data DIR`: where the groups are saved (`data` by default).
 - `--library TEXT`: a frame is a library's if its function begins with this or its file's path contains it, with `\` and `/` taken to be the same in a path. It can be repeated, and adds to the lists in src/libraries.stet.
-- `--quota N`: how many new variants one address may report in an hour (1,000 by default). Known ones aren't limited.
+- `--quota N`: how many new variants one address may report in an hour (1,000 by default). Known ones aren't limited. Behind a proxy, all senders share its address and so its quota.
 
 Then, once it's listening, in the same shell:
 
@@ -53,7 +53,7 @@ A reply with a `next` has more pages, and that's the cursor. The last four reply
 ## Where a report can't settle it
 **Cut stacks.** A stack that shows recursion may have lost its outer frames. So it's grouped with a stack that begins with the same error and calls, whichever arrives first: `leaf walk walk walk` lands with `leaf walk render main`. A turn of a cycle that's unfinished at the stack's end is left out. It's a guess, so each stays a variant of its own, which SPLIT can move. Its limits are:
 - If the bug has several callers, the cut stack goes with the first to be reported, and the others keep their own groups.
-- A whole stack with recursion looks like a cut one. And a cut stack is taken to be whole if it shows no function twice, or if over 1,024 calls are left after collapsing.
+- A whole stack with recursion looks like a cut one. And a cut stack is taken to be whole if it shows none of the application's functions twice, or if over 1,024 calls are left after collapsing. So one more library frame, which pushes a call past the cut, can make another group.
 - The two stay apart if the lost frames would have collapsed some that were kept, as when the cut falls in a branch of the recursion that isn't seen further in.
 
 **Stack overflows** with the same error are grouped by their cycle, whichever helper ran out and whatever called it. The cycle is the function that the stack has most often, and all that come between the middle half of its calls. Overflows with other helpers or outer frames are separate variants. The limits are:
@@ -94,7 +94,7 @@ A reply with a `next` has more pages, and that's the cursor. The last four reply
 - Signing in succeeds only if the token check accepted the token, and a command runs only after a sign-in on the same connection. Apart from commands, a connection can only ask the store whether a variant is known, and record a report.
 - Whether a variant is known, and which group a report lands in, don't depend on a group's status, fix, count or releases, or on a variant's examples. NOTES.md says what a sender can still learn. The proof leaves out timing, and refusals for lack of room.
 
-**Where the proofs stop.** They take the store library's word for how its tables work and what it has saved. They're about calls that return, so a request that they say succeeds can still fail for lack of memory, disk or time. That none panics is only tested.
+**Where the proofs stop.** The rules above go by a group's `newest` release, and that a merge or a split saves the right one is only tested. The proofs take the store library's word for how its tables work and what it has saved. They're about calls that return, so a request that they say succeeds can still fail for lack of memory, disk or time. That none panics is only tested.
 
 ## What's checked as it runs
 That each group's count is the sum of its variants' is checked on every change, and nothing is saved if it isn't. That's what holds each part of a split to the right count.
