@@ -1,8 +1,10 @@
 // These tests run the real main on a simulated network, disk and clock.
 import json
+import net
 import tasks
 import server/scenarios {
-  close, power_loss, send_sigterm, set_disk_fault, start, wait, write_bytes, write_bytes_until,
+  close, host, power_loss, send_sigterm, set_disk_fault, start, wait, write_bytes,
+  write_bytes_until,
 }
 import ./model { Model }
 import ./protocol { Change }
@@ -740,6 +742,63 @@ test "a quota of two lets in two crashes and no others, whatever the timing or t
       }
 
       expect let_in.size == min(let_in.union(kept_out).size, 2) and not let_in.has_any(kept_out)
+    }
+  })
+}
+
+fn with_tls(scenario: fn()) {
+  scenarios.run(
+    main,
+    settings: [
+      "TOKENS=ann:{token}",
+      "--listen",
+      "0.0.0.0:8090",
+      "--quota",
+      "2",
+      "--cert",
+      "cert.pem",
+      "--key",
+      "key.pem",
+    ],
+    scenario,
+  )
+}
+
+type Machine = desk | laptop | phone
+
+// Sends a request from that machine's address, and returns the reply, or "" if there's none.
+fn send_from(machine: Machine, request: Str) -> Text {
+  host(machine.name).run_function(() => {
+    reply = {
+      socket = net.connect("server", 8090)
+      socket.add(request)
+      tasks.limit_waits(1s, () => socket.next())
+    } catch _ {
+      none
+    }
+
+    copy (reply else []).utf8_lossy().trim_end()
+  })
+}
+
+type Visits = List<(Machine, Site)> where it.size <= 12
+
+test "over TLS, whether a new crash is let in depends only on what its own address has sent" (
+  visits: Visits,
+) {
+  set_time_limit(120s)
+  with_tls(() => {
+    var first_senders = Map<Site, Machine>()
+    for (machine, site) in visits {
+      reply = send_from(machine, crash(site.name))
+      if first_senders.count((_, sender) => sender == machine) < 2 {
+        _ = first_senders.get_or_insert(site, machine)
+      }
+
+      expect reply == match first_senders.keys().find(site) {
+        some(at) => json.object().put("group", at + 1).finish()
+        none => refused("over_quota")
+      }
     }
   })
 }
