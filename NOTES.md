@@ -4,7 +4,6 @@
 - **May a sender know its report's group?** Here the reply names it. Ids count up and only new variants get `over_quota`, so a stranger who sends a stack can tell whether it was known, which of their stacks share a group, and how many groups have been made. Rule 5 is taken to allow that, since hiding it would change the protocol.
 - **Should a report from before a FIX keep a split's part reopened?** Here it does if its release isn't older than the fix, since a variant doesn't record which reports came after the FIX. So a mistaken version such as 999 can leave a part reopened until it gets another FIX. It also stops later releases from giving that variant an example.
 - **Are two anonymous calls in one file recursion?** They look alike, so here they are, which keeps rule 1 for an anonymous function that does recurse. The cost is that the calls between them only tell variants apart, so crashes that differ just there share a group until it's split. That matters most where an application is bundled into one file.
-- **Should a proxy pass on the sender's address?** README.md advises a TLS proxy, but the server then sees one address. So everyone shares a quota, and one stranger can shut out all new crashes for an hour at a time. The alternative is to read the PROXY protocol, or to serve TLS here.
 - **Should a split give a bug back the status that it had before a merge?** Here it doesn't. So an open bug that's merged with a fixed one by mistake, and then split off, is left marked fixed until UNFIX. The alternative is to save a status for each variant.
 - **Is an overflow inside a library grouped by the application's frames?** Here it is. So runaways in `deepcopy` and in `json` share a group if both were called under the same two uses of one wrapper, which passes for their cycle. The alternative is to look for the cycle among all the frames.
 - **Are `RangeError` and `SIGSEGV` overflows when the stack is full of recursion?** Here only the error's name decides. JavaScript and C have no name for an overflow, so theirs make a group for each helper that ran out, unless the sender calls it `StackOverflow`.
@@ -54,4 +53,5 @@
 - A merged group's id is gone, and no id is used again.
 - A group whose count changes while a list is being paged may be on two pages or on none. A cursor that isn't that list's gets the first page.
 - Nothing is ever deleted. Once the data takes 70% of the memory limit, new variants get `try_later` and no more examples are kept. Known crashes are still counted and still reopen their bugs. From 75%, a report or a SPLIT that needs any room gets `try_later` too, while FIX still works.
-- A connection is closed after five idle minutes, or sooner if the server is full and it isn't a developer's. A request has a minute to arrive.
+- A connection is closed after five idle minutes, or sooner if the server is full and it isn't a developer's. A request has a minute to arrive, and a TLS handshake ten seconds.
+- Over TLS, half as many connections fit in the memory limit, since each takes more. A client that's turned away before its handshake is closed with no `try_later`.

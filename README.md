@@ -7,11 +7,14 @@ Build it with `stet build`, and start it in bash:
     secret=$(head -c 16 /dev/urandom | base64)
     TOKENS="ann:$secret" tmp/main --listen 127.0.0.1:9000 &
 
-`TOKENS` has a `name:token` pair for each developer, with commas between. The connection isn't encrypted, so put a TLS proxy in front of a public port. The other options are:
+`TOKENS` has a `name:token` pair for each developer, with commas between. On a public port, turn on TLS with `--cert` and `--key`, or nothing is encrypted. Don't use a proxy for that, since all senders would share its address and so its quota. The other options are:
 
+- `--cert FILE --key FILE`: a certificate chain and its private key, both in PEM. The port then speaks only TLS, with the same protocol, as in `openssl s_client -quiet -connect HOST:PORT`. Given just one of them, a file that it can't read or a key that doesn't match, the server exits with 2 before it listens.
 - `--data DIR`: where the groups are saved (`data` by default).
 - `--library TEXT`: a frame is a library's if its function begins with this or its file's path contains it, with `\` and `/` taken to be the same in a path. It can be repeated, and adds to the lists in src/libraries.stet.
-- `--quota N`: how many new variants one address may report in an hour (1,000 by default). Known ones aren't limited. Behind a proxy, all senders share its address and so its quota.
+- `--quota N`: how many new variants one address may report in an hour (1,000 by default). Known ones aren't limited.
+
+The build also writes a helper, tmp/stet-tls-…. If you move the server, keep that file beside it, since it won't start without it, even with TLS off.
 
 Then, once it's listening, in the same shell:
 

@@ -1,10 +1,12 @@
 // TOKENS=NAME:TOKEN,... crashd --listen HOST:PORT [--data DIR] [--library TEXT]... [--quota N]
+//   [--cert FILE --key FILE]
 //
 // Collects crash reports, and sorts them into bugs. README.md describes the protocol.
 import cli
 import net
 import system
 import tasks
+import tls
 import server/config
 import server/listener
 import server/rate
@@ -21,6 +23,16 @@ data Options is cli.Cli {
   data: cli.File?,        // the folder that holds the groups (data by default)
   library: List<Marker>,  // how a library's functions begin, or a part of its files' paths
   quota: Quota = 1_000,   // how many new variants one address may report in an hour
+  cert: cli.File?,        // a certificate chain in PEM, with which the port speaks only TLS
+  key: cli.File?,         // the certificate's private key, in PEM
+}
+
+fn Options.load_identity(self) -> tls.Identity? {
+  match (@cert, @key) {
+    (some(cert), some(key)) => config.load_identity(cert.path(), key.path())
+    (none, none) => none
+    else => fail cli.invalid("crashd", "--cert and --key have to be given together")
+  }
 }
 
 const clues_per_change = 200
@@ -42,10 +54,10 @@ fn run_listener(address: net.Address, settings: talk.Settings) {
   has_listened = listener.serve(
     address.host,
     address.port,
-    talk.options,
+    settings.listener_options(),
     port => Console.line("listening on {address.line_with_port(port)}"),
     connection => talk.handle_connection(edit connection, settings),
-    talk.send_goodbye,
+    (socket, reason) => talk.send_goodbye(socket, reason, settings),
   )
   if not has_listened { tasks.quit(1) }
 }
@@ -59,6 +71,7 @@ fn main() {
     tokens: config.tokens_from_env("TOKENS"),
     libraries: Libraries { extra: options.library },
     new_variants: rate.Rate { name: "new variants", n: options.quota, per: 1h },
+    identity: options.load_identity(),
   }
 
   data: Path = options.data?.path() else "data"

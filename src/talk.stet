@@ -4,6 +4,7 @@ import cores
 import error
 import json
 import net
+import tls
 import server/config
 import server/listener
 import server/rate
@@ -25,22 +26,34 @@ const max_quick_report_size = 16 << 10
 const failure_lines = rate.Rate { name: "failed saves", n: 10, per: 1m }
 
 // What the operator chose.
-pub data Settings { tokens: config.Tokens, libraries: Libraries, new_variants: rate.Rate }
+pub data Settings {
+  tokens: config.Tokens,
+  libraries: Libraries,
+  new_variants: rate.Rate,
+  identity: tls.Identity?,  // With one, the port speaks only TLS.
+}
 
-pub const options: listener.Options = listener.Options {
-  idle_timeout: 5m,
-  request_read_timeout: 60s,
-  shutdown_timeout: 4s,
-  files_per_connection: 0,
+pub fn Settings.listener_options(self) -> listener.Options {
+  listener.Options {
+    idle_timeout: 5m,
+    request_read_timeout: 60s,
+    shutdown_timeout: 4s,
+    files_per_connection: 0,
+    memory_per_connection: if @identity is none { 20 << 10 } else { 40 << 10 },
 
-  // Anyone may report, so those who hold a connection open mustn't be able to shut out the rest.
-  evict_when_full: :any_idle,
+    // Anyone may report, so those who hold a connection open mustn't be able to shut out the rest.
+    evict_when_full: :any_idle,
+  }
 }
 
 pub fn handle_connection(edit connection: listener.Connection, settings: Settings) {
   // **Developers only.** A command runs only after a sign-in on this same connection.
   claim before commands.run(_, _) { access.sign_in(tokens: settings.tokens) returned _ }
   claim never uses saved_state.Store except [commands.run, is_known, save]
+
+  if settings.identity is some(identity) {
+    connection.start_tls(socket => Tls.accept(socket, identity, [], none) is :secured)
+  }
 
   var signed_in: Developer? = none
   loop {
@@ -80,7 +93,10 @@ pub fn handle_connection(edit connection: listener.Connection, settings: Setting
   }
 }
 
-pub fn send_goodbye(socket: net.Conn, reason: listener.EndReason) {
+pub fn send_goodbye(socket: net.Conn, reason: listener.EndReason, settings: Settings) {
+  // A client that's turned away before its handshake mustn't be sent plain text.
+  if settings.identity is not none and Tls.agreed(socket) is none { return }
+
   match reason {
     :full => _ = Net.write(socket, "{refusal(:try_later)}\n")
     :too_long => _ = Net.write(socket, "{refusal(:too_large)}\n")

@@ -1,11 +1,12 @@
 #!/usr/bin/env python3
 # Runs the built server with real certificates and handshakes, which a scene only pretends to have.
-import json, os, socket, ssl, subprocess
+import json, os, resource, socket, ssl, subprocess
 
 PORT = int(os.environ["PORT"])
 TOKEN = "a-token-that-is-only-for-tests"
 COMMAND = [os.environ["PROGRAM"], "--listen", f"127.0.0.1:{PORT}", "--quota", "2"]
 ENV = {**os.environ, "TOKENS": f"ann:{TOKEN}"}
+MAX_FILES = 256
 
 
 def make_certificate(name):
@@ -64,6 +65,22 @@ def check_quotas():
         assert total_reports() == 3
 
 
+def check_limits():
+    assert Client().ask(crash("a", 1 << 20)) == {"group": 1}
+    for line in [f"REPORT {(1 << 20) + 1}", "x" * 5000]:
+        assert Client().ask(line) == {"refused": "too_large"}
+
+
+# These are more than the server has room for. Those that it turns away get no plain text.
+def check_stalled_handshakes():
+    stalled = []
+    for start in [b"", b"\x16\x03\x01"] * (MAX_FILES // 2):
+        stalled.append(connect("127.0.0.4"))
+        stalled[-1].sendall(start)
+    assert Client().ask(crash("a")) == {"group": 1}
+    assert not any(b"{" in read_to_end(connection) for connection in stalled)
+
+
 def check_bad_settings():
     for options in [
         "--cert ours.pem",
@@ -85,10 +102,15 @@ trust = ssl.create_default_context(cafile="ours.pem")
 check_bad_settings()
 
 server = subprocess.Popen(
-    COMMAND + ["--cert", "ours.pem", "--key", "ours.key"], env=ENV, stdout=subprocess.PIPE
+    COMMAND + ["--cert", "ours.pem", "--key", "ours.key"],
+    env=ENV,
+    stdout=subprocess.PIPE,
+    preexec_fn=lambda: resource.setrlimit(resource.RLIMIT_NOFILE, (MAX_FILES, MAX_FILES)),
 )
 try:
     assert server.stdout.readline().startswith(b"listening"), "the server didn't start"
     check_quotas()
+    check_limits()
+    check_stalled_handshakes()
 finally:
     server.kill()
