@@ -306,6 +306,26 @@ test "crashes in anonymous functions are told apart by their files, and shown wi
   })
 }
 
+test "placeholders for a name neither join different crashes nor part one" {
+  with_server(() => {
+    for site in ["total", "login", "search"] {
+      _ = send("app", crash("<unknown> {site} <unknown> main"))
+    }
+
+    expect counts() == [(1, 1), (2, 1), (3, 1)]
+    expect send("app", crash("total main")) == `{"group":1}`
+
+    for function in ["", "<anonymous>", "(anonymous)", "?", "<unknown>"] {
+      frame = json.object().put("function", function).put("file", "cart.js").finish()
+      expect send("app", crash_in(frame)) == `{"group":4}`
+    }
+
+    summary = details("SHOW 4").summary
+    expect summary.variants == 1 and summary.at == "<anonymous> (cart.js)"
+    expect send("app", crash_in(`{"function":"??","file":"cart.js"}`)) == `{"group":5}`
+  })
+}
+
 test "groups are listed with the most reports first, and the releases that they were seen in" {
   with_server(() => {
     _ = send("app", crash("save main"))
