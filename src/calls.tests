@@ -28,6 +28,11 @@ test "a frame with a source file and no function is an anonymous call in that fi
   expect name_of(Frame { function: each(none, "", " "), file }) == "<anonymous> (cart.js)"
 }
 
+test "a name that only resembles a placeholder is kept" {
+  function = each("unknown", "anonymous", "<Unknown>", "Object.<anonymous>", "<module>", "empty?")
+  expect named(function, "cart.js") == "{function} (cart.js)"
+}
+
 test "a binary isn't taken for a source file" {
   file = each("", "shop", "/opt/v1.x/shop", "SHOP.EXE", "libfoo.so.1", "libfoo.so+0x1f", "[vdso]")
   expect name_of(Frame { file, line: 3 }) is none

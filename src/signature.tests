@@ -95,3 +95,37 @@ test "a position in a frame's text doesn't decide whether it's a library's" {
   expect telling_calls([placed, Frame { function: "main" }], libraries)
     == telling_calls([bare, Frame { function: "main" }], libraries)
 }
+
+table Home | file: Text? {
+  nowhere  | none
+  source   | "src/cart.js"
+  binary   | "libfoo.so"
+  library  | "node_modules/router/route.js"
+}
+
+table Nameless | spelling: Str {
+  unknown      | "<unknown>"
+  angled       | "<anonymous>"
+  rounded      | "(anonymous)"
+  question     | "?"
+}
+
+data Written { name: Function?, otherwise: Nameless, home: Home, library: Bool? }
+
+test "a stack is read the same, however its missing names are spelled" (stack: List<Written>) {
+  position = each("", "+0x1c", ":12:7")
+  libraries = each(Libraries {}, Libraries { extra: ["<", "(", "?"] })
+  bare = stack.map(it => Frame {
+    function: it.name.map(name => "{name}"),
+    file: it.home.file,
+    library: it.library,
+  })
+
+  spelled = List.filled_by(stack.size, i => Frame {
+    ..bare[i],
+    function: bare[i].function else "{stack[i].otherwise.spelling}{position}",
+  })
+
+  expect telling_calls(spelled, libraries) == telling_calls(bare, libraries)
+  expect failed_library_call(spelled, libraries) == failed_library_call(bare, libraries)
+}
