@@ -8,7 +8,6 @@
 - **Is an overflow inside a library grouped by the application's frames?** Here it is. So runaways in `deepcopy` and in `json` share a group if both were called under the same two uses of one wrapper, which passes for their cycle. The alternative is to look for the cycle among all the frames.
 - **Are `RangeError` and `SIGSEGV` overflows when the stack is full of recursion?** Here only the error's name decides. JavaScript and C have no name for an overflow, so theirs make a group for each helper that ran out, unless the sender calls it `StackOverflow`.
 - **Is `1.4.2-5-gabc` older than 1.4.2?** Here it's a prerelease, as in SemVer, though `git describe` means a later build by it. So after a FIX in that build, a report from 1.4.2 reopens the bug.
-- **Is `<unknown>` a function's name?** Here any word is, so two such frames pass for recursion, and the calls between them only tell variants apart. The alternative is a list of each runtime's placeholders, to be ignored as `??` is.
 - **Should each reply in a batch be sent at once?** Here the replies to reports that arrive together are sent together, so if the server dies partway, those that it saved may be sent and counted again. Sending each at once would lose more of the reports of a sender that exits without reading.
 
 ## Rules that must always hold
@@ -28,7 +27,7 @@
 **Grouping**
 - A call is its function's name and its file's name, without the folder. So stacks need their symbols or source maps applied before they're sent, and a renamed function or file makes a new group.
 - A frame whose function is `??` or only an address is ignored, whatever its file. The address may be in brackets, and needs no `0x` if it has eight hex digits or more and begins with 0 to 9. Reports whose frames are all ignored are grouped by their error alone.
-- Addresses and line numbers are taken out of a function's name and a file's name, though not its folder, before they're compared with the library lists or `--library`. Those are `0x1c`, `:12` and `:line 12` anywhere, and `+ 28`, `(12)` and `(12,7)` at the end. Any other number is part of the name, such as a hash in a bundle's file name.
+- Addresses and line numbers are taken out of a function's name and a file's name, though not its folder, before they're compared with the library lists, `--library` or the placeholders. So `<unknown>+0x1c` lands with `<unknown>`, by rule 1. The numbers taken out are `0x1c`, `:12` and `:line 12` anywhere, and `+ 28`, `(12)` and `(12,7)` at the end. Any other number is part of the name, such as a hash in a bundle's file name.
 - If every frame that counts is a library's, those frames are used.
 - If the error names a stack overflow, a variant is the set of its calls, in any order, and variants are grouped by their cycle. Its `calls` are shown sorted, and `at` is just the first of those, such as Python's `<module>`. For any other error, crashes in different functions of a cycle are different bugs.
 - A new variant joins the group of the oldest variant with the same error and calls. Only if there's none does the server guess, as README.md describes, and then it takes the oldest variant that fits.

@@ -63,9 +63,9 @@ A reply with a `next` has more pages, and that's the cursor. The last four reply
 - Two bugs that run away in the same functions share a group until it's split, and a recursion that takes different branches each time may make several.
 - If the application's own frames show no function twice, there's no cycle, and all of them are compared.
 
-**Anonymous functions.** A frame with a source file, whose `function` is missing or empty, is a call such as `<anonymous> (cart.js)`. A file is a source file if its extension begins with a letter and isn't a binary's, such as `.so` or `.dll` (src/calls.stet has the list). So a nameless frame in `shop`, `libfoo.so` or `libc.so.6` is ignored, with a line or without. The limit is that one file's anonymous functions look alike: their crashes are told apart only by the other frames, and two of them in one stack are taken for recursion.
+**Anonymous functions.** A frame with a source file, whose `function` is missing or empty, is a call such as `<anonymous> (cart.js)`. A function that's exactly `<unknown>`, `<anonymous>`, `(anonymous)` or `?` counts as missing. A file is a source file if its extension begins with a letter and isn't a binary's, such as `.so` or `.dll` (src/calls.stet has the list). So a nameless frame in `shop`, `libfoo.so` or `libc.so.6` is ignored, with a line or without. The limit is that one file's anonymous functions look alike: their crashes are told apart only by the other frames, and two of them in one stack are taken for recursion.
 
-**Older data.** Groups that were saved before these rules stay as they are, so merge any duplicates by hand. A known crash goes to its group, unless it has anonymous frames, or a position in a frame's text that an older build didn't see past, as in `0x7f3a std::abort`, `total + 28` or `[0x4005d0]`. The first start reads the saved examples before it listens, so that new depths and helpers find the old groups too, as far as those 50 frames show. An older build can't open the data after that.
+**Older data.** Groups that were saved before these rules stay as they are, so merge any duplicates by hand. A known crash goes to its group, unless it has anonymous frames, a placeholder such as `<unknown>`, or a position in a frame's text that an older build didn't see past, as in `0x7f3a std::abort`, `total + 28` or `[0x4005d0]`. Such a crash may get a new group once. The first start reads the saved examples before it listens, so that new depths and helpers find the old groups too, as far as those 50 frames show. An older build can't open the data after that.
 
 ## What's proved
 **Landing together** (src/crash.stet, src/landing.stet)

@@ -10,17 +10,27 @@ const binary_extensions: List<Text> = [
   "jar", "apk", "dex", "odex", "oat", "app", "framework", "bundle",
 ]
 
+// What runtimes write for a function that has no name.
+const placeholders: List<Text> = ["<unknown>", "<anonymous>", "(anonymous)", "?"]
+
 // Returns a name such as "total (cart.py)" or "<anonymous> (cart.js)", or none if the frame has no
 // symbols. The file is part of it because many languages don't qualify their functions' names.
 pub fn name_of(frame: Frame) -> Text? {
   file = without_positions(base_name(frame.file else ""))
   written = frame.function else ""
-  if written.is_blank() and is_source(file) { return "<anonymous> ({file})" }
-  function = without_positions(written)
+  function = function_in(written) else {
+    return if is_source(file) { "<anonymous> ({file})" } else { none }
+  }
 
   // Debuggers write "??" for a function that they have no symbol for.
   if function.trim_chars("?").is_empty() or is_address(written) { return none }
   if file.is_empty() { function } else { "{function} ({file})" }
+}
+
+// Returns the function without its positions, or none if it was left blank or is a placeholder.
+pub fn function_in(written: Str) -> Text? {
+  function = without_positions(written)
+  if written.is_blank() or placeholders.has(function) { none } else { function }
 }
 
 // One may be in brackets, or have no "0x". But a short number may be a name, as in a bundle.

@@ -26,7 +26,7 @@ pub fn Libraries.has(self, frame: Frame) -> Bool {
   if frame.library is some(is_library) { return is_library }
 
   // An address mustn't hide a namespace, as in "0x7f3a std::abort", or pass for a marker.
-  function = calls.without_positions(frame.function else "")
+  function = calls.function_in(frame.function else "") else ""
   if known_namespaces.any(namespace => function.starts_with(namespace)) { return true }
 
   path = if frame.file is some(file) { path_of(file) } else { "/" }
