@@ -271,6 +271,16 @@ test "a runaway recursion is one bug, whichever helper ran out, with or without 
   })
 }
 
+test "Python's overflows are listed at their cycles" {
+  with_server(() => {
+    for cycle in ["walk visit ", "parse expr "] {
+      _ = send("app", crash("key {cycle.repeat(50)} app <module>", error: "RecursionError"))
+    }
+
+    expect listing().groups.map(it => "{it.group} {it.at else ""}") == ["1 visit", "2 expr"]
+  })
+}
+
 test "different crash sites, callers and runaway cycles are different bugs" {
   reports = [
     crash("leaf walk walk render main"),
