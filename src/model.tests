@@ -12,20 +12,21 @@ import ./version { Version }
 // A site's stack is its inner calls, some turns of its cycle, and its outer calls. The rest is
 // worked out by hand: the calls that are `kept`, those that only tell variants apart, and the stem
 // or the runaway cycle that's its `clue` if it shows recursion.
-pub table Site | inner: Str | turn: Str | outer: Str | kept: Str      | via: Str | clue: Str {
-  total        | ""         | "total"   | ""         | "total"        | ""       | "total"
-  save         | ""         | "save"    | ""         | "save"         | ""       | "save"
-  load         | ""         | "load"    | ""         | "load"         | ""       | "load"
-  from_a       | "tip"      | "go"      | "a top"    | "tip go a top" | ""       | "tip go a top"
-  from_b       | "tip"      | "go"      | "b top"    | "tip go b top" | ""       | "tip go b top"
-  cut          | "tip"      | "go"      | ""         | "tip go"       | ""       | "tip go"
-  cut_at_a     | "tip"      | "go"      | "a"        | "tip go a"     | ""       | "tip go a"
-  cut_in_turn  | "tip"      | "go hop"  | ""         | "tip go hop"   | ""       | "tip go"
-  cut_at_turn  | "tip"      | "go hop"  | "go"       | "tip go"       | "hop"    | "tip go"
-  overflow     | ""         | "go hop"  | "top"      | "go hop top"   | ""       | "go hop"
-  overflow_key | "key"      | "go hop"  | ""         | "go hop key"   | ""       | "go hop"
-  overflow_tip | "tip"      | "hop go"  | ""         | "go hop tip"   | ""       | "go hop"
-  overflow_go  | "tip"      | "go"      | ""         | "go tip"       | ""       | "go"
+pub table Site | inner: Str | turn: Str | outer: Str | kept: Str        | via: Str | clue: Str {
+  total        | ""         | "total"   | ""         | "total"          | ""       | "total"
+  save         | ""         | "save"    | ""         | "save"           | ""       | "save"
+  load         | ""         | "load"    | ""         | "load"           | ""       | "load"
+  from_a       | "tip"      | "go"      | "a top"    | "tip go a top"   | ""       | "tip go a top"
+  from_b       | "tip"      | "go"      | "b top"    | "tip go b top"   | ""       | "tip go b top"
+  cut          | "tip"      | "go"      | ""         | "tip go"         | ""       | "tip go"
+  cut_at_a     | "tip"      | "go"      | "a"        | "tip go a"       | ""       | "tip go a"
+  cut_in_turn  | "tip"      | "go hop"  | ""         | "tip go hop"     | ""       | "tip go"
+  cut_at_turn  | "tip"      | "go hop"  | "go"       | "tip go"         | "hop"    | "tip go"
+  overflow     | ""         | "go hop"  | "top"      | "go hop top"     | ""       | "go hop"
+  overflow_key | "key"      | "go hop"  | ""         | "go hop key"     | ""       | "go hop"
+  overflow_tip | "tip"      | "hop go"  | ""         | "go hop tip"     | ""       | "go hop"
+  overflow_app | "add"      | "hop go"  | "app"      | "add app go hop" | ""       | "go hop"
+  overflow_go  | "tip"      | "go"      | ""         | "go tip"         | ""       | "go"
 }
 
 fn Site.is_overflow(self) -> Bool { @name.starts_with("overflow") }
@@ -147,6 +148,12 @@ fn Model.telling_reports(self) -> List<Received> {
     reports.first_where(it => it.sent.shows_recursion() == it.sent.site.is_overflow())
       else reports[0]
   })
+}
+
+// The call that a group is listed at. An overflow's `clue` is its cycle, sorted.
+pub fn Model.place_of(self, group: Int) -> Text {
+  oldest = @telling_reports().first_where(it => it.group == group) else panic("no group is empty")
+  oldest.sent.start().cut(' ').0
 }
 
 fn Model.guess(self, sent: Sent) -> Int? {

@@ -50,6 +50,7 @@ fn expect_agreement(state: State, expected: Model) {
     expect_summary(expected.reports_in(id), group.reports, group.oldest, group.newest)
     expect group.fix.map(fix => rank_of(fix)) == bug.fix
     expect (group.status is :reopened) == bug.is_back
+    expect group.at == expected.place_of(id)
 
     expect shown.variants.map(it => it.variant) == expected.variants_in(id)
     for variant in shown.variants {
@@ -293,6 +294,30 @@ test "overflows land together just when they ran away in the same cycle" (
     cycles.push_unique(cycle)
     expect cycles.get(Int(state.send(calls, "StackOverflowError")) - 1) == cycle
   }
+}
+
+test "an overflow is listed at its cycle, however many other calls sort before that" (
+  helpers: u8,
+  others: Few,
+  outer: Few,
+  first_depth: Turns,
+) {
+  var state = State {}
+  for depth in [first_depth, 5] {
+    turns = repeated(names("walk", others) + ["visit"], depth)
+    _ = state.send(names("help", helpers) + turns + names("app", outer), "RecursionError")
+  }
+
+  expect queries.summary_of(state, GroupId(1)).at == "visit"
+}
+
+test "an overflow stays listed at its first cycle, if the same calls later show another" {
+  var state = State {}
+  for cycle in ["walk", "visit"] {
+    _ = state.send(repeated([cycle], 9) + ["app", "visit", "walk"], "RecursionError")
+  }
+
+  expect state.variants.size() == 1 and queries.summary_of(state, GroupId(1)).at == "walk"
 }
 
 test "overflows that show no recursion are told apart by all their calls" {
