@@ -59,7 +59,7 @@ A reply with a `next` has more pages, and that's the cursor. The last four reply
 - A whole stack with recursion looks like a cut one. And a cut stack is taken to be whole if it shows none of the application's functions twice, or if over 1,024 calls are left after collapsing. So one more library frame, which pushes a call past the cut, can make another group.
 - The two stay apart if the lost frames would have collapsed some that were kept, as when the cut falls in a branch of the recursion that isn't seen further in.
 
-**Stack overflows** with the same error are grouped by their cycle, whichever helper ran out and whatever called it. The cycle is the function that the stack has most often, and all that come between the middle half of its calls. Overflows with other helpers or outer frames are separate variants. The limits are:
+**Stack overflows** with the same error are grouped by their cycle, whichever helper ran out and whatever called it. The cycle is the function that the stack has most often, and all that come between the middle half of its calls. Overflows with other helpers or outer frames are separate variants. If a group's oldest variant has a cycle, the group's `at` is that cycle's first call in sorted order. The limits are:
 - Two bugs that run away in the same functions share a group until it's split, and a recursion that takes different branches each time may make several.
 - If the application's own frames show no function twice, there's no cycle, and all of them are compared.
 

@@ -5,6 +5,7 @@ import sha256
 import ./clues { Clue }
 import ./examples { Example }
 import ./libraries { Libraries }
+import ./recursion
 import ./report { Frame, Report }
 import ./signature { Shape, Trace }
 
@@ -14,7 +15,12 @@ const max_call_size = 300
 pub type Digest = [u8; 32]
 
 // The start of a variant's shape, for a person to read.
-pub data Outline { error: Text, calls: List<Text>, via: List<Text> }
+pub data Outline {
+  error: Text,
+  calls: List<Text>,
+  via: List<Text>,
+  cycle_start: Text? = none,  // The first call of an overflow's cycle, in sorted order.
+}
 
 // The digests cover the whole stack, though the outline may not.
 pub data Crash { signature: Digest, shape: Digest, clue: Clue, outline: Outline, example: Example }
@@ -25,14 +31,17 @@ pub fn Crash.of(report: Report, libraries: Libraries) -> Crash {
 
   trace = Trace.of(report, libraries)
   shape = Shape.of(trace)
+  clue = Clue.of(trace)
+  cycle = if clue is :overflow(_) { recursion.runaway_cycle(trace.calls) } else { none }
   Crash {
     signature: sha256.sha256(json.encode(shape.signature)),
     shape: sha256.sha256(json.encode(shape)),
-    clue: Clue.of(trace),
+    clue,
     outline: Outline {
       error: report.error,
       calls: shortened(shape.signature.calls),
       via: shortened(shape.via),
+      cycle_start: shortened(cycle else []).first(),
     },
     example: Example.of(report),
   }

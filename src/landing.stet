@@ -172,7 +172,10 @@ fn State.count_in_variant(
       @examples.put(id, kept)
     }
 
-    if @clues.read(id, saved => saved.rank() < clue.rank()) == true { @clues.put(id, clue) }
+    if @clues.read(id, saved => saved.rank() < clue.rank()) == true {
+      @clues.put(id, clue)
+      if clue is :overflow(_) { @outlines.put(id, outline) }  // It now has a cycle to show.
+    }
   } else {
     id = VariantId(@variants.size() + 1)
     @variants.insert(id, Variant { group, signature, shape, reports: 1, seen })

@@ -14,7 +14,7 @@ pub data GroupSummary is Json {
   fix: Version?,
   reports: Int,
   error: Text,
-  at: Text?,  // The first of its calls, if the stack named any.
+  at: Text?,  // The first call of an overflow's cycle, or else of the stack, if that named any.
   variants: Int,
   oldest: Version,
   newest: Version,
@@ -66,7 +66,7 @@ pub fn summary_of(state: State, id: GroupId) -> GroupSummary {
     fix: group.status.fix(),
     reports: group.reports,
     error: outline.error,
-    at: outline.calls.first(),
+    at: outline.cycle_start else outline.calls.first(),
     variants: state.variants.count_by(it => it.group, id),
     oldest: group.seen.oldest,
     newest: group.seen.newest,
