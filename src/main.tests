@@ -614,7 +614,7 @@ test "a split that's refused changes nothing" {
 
 test "when a reopened group is split, only the part that came back stays reopened" {
   with_server(() => {
-    _ = send("app", crash("parse", "1.0"))
+    for calls in ["parse", "std::stoi parse"] { _ = send("app", crash(calls)) }
     _ = ask("FIX 1 1.5")
     _ = send("app", crash("std::stoi parse", "1.6"))
     _ = ask("SPLIT 1 2")
@@ -622,13 +622,46 @@ test "when a reopened group is split, only the part that came back stays reopene
   })
 }
 
-test "a split goes by each part's releases, even those that were reported before the FIX" {
+test "an open bug that's merged into a fixed one is open again once it's split off" {
   with_server(() => {
-    _ = send("app", crash("parse", "999"))
-    _ = ask("FIX 1 1.5")
-    _ = send("app", crash("std::stoi parse", "1.6"))
+    for calls in ["a", "b"] { _ = send("app", crash(calls)) }
+    for command in ["FIX 2 1.5", "MERGE 1 2"] { _ = ask(command) }
+    expect status_of(2) == "fixed 1.5"
+
+    _ = ask("SPLIT 2 1")
+    expect status_of(3) == "open" and status_of(2) == "fixed 1.5"
+    expect listing().total_reports == 2
+  })
+}
+
+test "in a split, a report from before a FIX reopens nothing, and a later variant has no fix" {
+  with_server(() => {
+    _ = send("app", crash("std::a f", "999"))
+    _ = ask("FIX 1 1.1")
+    _ = send("app", crash("std::b f", "1.2"))
+    expect status_of(1) == "reopened 1.1"
+
+    send_sigterm()
+    start([])
     _ = ask("SPLIT 1 2")
-    expect status_of(1) == "reopened 1.5" and status_of(2) == "reopened 1.5"
+    expect status_of(1) == "fixed 1.1" and status_of(2) == "open"
+  })
+}
+
+test "a variant keeps its own fix through a merge, until its group gets a FIX or an UNFIX" {
+  (command, part, rest) = each(
+    ("LIST", "reopened 1.1", "fixed 1.5"),
+    ("FIX 2 2.0", "fixed 2.0", "fixed 2.0"),
+    ("UNFIX 2", "open", "open"),
+  )
+  with_server(() => {
+    for calls in ["a", "b"] { _ = send("app", crash(calls)) }
+    for earlier in ["FIX 1 1.1", "FIX 2 1.5", "MERGE 1 2"] { _ = ask(earlier) }
+    _ = send("app", crash("a", "1.2"))
+    expect status_of(2) == "fixed 1.5"
+
+    for later in [command, "SPLIT 2 1"] { _ = ask(later) }
+    expect status_of(3) == part and status_of(2) == rest
   })
 }
 

@@ -1,11 +1,13 @@
 #!/usr/bin/env python3
-# Starts the built server on data that was saved before variants had clues. That build was sent
-# KNOWN, in order, and then `FIX 1 1.1`.
-import json, os, socket, subprocess, tarfile
+# Starts the built server on data that older builds saved, which is in samples/.
+# - before_clues: that build was sent KNOWN, in order, and then `FIX 1 1.1`.
+# - before_variant_fixes: that build was sent `std::a f` and `std::b f` from 1.0, `FIX 1 1.1`, and
+#   `std::b f` from 1.2. Then `std::a g` from 999, `std::b g` from 1.0, `FIX 2 1.1`, and `h` from 1.3.
+import contextlib, json, os, socket, subprocess, tarfile
 
 PORT = int(os.environ["PORT"])
 TOKEN = "a-token-that-is-only-for-tests"
-OLD_DATA = os.path.join(os.path.dirname(__file__), "samples", "before_clues.tar.gz")
+SAMPLES = os.path.join(os.path.dirname(__file__), "samples")
 
 
 def named(calls, limit=None):
@@ -63,18 +65,48 @@ def check_new_crashes():
     assert [report(anonymous(file)) for file in ["cart.js", "login.js"]] == [8, 9]
 
 
-with tarfile.open(OLD_DATA) as archive:
-    archive.extractall()
-server = subprocess.Popen(
-    [os.environ["PROGRAM"], "--listen", f"127.0.0.1:{PORT}"],
-    env={**os.environ, "TOKENS": f"ann:{TOKEN}"},
-    stdout=subprocess.PIPE,
-)
-try:
-    assert server.stdout.readline().startswith(b"listening"), "the server didn't start"
-    connection = socket.create_connection(("127.0.0.1", PORT), timeout=60).makefile("rw")
+def statuses():
+    groups = ask("LIST")["groups"]
+    return {it["group"]: (it["status"], it.get("fix"), it["reports"]) for it in groups}
+
+
+def check_old_fixes():
+    assert statuses() == {1: ("reopened", "1.1", 3), 2: ("fixed", "1.1", 2), 3: ("open", None, 1)}
+    ask("SPLIT 1 2")
+    assert (statuses()[1], statuses()[4]) == (("fixed", "1.1", 1), ("reopened", "1.1", 2))
+
+    # Group 2 was saved as fixed, so its report from 999 came before the FIX.
+    assert report(("TypeError", named("std::b g")), "1.2") == 2
+    ask("SPLIT 2 4")
+    assert (statuses()[2], statuses()[5]) == (("fixed", "1.1", 1), ("reopened", "1.1", 2))
+
+    assert ask("MERGE 2 3")["status"] == "reopened"
+    ask("SPLIT 3 3")
+    assert (statuses()[3], statuses()[6]) == (("open", None, 1), ("fixed", "1.1", 1))
+
+
+@contextlib.contextmanager
+def server_on(sample):
+    with tarfile.open(os.path.join(SAMPLES, f"{sample}.tar.gz")) as archive:
+        archive.extractall(sample)
+    server = subprocess.Popen(
+        [os.environ["PROGRAM"], "--listen", f"127.0.0.1:{PORT}", "--data", f"{sample}/data"],
+        env={**os.environ, "TOKENS": f"ann:{TOKEN}"},
+        stdout=subprocess.PIPE,
+    )
+    try:
+        assert server.stdout.readline().startswith(b"listening"), "the server didn't start"
+        yield socket.create_connection(("127.0.0.1", PORT), timeout=60).makefile("rw")
+    finally:
+        server.kill()
+        server.wait()
+
+
+with server_on("before_clues") as connection:
     ask(f"AUTH {TOKEN}")
     check_old_groups()
     check_new_crashes()
-finally:
-    server.kill()
+
+with server_on("before_variant_fixes") as connection:
+    ask(f"AUTH {TOKEN}")
+    check_old_fixes()
