@@ -736,12 +736,10 @@ test "the server agrees with the model, across a power failure" (seed: u64) {
     for stage in ["open", "fixed", "reopened"] {
       listed = listing("LIST {stage}").groups.sorted_by(it => it.group)
       expect listed.map(it => it.group)
-        == expected.bugs
-          .filter_map((id, bug) => if bug.stage() == stage { id } else { none })
-          .sorted()
+        == expected.groups().filter(id => expected.bug(id).stage() == stage)
       for summary in listed {
         expect summary.reports == expected.reports_in(summary.group).size
-        expect summary.fix.map(fix => model.rank_of(fix)) == expected.bugs[summary.group].fix
+        expect summary.fix.map(fix => model.rank_of(fix)) == expected.bug(summary.group).fix
       }
     }
   })

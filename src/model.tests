@@ -105,7 +105,10 @@ pub type Step = report(Sent) | order(Order)
 
 pub type Answer = group(Int) | refused(Rejection)
 pub data Received { sent: Sent, variant: Int, group: Int }
-pub data Bug { fix: Int? = none, is_back: Bool = false }
+pub data Bug { fix: Int?, is_back: Bool }
+
+// A variant's FIX, and how many reports the server had received when it was given.
+pub data Fix { rank: Int, given_after: Size }
 
 pub fn Bug.stage(self) -> Str {
   if @fix is none { "open" } else if @is_back { "reopened" } else { "fixed" }
@@ -113,7 +116,7 @@ pub fn Bug.stage(self) -> Str {
 
 pub data Model {
   received: List<Received> = [],
-  bugs: Map<Int, Bug> = Map(),
+  fixes: Map<Int, Fix> = Map(),
   bugs_made: Int = 0,
   variants_made: Int = 0,
 }
@@ -126,18 +129,27 @@ pub fn Model.variants_in(self, group: Int) -> List<Int> {
   Set.of(@reports_in(group).map(it => it.variant)).keys()
 }
 
-fn Model.add_bug(edit self, bug: Bug) -> Int {
+pub fn Model.groups(self) -> List<Int> { Set.of(@received.map(it => it.group)).keys().sorted() }
+
+pub fn Model.bug(self, group: Int) -> Bug {
+  variants = @variants_in(group)
+  fix = variants.filter_map(variant => @fixes.get(variant)?.rank).max()
+  is_back = fix is some(first) and variants.any(variant => {
+    since = @fixes.get(variant)?.given_after else 0
+    @received[since..].any(it => it.variant == variant and it.sent.release.rank >= first)
+  })
+
+  Bug { fix, is_back }
+}
+
+fn Model.add_bug(edit self) -> Int {
   @bugs_made += 1
-  @bugs[@bugs_made] = bug
   @bugs_made
 }
 
-fn Model.bug(self, group: GroupId) -> Bug {
-  @bugs.get(Int(group)) else fail Rejection.no_such_group
-}
-
-fn Model.was_seen_since(self, group: Int, fix: Int?) -> Bool {
-  fix is some(first) and @reports_in(group).any(it => it.sent.release.rank >= first)
+fn Model.members(self, group: GroupId) -> List<Int> {
+  if not @groups().has(Int(group)) { fail Rejection.no_such_group }
+  @variants_in(Int(group))
 }
 
 // Returns the report that each variant is known by, oldest variant first. That's its first with no
@@ -182,18 +194,15 @@ fn Model.guess(self, sent: Sent) -> Int? {
 pub fn Model.receive(edit self, sent: Sent) -> Int {
   similar = @received.filter(it => it.sent.signature() == sent.signature())
   same = similar.first_where(it => it.sent.is_variant_of(sent))
-  group = same?.group else similar.first()?.group else @guess(sent) else @add_bug(Bug {})
+  group = same?.group else similar.first()?.group else @guess(sent) else @add_bug()
   if same is none { @variants_made += 1 }
   @received.push(Received { sent, variant: same?.variant else @variants_made, group })
-
-  edit bug = @bugs.get(group) else panic("every report has a bug")
-  if bug.fix is some(fix) and sent.release.rank >= fix { bug.is_back = true }
   group
 }
 
 // Turns an order's picks into ids.
 pub fn Model.change_for(self, order: Order) -> Change {
-  groups = @bugs.keys().sorted()
+  groups = @groups()
   match order {
     :fix(group, release) => :fix(GroupId(group.among(groups)), release.version())
     :unfix(group) => :unfix(GroupId(group.among(groups)))
@@ -208,8 +217,8 @@ pub fn Model.change_for(self, order: Order) -> Change {
 pub fn Model.apply(edit self, change: Change) -> Answer {
   group = {
     match change {
-      :fix(id, release) => @mark(id, Bug { fix: rank_of(release) })
-      :unfix(id) => @mark(id, Bug {})
+      :fix(id, release) => @mark(id, Fix { rank: rank_of(release), given_after: @received.size })
+      :unfix(id) => @mark(id, none)
       :merge(from, into) => @merge(from, into)
       :split(id, variants) => @split(id, variants.map(it => Int(it)))
     }
@@ -220,39 +229,32 @@ pub fn Model.apply(edit self, change: Change) -> Answer {
   :group(group)
 }
 
-fn Model.mark(edit self, group: GroupId, bug: Bug) -> Int {
-  _ = @bug(group)
-  @bugs[Int(group)] = bug
+fn Model.mark(edit self, group: GroupId, fix: Fix?) -> Int {
+  for variant in @members(group) {
+    if fix is some(given) { @fixes[variant] = given } else { _ = @fixes.swap_remove(variant) }
+  }
+
   Int(group)
 }
 
 fn Model.merge(edit self, from: GroupId, into: GroupId) -> Int {
   if from == into { fail Rejection.same_group }
-  sides = [(Int(from), @bug(from)), (Int(into), @bug(into))]
-  fix = sides.filter_map(((_, bug)) => bug.fix).max()
-  is_back = sides.any(((id, bug)) => (bug.fix is none or bug.is_back) and @was_seen_since(id, fix))
-  @bugs[Int(into)] = Bug { fix, is_back }
-  _ = @bugs.swap_remove(Int(from))
+  members = @members(from) + @members(into)
   for edit it in @received {
-    if it.group == Int(from) { it.group = Int(into) }
+    if members.has(it.variant) { it.group = Int(into) }
   }
 
   Int(into)
 }
 
 fn Model.split(edit self, group: GroupId, chosen: [Int]) -> Int {
-  bug = @bug(group)
-  members = @variants_in(Int(group))
+  members = @members(group)
   if not chosen.all(it => members.has(it)) { fail Rejection.not_in_group }
   if chosen.is_empty() or members.all(it => chosen.has(it)) { fail Rejection.empty_part }
 
-  new_group = @add_bug(bug)
+  new_group = @add_bug()
   for edit it in @received {
     if chosen.has(it.variant) { it.group = new_group }
-  }
-
-  for id in [Int(group), new_group] {
-    @bugs[id] = Bug { ..bug, is_back: bug.is_back and @was_seen_since(id, bug.fix) }
   }
 
   new_group

@@ -42,9 +42,10 @@ fn expect_agreement(state: State, expected: Model) {
   listing = queries.list(state, none, "")
   expect listing.total_reports == expected.received.size
   expect listing.groups.map(it => it.group)
-    == expected.bugs.keys().sorted_by(id => (-expected.reports_in(id).size, id))
+    == expected.groups().sorted_by(id => (-expected.reports_in(id).size, id))
 
-  for id, bug in expected.bugs {
+  for id in expected.groups() {
+    bug = expected.bug(id)
     shown = show_all(state, GroupId(id))
     group = shown.summary
     expect_summary(expected.reports_in(id), group.reports, group.oldest, group.newest)
@@ -62,7 +63,8 @@ fn expect_agreement(state: State, expected: Model) {
   }
 }
 
-fn compare(steps: [Step]) {
+// Returns the state that the steps lead to.
+fn compare(steps: [Step]) -> State {
   var state = State {}, expected = Model {}
   for step in steps {
     before = copy state
@@ -80,6 +82,8 @@ fn compare(steps: [Step]) {
     expect rules_allow(before, state)
     expect_agreement(state, expected)
   }
+
+  state
 }
 
 test "the State agrees with a list of every report" (steps: List<Step>) {
@@ -92,12 +96,44 @@ test "the State agrees with a list of every report" (steps: List<Step>) {
     :report(Sent { site: :total, cause: :stod, release: :v10_rc9 }),
     :report(Sent { site: :save, release: :v9 }),
   ]
-  compare(opening + steps)
+  _ = compare(opening + steps)
 }
 
 test "it agrees over long histories too, where guesses meet merges, splits and fixes" (seed: u64) {
   set_time_limit(120s)
-  compare(model.long_history(seed, 48))
+  _ = compare(model.long_history(seed, 48))
+}
+
+test "after any history, a split that undoes a merge gives both bugs their statuses back" (
+  seed: u64,
+) {
+  set_time_limit(120s)
+  before = compare(model.long_history(seed, 32))
+  ids = before.groups.all().keys()
+  for from in ids {
+    for into in ids.filter(id => id != from) {
+      var state = copy before
+      state.merge(from, into)
+      part = state.split(into, Set.of(before.variants_of(from).keys()))
+      expect state.group(part).status == before.group(from).status
+      expect state.group(into).status == before.group(into).status
+    }
+  }
+}
+
+test "that includes a fix's spelling, where a group's variants spell one release differently" {
+  var state = State {}
+  for site, spelling in ["1.5", "v1.5.0", "1.5+linux"] {
+    group = state.send(["call{site}"])
+    state.mark_fixed(group, version.parse(spelling) else panic("it's a version"))
+  }
+
+  (from, into) = each((GroupId(1), GroupId(2)), (GroupId(2), GroupId(1)))
+  state.merge(from, into)
+  status = state.group(into).status
+  state.merge(GroupId(3), into)
+  _ = state.split(into, Set.of([VariantId(3)]))
+  expect state.group(into).status == status
 }
 
 test "without room, a report is counted but isn't kept as an example" {

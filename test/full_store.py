@@ -10,6 +10,7 @@ TRY_LATER = {"refused": "try_later"}
 # The releases are in order, and some take more room to save than others.
 RELEASES = ["1.0", "1.4.12-beta.3", "1.5", "1.6.10-rc1+linux.x86-64", "2"]
 FIX = RELEASES.index("1.5")
+LARGE_GROUP = 10_000
 
 
 def ask(line, body=""):
@@ -79,6 +80,16 @@ def check_bugs_carry_on(bugs, rng):
         assert summary(bug.group) == (bug.status, bug.reports), bug.group
 
 
+# Saving this fix for each of the group's variants would take more memory than the server has left.
+def check_large_group_is_fixed(group):
+    fix = "1-" + "a1" * 63
+    assert ask(f"FIX {group} {fix}")["status"] == "fixed"
+    for i in range(LARGE_GROUP):
+        assert report([f"std::call{i}", "parse"], "1.5") == {"group": group}, i
+    assert summary(group) == ("reopened", 2 * LARGE_GROUP)
+    assert ask(f"UNFIX {group}")["status"] == "open"
+
+
 server = subprocess.Popen(
     [os.environ["PROGRAM"], "--listen", f"127.0.0.1:{PORT}", "--quota", "100000"],
     env={**os.environ, "TOKENS": f"ann:{TOKEN}", "STET_MEMORY": "64M"},
@@ -93,8 +104,11 @@ try:
     ask("FIX 1 1.5")
     rng = random.Random(1)
     bugs = draw_bugs(rng)
+    for i in range(LARGE_GROUP):
+        large_group = report([f"std::call{i}", "parse"])["group"]
 
     fill()
+    check_large_group_is_fixed(large_group)
     check_bugs_carry_on(bugs, rng)
     reply = report(calls, "1.6")
     assert reply == {"group": 1}, reply
