@@ -2,9 +2,7 @@
 
 ## Open questions about the spec
 - **May a sender know its report's group?** Here the reply names it. Ids count up and only new variants get `over_quota`, so a stranger who sends a stack can tell whether it was known, which of their stacks share a group, and how many groups have been made. Rule 5 is taken to allow that, since hiding it would change the protocol.
-- **Should a report from before a FIX keep a split's part reopened?** Here it does if its release isn't older than the fix, since a variant doesn't record which reports came after the FIX. So a mistaken version such as 999 can leave a part reopened until it gets another FIX. It also stops later releases from giving that variant an example.
 - **Are two anonymous calls in one file recursion?** They look alike, so here they are, which keeps rule 1 for an anonymous function that does recurse. The cost is that the calls between them only tell variants apart, so crashes that differ just there share a group until it's split. That matters most where an application is bundled into one file.
-- **Should a split give a bug back the status that it had before a merge?** Here it doesn't. So an open bug that's merged with a fixed one by mistake, and then split off, is left marked fixed until UNFIX. The alternative is to save a status for each variant.
 - **Is an overflow inside a library grouped by the application's frames?** Here it is. So runaways in `deepcopy` and in `json` share a group if both were called under the same two uses of one wrapper, which passes for their cycle. The alternative is to look for the cycle among all the frames.
 - **Are `RangeError` and `SIGSEGV` overflows when the stack is full of recursion?** Here only the error's name decides. JavaScript and C have no name for an overflow, so theirs make a group for each helper that ran out, unless the sender calls it `StackOverflow`.
 - **Is `1.4.2-5-gabc` older than 1.4.2?** Here it's a prerelease, as in SemVer, though `git describe` means a later build by it. So after a FIX in that build, a report from 1.4.2 reopens the bug.
@@ -12,11 +10,12 @@
 
 ## Rules that must always hold
 1. Crashes that differ only in line numbers, addresses, library frames or recursion depth land together. No report is parted from another by how often a cycle repeats in a whole stack.
-2. A report from a release older than the fix never reopens a bug, and one from the fix's release or a newer one always does.
+2. A report from a release older than the fix never reopens a bug, and neither does one from before its variant's FIX. Any other report of a fixed bug always does.
 3. Merging and splitting groups leaves the total count of reports unchanged.
 4. A report that the server confirmed is counted once, in one group, even after a crash or a power failure.
 5. Nobody but a developer reads the crashes, or merges, splits or fixes a group.
 6. A report never moves earlier reports from one group to another.
+7. A split that undoes the merge just before it gives both bugs back the statuses and fixes that they had.
 
 ## Other rules
 **Senders**
@@ -40,9 +39,7 @@
 **Releases and fixes**
 - Versions compare by their numbers, so 1.2 is 1.2.0. A prerelease comes before its release, rc9 before rc10, and what follows a `+` is ignored. A report with any other form of version, or one over 128 bytes, is refused.
 - A fix names the first release that has it, so a crash in that very release reopens the bug.
-- A merged group takes the later of the two fixes. It's reopened only if a side that wasn't marked fixed has been seen in that release or a newer one, so merging an old duplicate into a fixed bug leaves it fixed.
-- Only reports that arrive after a FIX can reopen the bug, unless it's later merged while it isn't fixed.
-- Both parts of a split keep the group's fix, even if one got it by a merge. Of a reopened group, a part that has only been seen in releases older than the fix is fixed again.
+- The latest of several fixes is the one in the newest release, whenever it was given. If that release is spelled in several ways, the group shows the spelling that sorts last.
 
 **Counts and examples**
 - Reports have no ids, so one that's sent again after `maybe_saved` or a lost reply may be counted twice.
@@ -51,6 +48,7 @@
 - SHOW gives 50 of a variant's calls and 300 bytes of each, though all of the stack is compared.
 - A merged group's id is gone, and no id is used again.
 - A group whose count changes while a list is being paged may be on two pages or on none. A cursor that isn't that list's gets the first page.
-- Nothing is ever deleted. Once the data takes 70% of the memory limit, new variants get `try_later` and no more examples are kept. Known crashes are still counted and still reopen their bugs. From 75%, a report or a SPLIT that needs any room gets `try_later` too, while FIX still works.
+- Nothing is ever deleted. Once the data takes 70% of the memory limit, new variants get `try_later` and no more examples are kept. Known crashes are still counted and still reopen their bugs. From 75%, a report, a MERGE or a SPLIT that needs any room gets `try_later` too, while FIX still works, however large its group.
+- A MERGE or a SPLIT saves each variant that it moves, with its fix, in one change of at most 64 MiB. That's enough for 300,000 variants unless the fix is very long, and beyond it the reply is `try_later`. If memory runs out first, the connection is reset. So merge the smaller group into the larger.
 - A connection is closed after five idle minutes, or sooner if the server is full and it isn't a developer's. A request has a minute to arrive, and a TLS handshake ten seconds.
 - Over TLS, half as many connections fit in the memory limit, since each takes more. A client that's turned away before its handshake is closed with no `try_later`.

@@ -53,6 +53,8 @@ A reply with a `next` has more pages, and that's the cursor. The last four reply
 
 **A group** starts as the reports that have the same error and the same calls of the application's own. Where a function recursed, one of its calls is kept, and those in between are dropped. **A variant** is a part of a group: the reports that also failed in the same library call, and recursed through the same functions. A split moves whole variants, with their counts and examples, and their later reports follow them.
 
+**A FIX** belongs to the variants that are in the group when it's given. Each keeps it until a later FIX or UNFIX of whichever group it's then in, and a variant that's first seen afterwards has none. A group has the latest fix among its variants, and is open if they have none. It's reopened exactly when one of its variants has been reported from that release or a newer one since that variant's own FIX, or at any time if it has none. So a mistaken merge can be undone by a split.
+
 ## Where a report can't settle it
 **Cut stacks.** A stack that shows recursion may have lost its outer frames. So it's grouped with a stack that begins with the same error and calls, whichever arrives first: `leaf walk walk walk` lands with `leaf walk render main`. A turn of a cycle that's unfinished at the stack's end is left out. It's a guess, so each stays a variant of its own, which SPLIT can move. Its limits are:
 - If the bug has several callers, the cut stack goes with the first to be reported, and the others keep their own groups.
@@ -65,7 +67,7 @@ A reply with a `next` has more pages, and that's the cursor. The last four reply
 
 **Anonymous functions.** A frame with a source file, whose `function` is missing or empty, is a call such as `<anonymous> (cart.js)`. A function that's exactly `<unknown>`, `<anonymous>`, `(anonymous)` or `?` counts as missing. A file is a source file if its extension begins with a letter and isn't a binary's, such as `.so` or `.dll` (src/calls.stet has the list). So a nameless frame in `shop`, `libfoo.so` or `libc.so.6` is ignored, with a line or without. The limit is that one file's anonymous functions look alike: their crashes are told apart only by the other frames, and two of them in one stack are taken for recursion.
 
-**Older data.** Groups that were saved before these rules stay as they are, so merge any duplicates by hand. A known crash goes to its group, unless it has anonymous frames, a placeholder such as `<unknown>`, or a position in a frame's text that an older build didn't see past, as in `0x7f3a std::abort`, `total + 28` or `[0x4005d0]`. Such a crash may get a new group once. The first start reads the saved examples before it listens, so that new depths and helpers find the old groups too, as far as those 50 frames show. An older build can't open the data after that.
+**Older data.** Groups that were saved before these rules stay as they are, so merge any duplicates by hand. A known crash goes to its group, unless it has anonymous frames, a placeholder such as `<unknown>`, or a position in a frame's text that an older build didn't see past, as in `0x7f3a std::abort`, `total + 28` or `[0x4005d0]`. Such a crash may get a new group once. The first start reads the saved examples before it listens, so that new depths and helpers find the old groups too, as far as those 50 frames show. Old variants have their group's fix, and their reports so far count as after that FIX only if the group is reopened. An older build can't open data that this one has written to.
 
 ## What's proved
 **Landing together** (src/crash.stet, src/landing.stet)

@@ -1,5 +1,6 @@
 // One bug, and the rules for changing it. Other modules can't write its fields.
 import server/store
+import ./fixes { Mark }
 import ./sightings { Sightings }
 import ./version { Version }
 
@@ -22,6 +23,11 @@ pub fn Status.fix(self) -> Version? {
   }
 }
 
+pub fn Status.of(fix: Version?, is_back_in: fn(Version) -> Bool) -> Status {
+  release = fix else return :open
+  if is_back_in(release) { :reopened(release) } else { :fixed(release) }
+}
+
 // Returns the status once the bug has been seen in this release.
 fn Status.after_sighting(take self, release: Version) -> Status {
   if self is :fixed(fix) and not release.is_older_than(fix) { :reopened(fix) } else { self }
@@ -31,11 +37,29 @@ pub type Group {
   pub readonly reports: Size,
   pub readonly seen: Sightings,
   pub readonly status: Status = :open,
+  pub readonly mark: Mark = Mark {},  // After a merge or a split, its fix may not be the status's.
 }
   // **No false alarm.** A bug never stands reopened on the word of releases older than its fix.
   claim if @status is :reopened(fix) { not @seen.newest.is_older_than(fix) }
 
-pub Group is store.Row, Equal
+pub Group is Equal
+
+pub Group is store.Row {
+  version = 2
+
+  // Its variants are read as saved under mark 0, with its fix and all their reports since. A later
+  // mark puts those reports before the FIX.
+  fn upgrade(take old: GroupV1) -> Group {
+    mark = Mark { number: if old.status is :fixed(_) { 1 } else { 0 }, fix: old.status.fix() }
+    Group { reports: old.reports, seen: old.seen, status: old.status, mark }
+  }
+}
+
+// A group as it was saved before variants had their own fixes.
+type GroupV1 { reports: Size, seen: Sightings, status: Status = :open }
+  claim if @status is :reopened(fix) { not @seen.newest.is_older_than(fix) }
+
+pub GroupV1 is store.Row
 
 pub fn Group.new(first: Sightings) -> Group { Group { reports: 1, seen: first } }
 
@@ -47,56 +71,19 @@ pub fn Group.count_report(edit self, report: Sightings) {
 
 // Only later reports can reopen it. Otherwise one report with a mistaken version, such as 999,
 // would keep a bug from ever being fixed.
-pub fn Group.mark_fixed(edit self, fix: Version) { @status = :fixed(fix) }
-
-pub fn Group.mark_open(edit self) { @status = :open }
-
-// Takes in another group's reports. The two are one bug, which isn't gone until the later of their
-// fixes, and has come back if a side that wasn't marked fixed has been seen since then.
-pub fn Group.absorb(edit self, other: Group) {
-  claim @reports == old @reports + other.reports
-  claim (@status is :open) == (old @status is :open and other.status is :open)
-
-  // No fix is lost or moved earlier, which would let an old release reopen the bug.
-  claim keeps_fix(@status, old @status) and keeps_fix(@status, other.status)
-
-  // Two fixed bugs stay fixed, and a bug that's still crashing after the fix isn't hidden.
-  claim if @status.fix() is some(fix) {
-    (@status is :reopened(_)) == ((old self).is_live_in(fix) or other.is_live_in(fix))
-  }
-
-  var status = merged_fix(@status, other.status)
-  if @status is not :fixed(_) { status = status.after_sighting(@seen.newest) }
-  if other.status is not :fixed(_) { status = status.after_sighting(other.seen.newest) }
-  self = Group { reports: @reports + other.reports, seen: @seen.plus(other.seen), status }
+pub fn Group.mark_fixed(edit self, fix: Version) {
+  @status = :fixed(fix)
+  @mark = Mark { number: @mark.number + 1, fix }
 }
 
-fn merged_fix(a: Status, b: Status) -> Status {
-  match (a.fix(), b.fix()) {
-    (some(one), some(another)) => :fixed(version.newer(one, another))
-    (some(fix), none) | (none, some(fix)) => :fixed(fix)
-    (none, none) => :open
-  }
+pub fn Group.mark_open(edit self) {
+  @status = :open
+  @mark = Mark { number: @mark.number + 1 }
 }
 
-pub spec fn keeps_fix(merged: Status, side: Status) -> Bool {
-  if side.fix() is some(fix) { merged.fix() is some(kept) and not kept.is_older_than(fix) }
-}
+// Returns the group as it is with more variants, or with only some of its own.
+pub fn Group.regrouped(self, reports: Size, seen: Sightings, status: Status) -> Group {
+  require if status is :reopened(fix) { not seen.newest.is_older_than(fix) }
 
-pub spec fn Group.is_live_in(self, release: Version) -> Bool {
-  @status is not :fixed(_) and not @seen.newest.is_older_than(release)
-}
-
-// Returns a group for some of this one's reports. It has the same status, except that a part which
-// has only been seen in releases older than the fix is fixed again.
-pub fn Group.part(self, reports: Size, seen: Sightings) -> Group {
-  claim result.reports == reports and result.status.fix() == @status.fix()
-  claim (result.status is :reopened(_))
-    == (@status is :reopened(fix) and not seen.newest.is_older_than(fix))
-
-  if @status is :reopened(fix) {
-    return Group { reports, seen, status: Status.fixed(fix).after_sighting(seen.newest) }
-  }
-
-  Group { reports, seen, status: @status }
+  Group { reports, seen, status, mark: @mark }
 }

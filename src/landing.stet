@@ -166,8 +166,9 @@ fn State.count_in_variant(
   }
 
   Crash { signature, shape, clue, outline, example } = crash
+  mark = @groups.get(group)?.mark else panic("every variant's group exists")
   if @variants.find(it => it.shape, shape) is some((id, known)) {
-    @variants.put(id, Variant { ..known, reports: known.reports + 1, seen: known.seen.plus(seen) })
+    @variants.put(id, known.with_report(seen, mark))
     if has_room and examples.after_offer(@examples_of(id), example) is some(kept) {
       @examples.put(id, kept)
     }
@@ -178,11 +179,18 @@ fn State.count_in_variant(
     }
   } else {
     id = VariantId(@variants.size() + 1)
-    @variants.insert(id, Variant { group, signature, shape, reports: 1, seen })
+    standing = Standing { newest: seen.newest }.saved(mark, seen.newest)
+    @variants.insert(id, Variant { group, signature, shape, reports: 1, seen, standing })
     @outlines.insert(id, outline)
     @examples.insert(id, [example])
     @clues.insert(id, clue)
   }
+}
+
+fn Variant.with_report(self, report: Sightings, mark: Mark) -> Variant {
+  seen = @seen.plus(report)
+  standing = @standing_under(mark).after_report(report.newest).saved(mark, seen.newest)
+  Variant { ..self, reports: @reports + 1, seen, standing }
 }
 
 fn State.count_in_group(edit self, id: GroupId, seen: Sightings) {

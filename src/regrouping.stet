@@ -10,23 +10,6 @@ pub fn State.merge(edit self, from: GroupId, into: GroupId) {
     reports_in(@groups, into) == reports_in(old @groups, into) + reports_in(old @groups, from)
   }
 
-  // The group that's saved has a fix no earlier than either side's.
-  claim if succeeds and @groups.row(into) is some(saved) {
-    every id in [from, into] {
-      if (old @groups).row(id) is some(side) { groups.keeps_fix(saved.status, side.status) }
-    }
-  }
-
-  // Its fix is one of theirs, and it's reopened exactly when a side was still crashing in that.
-  claim if succeeds
-      and (old @groups).row(from) is some(one)
-      and (old @groups).row(into) is some(another) {
-    @groups.row(into) is some(saved)
-      and (saved.status.fix() == one.status.fix() or saved.status.fix() == another.status.fix())
-      and (saved.status is :reopened(_))
-        == (saved.status.fix() is some(fix) and (one.is_live_in(fix) or another.is_live_in(fix)))
-  }
-
   // Just the variants of `from` move, no other group changes, and a refusal changes nothing.
   claim if fails { identical(self, old self) }
   claim if succeeds {
@@ -47,11 +30,27 @@ pub fn State.merge(edit self, from: GroupId, into: GroupId) {
   claim if has_signatures_together(old @variants) { has_signatures_together(@variants) }
 
   if from == into { fail Rejection.same_group }
-  var merged = @group(into)
-  merged.absorb(@group(from))
-  @groups.put(into, merged)
+  kept = @group(into)
+  gone = @group(from)
+  status = Status.of(
+    fixes.later(kept.status.fix(), gone.status.fix()),
+    fix => is_live_in(@variants, into, kept, fix) or is_live_in(@variants, from, gone, fix),
+  )
+  @groups.put(into, kept.regrouped(kept.reports + gone.reports, kept.seen.plus(gone.seen), status))
   @groups.remove(from)
-  move_variants(edit @variants, @variants_of(from).keys(), into)
+  move_variants(edit @variants, @variants_of(from).keys(), into, gone.mark, kept.mark)
+}
+
+// Whether one of a group's variants would reopen this fix, which isn't older than the group's own.
+// Its status mostly settles that, so a merge into a large group seldom has to read them all.
+fn is_live_in(variants: Variants, id: GroupId, group: Group, fix: Version) -> Bool {
+  match group.status {
+    :open => not group.seen.newest.is_older_than(fix)
+    :fixed(_) => false
+    :reopened(own) => not own.is_older_than(fix)
+      or standing_of(variants, variants.all_with_key(it => it.group, id).keys(), group.mark)
+        .is_live_in(fix)
+  }
 }
 
 // Moves some of a group's variants into a new group, which it returns.
@@ -88,28 +87,6 @@ pub fn State.split(edit self, id: GroupId, chosen: Set<VariantId>) -> GroupId {
     }
   }
 
-  // Both parts keep the fix. One is reopened exactly when the whole was, and one of its own
-  // variants has been seen in a release that isn't older than the fix.
-  claim if succeeds and (old @groups).row(id) is some(earlier) {
-    every part in [id, result] {
-      @groups.row(part) is some(saved) and saved.status.fix() == earlier.status.fix()
-    }
-  }
-
-  spec status = (old @groups).row(id)?.status
-  claim if succeeds {
-    (@groups.row(result)?.status is some(:reopened(_)))
-      == (status is some(:reopened(fix))
-        and any variant in chosen { was_seen_since(old @variants, variant, fix) })
-  }
-
-  claim if succeeds {
-    (@groups.row(id)?.status is some(:reopened(_)))
-      == (status is some(:reopened(fix)) and any variant: VariantId {
-        is_in(@variants, variant, id) and was_seen_since(old @variants, variant, fix)
-      })
-  }
-
   whole = @group(id)
   leaving = chosen.keys()
   staying = @variants_of(id).keys().filter(variant => not chosen.has(variant))
@@ -120,10 +97,12 @@ pub fn State.split(edit self, id: GroupId, chosen: Set<VariantId>) -> GroupId {
 
   leaving_seen = sightings_of(@variants, leaving) else fail Rejection.empty_part
   staying_seen = sightings_of(@variants, staying) else fail Rejection.empty_part
+  leaving_status = status_of(@variants, leaving, whole.mark)
+  staying_status = status_of(@variants, staying, whole.mark)
   moved = leaving.sum(variant => @variants.get(variant)?.reports else panic("it's in the group"))
-  @groups.put(id, whole.part(whole.reports - moved, staying_seen))
-  new_id = @add_group(whole.part(moved, leaving_seen))
-  move_variants(edit @variants, leaving, new_id)
+  @groups.put(id, whole.regrouped(whole.reports - moved, staying_seen, staying_status))
+  new_id = @add_group(whole.regrouped(moved, leaving_seen, leaving_status))
+  move_variants(edit @variants, leaving, new_id, whole.mark, whole.mark)
   prove every variant: VariantId { staying.has(variant) == is_in(@variants, variant, id) }
   prove every variant: VariantId { leaving.has(variant) == chosen.has(variant) }
   new_id
@@ -145,14 +124,38 @@ fn sightings_of(variants: Variants, ids: [VariantId]) -> Sightings? {
   seen
 }
 
-fn move_variants(edit variants: Variants, ids: [VariantId], to: GroupId) {
+fn status_of(variants: Variants, ids: [VariantId], mark: Mark) -> Status {
+  standing = standing_of(variants, ids, mark)
+  Status.of(standing.fix, fix => standing.is_live_in(fix))
+}
+
+fn standing_of(variants: Variants, ids: [VariantId], mark: Mark) -> Standing {
+  var standing = Standing {}
+  for id in ids {
+    variant = variants.get(id) else panic("the variant exists")
+    standing = standing.plus(variant.standing_under(mark))
+  }
+
+  standing
+}
+
+// Each keeps its standing, which is saved again under its new group's mark.
+fn move_variants(
+  edit variants: Variants,
+  ids: [VariantId],
+  to: GroupId,
+  old_mark: Mark,
+  new_mark: Mark,
+) {
   claim every id: VariantId {
     variants.row(id)
       == if ids.has(id) { moved_row(old variants, id, to) } else { (old variants).row(id) }
   }
 
   for id in ids {
-    if not variants.update(id, variant => { variant.group = to }) { panic("the variant exists") }
+    variant = variants.get(id) else panic("the variant exists")
+    standing = variant.standing_under(old_mark).saved(new_mark, variant.seen.newest)
+    variants.put(id, Variant { ..variant, group: to, standing })
   }
 }
 

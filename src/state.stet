@@ -6,6 +6,7 @@ import server/store
 import ./clues { Clue, Trail }
 import ./crash { Crash, Digest, Outline }
 import ./examples { Example }
+import ./fixes { Mark, SavedStanding, Standing }
 import ./groups { Group, Status }
 import ./libraries { Libraries }
 import ./rejection { Rejection }
@@ -23,7 +24,11 @@ pub data Variant {
   shape: Digest,
   reports: Size,
   seen: Sightings,
+  standing: SavedStanding = SavedStanding.usual(),
 }
+
+// `mark` is its group's.
+fn Variant.standing_under(self, mark: Mark) -> Standing { @standing.read(mark, @seen.newest) }
 
 pub data GroupIndexes { rank: store.Index<Int>, rank_in_stage: store.Index<(Text, Int)> }
 

@@ -157,7 +157,7 @@ test "the rules refuse a change that makes the counts disagree" {
 
   var miscounted = copy before, misplaced = copy before
   miscounted.reports += 1
-  move_variants(edit misplaced.variants, [VariantId(1)], GroupId(2))
+  move_variants(edit misplaced.variants, [VariantId(1)], GroupId(2), Mark {}, Mark {})
   expect not rules_allow(before, miscounted)
   expect not rules_allow(before, misplaced)
 }

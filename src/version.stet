@@ -66,6 +66,11 @@ pub fn Version.is_older_than(self, other: Version) -> Bool {
   not @prerelease.is_empty() and (other.prerelease.is_empty() or @prerelease < other.prerelease)
 }
 
+// This also orders the spellings of one release, such as 1.2 and 1.2.0.
+pub fn Version.sorts_before(self, other: Version) -> Bool {
+  @is_older_than(other) or (not other.is_older_than(self) and @spelling < other.spelling)
+}
+
 pub fn newer(a: Version, b: Version) -> Version {
   if a.is_older_than(b) { b } else { a }
 }
