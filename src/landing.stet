@@ -271,11 +271,21 @@ spec fn is_counted(
   })
     and every id: VariantId {
       match (before.row(id), after.row(id)) {
-        (none, some(new)) => new
-            == Variant { group, signature: crash.signature, shape: crash.shape, reports: 1, seen }
-          and every other: VariantId { before.row(other)?.shape != crash.shape }
+        (none, some(new)) => new == Variant {
+          ..new,
+          group,
+          signature: crash.signature,
+          shape: crash.shape,
+          reports: 1,
+          seen,
+        } and every other: VariantId { before.row(other)?.shape != crash.shape }
         (some(known), some(now)) if known.shape == crash.shape => now.reports == known.reports + 1
-          and now == Variant { ..known, reports: now.reports, seen: known.seen.plus(seen) }
+          and now == Variant {
+            ..known,
+            reports: now.reports,
+            seen: known.seen.plus(seen),
+            standing: now.standing,
+          }
         (was, now) => was == now
       }
     }

@@ -18,12 +18,11 @@ pub fn State.merge(edit self, from: GroupId, into: GroupId) {
 
   claim if succeeds {
     every variant: VariantId {
-      @variants.row(variant)
-        == if is_in(old @variants, variant, from) {
-          moved_row(old @variants, variant, into)
-        } else {
-          (old @variants).row(variant)
-        }
+      if is_in(old @variants, variant, from) {
+        is_moved(old @variants, @variants, variant, into)
+      } else {
+        @variants.row(variant) == (old @variants).row(variant)
+      }
     }
   }
 
@@ -78,12 +77,11 @@ pub fn State.split(edit self, id: GroupId, chosen: Set<VariantId>) -> GroupId {
 
   claim if succeeds {
     every variant: VariantId {
-      @variants.row(variant)
-        == if chosen.has(variant) {
-          moved_row(old @variants, variant, result)
-        } else {
-          (old @variants).row(variant)
-        }
+      if chosen.has(variant) {
+        is_moved(old @variants, @variants, variant, result)
+      } else {
+        @variants.row(variant) == (old @variants).row(variant)
+      }
     }
   }
 
@@ -139,7 +137,6 @@ fn standing_of(variants: Variants, ids: [VariantId], mark: Mark) -> Standing {
   standing
 }
 
-// Each keeps its standing, which is saved again under its new group's mark.
 fn move_variants(
   edit variants: Variants,
   ids: [VariantId],
@@ -147,16 +144,30 @@ fn move_variants(
   old_mark: Mark,
   new_mark: Mark,
 ) {
+  proved require every i in 0..ids.size {
+    every j in 0..i { ids[i] != ids[j] }
+  }
+
   claim every id: VariantId {
     variants.row(id)
-      == if ids.has(id) { moved_row(old variants, id, to) } else { (old variants).row(id) }
+      == if ids.has(id) {
+        moved_row(old variants, id, to, old_mark, new_mark)
+      } else {
+        (old variants).row(id)
+      }
   }
 
   for id in ids {
     variant = variants.get(id) else panic("the variant exists")
-    standing = variant.standing_under(old_mark).saved(new_mark, variant.seen.newest)
-    variants.put(id, Variant { ..variant, group: to, standing })
+    variants.put(id, variant.moved(to, old_mark, new_mark))
   }
+}
+
+// It keeps its standing, which is saved again under its new group's mark.
+fn Variant.moved(self, to: GroupId, old_mark: Mark, new_mark: Mark) -> Variant {
+  claim result.standing_under(new_mark) == @standing_under(old_mark)
+
+  Variant { ..self, group: to, standing: @standing_under(old_mark).saved(new_mark, @seen.newest) }
 }
 
 // ## Terms for the claims
@@ -165,9 +176,21 @@ spec fn is_in(table: Variants, id: VariantId, group: GroupId) -> Bool {
   table.row(id)?.group == group
 }
 
-// The variant's row, as it would be in another group.
-spec fn moved_row(table: Variants, id: VariantId, group: GroupId) -> Variant? {
-  Variant { ..try table.row(id), group }
+spec fn moved_row(
+  table: Variants,
+  id: VariantId,
+  to: GroupId,
+  old_mark: Mark,
+  new_mark: Mark,
+) -> Variant? {
+  (try table.row(id)).moved(to, old_mark, new_mark)
+}
+
+// Whether the variant is now in this group, with the same reports.
+spec fn is_moved(before: Variants, after: Variants, id: VariantId, group: GroupId) -> Bool {
+  before.row(id) is some(was)
+    and after.row(id) is some(now)
+    and now == Variant { ..was, group, standing: now.standing }
 }
 
 // Nothing differs but the variants, these two groups and the next group's id.
