@@ -11,7 +11,21 @@ pub fn Standing.is_live_in(self, release: Version) -> Bool {
   @newest is some(newest) and not newest.is_older_than(release)
 }
 
+// Whether it can be that of a variant with this newest release. With no fix, every report counts.
+pub spec fn Standing.fits(self, newest_ever: Version) -> Bool {
+  (@fix is not none or @is_live_in(newest_ever))
+    and if @newest is some(newest) { not newest_ever.is_older_than(newest) }
+}
+
 pub fn Standing.after_report(self, release: Version) -> Standing {
+  // The report counts against the variant's own fix, and any later one that its group may have.
+  claim result.fix == @fix
+  claim every fix: Version {
+    if not (@fix is some(own) and fix.is_older_than(own)) {
+      result.is_live_in(fix) == (@is_live_in(fix) or not release.is_older_than(fix))
+    }
+  }
+
   if @fix is some(fix) and release.is_older_than(fix) { return self }
   if @is_live_in(release) { self } else { Standing { fix: @fix, newest: release } }
 }

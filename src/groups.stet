@@ -29,7 +29,7 @@ pub fn Status.of(fix: Version?, is_back_in: fn(Version) -> Bool) -> Status {
 }
 
 // Returns the status once the bug has been seen in this release.
-fn Status.after_sighting(take self, release: Version) -> Status {
+pub fn Status.after_sighting(take self, release: Version) -> Status {
   if self is :fixed(fix) and not release.is_older_than(fix) { :reopened(fix) } else { self }
 }
 

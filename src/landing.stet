@@ -26,6 +26,22 @@ pub fn State.record(edit self, crash: Crash, now: Moment, has_room: Bool = true)
   claim if (old @groups).row(result) is none { @groups.row(result)?.status == Status.open }
   claim @groups.differs_only_at(old @groups, result)
 
+  // **Its variant's fix.** A known variant keeps its fix, and a new one has none. The report counts
+  // as coming after that, and no other variant's standing changes.
+  claim every id: VariantId {
+    if @variants.row(id) is some(variant) and (old self).is_consistent() {
+      earlier = (old self).standing(id) else Standing {}
+      @standing(id)
+        == if variant.shape == crash.shape {
+          earlier.after_report(crash.example.version)
+        } else {
+          earlier
+        }
+    }
+  }
+
+  claim if (old self).is_consistent() { @is_consistent() }
+
   // **Counting.** The report adds one to the group that it landed in, and nothing to any other.
   claim every id: GroupId {
     reports_in(@groups, id) == reports_in(old @groups, id) + if id == result { 1 } else { 0 }
@@ -73,6 +89,28 @@ pub fn State.record(edit self, crash: Crash, now: Moment, has_room: Bool = true)
 
   // Only a new variant could part a signature, and `group_for` has put it with the others.
   proof counting_keeps_signatures_together(old @variants, @variants, crash, group, seen)
+  prove if (old self).is_consistent() { @is_consistent() } by {
+    if @groups.row(group) is some(saved) {
+      prove every id: VariantId {
+        if is_counted_in(old @variants, @variants, id, group, seen, saved.mark) {
+          follows(saved, group, @variants)
+        }
+      } by {
+        counted_group_follows(
+          old @variants,
+          @variants,
+          id,
+          group,
+          (old @groups).row(group),
+          saved,
+          seen,
+        )
+      }
+    }
+
+    other_groups_follow(old @variants, @variants, old @groups, group, group)
+  }
+
   @reports += 1
   group
 }
@@ -158,6 +196,11 @@ fn State.count_in_variant(
     if (old @variants).row(id)?.shape == crash.shape { is_in(old @variants, id, group) }
   } {
     is_counted(old @variants, @variants, crash, group, seen)
+      and @groups.row(group) is some(saved)
+      and any id: VariantId {
+        @variants.row(id)?.shape == crash.shape
+          and is_counted_in(old @variants, @variants, id, group, seen, saved.mark)
+      }
   }
 
   claim every id: VariantId {
@@ -204,7 +247,7 @@ fn State.count_in_group(edit self, id: GroupId, seen: Sightings) {
   claim @groups.differs_only_at(old @groups, id)
   claim reports_in(@groups, id) == reports_in(old @groups, id) + 1
   claim if (old @groups).row(id) is some(earlier) {
-    @groups.row(id)?.seen == earlier.seen.plus(seen)
+    @groups.row(id)?.seen == earlier.seen.plus(seen) and @groups.row(id)?.mark == earlier.mark
   }
 
   var group = @groups.get(id) else panic("every variant's group exists")

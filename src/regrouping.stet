@@ -10,6 +10,10 @@ pub fn State.merge(edit self, from: GroupId, into: GroupId) {
     reports_in(@groups, into) == reports_in(old @groups, into) + reports_in(old @groups, from)
   }
 
+  // Every variant keeps its fix and its reports since, and the statuses follow from those.
+  claim @keeps_standings(old self)
+  claim if (old self).is_consistent() { @is_consistent() }
+
   // Just the variants of `from` move, no other group changes, and a refusal changes nothing.
   claim if fails { identical(self, old self) }
   claim if succeeds {
@@ -35,20 +39,34 @@ pub fn State.merge(edit self, from: GroupId, into: GroupId) {
     fixes.later(kept.status.fix(), gone.status.fix()),
     fix => is_live_in(@variants, into, kept, fix) or is_live_in(@variants, from, gone, fix),
   )
-  @groups.put(into, kept.regrouped(kept.reports + gone.reports, kept.seen.plus(gone.seen), status))
+  merged = kept.regrouped(kept.reports + gone.reports, kept.seen.plus(gone.seen), status)
+  spec saved_group = merged
+  @groups.put(into, merged)
   @groups.remove(from)
   move_variants(edit @variants, @variants_of(from).keys(), into, gone.mark, kept.mark)
+
+  prove if (old self).is_consistent() { @is_consistent() } by {
+    merged_group_follows(old @variants, @variants, from, gone, into, kept, saved_group)
+    other_groups_follow(old @variants, @variants, old @groups, from, into)
+  }
 }
 
 // Whether one of a group's variants would reopen this fix, which isn't older than the group's own.
 // Its status mostly settles that, so a merge into a large group seldom has to read them all.
 fn is_live_in(variants: Variants, id: GroupId, group: Group, fix: Version) -> Bool {
+  claim if follows(group, id, variants) and not fixes.is_earlier(fix, group.status.fix()) {
+    result == has_live_variant(variants, id, group.mark, fix)
+  }
+
   match group.status {
     :open => not group.seen.newest.is_older_than(fix)
     :fixed(_) => false
-    :reopened(own) => not own.is_older_than(fix)
-      or standing_of(variants, variants.all_with_key(it => it.group, id).keys(), group.mark)
-        .is_live_in(fix)
+    :reopened(own) if not own.is_older_than(fix) => true
+    :reopened(_) => {
+      members = variants.all_with_key(it => it.group, id).keys()
+      prove every member: VariantId { members.has(member) == is_in(variants, member, id) }
+      standing_of(variants, members, group.mark).is_live_in(fix)
+    }
   }
 }
 
@@ -85,6 +103,10 @@ pub fn State.split(edit self, id: GroupId, chosen: Set<VariantId>) -> GroupId {
     }
   }
 
+  // Every variant keeps its fix and its reports since, and the statuses follow from those.
+  claim @keeps_standings(old self)
+  claim if (old self).is_consistent() { @is_consistent() }
+
   whole = @group(id)
   leaving = chosen.keys()
   staying = @variants_of(id).keys().filter(variant => not chosen.has(variant))
@@ -98,11 +120,20 @@ pub fn State.split(edit self, id: GroupId, chosen: Set<VariantId>) -> GroupId {
   leaving_status = status_of(@variants, leaving, whole.mark)
   staying_status = status_of(@variants, staying, whole.mark)
   moved = leaving.sum(variant => @variants.get(variant)?.reports else panic("it's in the group"))
-  @groups.put(id, whole.regrouped(whole.reports - moved, staying_seen, staying_status))
-  new_id = @add_group(whole.regrouped(moved, leaving_seen, leaving_status))
+  rest = whole.regrouped(whole.reports - moved, staying_seen, staying_status)
+  part = whole.regrouped(moved, leaving_seen, leaving_status)
+  spec parts = (rest, part)
+  @groups.put(id, rest)
+  new_id = @add_group(part)
   move_variants(edit @variants, leaving, new_id, whole.mark, whole.mark)
   prove every variant: VariantId { staying.has(variant) == is_in(@variants, variant, id) }
   prove every variant: VariantId { leaving.has(variant) == chosen.has(variant) }
+  prove if (old self).is_consistent() { @is_consistent() } by {
+    part_follows(old @variants, @variants, id, whole, staying, id, parts.0)
+    part_follows(old @variants, @variants, id, whole, leaving, new_id, parts.1)
+    other_groups_follow(old @variants, @variants, old @groups, id, new_id)
+  }
+
   new_id
 }
 
@@ -123,13 +154,19 @@ fn sightings_of(variants: Variants, ids: [VariantId]) -> Sightings? {
 }
 
 fn status_of(variants: Variants, ids: [VariantId], mark: Mark) -> Status {
+  claim is_status_of(result, variants, ids, mark)
+
   standing = standing_of(variants, ids, mark)
   Status.of(standing.fix, fix => standing.is_live_in(fix))
 }
 
 fn standing_of(variants: Variants, ids: [VariantId], mark: Mark) -> Standing {
+  claim sums_up(result, variants, ids, mark)
+
   var standing = Standing {}
-  for id in ids {
+  for at, id in ids {
+    invariant sums_up(standing, variants, ids[..at], mark)
+
     variant = variants.get(id) else panic("the variant exists")
     standing = standing.plus(variant.standing_under(mark))
   }
@@ -214,4 +251,23 @@ spec fn is_newest_of(release: Version, table: Variants, ids: [VariantId]) -> Boo
   every fix: Version {
     release.is_older_than(fix) == every id in ids { not was_seen_since(table, id, fix) }
   }
+}
+
+// Whether it has the latest fix of these variants, and reopens just what one of them would.
+spec fn sums_up(all: Standing, table: Variants, ids: [VariantId], mark: Mark) -> Bool {
+  is_latest_of(all.fix, table, ids, mark) and every fix: Version {
+    all.is_live_in(fix) == any id in ids { standing_in(table, id, mark).is_live_in(fix) }
+  }
+}
+
+spec fn is_status_of(status: Status, table: Variants, ids: [VariantId], mark: Mark) -> Bool {
+  is_latest_of(status.fix(), table, ids, mark)
+    and (status is :reopened(_))
+      == (status.fix() is some(fix)
+        and any id in ids { standing_in(table, id, mark).is_live_in(fix) })
+}
+
+spec fn is_latest_of(fix: Version?, table: Variants, ids: [VariantId], mark: Mark) -> Bool {
+  (every id in ids { not fixes.is_earlier(fix, standing_in(table, id, mark).fix) })
+    and (fix is none or any id in ids { standing_in(table, id, mark).fix == fix })
 }

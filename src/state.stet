@@ -1,5 +1,5 @@
 // The stored data, and the changes that can be made to it.
-part landing, regrouping
+part landing, regrouping, statuses, status_proofs
 
 import server/saved_state
 import server/store
@@ -172,6 +172,15 @@ pub fn State.mark_fixed(edit self, id: GroupId, fix: Version) {
   claim if succeeds { @groups.row(id)?.status == Status.fixed(fix) }
   claim @differs_only_in_status(old self, id)
 
+  // Each of its variants gets the fix, and none of their reports so far can reopen it.
+  claim if (old self).is_consistent() {
+    every variant: VariantId {
+      if is_in(@variants, variant, id) { @standing(variant) == Standing { fix } }
+    }
+  }
+
+  claim if (old self).is_consistent() { @is_consistent() }
+
   if not @groups.update(id, group => group.mark_fixed(fix)) { fail Rejection.no_such_group }
 }
 
@@ -180,6 +189,17 @@ pub fn State.mark_open(edit self, id: GroupId) {
   claim succeeds == old @groups.has(id)
   claim if succeeds { @groups.row(id)?.status == Status.open }
   claim @differs_only_in_status(old self, id)
+
+  // Each of its variants loses its fix, and all of their reports count again.
+  claim if (old self).is_consistent() {
+    every variant: VariantId {
+      if is_in(@variants, variant, id) {
+        @standing(variant) == Standing { newest: @variants.row(variant)?.seen.newest }
+      }
+    }
+  }
+
+  claim if (old self).is_consistent() { @is_consistent() }
 
   if not @groups.update(id, group => group.mark_open()) { fail Rejection.no_such_group }
 }

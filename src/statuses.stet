@@ -1,0 +1,98 @@
+// The rule that gives a group its status, in the terms that the claims use.
+part of state
+
+// A variant's fix, and its reports since.
+spec fn State.standing(self, id: VariantId) -> Standing? {
+  variant = try @variants.row(id)
+  variant.standing_under((try @groups.row(variant.group)).mark)
+}
+
+spec fn State.keeps_standings(self, before: State) -> Bool {
+  every id: VariantId {
+    if before.standing(id) is not none { @standing(id) == before.standing(id) }
+  }
+}
+
+// Whether every variant has a group, and every group follows from its variants.
+spec fn State.is_consistent(self) -> Bool {
+  (every id: VariantId {
+    if @variants.row(id) is some(variant) { @groups.row(variant.group) is not none }
+  })
+    and every id: GroupId {
+      if @groups.row(id) is some(group) { follows(group, id, @variants) }
+    }
+}
+
+spec fn follows(group: Group, id: GroupId, table: Variants) -> Bool {
+  opaque
+  is_borne_out(group, id, table) and every member: VariantId {
+    if table.row(member) is some(variant) and variant.group == id { covers(group, variant) }
+  }
+}
+
+// The group misses nothing of this variant's: no later fix, newer release or report that reopens
+// it.
+spec fn covers(group: Group, variant: Variant) -> Bool {
+  standing = variant.standing_under(group.mark)
+  not fixes.is_earlier(group.status.fix(), standing.fix)
+    and not (group.status is :fixed(fix) and standing.is_live_in(fix))
+    and not group.seen.newest.is_older_than(variant.seen.newest)
+    and standing.fits(variant.seen.newest)
+    and variant.standing.mark <= group.mark.number
+}
+
+// The group's fix and newest release are some variant's, and if it's reopened, one has come back.
+spec fn is_borne_out(group: Group, id: GroupId, table: Variants) -> Bool {
+  (any member: VariantId {
+    is_in(table, member, id) and standing_in(table, member, group.mark).fix == group.status.fix()
+  })
+    and (any member: VariantId {
+      is_in(table, member, id) and was_seen_since(table, member, group.seen.newest)
+    })
+    and if group.status is :reopened(fix) { has_live_variant(table, id, group.mark, fix) }
+}
+
+spec fn has_live_variant(table: Variants, id: GroupId, mark: Mark, fix: Version) -> Bool {
+  any member: VariantId {
+    is_in(table, member, id) and standing_in(table, member, mark).is_live_in(fix)
+  }
+}
+
+spec fn standing_in(table: Variants, id: VariantId, mark: Mark) -> Standing {
+  variant = table.row(id) else return Standing {}
+  variant.standing_under(mark)
+}
+
+pub proof fn new_state_is_consistent() { claim State {}.is_consistent() }
+
+// **The rule.** A group has the latest fix among its variants, and is open if they have none. It's
+// reopened exactly when one of them has been reported from that release or a newer one since its
+// own FIX, or at any time if it has none.
+pub proof fn status_follows_the_rule(state: State, id: GroupId, status: Status) {
+  require state.is_consistent(), state.groups.row(id)?.status == status
+
+  claim any member: VariantId {
+    is_in(state.variants, member, id)
+      and state.standing(member) is some(own)
+      and own.fix == status.fix()
+  }
+
+  claim every member: VariantId {
+    if is_in(state.variants, member, id)
+        and state.standing(member) is some(own)
+        and own.fix is some(fix) {
+      status.fix() is some(latest) and not latest.is_older_than(fix)
+    }
+  }
+
+  claim (status is :reopened(_))
+    == (status.fix() is some(fix) and any member: VariantId {
+      is_in(state.variants, member, id)
+        and state.standing(member) is some(own)
+        and if own.fix is none {
+          was_seen_since(state.variants, member, fix)
+        } else {
+          own.is_live_in(fix)
+        }
+    })
+}
