@@ -149,3 +149,41 @@ spec fn is_counted_in(
       now.seen == seen
     }
 }
+
+proof fn same_variants_give_same_status(before: State, was: GroupId, after: State, now: GroupId) {
+  claim if before.is_consistent()
+      and after.is_consistent()
+      and after.keeps_standings(before)
+      and every id: VariantId {
+        is_in(before.variants, id, was) == is_in(after.variants, id, now)
+      } {
+    before.groups.row(was)?.status == after.groups.row(now)?.status
+  } by {
+    if before.groups.row(was) is some(one) and after.groups.row(now) is some(another) {
+      same_standings_give_same_status(before.variants, was, one, after.variants, now, another)
+    }
+  }
+}
+
+proof fn same_standings_give_same_status(
+  before: Variants,
+  was: GroupId,
+  one: Group,
+  after: Variants,
+  now: GroupId,
+  another: Group,
+) {
+  require follows(one, was, before), follows(another, now, after)
+  require every id: VariantId { is_in(before, id, was) == is_in(after, id, now) }
+  require every id: VariantId {
+    if is_in(before, id, was) {
+      standing_in(before, id, one.mark) == standing_in(after, id, another.mark)
+    }
+  }
+
+  claim one.status == another.status
+
+  prove not fixes.is_earlier(one.status.fix(), another.status.fix())
+  prove not fixes.is_earlier(another.status.fix(), one.status.fix())
+  prove one.status.fix() == another.status.fix()
+}

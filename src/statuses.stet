@@ -96,3 +96,34 @@ pub proof fn status_follows_the_rule(state: State, id: GroupId, status: Status) 
         }
     })
 }
+
+// **Undoing.** A split that undoes the merge just before it succeeds, and gives both bugs back the
+// statuses and fixes that they had.
+pub fn split_undoes_merge(before: State, from: GroupId, into: GroupId) -> Bool fails nothing {
+  claim if before.is_consistent() { result }
+
+  var state = copy before
+  members = Set.of(before.variants_of(from).keys())
+  prove every id: VariantId { members.has(id) == is_in(before.variants, id, from) }
+
+  // allow(lost-edit): it's only there to be compared.
+  state.merge(from, into) catch _ { return true }
+  prove if before.is_consistent() {
+    any id: VariantId { is_in(before.variants, id, from) }
+  }
+
+  prove if before.is_consistent() {
+    any id: VariantId { is_in(before.variants, id, into) }
+  }
+
+  prove every id: VariantId {
+    is_in(state.variants, id, into) == (members.has(id) or is_in(before.variants, id, into))
+  }
+
+  prove if before.is_consistent() { not members.is_empty() }
+  part = state.split(into, members) catch _ { return false }
+  proof same_variants_give_same_status(before, from, state, part)
+  proof same_variants_give_same_status(before, into, state, into)
+  state.groups.get(part)?.status == before.groups.get(from)?.status
+    and state.groups.get(into)?.status == before.groups.get(into)?.status
+}
