@@ -185,5 +185,4 @@ proof fn same_standings_give_same_status(
 
   prove not fixes.is_earlier(one.status.fix(), another.status.fix())
   prove not fixes.is_earlier(another.status.fix(), one.status.fix())
-  prove one.status.fix() == another.status.fix()
 }

@@ -116,10 +116,6 @@ pub fn split_undoes_merge(before: State, from: GroupId, into: GroupId) -> Bool f
     any id: VariantId { is_in(before.variants, id, into) }
   }
 
-  prove every id: VariantId {
-    is_in(state.variants, id, into) == (members.has(id) or is_in(before.variants, id, into))
-  }
-
   prove if before.is_consistent() { not members.is_empty() }
   part = state.split(into, members) catch _ { return false }
   proof same_variants_give_same_status(before, from, state, part)
