@@ -1,19 +1,14 @@
 # Notes
 
 ## Open questions about the spec
-- **May a sender know its report's group?** Here the reply names it. Ids count up and only new variants get `over_quota`, so a stranger who sends a stack can tell whether it was known, which of their stacks share a group, and how many groups have been made. Rule 5 is taken to allow that, since hiding it would change the protocol.
-- **Are two anonymous calls in one file recursion?** They look alike, so here they are, which keeps rule 1 for an anonymous function that does recurse. The cost is that the calls between them only tell variants apart, so crashes that differ just there share a group until it's split. That matters most where an application is bundled into one file.
-- **Is an overflow inside a library grouped by the application's frames?** Here it is. So runaways in `deepcopy` and in `json` share a group if both were called under the same two uses of one wrapper, which passes for their cycle. The alternative is to look for the cycle among all the frames.
-- **Are `RangeError` and `SIGSEGV` overflows when the stack is full of recursion?** Here only the error's name decides. JavaScript and C have no name for an overflow, so theirs make a group for each helper that ran out, unless the sender calls it `StackOverflow`.
-- **Is `1.4.2-5-gabc` older than 1.4.2?** Here it's a prerelease, as in SemVer, though `git describe` means a later build by it. So after a FIX in that build, a report from 1.4.2 reopens the bug.
-- **Should each reply in a batch be sent at once?** Here the replies to reports that arrive together are sent together, so if the server dies partway, those that it saved may be sent and counted again. Sending each at once would lose more of the reports of a sender that exits without reading.
+None.
 
 ## Rules that must always hold
 1. Crashes that differ only in line numbers, addresses, library frames or recursion depth land together. No report is parted from another by how often a cycle repeats in a whole stack.
 2. A report from a release older than the fix never reopens a bug, and neither does one from before its variant's FIX. Any other report of a fixed bug always does.
 3. Merging and splitting groups leaves the total count of reports unchanged.
 4. A report that the server confirmed is counted once, in one group, even after a crash or a power failure.
-5. Nobody but a developer reads the crashes, or merges, splits or fixes a group.
+5. Nobody but a developer reads the crashes, or merges, splits or fixes a group. A sender may know its report's group.
 6. A report never moves earlier reports from one group to another.
 7. A split that undoes the merge just before it gives both bugs back the statuses and fixes that they had.
 
@@ -43,7 +38,6 @@
 
 **Counts and examples**
 - Reports have no ids, so one that's sent again after `maybe_saved` or a lost reply may be counted twice.
-- A sender that closes without reading its replies may lose all but the first of the reports that it sent together.
 - A variant keeps its first three examples. After that, one from a newer release than any of them replaces the second or the third. An example has its innermost 50 frames, and 200 bytes of each field.
 - SHOW gives 50 of a variant's calls and 300 bytes of each, though all of the stack is compared.
 - A merged group's id is gone, and no id is used again.

@@ -49,7 +49,13 @@ A request is a line of words, of up to 4,096 bytes, and its reply is one line of
 
 A reply with a `next` has more pages, and that's the cursor. The last four reply with the group that they changed or made. A refusal is like `{"refused":"no_such_group"}`, and src/rejection.stet explains each word. The server closes the connection after a line that it can't parse, a bad token, or a command before `AUTH`.
 
+The replies to requests that arrive together are sent together. So if the server dies partway through a batch, the reports that it had saved may be sent and counted again. And a sender that closes without reading its replies may lose all but the first report of a batch.
+
+**What a sender learns.** A report's reply names its group. Ids count up and only new variants get `over_quota`, so a stranger who sends a stack can tell whether it was known, which of their stacks share a group, and how many groups have been made.
+
 **A report** is up to 1 MiB of JSON. `error` is the error's type, without its message, in up to 1,024 bytes. `version` is like `1.4.2` or `v2.0-rc1+linux`. `stack` lists the frames, innermost first, and each may have a `function`, a `file`, a `line`, an `address` as text, and `library`, which overrides the server's guess at whether it's a library's code.
+
+If you use `git describe`, send its `1.4.2-5-gabc` as `1.4.2.5+gabc`. The former is a prerelease, as in SemVer, so a report from 1.4.2 would reopen a bug that was fixed in it.
 
 **A group** starts as the reports that have the same error and the same calls of the application's own. Where a function recursed, one of its calls is kept, and those in between are dropped. **A variant** is a part of a group: the reports that also failed in the same library call, and recursed through the same functions. A split moves whole variants, with their counts and examples, and their later reports follow them.
 
@@ -64,8 +70,10 @@ A reply with a `next` has more pages, and that's the cursor. The last four reply
 **Stack overflows** with the same error are grouped by their cycle, whichever helper ran out and whatever called it. The cycle is the function that the stack has most often, and all that come between the middle half of its calls. Overflows with other helpers or outer frames are separate variants. If a group's oldest variant has a cycle, the group's `at` is that cycle's first call in sorted order. The limits are:
 - Two bugs that run away in the same functions share a group until it's split, and a recursion that takes different branches each time may make several.
 - If the application's own frames show no function twice, there's no cycle, and all of them are compared.
+- An overflow inside a library is grouped by the application's frames. So runaways in `deepcopy` and in `json` share a group if both were called under the same two uses of one wrapper, which passes for their cycle.
+- Only the error's name makes an overflow. It has to contain `StackOverflow`, `RecursionError`, `SystemStackError`, `Maximum call stack` or `too much recursion`, ignoring case, spaces, `_` and `-`. JavaScript and C senders should send `StackOverflow`, since a `RangeError` or a `SIGSEGV` makes a group for each helper that ran out.
 
-**Anonymous functions.** A frame with a source file, whose `function` is missing or empty, is a call such as `<anonymous> (cart.js)`. A function that's exactly `<unknown>`, `<anonymous>`, `(anonymous)` or `?` counts as missing. A file is a source file if its extension begins with a letter and isn't a binary's, such as `.so` or `.dll` (src/calls.stet has the list). So a nameless frame in `shop`, `libfoo.so` or `libc.so.6` is ignored, with a line or without. The limit is that one file's anonymous functions look alike: their crashes are told apart only by the other frames, and two of them in one stack are taken for recursion.
+**Anonymous functions.** A frame with a source file, whose `function` is missing or empty, is a call such as `<anonymous> (cart.js)`. A function that's exactly `<unknown>`, `<anonymous>`, `(anonymous)` or `?` counts as missing. A file is a source file if its extension begins with a letter and isn't a binary's, such as `.so` or `.dll` (src/calls.stet has the list). So a nameless frame in `shop`, `libfoo.so` or `libc.so.6` is ignored, with a line or without. The limit is that one file's anonymous functions look alike: their crashes are told apart only by the other frames, and two of them in one stack are taken for recursion. Crashes that differ only between those two share a group until it's split, which matters most where an application is bundled into one file.
 
 **Older data.** Groups that were saved before these rules stay as they are, so merge any duplicates by hand. A known crash goes to its group, unless it has anonymous frames, a placeholder such as `<unknown>`, or a position in a frame's text that an older build didn't see past, as in `0x7f3a std::abort`, `total + 28` or `[0x4005d0]`. Such a crash may get a new group once. The first start reads the saved examples before it listens, so that new depths and helpers find the old groups too, as far as those 50 frames show. Old variants have their group's fix, and their reports so far count as after that FIX only if the group is reopened. An older build can't open data that this one has written to.
 
@@ -77,16 +85,16 @@ A reply with a `next` has more pages, and that's the cursor. The last four reply
 - A report joins an existing group only if a variant there has its signature, is its own, or fits it as a cut stack or an overflow. That compares hashes, so that different calls give different ones is only tested.
 - Collapsing keeps the call that crashed, and leaves a stack with no recursion as it is.
 
-**Fixes** (src/landing.stet, src/state.stet, src/groups.stet)
+**Fixes** (src/statuses.stet, src/landing.stet, src/state.stet)
 - A report reopens a fixed group exactly when it lands in that group and the release in its body isn't older than the fix. It changes no other status and no fix, and a new group is open.
-- FIX and UNFIX are refused only for a group that doesn't exist, and change nothing but its status.
+- FIX and UNFIX are refused only for a group that doesn't exist, and change no other group, and no count or release. They give each of its variants that fix, or none, and no report, merge or split changes a variant's fix. A new variant has none.
+- After any of those changes, every group has the status that "A FIX" describes above, and the `newest` release of its variants. So a report from before its variant's FIX never reopens a bug.
 - No change leaves a group reopened whose `newest` release is older than its fix.
 - The order of releases is consistent. That it's the right order, with 1.9 before 1.10, is only tested.
 
 **Merging and splitting** (src/regrouping.stet)
 - Any two groups can be merged, and a split succeeds exactly when it names some of a group's variants, but not all, and no others. Just the variants concerned move, and no other group changes. A refusal changes nothing.
-- A merged group has the later of the two fixes. It's reopened exactly when a side that wasn't marked fixed has a `newest` release that isn't older than that fix.
-- Both parts of a split keep the fix. One is reopened exactly when the whole was, and one of its own variants has a `newest` release that isn't older than the fix.
+- A split that undoes the merge just before it gives both bugs back the statuses and fixes that they had.
 
 **Counts** (`State.rules`, src/talk.stet)
 - Merging and splitting leave the total count unchanged. A report adds one to its own group and nothing to any other, and after every change the groups' counts add up to the reports received.
@@ -97,16 +105,16 @@ A reply with a `next` has more pages, and that's the cursor. The last four reply
 
 **Developers only** (src/talk.stet, src/access.stet)
 - Signing in succeeds only if the token check accepted the token, and a command runs only after a sign-in on the same connection. Apart from commands, a connection can only ask the store whether a variant is known, and record a report.
-- Whether a variant is known, and which group a report lands in, don't depend on a group's status, fix, count or releases, or on a variant's examples. NOTES.md says what a sender can still learn. The proof leaves out timing, and refusals for lack of room.
+- Whether a variant is known, and which group a report lands in, don't depend on a group's status, fix, count or releases, or on a variant's examples. "What a sender learns" has the rest. The proof leaves out timing, refusals for lack of room, and a variant's own fix.
 
-**Where the proofs stop.** The rules above go by a group's `newest` release, and that a merge or a split saves the right one is only tested. The proofs take the store library's word for how its tables work and what it has saved. They're about calls that return, so a request that they say succeeds can still fail for lack of memory, disk or time. That none panics is only tested.
+**Where the proofs stop.** Those about variants' fixes, and about undoing a merge, start from groups that agree with their variants. That's proved of a new server and kept by every change, but for an older build's data it's only tested. The proofs take the store library's word for how its tables work and what it has saved. They're about calls that return, so a request that they say succeeds can still fail for lack of memory, disk or time. That none panics is only tested.
 
 ## What's checked as it runs
 That each group's count is the sum of its variants' is checked on every change, and nothing is saved if it isn't. That's what holds each part of a split to the right count.
 
 ## What's only tested
-- **Reading a stack:** spotting library frames, stripping numbers from names, anonymous functions, and finding a cut stack's stem or an overflow's cycle, on examples and generated stacks.
+- **Reading a stack:** spotting library frames, stripping numbers from names, anonymous functions and placeholders, and finding a cut stack's stem or an overflow's cycle and `at`, on examples and generated stacks.
 - **The guesses:** that a cut stack or an overflow does find its group, and which it takes of several. src/model.tests is a model that keeps every report, and it's compared with the stored state on drawn histories that mix those with prereleases, fixes, merges and splits of several variants.
 - **The protocol:** parsing, that each command runs the change that it names, and what LIST and SHOW reply. The model is also compared with the whole server, across a power failure.
 - **Races, the quota and failures,** including that confirmed writes survive crashes and power failures, in simulation.
-- **The built server:** test/storm.py runs it with 50 senders, the largest reports and a full store. test/full_store.py sends known crashes and fixes to a full store, and test/upgrade.py runs it on data that an older build saved.
+- **The built server:** test/storm.py runs it with 50 senders, the largest reports and a full store. test/full_store.py sends known crashes and fixes to a full store, and test/upgrade.py runs it on data that older builds saved. test/tls.py, which needs `openssl`, tries real handshakes, stalled ones, several addresses and bad certificates.

@@ -37,6 +37,9 @@ test "a stack overflow is one bug, wherever in its cycle the stack ran out" {
   expect calls_of(each("odd even odd even", "even odd even odd"), error) == "even odd"
 }
 
+expect is_stack_overflow(each("SystemStackError", "Maximum call stack", "too much recursion"))
+expect not is_stack_overflow(each("RangeError", "SIGSEGV"))
+
 test "for any other error, it matters which function of a cycle crashed" {
   expect calls_of("odd even odd even main") != calls_of("even odd even main")
 }

@@ -19,6 +19,10 @@ test "releases are ordered by their numbers, and prereleases come first" {
     1.0.0.1-rc1
     1.0.0.1
     1.2
+    1.4.2-5-gabc
+    1.4.2
+    1.4.2.5+gabc
+    1.4.3
     10.0
     20270106.1
     """.lines()
