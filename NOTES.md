@@ -8,9 +8,12 @@ None.
 2. A report from a release older than the fix never reopens a bug, and neither does one from before its variant's FIX. Any other report of a fixed bug always does.
 3. Merging and splitting groups leaves the total count of reports unchanged.
 4. A report that the server confirmed is counted once, in one group, even after a crash or a power failure.
-5. Nobody but a developer reads the crashes, or merges, splits or fixes a group. A sender may know its report's group.
+5. Nobody but a developer reads the crashes or the rules, merges, splits or fixes a group, or makes or removes a rule. A sender may know its report's group.
 6. A report never moves earlier reports from one group to another.
 7. A split that undoes the merge just before it gives both bugs back the statuses and fixes that they had.
+8. A crash that a rule matches is in that rule's group, whether it was reported before the rule or after, unless a newer rule or a later split put it elsewhere.
+9. Making or removing a rule changes neither the total count nor any variant's count or fix.
+10. No rule parts crashes that have the same error and calls.
 
 ## Other rules
 **Senders**
@@ -19,17 +22,23 @@ None.
 - A new variant takes one from an address's quota, even if it couldn't be saved, and sending it again within the hour takes no more. A restart resets the quotas.
 
 **Grouping**
-- A call is its function's name and its file's name, without the folder. So stacks need their symbols or source maps applied before they're sent, and a renamed function or file makes a new group.
+- A call is its function's name and its file's name, without the folder. So stacks need their symbols or source maps applied before they're sent, and a renamed function or file makes a new group unless a rule matches it.
 - A frame whose function is `??` or only an address is ignored, whatever its file. The address may be in brackets, and needs no `0x` if it has eight hex digits or more and begins with 0 to 9. Reports whose frames are all ignored are grouped by their error alone.
 - Addresses and line numbers are taken out of a function's name and a file's name, though not its folder, before they're compared with the library lists, `--library` or the placeholders. So `<unknown>+0x1c` lands with `<unknown>`, by rule 1. The numbers taken out are `0x1c`, `:12` and `:line 12` anywhere, and `+ 28`, `(12)` and `(12,7)` at the end. Any other number is part of the name, such as a hash in a bundle's file name.
 - If every frame that counts is a library's, those frames are used.
 - If the error names a stack overflow, a variant is the set of its calls, in any order, and variants are grouped by their cycle. Its `calls` are shown sorted. `at` is the first of those only if it has shown no cycle, or an older build saved its cycle. For any other error, crashes in different functions of a cycle are different bugs.
-- A new variant joins the group of the oldest variant with the same error and calls. Only if there's none does the server guess, as README.md describes, and then it takes the oldest variant that fits.
+- A new variant joins the group of the oldest variant with the same error and calls. Failing that, it goes to the group of the newest rule that matches it. Only if there's neither does the server guess, as README.md describes, and then it takes the oldest variant that fits.
 - A longer stack doesn't join a cut one whose group already has a stack that shows no recursion.
 - Stacks that show no recursion are told apart by all their calls. But one that has the same calls as a recursive one goes where that went, by rule 1.
 - A developer's split overrides rule 1: it can part crashes that failed in different library calls, recursed through different functions, or were cut at different calls. It can't part those that differ only in lines, addresses or how often a cycle repeats.
 - If memory runs short while older data is being prepared at startup, the server logs it and runs. Until a later start has room, the variants that are left get their known crashes, but no guesses.
 - Changing `--library` doesn't regroup old reports, so a known bug may then start a new group.
+
+**Rules that developers make**
+- A pattern that's missing, isn't UTF-8, or has a field other than `error` and `calls` gets `bad_rule`. A group or a rule's id that isn't a number gets `bad_request`, as in any request.
+- A pattern sees only the 300 bytes of a call that SHOW gives. There's no way to escape a `*`, so `operator*` also matches `operator+`.
+- A rule comes before the guesses, so it can part a cut stack from a whole one, if it names calls that the cut one lost.
+- A variant that a rule has placed stays there after UNRULE, and new variants with its error and calls still join it, even if an older rule matches them.
 
 **Releases and fixes**
 - Versions compare by their numbers, so 1.2 is 1.2.0. A prerelease comes before its release, rc9 before rc10, and what follows a `+` is ignored. A report with any other form of version, or one over 128 bytes, is refused.
@@ -42,7 +51,7 @@ None.
 - SHOW gives 50 of a variant's calls and 300 bytes of each, though all of the stack is compared.
 - A merged group's id is gone, and no id is used again.
 - A group whose count changes while a list is being paged may be on two pages or on none. A cursor that isn't that list's gets the first page.
-- Nothing is ever deleted. Once the data takes 70% of the memory limit, new variants get `try_later` and no more examples are kept. Known crashes are still counted and still reopen their bugs. From 75%, a report, a MERGE or a SPLIT that needs any room gets `try_later` too, while FIX still works, however large its group.
-- A MERGE or a SPLIT saves each variant that it moves, with its fix, in one change of at most 64 MiB. That's enough for 300,000 variants unless the fix is very long, and beyond it the reply is `try_later`. If memory runs out first, the connection is reset. So merge the smaller group into the larger.
+- No report is ever deleted. Once the data takes 70% of the memory limit, new variants get `try_later` and no more examples are kept. Known crashes are still counted and still reopen their bugs. From 75%, a report, a MERGE, a SPLIT or a RULE that needs any room gets `try_later` too, while UNRULE still works, and so does FIX, however large its group.
+- A MERGE, a SPLIT or a RULE saves each variant that it moves, with its fix, in one change of at most 64 MiB. That's enough for 300,000 variants unless the fix is very long, and beyond it the reply is `try_later`. If memory runs out first, the connection is reset. So merge the smaller group into the larger.
 - A connection is closed after five idle minutes, or sooner if the server is full and it isn't a developer's. A request has a minute to arrive, and a TLS handshake ten seconds.
 - Over TLS, half as many connections fit in the memory limit, since each takes more. A client that's turned away before its handshake is closed with no `try_later`.
