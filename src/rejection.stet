@@ -4,6 +4,7 @@ pub type Rejection =
   | bad_request      // The command's arguments are wrong.
   | too_large        // The request is over a limit on its size.
   | bad_report       // The report isn't JSON, or one of its fields is wrong.
+  | bad_rule         // The pattern isn't JSON, or one of its fields is wrong.
   | bad_token        // The token isn't any developer's.
   | not_signed_in    // The command is for developers, and the connection hasn't sent AUTH.
   | no_such_group    // There never was such a group, or it has been merged into another.
