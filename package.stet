@@ -8,4 +8,5 @@ limits src/main.stet
   only src/commands may use src/queries.stet, src/state.State.merge, src/state.State.split
   only src/commands may use src/state.State.mark_fixed, src/state.State.mark_open
   only src/queries may use src/state.State.outline, src/state.State.examples_of
+  only src/queries may use src/state.State.variants_matching
   nobody may use saved_state.Tx.skip_proof

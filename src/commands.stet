@@ -1,15 +1,26 @@
 // Carries out a developer's command, and returns the reply.
+import cores
 import json
 import server/rules
 import ./access { Developer }
+import ./patterns
 import ./protocol { Command, Change }
 import ./queries
+import ./rejection { Rejection }
 import ./state { database, GroupId, State }
 
 pub fn run(developer: Developer, command: Command) -> Text {
   match command {
     :list(stage, cursor) => json.encode(queries.list(database.state(), stage, cursor))
     :show(group, cursor) => json.encode(queries.show(database.state(), group, cursor))
+    :preview(source) => {
+      pattern = patterns.parse(source)
+      state = database.state()
+
+      // This reads every variant, so other requests are served meanwhile.
+      preview = cores.compute(() => queries.preview(state, pattern)) else fail Rejection.try_later
+      json.encode(preview)
+    }
     :change(change) => {
       summary = database.change(rules.no_caller(), (state, tx) => {
         // A flood of new crashes mustn't stop developers from marking the known ones.

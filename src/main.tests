@@ -8,7 +8,7 @@ import server/scenarios {
 }
 import ./model { Model }
 import ./protocol { Change }
-import ./queries { GroupDetails, Listing }
+import ./queries { GroupDetails, Listing, Preview }
 
 with scenarios
 
@@ -73,6 +73,11 @@ fn crash(calls: Str, version: Str = "1.0", error: Str = "TypeError") -> Text {
 fn crash_in(frames: Str, version: Str = "1.0", error: Str = "TypeError") -> Text {
   head = `{"error":` + json.quote(error) + `,"version":` + json.quote(version)
   framed(head + `,"stack":[` + frames + "]}")
+}
+
+// `calls` has the pattern's calls, with spaces between.
+fn pattern(calls: Str, error: Str = "TypeError") -> Text {
+  json.object().put("error", error).put("calls", calls.words().map(call => "{call}")).finish()
 }
 
 fn refused(reason: Str) -> Text { json.object().put("refused", reason).finish() }
@@ -361,7 +366,16 @@ test "a long list comes in pages" {
 }
 
 test "only a developer can run commands" {
-  command = each("LIST", "SHOW 1", "FIX 1 1.0", "UNFIX 1", "MERGE 1 2", "SPLIT 1 2")
+  command = each(
+    "LIST",
+    "SHOW 1",
+    "FIX 1 1.0",
+    "UNFIX 1",
+    "MERGE 1 2",
+    "SPLIT 1 2",
+    "PREVIEW {pattern("a")}",
+    `PREVIEW {`,
+  )
   (greeting, reason) = each(("", "not_signed_in"), ("AUTH {token}x\n", "bad_token"))
   with_server(() => {
     expect send("ann", "AUTH {token}\n") == `{"developer":"ann"}`
@@ -694,6 +708,54 @@ test "a report that races a fix is counted, and reopens the bug only from a new 
     expect counts() == [(1, 2)]
     expect status_of(1)
       == if came_later and version == "1.5" { "reopened 1.5" } else { "fixed 1.5" }
+  })
+}
+
+// Sends a report, and returns the group that it landed in.
+fn land(request: Str) -> Int { json.parse(send("app", request)).at("group").int() }
+
+fn land_all(stacks: [Str]) -> List<Int> { stacks.map(calls => land(crash(calls))) }
+
+// Returns the numbers of variants, reports and groups, and the top groups.
+fn preview(calls: Str) -> (Int, Int, Int, List<Int>) {
+  found = json.decode<Preview>(ask("PREVIEW {pattern(calls)}"))
+  (found.variants, found.reports, found.groups, found.top.map(it => it.group))
+}
+
+fn send_price_crashes() {
+  expect land_all(["price total cart", "price total cart", "price total search", "price quote"])
+    == [1, 1, 2, 3]
+  expect land(crash("price total cart", error: "KeyError")) == 4
+}
+
+test "a preview counts what a pattern matches, and changes nothing" {
+  with_server(() => {
+    send_price_crashes()
+    before = ask("LIST")
+    expect preview("price total") == (2, 3, 2, [1, 2])
+    expect ask("PREVIEW {pattern("total")}") == `{"variants":0,"reports":0,"groups":0,"top":[]}`
+    expect ask("LIST") == before
+  })
+}
+
+test "a preview's groups are as LIST has them, with the reports that don't match too" {
+  with_server(() => {
+    _ = land_all(["a x", "a x", "a y", "b", "b"])
+    _ = ask("MERGE 2 3")
+    expect preview("a") == (2, 3, 2, [3, 1])
+    expect json.decode<Preview>(ask("PREVIEW {pattern("a")}")).top == listing().groups
+  })
+}
+
+test "a pattern sees calls as SHOW gives them, and keeps its own spaces" {
+  with_server(() => {
+    _ = land(crash("std::stoi {"a".repeat(300)}z walk visit walk+0x1f main"))
+    expect preview("{"a".repeat(300)} walk main").0 == 1
+    expect preview("a*z").0 == 0 and preview("std::stoi").0 == 0
+
+    _ = land(crash_in(`{"function":"operator  new"}`))
+    expect ask(` PREVIEW  { "error": "*", "calls": ["operator  new"] }` + "\r")
+      .starts_with(`{"variants":1,`)
   })
 }
 

@@ -14,10 +14,12 @@ pub type Request =
   | sign_in(token: Text)
   | command(Command)
 
-// What only a developer may ask for.
+// What only a developer may ask for. A pattern is read later, since a bad one doesn't end the
+// connection, and a stranger isn't told of it.
 pub type Command =
   | list(stage: Stage?, cursor: Text)
   | show(group: GroupId, cursor: Text)
+  | preview(pattern: List<u8>)
   | change(Change)
 
 pub type Change =
@@ -27,6 +29,9 @@ pub type Change =
   | split(group: GroupId, variants: Set<VariantId>)
 
 pub fn parse(line: [u8]) -> Request {
+  (name, rest) = cut_word(line)
+  if name == "PREVIEW" { return :command(:preview(rest)) }
+
   text = line.utf8() else fail Rejection.unknown_command
   words = text.words().list()
   match words {
@@ -46,6 +51,13 @@ pub fn parse(line: [u8]) -> Request {
       fail Rejection.bad_request
     else => fail Rejection.unknown_command
   }
+}
+
+// Returns the first word, and all that follows it.
+fn cut_word(line: [u8]) -> ([u8], [u8]) {
+  trimmed = line.trim()
+  size = trimmed.words().first()?.size else 0
+  (trimmed[..size], trimmed[size..].trim_start())
 }
 
 fn parse_stage(word: Str) -> Stage? {

@@ -2,6 +2,7 @@
 import json { Json }
 import ./examples { Example }
 import ./groups { Stage }
+import ./patterns { Pattern }
 import ./state { GroupId, State, Variant, VariantId }
 import ./version { Version }
 
@@ -34,6 +35,7 @@ pub data VariantDetails is Json {
 
 pub data Listing is Json { total_reports: Int, groups: List<GroupSummary>, next: Text? }
 pub data GroupDetails is Json { summary: GroupSummary, variants: List<VariantDetails>, next: Text? }
+pub data Preview is Json { variants: Int, reports: Int, groups: Int, top: List<GroupSummary> }
 
 // Lists the groups with the most reports first, either all of them or those at one stage.
 pub fn list(state: State, only: Stage?, cursor: Str) -> Listing {
@@ -53,6 +55,20 @@ pub fn show(state: State, id: GroupId, cursor: Str) -> GroupDetails {
   members = state.variants_of(id)
   page = members.page(cursor, variants_per_page, (key, variant) => describe(state, key, variant))
   GroupDetails { summary, variants: page.items, next: page.next }
+}
+
+pub fn preview(state: State, pattern: Pattern) -> Preview {
+  matching = state.variants_matching(pattern)
+  var reports = 0, holders = Set<GroupId>()
+  for id in matching {
+    variant = state.variants.get(id) else panic("the variant exists")
+    reports += variant.reports
+    holders.add(variant.group)
+  }
+
+  ranked = holders.map(id => (-state.group(id).reports, id)).sorted()
+  top = ranked.first_items(groups_per_page).map(((_, id)) => summary_of(state, id))
+  Preview { variants: matching.size, reports, groups: holders.size, top }
 }
 
 // A group goes by the error and the call of its oldest variant.

@@ -1,5 +1,5 @@
 // The stored data, and the changes that can be made to it.
-part landing, regrouping, statuses, status_proofs
+part landing, regrouping, ruling, statuses, status_proofs
 
 import server/saved_state
 import server/store
@@ -9,6 +9,7 @@ import ./examples { Example }
 import ./fixes { Mark, SavedStanding, Standing }
 import ./groups { Group, Status }
 import ./libraries { Libraries }
+import ./patterns { Pattern }
 import ./rejection { Rejection }
 import ./sightings { Sightings }
 import ./version { Version }
