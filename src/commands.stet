@@ -21,6 +21,17 @@ pub fn run(developer: Developer, command: Command) -> Text {
       preview = cores.compute(() => queries.preview(state, pattern)) else fail Rejection.try_later
       json.encode(preview)
     }
+    :list_rules => json.encode(queries.list_rules(database.state()))
+    :add_rule(group, source) => {
+      pattern = patterns.parse(source)
+      made = database.change(rules.no_caller(), (state, _) => {
+        (rule, moved) = state.add_rule(group, pattern)
+        queries.NewRule { rule: Int(rule), moved, summary: queries.summary_of(state, group) }
+      })
+
+      Log.line("{developer.name} made rule {made.rule} for group {made.summary.group}")
+      json.encode(made)
+    }
     :change(change) => {
       summary = database.change(rules.no_caller(), (state, tx) => {
         // A flood of new crashes mustn't stop developers from marking the known ones.

@@ -177,7 +177,7 @@ fn State.is_plain(self, id: VariantId) -> Bool {
 }
 
 fn State.group_of(self, id: VariantId) -> GroupId {
-  @variants.get(id)?.group else panic("every clue has a variant")
+  @variants.get(id)?.group else panic("the variant exists")
 }
 
 fn State.count_in_variant(

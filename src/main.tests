@@ -8,7 +8,7 @@ import server/scenarios {
 }
 import ./model { Model }
 import ./protocol { Change }
-import ./queries { GroupDetails, Listing, Preview }
+import ./queries { GroupDetails, Listing, NewRule, Preview, RuleListing }
 
 with scenarios
 
@@ -130,6 +130,9 @@ test "a bad line closes the connection, and what follows it isn't run" {
     ("LIST broken", "bad_request"),
     ("FIX 1 soon", "bad_request"),
     ("SPLIT 1", "bad_request"),
+    ("RULE", "bad_request"),
+    ("RULE {pattern("a")}", "bad_request"),
+    ("RULES 1", "bad_request"),
     ("REPORT -1", "bad_request"),
     ("REPORT 1048577", "too_large"),
     ("x".repeat(5_000), "too_large"),
@@ -375,6 +378,9 @@ test "only a developer can run commands" {
     "SPLIT 1 2",
     "PREVIEW {pattern("a")}",
     `PREVIEW {`,
+    "RULE 1 {pattern("a")}",
+    `RULE 1 {`,
+    "RULES",
   )
   (greeting, reason) = each(("", "not_signed_in"), ("AUTH {token}x\n", "bad_token"))
   with_server(() => {
@@ -411,7 +417,7 @@ test "a stranger gets the same replies whatever a bug's examples, count and fix 
 }
 
 test "a stranger's command changes nothing" {
-  command = each("FIX 1 1.0", "UNFIX 2", "MERGE 1 2", "SPLIT 1 2")
+  command = each("FIX 1 1.0", "UNFIX 2", "MERGE 1 2", "SPLIT 1 2", "RULE 1 {pattern("save")}")
   with_server(() => {
     for calls in ["parse", "std::stoi parse", "save"] { _ = send("app", crash(calls)) }
     _ = ask("FIX 2 1.5")
@@ -756,6 +762,120 @@ test "a pattern sees calls as SHOW gives them, and keeps its own spaces" {
     _ = land(crash_in(`{"function":"operator  new"}`))
     expect ask(` PREVIEW  { "error": "*", "calls": ["operator  new"] }` + "\r")
       .starts_with(`{"variants":1,`)
+  })
+}
+
+// Returns the rule's id, and how many variants it moved.
+fn rule(group: Int, calls: Str) -> (Int, Int) {
+  made = json.decode<NewRule>(ask("RULE {group} {pattern(calls)}"))
+  expect made.summary == details("SHOW {group}").summary
+  (made.rule, made.moved)
+}
+
+// Returns each listed rule's id and group.
+fn owners(command: Str = "RULES") -> List<(Int, Int)> {
+  json.decode<RuleListing>(ask(command)).rules.map(it => (it.rule, it.group))
+}
+
+test "a rule gathers its crashes in one group, even after a power failure" {
+  with_server(() => {
+    send_price_crashes()
+    expect rule(2, "price total") == (1, 1)
+    expect counts() == [(2, 3), (3, 1), (4, 1)]
+    expect ask("SHOW 1") == refused("no_such_group")
+
+    close("app")
+    power_loss()
+    start([])
+    expect ask("RULES")
+      == `{"rules":[{"rule":1,"group":2,"error":"TypeError","calls":["price","total"]}]}`
+  })
+}
+
+test "a variant that a rule moves keeps its fix, and both groups' statuses follow" {
+  with_server(() => {
+    _ = land_all(["a x", "b"])
+    _ = land(crash("c", "1.3"))
+    for command in ["FIX 1 1.1", "MERGE 1 2"] { _ = ask(command) }
+    expect status_of(2) == "fixed 1.1"
+    variant = details("SHOW 2").variants[0]
+
+    expect rule(3, "a") == (1, 1)
+    expect status_of(3) == "reopened 1.1" and status_of(2) == "open"
+    expect counts() == [(3, 2), (2, 1)]
+    expect details("SHOW 3").variants[0] == variant
+  })
+}
+
+test "a rule takes back a variant that was split off" {
+  with_server(() => {
+    _ = land_all(["a", "std::f a"])
+    _ = ask("SPLIT 1 2")
+    expect rule(1, "a") == (1, 1) and counts() == [(1, 2)]
+  })
+}
+
+test "a group's rules go along when a merge or another rule empties it" {
+  command = each("MERGE 1 2", "RULE 2 {pattern("a")}")
+  with_server(() => {
+    _ = land_all(["a", "b"])
+    _ = rule(1, "c")
+    _ = ask(command)
+    expect owners()[0] == (1, 2)
+  })
+}
+
+test "a rule that's refused changes nothing, and the connection carries on" {
+  with_server(() => {
+    _ = land(crash("a"))
+    _ = send("ann", "AUTH {token}\n")
+    nine = "a ".repeat(9)
+    for bad in [
+      pattern(""),
+      pattern("** a"),
+      pattern(nine),
+      pattern("a", ""),
+      `{"calls":["a"]}`,
+      `{`,
+      "",
+    ] {
+      for command in ["RULE 9", "PREVIEW"] {
+        expect send("ann", "{command} {bad}\n") == refused("bad_rule")
+      }
+    }
+
+    not_utf8 = concat([`RULE 1 {"error":"`, [0xff], `","calls":["a"]}`, "\n"])
+    expect write_bytes("ann", not_utf8, 1s).bytes() == "{refused("bad_rule")}\n"
+    expect send("ann", "RULE 9 {pattern("a")}\n") == refused("no_such_group")
+    expect send("ann", "RULES\n") == `{"rules":[]}`
+    expect rule(1, "a") == (1, 0)
+  })
+}
+
+test "there can be 500 rules" {
+  with_server(() => {
+    _ = land_all(["a", "b"])
+    requests = "AUTH {token}\n" + "RULE 1 {pattern("a")}\n".repeat(500)
+    _ = write_bytes_until("ann", requests, 60s, reply => reply.contains(`{"rule":500,`))
+    expect send("ann", "RULE 2 {pattern("a")}\n") == refused("too_many_rules")
+    expect send("ann", "RULE 9 {pattern("a")}\n") == refused("no_such_group")
+    expect owners() == List.filled_by(500, i => (i + 1, 1)) and counts() == [(1, 1), (2, 1)]
+  })
+}
+
+test "whatever fails, a rule is saved whole or not at all" {
+  set_time_limit(120s)
+  with_server(() => {
+    _ = land_all(["a x", "a y", "b", "c"])
+    _ = ask("MERGE 2 3")
+    _ = rule(1, "d")
+    reply = simulate(() => ask("RULE 4 {pattern("a")}"))
+
+    was_saved = counts() == [(4, 3), (3, 1)] and owners() == [(1, 4), (2, 4)]
+    was_dropped = counts() == [(3, 2), (1, 1), (4, 1)] and owners() == [(1, 1)]
+    expect was_saved or was_dropped
+    if reply.starts_with(`{"rule"`) { expect was_saved }
+    if reply == refused("try_later") { expect was_dropped }
   })
 }
 

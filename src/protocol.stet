@@ -20,6 +20,8 @@ pub type Command =
   | list(stage: Stage?, cursor: Text)
   | show(group: GroupId, cursor: Text)
   | preview(pattern: List<u8>)
+  | list_rules
+  | add_rule(group: GroupId, pattern: List<u8>)
   | change(Change)
 
 pub type Change =
@@ -31,6 +33,10 @@ pub type Change =
 pub fn parse(line: [u8]) -> Request {
   (name, rest) = cut_word(line)
   if name == "PREVIEW" { return :command(:preview(rest)) }
+  if name == "RULE" {
+    (group, pattern) = cut_word(rest)
+    return :command(:add_rule(parse_group(group.utf8() else fail Rejection.bad_request), pattern))
+  }
 
   text = line.utf8() else fail Rejection.unknown_command
   words = text.words().list()
@@ -47,7 +53,8 @@ pub fn parse(line: [u8]) -> Request {
     ["MERGE", from, into] => :command(:change(:merge(parse_group(from), parse_group(into))))
     ["SPLIT", group, _, ..] =>
       :command(:change(:split(parse_group(group), parse_variants(words[2..]))))
-    ["REPORT" | "AUTH" | "LIST" | "SHOW" | "FIX" | "UNFIX" | "MERGE" | "SPLIT", ..] =>
+    ["RULES"] => :command(:list_rules)
+    ["REPORT" | "AUTH" | "LIST" | "SHOW" | "FIX" | "UNFIX" | "MERGE" | "SPLIT" | "RULES", ..] =>
       fail Rejection.bad_request
     else => fail Rejection.unknown_command
   }

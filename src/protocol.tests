@@ -1,5 +1,16 @@
 test "any line is either a request or refused" (command: Text, rest: List<u8>) {
-  start = each("", "REPORT ", "AUTH ", "LIST ", "SHOW ", "FIX 1 ", "MERGE ", "SPLIT 1 ", "PREVIEW ")
+  start = each(
+    "",
+    "REPORT ",
+    "AUTH ",
+    "LIST ",
+    "SHOW ",
+    "FIX 1 ",
+    "MERGE ",
+    "SPLIT 1 ",
+    "PREVIEW ",
+    "RULE ",
+  )
   _ = parse(concat([start, command, rest])) catch reason {
     expect reason is :unknown_command | :bad_request | :too_large
   }

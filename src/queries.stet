@@ -2,8 +2,8 @@
 import json { Json }
 import ./examples { Example }
 import ./groups { Stage }
-import ./patterns { Pattern }
-import ./state { GroupId, State, Variant, VariantId }
+import ./patterns { Pattern, Wildcard }
+import ./state { GroupId, Rule, State, Variant, VariantId }
 import ./version { Version }
 
 const groups_per_page = 100
@@ -36,6 +36,9 @@ pub data VariantDetails is Json {
 pub data Listing is Json { total_reports: Int, groups: List<GroupSummary>, next: Text? }
 pub data GroupDetails is Json { summary: GroupSummary, variants: List<VariantDetails>, next: Text? }
 pub data Preview is Json { variants: Int, reports: Int, groups: Int, top: List<GroupSummary> }
+pub data NewRule is Json { rule: Int, moved: Int, summary: GroupSummary }
+pub data RuleDetails is Json { rule: Int, group: Int, error: Wildcard, calls: List<Wildcard> }
+pub data RuleListing is Json { rules: List<RuleDetails> }
 
 // Lists the groups with the most reports first, either all of them or those at one stage.
 pub fn list(state: State, only: Stage?, cursor: Str) -> Listing {
@@ -69,6 +72,16 @@ pub fn preview(state: State, pattern: Pattern) -> Preview {
   ranked = holders.map(id => (-state.group(id).reports, id)).sorted()
   top = ranked.first_items(groups_per_page).map(((_, id)) => summary_of(state, id))
   Preview { variants: matching.size, reports, groups: holders.size, top }
+}
+
+// The oldest comes first.
+pub fn list_rules(state: State) -> RuleListing {
+  rules = state.group_rules.all().map(row => {
+    Rule { group, pattern: Pattern { error, calls } } = row.value()
+    RuleDetails { rule: Int(row.key()), group: Int(group), error, calls }
+  })
+
+  RuleListing { rules }
 }
 
 // A group goes by the error and the call of its oldest variant.

@@ -1,7 +1,7 @@
-// Merges and splits groups.
+// Merges and splits groups, and gathers variants from several into one.
 part of state
 
-// Moves all of one group's variants into another, and removes it.
+// Moves all of one group's variants and rules into another, and removes it.
 pub fn State.merge(edit self, from: GroupId, into: GroupId) {
   // **Merging.** It leaves the total unchanged, and any two groups can be merged.
   claim @groups.sum_change(old @groups, group => group.reports) == 0 and @reports == old @reports
@@ -44,6 +44,7 @@ pub fn State.merge(edit self, from: GroupId, into: GroupId) {
   @groups.put(into, merged)
   @groups.remove(from)
   move_variants(edit @variants, @variants_of(from).keys(), into, gone.mark, kept.mark)
+  move_rules(edit @group_rules, @rules_of(from), into)
 
   prove if (old self).is_consistent() { @is_consistent() } by {
     merged_group_follows(old @variants, @variants, from, gone, into, kept, saved_group)
@@ -119,7 +120,7 @@ pub fn State.split(edit self, id: GroupId, chosen: Set<VariantId>) -> GroupId {
   staying_seen = sightings_of(@variants, staying) else fail Rejection.empty_part
   leaving_status = status_of(@variants, leaving, whole.mark)
   staying_status = status_of(@variants, staying, whole.mark)
-  moved = leaving.sum(variant => @variants.get(variant)?.reports else panic("it's in the group"))
+  moved = reports_of(@variants, leaving)
   rest = whole.regrouped(whole.reports - moved, staying_seen, staying_status)
   part = whole.regrouped(moved, leaving_seen, leaving_status)
   spec parts = (rest, part)
@@ -135,6 +136,51 @@ pub fn State.split(edit self, id: GroupId, chosen: Set<VariantId>) -> GroupId {
   }
 
   new_id
+}
+
+// Moves variants of other groups into this one. Each group is worked out just once, after all have
+// moved, since a merge for each of thousands could read this one's variants every time.
+fn State.gather(edit self, strays: [VariantId], into: GroupId) {
+  kept = @groups.get(into) else panic("the group exists")
+  losers = Set.of(strays.map(id => @group_of(id))).keys()
+  for id in strays {
+    variant = @variants.get(id) else panic("the variant exists")
+    mark = @groups.get(variant.group)?.mark else panic("every variant's group exists")
+    @variants.put(id, variant.moved(into, mark, kept.mark))
+  }
+
+  var reports: Int = kept.reports
+  for loser in losers { reports += @shrink(loser, into) }
+
+  members = @variants_of(into).keys()
+  grown = rebuilt(kept, reports, @variants, members) else panic("it has gained a variant")
+  @groups.put(into, grown)
+}
+
+// Brings a group up to date after it has lost variants to `heir`, and returns how many reports it
+// lost. If it's left empty it's removed, and its rules go there too.
+fn State.shrink(edit self, id: GroupId, heir: GroupId) -> Int {
+  whole = @groups.get(id) else panic("the group exists")
+  staying = @variants_of(id).keys()
+  reports = reports_of(@variants, staying)
+  if rebuilt(whole, reports, @variants, staying) is some(rest) {
+    @groups.put(id, rest)
+  } else {
+    @groups.remove(id)
+    move_rules(edit @group_rules, @rules_of(id), heir)
+  }
+
+  whole.reports - reports
+}
+
+// Returns the group as it is with just these variants, or none if there aren't any.
+fn rebuilt(group: Group, reports: Size, variants: Variants, members: [VariantId]) -> Group? {
+  seen = try sightings_of(variants, members)
+  group.regrouped(reports, seen, status_of(variants, members, group.mark))
+}
+
+fn reports_of(variants: Variants, ids: [VariantId]) -> Int {
+  ids.sum(id => variants.get(id)?.reports else panic("the variant exists"))
 }
 
 fn sightings_of(variants: Variants, ids: [VariantId]) -> Sightings? {

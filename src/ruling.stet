@@ -1,7 +1,34 @@
 // The rules by which developers say which crashes are one bug.
 part of state
 
+const max_rules = 500
+
 // The oldest comes first.
 pub fn State.variants_matching(self, pattern: Pattern) -> List<VariantId> {
   @variants.all().keys().filter(id => pattern.matches(@outline(id)))
+}
+
+// Gives the group a rule, and moves the variants that match into it. Returns the rule's id, and how
+// many moved.
+pub fn State.add_rule(edit self, group: GroupId, pattern: Pattern) -> (RuleId, Size) {
+  if not @groups.has(group) { fail Rejection.no_such_group }
+  if @group_rules.size() >= max_rules { fail Rejection.too_many_rules }
+
+  strays = @variants_matching(pattern).filter(id => @group_of(id) != group)
+  if not strays.is_empty() { @gather(strays, group) }
+  @rules_made += 1
+  id = RuleId(@rules_made)
+  @group_rules.insert(id, Rule { group, pattern })
+  (id, strays.size)
+}
+
+fn State.rules_of(self, id: GroupId) -> List<RuleId> {
+  @group_rules.all_with_key(it => it.group, id).keys()
+}
+
+fn move_rules(edit rules: Rules, ids: [RuleId], to: GroupId) {
+  for id in ids {
+    rule = rules.get(id) else panic("the rule exists")
+    rules.put(id, Rule { ..rule, group: to })
+  }
 }

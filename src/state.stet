@@ -14,9 +14,10 @@ import ./rejection { Rejection }
 import ./sightings { Sightings }
 import ./version { Version }
 
-// Both count up from 1, and are never used again.
+// These count up from 1, and are never used again.
 pub type GroupId = distinct Int
 pub type VariantId = distinct Int
+pub type RuleId = distinct Int
 
 // The reports of one shape. A group is made of one or more of these.
 pub data Variant {
@@ -65,8 +66,18 @@ ClueIndexes is store.Indexes<VariantId, Clue> {
   }
 }
 
+// A developer's word that the crashes which match a pattern are this group's bug.
+pub data Rule { group: GroupId, pattern: Pattern }
+
+pub data RuleIndexes { group: store.Index<GroupId> }
+
+pub RuleIndexes is store.Indexes<RuleId, Rule> {
+  fn add_keys(edit self, _id: RuleId, rule: Rule) { @group.add(rule.group) }
+}
+
 pub type Groups = store.Table<GroupId, Group, store.InMemory, GroupIndexes>
 pub type Variants = store.Table<VariantId, Variant, store.InMemory, VariantIndexes>
+pub type Rules = store.Table<RuleId, Rule, store.InMemory, RuleIndexes>
 
 pub type State {
   pub readonly groups: Groups = store.Table(),
@@ -78,6 +89,8 @@ pub type State {
   clues: store.Table<VariantId, Clue, store.InMemory, ClueIndexes> = store.Table(),
   pub readonly reports: Size = 0,  // How many have ever been received.
   groups_made: Int = 0,
+  pub readonly group_rules: Rules = store.Table(),
+  rules_made: Int = 0,
 }
 
 pub State is store.Tables
