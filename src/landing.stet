@@ -116,7 +116,7 @@ pub fn State.record(edit self, crash: Crash, now: Moment, has_room: Bool = true)
 }
 
 // A crash follows its variant, wherever that has been moved. A new variant joins the oldest one
-// with the same signature, and failing that, goes by its clue.
+// with the same signature, and failing that, goes by the rules, and then by its clue.
 fn State.group_for(self, crash: Crash) -> GroupId? {
   claim every id: VariantId {
     if is_followed(@variants, id, crash) { result == @variants.row(id)?.group }
@@ -127,7 +127,8 @@ fn State.group_for(self, crash: Crash) -> GroupId? {
 
   if @variants.find(it => it.shape, crash.shape) is some((_, known)) { return known.group }
   relatives = @variants.all_with_key(it => it.signature, crash.signature).limit(1).keys()
-  if relatives.first() is some(oldest) { @group_of(oldest) } else { @guess_group(crash.clue) }
+  if relatives.first() is some(oldest) { return @group_of(oldest) }
+  @ruled_group(crash.outline) else @guess_group(crash.clue)
 }
 
 fn State.guess_group(self, clue: Clue) -> GroupId? {

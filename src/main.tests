@@ -22,10 +22,10 @@ fn with_server(scenario: fn()) {
   )
 }
 
-fn with_quota_of_two(scenario: fn()) {
+fn with_quota(quota: Int, scenario: fn()) {
   scenarios.run(
     main,
-    settings: ["TOKENS=ann:{token}", "--listen", "127.0.0.1:8090", "--quota", "2"],
+    settings: ["TOKENS=ann:{token}", "--listen", "127.0.0.1:8090", "--quota", "{quota}"],
     scenario,
   )
 }
@@ -395,7 +395,7 @@ test "a stranger gets the same replies whatever a bug's examples, count and fix 
   frame = json.object().put("function", "total").put("address", each("0xcafe", "0xf00d")).finish()
   (version, count) = each(("1.0", 1), ("3.0", 4))
   command = each("UNFIX 1", "FIX 1 1.5", "FIX 1 9.0")
-  with_quota_of_two(() => {
+  with_quota(2, () => {
     for _ in 0..count { _ = send("app", crash_in(frame, version)) }
     _ = ask(command)
 
@@ -789,6 +789,54 @@ test "a rule gathers its crashes in one group, even after a power failure" {
     start([])
     expect ask("RULES")
       == `{"rules":[{"rule":1,"group":2,"error":"TypeError","calls":["price","total"]}]}`
+    expect land_all(["std::stoi price total total admin", "price"]) == [2, 5]
+    expect listing().total_reports == 7
+  })
+}
+
+fn bundled(function: Str, hash: Str, version: Str = "1.0", error: Str = "TypeError") -> Text {
+  frame = json.object().put("function", function).put("file", "main.{hash}.js").finish()
+  crash_in(frame, version, error)
+}
+
+test "a rule finds a fixed bug in a renamed bundle, which reopens it only from a new release" {
+  with_server(() => {
+    _ = land(bundled("total", "3fa1"))
+    reply = ask(`RULE 1 {"error": "*", "calls": ["total (main.*.js)"]}`)
+    expect reply.starts_with(`{"rule":1,"moved":0,"summary":{"group":1,`)
+    _ = ask("FIX 1 1.2")
+    expect land(bundled("total", "77b0", "1.1")) == 1 and status_of(1) == "fixed 1.2"
+    expect land(bundled("total", "c9d2", "1.2")) == 1 and status_of(1) == "reopened 1.2"
+
+    expect land(bundled("subtotal", "c9d2")) == 2
+    expect land(bundled("Total", "c9d2")) == 3
+    expect land(bundled("total", "c9d2", error: "RecursionError")) == 4
+  })
+}
+
+test "a rule comes before the guesses, and its crashes use the quota" {
+  has_rule = each(true, false)
+  with_quota(3, () => {
+    _ = land_all(["leaf walk walk walk", "z"])
+    if has_rule { expect rule(2, "leaf walk render") == (1, 0) }
+    expect land(crash("leaf walk render main")) == if has_rule { 2 } else { 1 }
+    expect send("app", crash("leaf walk render job")) == refused("over_quota")
+  })
+}
+
+test "crashes that race two rules end up in the newer rule's group" {
+  with_server(() => {
+    _ = land_all(["b", "c", "a x"])
+    _ = simulate(
+      only: [],
+      () => tasks.all(
+        () => ask("RULE 1 {pattern("a")}", "ann"),
+        () => ask("RULE 2 {pattern("a")}", "bob"),
+        () => send("one", crash("a x")),
+        () => send("another", crash("a y")),
+      ),
+    )
+    expect counts() == [(owners()[1].1, 4), (owners()[0].1, 1)]
   })
 }
 
@@ -928,7 +976,7 @@ test "the server agrees with the model, across a power failure" (seed: u64) {
 }
 
 test "one address can add only so many new crashes in an hour, but known ones are still counted" {
-  with_quota_of_two(() => {
+  with_quota(2, () => {
     for calls in ["total", "total", "save"] { _ = send("app", crash(calls)) }
     expect send("another", crash("load")) == refused("over_quota")
     expect send("another", crash("total")) == `{"group":1}`
@@ -940,7 +988,7 @@ test "one address can add only so many new crashes in an hour, but known ones ar
 }
 
 test "a new crash takes one from the quota, however many send it while it's being saved" {
-  with_quota_of_two(() => {
+  with_quota(2, () => {
     set_disk_fault(:slow(1s))
     expect tasks.map_index(4, i => send("app-{i}", crash("total"))).all(it => it == `{"group":1}`)
     expect send("app", crash("save")) == `{"group":2}`
@@ -948,7 +996,7 @@ test "a new crash takes one from the quota, however many send it while it's bein
 }
 
 test "or however often it's sent again after try_later" {
-  with_quota_of_two(() => {
+  with_quota(2, () => {
     set_disk_fault(:full)
     for _ in 0..3 { expect send("app", crash("total")) == refused("try_later") }
     set_disk_fault(:ok)
@@ -968,7 +1016,7 @@ test "a quota of two lets in two crashes and no others, whatever the timing or t
   bursts: Bursts,
 ) {
   set_time_limit(120s)
-  with_quota_of_two(() => {
+  with_quota(2, () => {
     var let_in = Set<Site>(), kept_out = Set<Site>()
     for Burst { disk, sites } in bursts {
       set_disk_fault(

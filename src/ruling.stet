@@ -22,6 +22,19 @@ pub fn State.add_rule(edit self, group: GroupId, pattern: Pattern) -> (RuleId, S
   (id, strays.size)
 }
 
+// Returns the group of the newest rule that matches.
+fn State.ruled_group(self, outline: Outline) -> GroupId? {
+  for id in reverse @group_rules.all().keys() {
+    if @rule_matches(id, outline) { return @group_rules.get(id)?.group }
+  }
+
+  none
+}
+
+fn State.rule_matches(self, id: RuleId, outline: Outline) -> Bool {
+  @group_rules.read(id, rule => rule.pattern.matches(outline)) == true
+}
+
 fn State.rules_of(self, id: GroupId) -> List<RuleId> {
   @group_rules.all_with_key(it => it.group, id).keys()
 }
