@@ -7,7 +7,7 @@ limits src/main.stet
   may edit $--data, data
   only src/commands may use src/queries.stet, src/state.State.merge, src/state.State.split
   only src/commands may use src/state.State.mark_fixed, src/state.State.mark_open
-  only src/commands may use src/state.State.add_rule
+  only src/commands may use src/state.State.add_rule, src/state.State.remove_rule
   only src/queries may use src/state.State.outline, src/state.State.examples_of
   only src/queries may use src/state.State.variants_matching
   nobody may use saved_state.Tx.skip_proof

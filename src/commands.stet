@@ -32,6 +32,15 @@ pub fn run(developer: Developer, command: Command) -> Text {
       Log.line("{developer.name} made rule {made.rule} for group {made.summary.group}")
       json.encode(made)
     }
+    :remove_rule(rule) => {
+      left = database.change(rules.no_caller(), (state, _) => {
+        state.remove_rule(rule)
+        queries.list_rules(state)
+      })
+
+      Log.line("{developer.name} removed rule {Int(rule)}")
+      json.encode(left)
+    }
     :change(change) => {
       summary = database.change(rules.no_caller(), (state, tx) => {
         // A flood of new crashes mustn't stop developers from marking the known ones.

@@ -133,6 +133,7 @@ test "a bad line closes the connection, and what follows it isn't run" {
     ("RULE", "bad_request"),
     ("RULE {pattern("a")}", "bad_request"),
     ("RULES 1", "bad_request"),
+    ("UNRULE", "bad_request"),
     ("REPORT -1", "bad_request"),
     ("REPORT 1048577", "too_large"),
     ("x".repeat(5_000), "too_large"),
@@ -381,6 +382,7 @@ test "only a developer can run commands" {
     "RULE 1 {pattern("a")}",
     `RULE 1 {`,
     "RULES",
+    "UNRULE 1",
   )
   (greeting, reason) = each(("", "not_signed_in"), ("AUTH {token}x\n", "bad_token"))
   with_server(() => {
@@ -855,6 +857,25 @@ test "a variant that a rule moves keeps its fix, and both groups' statuses follo
   })
 }
 
+test "the newest rule wins, and removing it moves nothing" {
+  with_server(() => {
+    _ = land_all(["a b x", "a c", "z"])
+    expect rule(2, "a") == (1, 1) and rule(3, "a b") == (2, 1)
+    expect land_all(["a b y", "a d"]) == [3, 2]
+
+    expect owners("UNRULE 2") == [(1, 2)]
+    close("app")
+    power_loss()
+    start([])
+    expect ask("UNRULE 2") == refused("no_such_rule")
+    expect land_all(["a b w", "a b y", "std::f a b y"]) == [2, 3, 3]
+
+    expect rule(3, "a") == (3, 3)
+    expect ask("SHOW 2") == refused("no_such_group")
+    expect owners() == [(1, 3), (3, 3)]
+  })
+}
+
 test "a rule takes back a variant that was split off" {
   with_server(() => {
     _ = land_all(["a", "std::f a"])
@@ -895,6 +916,7 @@ test "a rule that's refused changes nothing, and the connection carries on" {
     not_utf8 = concat([`RULE 1 {"error":"`, [0xff], `","calls":["a"]}`, "\n"])
     expect write_bytes("ann", not_utf8, 1s).bytes() == "{refused("bad_rule")}\n"
     expect send("ann", "RULE 9 {pattern("a")}\n") == refused("no_such_group")
+    expect send("ann", "UNRULE 1\n") == refused("no_such_rule")
     expect send("ann", "RULES\n") == `{"rules":[]}`
     expect rule(1, "a") == (1, 0)
   })
@@ -908,6 +930,9 @@ test "there can be 500 rules" {
     expect send("ann", "RULE 2 {pattern("a")}\n") == refused("too_many_rules")
     expect send("ann", "RULE 9 {pattern("a")}\n") == refused("no_such_group")
     expect owners() == List.filled_by(500, i => (i + 1, 1)) and counts() == [(1, 1), (2, 1)]
+
+    _ = ask("UNRULE 7")
+    expect rule(1, "a") == (501, 0)
   })
 }
 

@@ -1,7 +1,7 @@
 // Parses the line that begins each request.
 import ./groups { Stage }
 import ./rejection { Rejection }
-import ./state { GroupId, VariantId }
+import ./state { GroupId, RuleId, VariantId }
 import ./version { Version }
 
 pub const max_line_size = 4_096
@@ -22,6 +22,7 @@ pub type Command =
   | preview(pattern: List<u8>)
   | list_rules
   | add_rule(group: GroupId, pattern: List<u8>)
+  | remove_rule(RuleId)
   | change(Change)
 
 pub type Change =
@@ -54,8 +55,12 @@ pub fn parse(line: [u8]) -> Request {
     ["SPLIT", group, _, ..] =>
       :command(:change(:split(parse_group(group), parse_variants(words[2..]))))
     ["RULES"] => :command(:list_rules)
-    ["REPORT" | "AUTH" | "LIST" | "SHOW" | "FIX" | "UNFIX" | "MERGE" | "SPLIT" | "RULES", ..] =>
-      fail Rejection.bad_request
+    ["UNRULE", rule] => :command(:remove_rule(RuleId(parse_number(rule))))
+    [
+      "REPORT" | "AUTH" | "LIST" | "SHOW" | "FIX" | "UNFIX" | "MERGE" | "SPLIT" | "RULES"
+        | "UNRULE",
+      ..,
+    ] => fail Rejection.bad_request
     else => fail Rejection.unknown_command
   }
 }

@@ -10,6 +10,7 @@ test "any line is either a request or refused" (command: Text, rest: List<u8>) {
     "SPLIT 1 ",
     "PREVIEW ",
     "RULE ",
+    "UNRULE ",
   )
   _ = parse(concat([start, command, rest])) catch reason {
     expect reason is :unknown_command | :bad_request | :too_large

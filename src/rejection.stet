@@ -11,6 +11,7 @@ pub type Rejection =
   | same_group       // A group can't be merged into itself.
   | not_in_group     // A variant to be split off isn't in that group.
   | empty_part       // A split has to leave a variant on each side.
+  | no_such_rule     // There never was such a rule, or it has been removed.
   | too_many_rules   // There are already 500 rules.
   | over_quota       // The sender's address has reported too many new crashes in the last hour.
   | try_later        // The server is short of something, and nothing was saved.

@@ -22,6 +22,11 @@ pub fn State.add_rule(edit self, group: GroupId, pattern: Pattern) -> (RuleId, S
   (id, strays.size)
 }
 
+pub fn State.remove_rule(edit self, id: RuleId) {
+  if not @group_rules.has(id) { fail Rejection.no_such_rule }
+  @group_rules.remove(id)
+}
+
 // Returns the group of the newest rule that matches.
 fn State.ruled_group(self, outline: Outline) -> GroupId? {
   for id in reverse @group_rules.all().keys() {
