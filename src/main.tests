@@ -894,6 +894,22 @@ test "a group's rules go along when a merge or another rule empties it" {
   })
 }
 
+test "a split takes a rule along only if it takes all that the rule matches in the group" {
+  with_server(() => {
+    _ = land_all(["a x", "a y", "b"])
+    _ = rule(1, "a")
+    _ = rule(1, "unseen")
+    _ = ask("MERGE 1 3")
+    expect land(crash("a z")) == 3
+
+    expect ask("SPLIT 3 1 2 4").starts_with(`{"group":4,`)
+    expect owners() == [(1, 4), (2, 3)]
+    expect ask("SPLIT 4 2").starts_with(`{"group":5,`)
+    expect owners() == [(1, 4), (2, 3)]
+    expect land_all(["a y", "std::f a y", "a w"]) == [5, 5, 4]
+  })
+}
+
 test "a rule that's refused changes nothing, and the connection carries on" {
   with_server(() => {
     _ = land(crash("a"))

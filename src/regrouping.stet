@@ -71,7 +71,8 @@ fn is_live_in(variants: Variants, id: GroupId, group: Group, fix: Version) -> Bo
   }
 }
 
-// Moves some of a group's variants into a new group, which it returns.
+// Moves some of a group's variants into a new group, which it returns. The rules that match only
+// those go with them.
 pub fn State.split(edit self, id: GroupId, chosen: Set<VariantId>) -> GroupId {
   // **Splitting.** It leaves the total unchanged, and the two groups share what the one had.
   claim @groups.sum_change(old @groups, group => group.reports) == 0 and @reports == old @reports
@@ -127,6 +128,7 @@ pub fn State.split(edit self, id: GroupId, chosen: Set<VariantId>) -> GroupId {
   @groups.put(id, rest)
   new_id = @add_group(part)
   move_variants(edit @variants, leaving, new_id, whole.mark, whole.mark)
+  move_rules(edit @group_rules, @rules_leaving(id, leaving, staying), new_id)
   prove every variant: VariantId { staying.has(variant) == is_in(@variants, variant, id) }
   prove every variant: VariantId { leaving.has(variant) == chosen.has(variant) }
   prove if (old self).is_consistent() { @is_consistent() } by {

@@ -44,6 +44,30 @@ fn State.rules_of(self, id: GroupId) -> List<RuleId> {
   @group_rules.all_with_key(it => it.group, id).keys()
 }
 
+// Returns the group's rules that match a variant that's leaving it, and none that's staying.
+fn State.rules_leaving(
+  self,
+  id: GroupId,
+  leaving: [VariantId],
+  staying: [VariantId],
+) -> List<RuleId> {
+  rules = @rules_of(id)
+  unconcerned = @rules_matching_none(rules, leaving)
+  @rules_matching_none(rules.filter(rule => not unconcerned.has(rule)), staying)
+}
+
+// This reads each outline once at most, since a group may have very many.
+fn State.rules_matching_none(self, rules: [RuleId], variants: [VariantId]) -> List<RuleId> {
+  var left = copy rules
+  for variant in variants {
+    if left.is_empty() { break }
+    outline = @outline(variant)
+    left.retain(rule => not @rule_matches(rule, outline))
+  }
+
+  left
+}
+
 fn move_rules(edit rules: Rules, ids: [RuleId], to: GroupId) {
   for id in ids {
     rule = rules.get(id) else panic("the rule exists")
