@@ -6,7 +6,7 @@ import server/scenarios {
   close, host, power_loss, send_sigterm, set_disk_fault, start, wait, write_bytes,
   write_bytes_until,
 }
-import ./model { Model }
+import ./model { Model, Ruling, Step }
 import ./protocol { Change }
 import ./queries { GroupDetails, Listing, NewRule, Preview, RuleListing }
 
@@ -979,7 +979,25 @@ fn command_for(change: Change) -> Text {
 
 test "the server agrees with the model, across a power failure" (seed: u64) {
   set_time_limit(120s)
-  steps = model.long_history(seed, 32)
+  compare_with_model(model.long_history(seed, 32), Int(seed % 32))
+}
+
+test "so it does with rules" (seed: u64) {
+  set_time_limit(120s)
+  compare_with_model(model.ruled_history(seed, 32), Int(seed % 32))
+}
+
+fn compare_ruling(edit expected: Model, ruling: Ruling) {
+  id = expected.id_for(ruling)
+  reply = ask(if ruling is :add(_, look) { "RULE {id} {look.pattern()}" } else { "UNRULE {id}" })
+  match expected.obey(ruling) {
+    :rule(made, moved) => expect reply.starts_with(`{"rule":` + "{made},\"moved\":{moved},")
+    :removed => expect reply == ask("RULES")
+    :refused(reason) => expect reply == refused(reason.name)
+  }
+}
+
+fn compare_with_model(steps: [Step], power_fails_after: Int) {
   with_server(() => {
     var expected = Model {}
     for i, step in steps {
@@ -996,14 +1014,16 @@ test "the server agrees with the model, across a power failure" (seed: u64) {
             :refused(reason) => expect reply == refused(reason.name)
           }
         }
+        :ruling(ruling) => compare_ruling(edit expected, ruling)
       }
 
-      if i == Int(seed % 32) {
+      if i == power_fails_after {
         power_loss()
         start([])
       }
     }
 
+    expect owners() == expected.rules.map(it => (it.id, it.group))
     for stage in ["open", "fixed", "reopened"] {
       listed = listing("LIST {stage}").groups.sorted_by(it => it.group)
       expect listed.map(it => it.group)

@@ -1,5 +1,6 @@
 // A model of the server that keeps every report, and works everything out from those. It's written
 // from NOTES.md and README.md, and uses none of the server's rules.
+import json
 import random
 import ./protocol { Change }
 import ./rejection { Rejection }
@@ -99,12 +100,33 @@ pub type Order =
   | merge(from: Pick, into: Pick)
   | split(group: Pick, variants: Picks)
 
-pub type Step = report(Sent) | order(Order)
+// A pattern, and the `kept` calls that it matches, which are worked out by hand.
+pub table Look | error: Str | calls: Str    | matched: Str {
+  total        | "E"        | "total"       | "total"
+  with_a       | "*"        | "*a*"         | "total,save,load"
+  with_t       | "E*"       | "t*"          | "total,tip go,tip go a,tip go hop,tip go a top,tip go b top"
+  tip_go       | "*"        | "tip go"      | "tip go,tip go a,tip go hop,tip go a top,tip go b top"
+  from_a       | "E"        | "tip go a"    | "tip go a,tip go a top"
+  from_top     | "E"        | "tip * * top" | "tip go a top,tip go b top"
+  overflow     | "*"        | "go"          | ""
+  other_error  | "F"        | "total"       | ""
+}
+
+pub fn Look.pattern(self) -> Text {
+  json.object().put("error", @error).put("calls", @calls.words().map(call => "{call}")).finish()
+}
+
+fn Look.matches(self, sent: Sent) -> Bool { @matched.split(',').has(sent.site.kept) }
+
+pub type Ruling = add(group: Pick, look: Look) | remove(rule: Pick)
+pub type Step = report(Sent) | order(Order) | ruling(Ruling)
 
 // ## The model
 
 pub type Answer = group(Int) | refused(Rejection)
+pub type RuleAnswer = rule(id: Int, moved: Int) | removed | refused(Rejection)
 pub data Received { sent: Sent, variant: Int, group: Int }
+pub data Rule { id: Int, group: Int, look: Look }
 pub data Bug { fix: Int?, is_back: Bool }
 
 // A variant's FIX, and how many reports the server had received when it was given.
@@ -119,6 +141,8 @@ pub data Model {
   fixes: Map<Int, Fix> = Map(),
   bugs_made: Int = 0,
   variants_made: Int = 0,
+  rules: List<Rule> = [],
+  rules_made: Int = 0,
 }
 
 pub fn Model.reports_in(self, group: Int) -> List<Received> {
@@ -194,7 +218,8 @@ fn Model.guess(self, sent: Sent) -> Int? {
 pub fn Model.receive(edit self, sent: Sent) -> Int {
   similar = @received.filter(it => it.sent.signature() == sent.signature())
   same = similar.first_where(it => it.sent.is_variant_of(sent))
-  group = same?.group else similar.first()?.group else @guess(sent) else @add_bug()
+  ruled = @rules.last_where(it => it.look.matches(sent))?.group
+  group = same?.group else similar.first()?.group else ruled else @guess(sent) else @add_bug()
   if same is none { @variants_made += 1 }
   @received.push(Received { sent, variant: same?.variant else @variants_made, group })
   group
@@ -244,7 +269,14 @@ fn Model.merge(edit self, from: GroupId, into: GroupId) -> Int {
     if members.has(it.variant) { it.group = Int(into) }
   }
 
+  @carry_rules(Int(from), Int(into))
   Int(into)
+}
+
+fn Model.carry_rules(edit self, from: Int, into: Int) {
+  for edit rule in @rules {
+    if rule.group == from { rule.group = into }
+  }
 }
 
 fn Model.split(edit self, group: GroupId, chosen: [Int]) -> Int {
@@ -257,7 +289,48 @@ fn Model.split(edit self, group: GroupId, chosen: [Int]) -> Int {
     if chosen.has(it.variant) { it.group = new_group }
   }
 
+  (stayed, left) = (@reports_in(Int(group)), @reports_in(new_group))
+  for edit rule in @rules {
+    follows = left.any(it => rule.look.matches(it.sent))
+      and not stayed.any(it => rule.look.matches(it.sent))
+    if rule.group == Int(group) and follows { rule.group = new_group }
+  }
+
   new_group
+}
+
+pub fn Model.matching(self, look: Look) -> List<Received> {
+  @received.filter(it => look.matches(it.sent))
+}
+
+// Turns a ruling's pick into the id of a group or a rule.
+pub fn Model.id_for(self, ruling: Ruling) -> Int {
+  match ruling {
+    :add(group, _) => group.among(@groups())
+    :remove(rule) => rule.among(@rules.map(it => it.id))
+  }
+}
+
+pub fn Model.obey(edit self, ruling: Ruling) -> RuleAnswer {
+  id = @id_for(ruling)
+  if ruling is :add(_, look) { return @add_rule(id, look) }
+  if not @rules.any(it => it.id == id) { return :refused(:no_such_rule) }
+  @rules.retain(it => it.id != id)
+  :removed
+}
+
+fn Model.add_rule(edit self, group: Int, look: Look) -> RuleAnswer {
+  earlier = @groups()
+  if not earlier.has(group) { return :refused(:no_such_group) }
+  moved = Set.of(@matching(look).filter(it => it.group != group).map(it => it.variant))
+  for edit it in @received {
+    if look.matches(it.sent) { it.group = group }
+  }
+
+  for emptied in earlier.filter(id => not @groups().has(id)) { @carry_rules(emptied, group) }
+  @rules_made += 1
+  @rules.push(Rule { id: @rules_made, group, look })
+  :rule(@rules_made, moved.size)
 }
 
 // ## Long histories
@@ -280,6 +353,23 @@ pub fn long_history(seed: u64, size: Size) -> List<Step> {
       4 | 5 => :order(:split(picks[0], [picks[1], picks[2]]))
       else => :report(Sent { site, cause, release, depth: 1 + rng.below(3) })
     })
+  }
+
+  steps
+}
+
+// The same, with rules made and removed along the way.
+pub fn ruled_history(seed: u64, size: Size) -> List<Step> {
+  var rng = random.new(~seed)
+  var steps = List<Step>()
+  for step in long_history(seed, size) {
+    steps.push(step)
+    pick = Pick.nth(1 + rng.below(5))
+    match rng.below(16) {
+      0..=2 => steps.push(:ruling(:add(pick, Look.all[rng.below(Look.all.size)])))
+      3 => steps.push(:ruling(:remove(pick)))
+      else => {}
+    }
   }
 
   steps

@@ -1,5 +1,5 @@
 import ./libraries { Libraries }
-import ./model { Answer, Model, rank_of, Received, Sent, Step }
+import ./model { Answer, Look, Model, rank_of, Received, RuleAnswer, Ruling, Sent, Step }
 import ./protocol { Change }
 import ./queries
 import ./recursion
@@ -27,6 +27,28 @@ fn State.answer(edit self, change: Change) -> Answer {
   }
 }
 
+fn State.obey(edit self, ruling: Ruling, id: Int) -> RuleAnswer {
+  if ruling is :add(_, look) {
+    (rule, moved) = @add_rule(GroupId(id), patterns.parse(look.pattern())) catch reason {
+      return :refused(reason)
+    }
+
+    return :rule(Int(rule), moved)
+  }
+
+  @remove_rule(RuleId(id)) catch reason { return :refused(reason) }
+  :removed
+}
+
+fn expect_preview(state: State, expected: Model, look: Look) {
+  found = queries.preview(state, patterns.parse(look.pattern()))
+  reports = expected.matching(look)
+  holders = Set.of(reports.map(it => it.group))
+  expect found.variants == Set.of(reports.map(it => it.variant)).size
+  expect found.reports == reports.size and found.groups == holders.size
+  expect found.top == queries.list(state, none, "").groups.filter(it => holders.has(it.group))
+}
+
 fn expect_summary(reports: [Received], count: Int, oldest: Version, newest: Version) {
   ranks = reports.map(it => it.sent.release.rank)
   expect count == ranks.size and rank_of(oldest) == ranks.min() and rank_of(newest) == ranks.max()
@@ -43,6 +65,8 @@ fn expect_agreement(state: State, expected: Model) {
   expect listing.total_reports == expected.received.size
   expect listing.groups.map(it => it.group)
     == expected.groups().sorted_by(id => (-expected.reports_in(id).size, id))
+  expect queries.list_rules(state).rules.map(it => (it.rule, it.group))
+    == expected.rules.map(it => (it.id, it.group))
 
   for id in expected.groups() {
     bug = expected.bug(id)
@@ -77,6 +101,11 @@ fn compare(steps: [Step]) -> State {
         change = expected.change_for(order)
         expect state.answer(change) == expected.apply(change)
       }
+      :ruling(ruling) => {
+        if ruling is :add(_, look) { expect_preview(state, expected, look) }
+        answer = state.obey(ruling, expected.id_for(ruling))
+        expect answer == expected.obey(ruling)
+      }
     }
 
     expect rules_allow(before, state)
@@ -102,6 +131,11 @@ test "the State agrees with a list of every report" (steps: List<Step>) {
 test "it agrees over long histories too, where guesses meet merges, splits and fixes" (seed: u64) {
   set_time_limit(120s)
   _ = compare(model.long_history(seed, 48))
+}
+
+test "and where rules meet all of those" (seed: u64) {
+  set_time_limit(120s)
+  _ = compare(model.ruled_history(seed, 48))
 }
 
 test "after any history, a split that undoes a merge gives both bugs their statuses back" (
