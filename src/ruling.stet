@@ -56,16 +56,16 @@ fn State.rules_leaving(
   @rules_matching_none(rules.filter(rule => not unconcerned.has(rule)), staying)
 }
 
-// This reads each outline once at most, since a group may have very many.
+// This reads each rule and each outline once at most, since there may be very many pairs.
 fn State.rules_matching_none(self, rules: [RuleId], variants: [VariantId]) -> List<RuleId> {
-  var left = copy rules
+  var left = @group_rules.get_all(rules)
   for variant in variants {
     if left.is_empty() { break }
     outline = @outline(variant)
-    left.retain(rule => not @rule_matches(rule, outline))
+    left.retain(((_, rule)) => not rule.pattern.matches(outline))
   }
 
-  left
+  left.map(((id, _)) => id)
 }
 
 fn move_rules(edit rules: Rules, ids: [RuleId], to: GroupId) {
