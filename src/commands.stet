@@ -1,27 +1,51 @@
 // Carries out a developer's command, and returns the reply.
 import cores
 import json
+import server/listener
 import server/rules
 import ./access { Developer }
 import ./patterns
 import ./protocol { Command, Change }
 import ./queries
 import ./rejection { Rejection }
-import ./state { database, GroupId, State }
+import ./state { database, GroupId, Rules, State }
 
-pub fn run(developer: Developer, command: Command) -> Text {
+const part_size = 32 << 10
+
+pub type Reply = text(Text) | rules(Rules)
+
+// A list of rules can take 2 MB, which is more than a request may hold once the store is full. So
+// it's sent in parts.
+pub fn Reply.send(self, edit connection: listener.Connection) {
+  match self {
+    :text(text) => connection.send("{text}\n")
+    :rules(listed) => {
+      var part: Text = `{"rules":[`
+      for at, id in listed.all().keys() {
+        rule = listed.get(id) else panic("the rule exists")
+        if at > 0 { part.add(",") }
+        part.add(json.encode(queries.describe_rule(id, rule)))
+        if part.size >= part_size { connection.send(replace(edit part, "")) }
+      }
+
+      connection.send(part + "]}\n")
+    }
+  }
+}
+
+pub fn run(developer: Developer, command: Command) -> Reply {
   match command {
-    :list(stage, cursor) => json.encode(queries.list(database.state(), stage, cursor))
-    :show(group, cursor) => json.encode(queries.show(database.state(), group, cursor))
+    :list(stage, cursor) => :text(json.encode(queries.list(database.state(), stage, cursor)))
+    :show(group, cursor) => :text(json.encode(queries.show(database.state(), group, cursor)))
     :preview(source) => {
       pattern = patterns.parse(source)
       state = database.state()
 
       // This reads every variant, so other requests are served meanwhile.
       preview = cores.compute(() => queries.preview(state, pattern)) else fail Rejection.try_later
-      json.encode(preview)
+      :text(json.encode(preview))
     }
-    :list_rules => json.encode(queries.list_rules(database.state()))
+    :list_rules => :rules(copy database.state().group_rules)
     :add_rule(group, source) => {
       pattern = patterns.parse(source)
       made = database.change(rules.no_caller(), (state, _) => {
@@ -30,16 +54,16 @@ pub fn run(developer: Developer, command: Command) -> Text {
       })
 
       Log.line("{developer.name} made rule {made.rule} for group {made.summary.group}")
-      json.encode(made)
+      :text(json.encode(made))
     }
     :remove_rule(rule) => {
       left = database.change(rules.no_caller(), (state, _) => {
         state.remove_rule(rule)
-        queries.list_rules(state)
+        copy state.group_rules
       })
 
       Log.line("{developer.name} removed rule {Int(rule)}")
-      json.encode(left)
+      :rules(left)
     }
     :change(change) => {
       summary = database.change(rules.no_caller(), (state, tx) => {
@@ -50,7 +74,7 @@ pub fn run(developer: Developer, command: Command) -> Text {
       })
 
       Log.line("{developer.name} ran {change.name} on group {summary.group}")
-      json.encode(summary)
+      :text(json.encode(summary))
     }
   }
 }

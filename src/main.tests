@@ -8,7 +8,7 @@ import server/scenarios {
 }
 import ./model { Model, Ruling, Step }
 import ./protocol { Change }
-import ./queries { GroupDetails, Listing, NewRule, Preview, RuleListing }
+import ./queries { GroupDetails, Listing, NewRule, Preview, RuleDetails }
 
 with scenarios
 
@@ -773,6 +773,8 @@ fn rule(group: Int, calls: Str) -> (Int, Int) {
   expect made.summary == details("SHOW {group}").summary
   (made.rule, made.moved)
 }
+
+data RuleListing is json.Json { rules: List<RuleDetails> }
 
 // Returns each listed rule's id and group.
 fn owners(command: Str = "RULES") -> List<(Int, Int)> {

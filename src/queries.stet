@@ -3,7 +3,7 @@ import json { Json }
 import ./examples { Example }
 import ./groups { Stage }
 import ./patterns { Pattern, Wildcard }
-import ./state { GroupId, Rule, State, Variant, VariantId }
+import ./state { GroupId, Rule, RuleId, State, Variant, VariantId }
 import ./version { Version }
 
 const groups_per_page = 100
@@ -38,7 +38,6 @@ pub data GroupDetails is Json { summary: GroupSummary, variants: List<VariantDet
 pub data Preview is Json { variants: Int, reports: Int, groups: Int, top: List<GroupSummary> }
 pub data NewRule is Json { rule: Int, moved: Int, summary: GroupSummary }
 pub data RuleDetails is Json { rule: Int, group: Int, error: Wildcard, calls: List<Wildcard> }
-pub data RuleListing is Json { rules: List<RuleDetails> }
 
 // Lists the groups with the most reports first, either all of them or those at one stage.
 pub fn list(state: State, only: Stage?, cursor: Str) -> Listing {
@@ -74,14 +73,9 @@ pub fn preview(state: State, pattern: Pattern) -> Preview {
   Preview { variants: matching.size, reports, groups: holders.size, top }
 }
 
-// The oldest comes first.
-pub fn list_rules(state: State) -> RuleListing {
-  rules = state.group_rules.all().map(row => {
-    Rule { group, pattern: Pattern { error, calls } } = row.value()
-    RuleDetails { rule: Int(row.key()), group: Int(group), error, calls }
-  })
-
-  RuleListing { rules }
+pub fn describe_rule(id: RuleId, rule: Rule) -> RuleDetails {
+  Pattern { error, calls } = rule.pattern
+  RuleDetails { rule: Int(id), group: Int(rule.group), error, calls }
 }
 
 // A group goes by the error and the call of its oldest variant.

@@ -65,7 +65,7 @@ fn expect_agreement(state: State, expected: Model) {
   expect listing.total_reports == expected.received.size
   expect listing.groups.map(it => it.group)
     == expected.groups().sorted_by(id => (-expected.reports_in(id).size, id))
-  expect queries.list_rules(state).rules.map(it => (it.rule, it.group))
+  expect state.group_rules.all().map(row => (Int(row.key()), Int(row.value().group)))
     == expected.rules.map(it => (it.id, it.group))
 
   for id in expected.groups() {

@@ -11,7 +11,7 @@ import server/rate
 import server/rules
 import server/saved_state
 import ./access { Developer }
-import ./commands
+import ./commands { Reply }
 import ./crash { Crash }
 import ./libraries { Libraries }
 import ./protocol
@@ -63,10 +63,10 @@ pub fn handle_connection(edit connection: listener.Connection, settings: Setting
 
     // After a bad line there's no telling where the next request begins, so the connection ends.
     request = protocol.parse(line) catch reason { return send(edit connection, refusal(reason)) }
-    reply = match request {
+    reply: Reply = match request {
       :report(size) => {
         body = connection.read_exact(size)
-        receive_report(body, connection.source(), settings) catch e { refusal_for(e) }
+        :text(receive_report(body, connection.source(), settings) catch e { refusal_for(e) })
       }
       :sign_in(token) => {
         developer = access.sign_in(connection.socket, token, settings.tokens) catch reason {
@@ -76,20 +76,20 @@ pub fn handle_connection(edit connection: listener.Connection, settings: Setting
         greeting = json.object().put("developer", developer.name).finish()
         signed_in = developer
         connection.evict_when_full = :never
-        greeting
+        :text(greeting)
       }
       :command(command) => {
         developer = signed_in else return send(edit connection, refusal(:not_signed_in))
         commands.run(developer, command) catch e {
           match e {
-            Rejection(reason) => refusal(reason)
-            error.Error(failure) => refusal_for(failure)
+            Rejection(reason) => :text(refusal(reason))
+            error.Error(failure) => :text(refusal_for(failure))
           }
         }
       }
     }
 
-    send(edit connection, reply)
+    reply.send(edit connection)
   }
 }
 

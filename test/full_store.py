@@ -90,14 +90,40 @@ def check_large_group_is_fixed(group):
     assert ask(f"UNFIX {group}")["status"] == "open"
 
 
-server = subprocess.Popen(
-    [os.environ["PROGRAM"], "--listen", f"127.0.0.1:{PORT}", "--quota", "100000"],
-    env={**os.environ, "TOKENS": f"ann:{TOKEN}", "STET_MEMORY": "64M"},
-    stdout=subprocess.PIPE,
-)
-try:
+def add_rule(group, call):
+    return ask(f"RULE {group} " + json.dumps({"error": "E", "calls": [call]}))
+
+
+# This uses up the room that's kept for known crashes.
+def check_rules_need_room():
+    for made in range(500):
+        reply = add_rule(1, "?" * 4_000)
+        if "refused" in reply:
+            break
+    assert reply == TRY_LATER, reply
+
+
+def check_rule_is_removed():
+    oldest, *others = ask("RULES")["rules"]
+    assert ask(f"UNRULE {oldest['rule']}") == {"rules": others}
+
+
+def start_server(memory):
+    return subprocess.Popen(
+        [os.environ["PROGRAM"], "--listen", f"127.0.0.1:{PORT}", "--quota", "100000"],
+        env={**os.environ, "TOKENS": f"ann:{TOKEN}", "STET_MEMORY": memory},
+        stdout=subprocess.PIPE,
+    )
+
+
+def connect():
     assert server.stdout.readline().startswith(b"listening"), "the server didn't start"
-    connection = socket.create_connection(("127.0.0.1", PORT), timeout=60).makefile("rw")
+    return socket.create_connection(("127.0.0.1", PORT), timeout=60).makefile("rw")
+
+
+server = start_server("64M")
+try:
+    connection = connect()
     ask(f"AUTH {TOKEN}")
     calls = [f"shop.Checkout.step{i}" for i in range(50)]
     assert report(calls) == {"group": 1}
@@ -113,5 +139,15 @@ try:
     reply = report(calls, "1.6")
     assert reply == {"group": 1}, reply
     assert summary(1) == ("reopened", 2)
+    check_rules_need_room()
+    check_rule_is_removed()
+
+    # With this limit, the list of rules is always more than a request may hold.
+    server.kill()
+    server.wait()
+    server = start_server("60M")
+    connection = connect()
+    ask(f"AUTH {TOKEN}")
+    check_rule_is_removed()
 finally:
     server.kill()

@@ -3,7 +3,7 @@
 # - before_clues: that build was sent KNOWN, in order, and then `FIX 1 1.1`.
 # - before_variant_fixes: that build was sent `std::a f` and `std::b f` from 1.0, `FIX 1 1.1`, and
 #   `std::b f` from 1.2. Then `std::a g` from 999, `std::b g` from 1.0, `FIX 2 1.1`, and `h` from 1.3.
-import contextlib, json, os, socket, subprocess, tarfile
+import contextlib, json, os, shutil, socket, subprocess, tarfile
 
 PORT = int(os.environ["PORT"])
 TOKEN = "a-token-that-is-only-for-tests"
@@ -85,6 +85,17 @@ def check_old_fixes():
     assert (statuses()[3], statuses()[6]) == (("open", None, 1), ("fixed", "1.1", 1))
 
 
+def check_rules_on_old_variants():
+    pattern = json.dumps({"error": "*", "calls": ["f"]})
+    assert ask(f"PREVIEW {pattern}")["reports"] == 3
+    assert ask(f"RULE 2 {pattern}")["moved"] == 2
+    assert report(("TypeError", named("f main"))) == 2
+    assert statuses() == {2: ("reopened", "1.1", 6), 3: ("open", None, 1)}
+
+    ask("SPLIT 2 3 4")
+    assert (statuses()[2], statuses()[4]) == (("reopened", "1.1", 4), ("fixed", "1.1", 2))
+
+
 @contextlib.contextmanager
 def server_on(sample):
     with tarfile.open(os.path.join(SAMPLES, f"{sample}.tar.gz")) as archive:
@@ -100,6 +111,7 @@ def server_on(sample):
     finally:
         server.kill()
         server.wait()
+        shutil.rmtree(sample)
 
 
 with server_on("before_clues") as connection:
@@ -110,3 +122,7 @@ with server_on("before_clues") as connection:
 with server_on("before_variant_fixes") as connection:
     ask(f"AUTH {TOKEN}")
     check_old_fixes()
+
+with server_on("before_variant_fixes") as connection:
+    ask(f"AUTH {TOKEN}")
+    check_rules_on_old_variants()
