@@ -67,8 +67,12 @@ pub fn State.record(edit self, crash: Crash, now: Moment, has_room: Bool = true)
   // **Together.** If no split has parted variants of one signature, no report does.
   claim if has_signatures_together(old @variants) { has_signatures_together(@variants) }
 
-  // **Apart.** A crash that's like nothing in a group never lands there, so it can't reopen it.
-  claim if (old @groups).row(result) is not none { (old self).has_relative_in(result, crash) }
+  // **Apart.** A crash that's like nothing in a group never lands there unless one of its rules
+  // says so, and so can't reopen it.
+  claim if (old @groups).row(result) is not none {
+    (old self).has_relative_in(result, crash)
+      or has_rule_for(old @group_rules, result, crash.outline)
+  }
 
   // **Remembering.** It's counted in the variant of its shape, so that later reports can follow.
   claim is_counted(old @variants, @variants, crash, result, sighting)
@@ -122,7 +126,10 @@ fn State.group_for(self, crash: Crash) -> GroupId? {
     if is_followed(@variants, id, crash) { result == @variants.row(id)?.group }
   }
 
-  claim if result is some(group) { @has_relative_in(group, crash) }
+  claim if result is some(group) {
+    @has_relative_in(group, crash) or has_rule_for(@group_rules, group, crash.outline)
+  }
+
   claim joins_its_signature(@variants, crash, result)
 
   if @variants.find(it => it.shape, crash.shape) is some((_, known)) { return known.group }

@@ -4,7 +4,7 @@ part of state
 // Moves all of one group's variants and rules into another, and removes it.
 pub fn State.merge(edit self, from: GroupId, into: GroupId) {
   // **Merging.** It leaves the total unchanged, and any two groups can be merged.
-  claim @groups.sum_change(old @groups, group => group.reports) == 0 and @reports == old @reports
+  claim @groups.sum_change(old @groups, report_count) == 0 and @reports == old @reports
   claim succeeds == (from != into and old @groups.has(from) and old @groups.has(into))
   claim if succeeds {
     reports_in(@groups, into) == reports_in(old @groups, into) + reports_in(old @groups, from)
@@ -31,6 +31,7 @@ pub fn State.merge(edit self, from: GroupId, into: GroupId) {
   }
 
   claim if has_signatures_together(old @variants) { has_signatures_together(@variants) }
+  claim if succeeds { are_carried(old @group_rules, @group_rules, from, into) }
 
   if from == into { fail Rejection.same_group }
   kept = @group(into)
@@ -75,7 +76,7 @@ fn is_live_in(variants: Variants, id: GroupId, group: Group, fix: Version) -> Bo
 // those go with them.
 pub fn State.split(edit self, id: GroupId, chosen: Set<VariantId>) -> GroupId {
   // **Splitting.** It leaves the total unchanged, and the two groups share what the one had.
-  claim @groups.sum_change(old @groups, group => group.reports) == 0 and @reports == old @reports
+  claim @groups.sum_change(old @groups, report_count) == 0 and @reports == old @reports
   claim if succeeds {
     reports_in(@groups, id) + reports_in(@groups, result) == reports_in(old @groups, id)
   }
@@ -109,6 +110,23 @@ pub fn State.split(edit self, id: GroupId, chosen: Set<VariantId>) -> GroupId {
   claim @keeps_standings(old self)
   claim if (old self).is_consistent() { @is_consistent() }
 
+  // One of the group's rules goes along just if it matches a variant that left, and none that
+  // stayed.
+  claim if succeeds {
+    every key: RuleId {
+      goes = (old @group_rules).row(key) is some(rule)
+        and rule.group == id
+        and (any variant in chosen { @is_match(rule.pattern, variant) })
+        and not @has_match_in(id, rule.pattern)
+      @group_rules.row(key)
+        == if goes {
+          moved_rule(old @group_rules, key, result)
+        } else {
+          (old @group_rules).row(key)
+        }
+    }
+  }
+
   whole = @group(id)
   leaving = chosen.keys()
   staying = @variants_of(id).keys().filter(variant => not chosen.has(variant))
@@ -137,33 +155,120 @@ pub fn State.split(edit self, id: GroupId, chosen: Set<VariantId>) -> GroupId {
     other_groups_follow(old @variants, @variants, old @groups, id, new_id)
   }
 
+  prove every key: RuleId {
+    if (old @group_rules).row(key) is some(rule) {
+      (old self).matches_any(key, leaving)
+        == (any variant in chosen { @is_match(rule.pattern, variant) })
+    }
+  }
+
+  prove every key: RuleId {
+    if (old @group_rules).row(key) is some(rule) {
+      (old self).matches_any(key, staying) == @has_match_in(id, rule.pattern)
+    }
+  }
+
   new_id
 }
 
 // Moves variants of other groups into this one. Each group is worked out just once, after all have
 // moved, since a merge for each of thousands could read this one's variants every time.
 fn State.gather(edit self, strays: [VariantId], into: GroupId) {
-  kept = @groups.get(into) else panic("the group exists")
-  losers = Set.of(strays.map(id => @group_of(id))).keys()
-  for id in strays {
-    variant = @variants.get(id) else panic("the variant exists")
-    mark = @groups.get(variant.group)?.mark else panic("every variant's group exists")
-    @variants.put(id, variant.moved(into, mark, kept.mark))
+  proved require are_distinct(strays)
+  proved require every id in strays { not is_in(@variants, id, into) }
+
+  claim @groups.sum_change(old @groups, report_count) == 0
+  claim @keeps_standings(old self)
+  claim if (old self).is_consistent() { @is_consistent() }
+  claim every id: VariantId {
+    if strays.has(id) {
+      is_moved(old @variants, @variants, id, into)
+    } else {
+      @variants.row(id) == (old @variants).row(id)
+    }
   }
 
-  var reports: Int = kept.reports
-  for loser in losers { reports += @shrink(loser, into) }
+  kept = @groups.get(into) else panic("the group exists")
+  losers = move_strays(edit @variants, @groups, strays, into, kept.mark).keys()
+  prove every id in strays {
+    (old @variants).row(id) is some(was)
+      and is_in(old @variants, id, was.group)
+      and losers.has(was.group)
+  }
 
+  gained = @shrink_all(losers, into)
   members = @variants_of(into).keys()
-  grown = rebuilt(kept, reports, @variants, members) else panic("it has gained a variant")
-  @groups.put(into, grown)
+  prove every id: VariantId { members.has(id) == is_in(@variants, id, into) }
+  grown = rebuilt(kept, kept.reports + gained, @variants, members)
+  prove is_rebuilt(grown, kept.mark, into, @variants)
+  @groups.put(into, grown else panic("it has gained a variant"))
+  proof gathered_groups_follow(old self, self, strays, losers, into, kept.mark)
+}
+
+// Returns the groups that they came from.
+fn move_strays(
+  edit variants: Variants,
+  groups: Groups,
+  strays: [VariantId],
+  to: GroupId,
+  mark: Mark,
+) -> Set<GroupId> {
+  proved require are_distinct(strays)
+
+  claim are_gathered(old variants, variants, groups, strays, to, mark)
+  claim every id in strays {
+    (old variants).row(id) is some(was) and result.has(was.group)
+  }
+
+  claim if every id in strays { not is_in(old variants, id, to) } { not result.has(to) }
+
+  var sources = Set<GroupId>()
+  for at, id in strays {
+    invariant are_gathered(old variants, variants, groups, strays[..at], to, mark)
+    invariant every done in strays[..at] {
+      (old variants).row(done) is some(was) and sources.has(was.group)
+    }
+
+    invariant if every stray in strays { not is_in(old variants, stray, to) } {
+      not sources.has(to)
+    }
+
+    variant = variants.get(id) else panic("the variant exists")
+    source = groups.get(variant.group) else panic("every variant's group exists")
+    sources.add(variant.group)
+    variants.put(id, variant.moved(to, source.mark, mark))
+  }
+
+  sources
+}
+
+// Returns how many reports the groups lost.
+fn State.shrink_all(edit self, losers: [GroupId], heir: GroupId) -> Int {
+  proved require are_distinct(losers), not losers.has(heir)
+
+  claim @groups.sum_change(old @groups, report_count) == -result
+  claim @has_shrunk(old self, losers, heir)
+
+  var lost = 0
+  for at, id in losers {
+    invariant @groups.sum_change(old @groups, report_count) == -lost
+    invariant @has_shrunk(old self, losers[..at], heir)
+
+    lost += @shrink(id, heir)
+  }
+
+  lost
 }
 
 // Brings a group up to date after it has lost variants to `heir`, and returns how many reports it
 // lost. If it's left empty it's removed, and its rules go there too.
 fn State.shrink(edit self, id: GroupId, heir: GroupId) -> Int {
+  claim @groups.sum_change(old @groups, report_count) == -result
+  claim @has_shrunk(old self, [id], heir)
+
   whole = @groups.get(id) else panic("the group exists")
   staying = @variants_of(id).keys()
+  prove every member: VariantId { staying.has(member) == is_in(@variants, member, id) }
   reports = reports_of(@variants, staying)
   if rebuilt(whole, reports, @variants, staying) is some(rest) {
     @groups.put(id, rest)
@@ -177,6 +282,15 @@ fn State.shrink(edit self, id: GroupId, heir: GroupId) -> Int {
 
 // Returns the group as it is with just these variants, or none if there aren't any.
 fn rebuilt(group: Group, reports: Size, variants: Variants, members: [VariantId]) -> Group? {
+  claim if result is some(now) { now.reports == reports } else { members.is_empty() }
+  claim every id: GroupId {
+    if every member: VariantId { members.has(member) == is_in(variants, member, id) } {
+      is_rebuilt(result, group.mark, id, variants)
+    }
+  } by {
+    if result is some(now) { rebuilt_group_follows(variants, members, id, now) }
+  }
+
   seen = try sightings_of(variants, members)
   group.regrouped(reports, seen, status_of(variants, members, group.mark))
 }
@@ -229,9 +343,7 @@ fn move_variants(
   old_mark: Mark,
   new_mark: Mark,
 ) {
-  proved require every i in 0..ids.size {
-    every j in 0..i { ids[i] != ids[j] }
-  }
+  proved require are_distinct(ids)
 
   claim every id: VariantId {
     variants.row(id)
@@ -257,6 +369,16 @@ fn Variant.moved(self, to: GroupId, old_mark: Mark, new_mark: Mark) -> Variant {
 
 // ## Terms for the claims
 
+spec fn are_distinct<Id: Exact + Equal>(ids: [Id]) -> Bool {
+  every i in 0..ids.size {
+    every j in 0..i { ids[i] != ids[j] }
+  }
+}
+
+spec fn has_members(table: Variants, group: GroupId) -> Bool {
+  any id: VariantId { is_in(table, id, group) }
+}
+
 spec fn is_in(table: Variants, id: VariantId, group: GroupId) -> Bool {
   table.row(id)?.group == group
 }
@@ -278,13 +400,56 @@ spec fn is_moved(before: Variants, after: Variants, id: VariantId, group: GroupI
     and now == Variant { ..was, group, standing: now.standing }
 }
 
-// Nothing differs but the variants, these two groups and the next group's id.
+// Whether just these variants have moved to the group, which has this mark, each from its own.
+spec fn are_gathered(
+  before: Variants,
+  after: Variants,
+  groups: Groups,
+  ids: [VariantId],
+  to: GroupId,
+  mark: Mark,
+) -> Bool {
+  every id: VariantId {
+    if ids.has(id) {
+      before.row(id) is some(was)
+        and groups.row(was.group) is some(source)
+        and after.row(id) == moved_row(before, id, to, source.mark, mark)
+    } else {
+      after.row(id) == before.row(id)
+    }
+  }
+}
+
+// Whether just these groups have been rebuilt, and the empty ones' rules have gone to `heir`.
+spec fn State.has_shrunk(self, before: State, losers: [GroupId], heir: GroupId) -> Bool {
+  (every id: GroupId {
+    if losers.has(id) {
+      before.groups.row(id) is some(was) and is_rebuilt(@groups.row(id), was.mark, id, @variants)
+    } else {
+      @groups.row(id) == before.groups.row(id)
+    }
+  })
+    and every id: RuleId {
+      is_orphan = before.group_rules.row(id) is some(rule)
+        and losers.has(rule.group)
+        and @groups.row(rule.group) is none
+      @group_rules.row(id)
+        == if is_orphan {
+          moved_rule(before.group_rules, id, heir)
+        } else {
+          before.group_rules.row(id)
+        }
+    }
+}
+
+// Nothing differs but the variants, the rules, these two groups and the next group's id.
 spec fn State.keeps_all_but(self, before: State, one: GroupId, another: GroupId) -> Bool {
   identical(self, State {
     ..before,
     groups: @groups,
     variants: @variants,
     groups_made: @groups_made,
+    group_rules: @group_rules,
   })
     and every id: GroupId {
       id == one or id == another or @groups.row(id) == before.groups.row(id)

@@ -97,10 +97,17 @@ pub State is store.Tables
 
 pub const database = saved_state.Database<State>.new()
 
+// The rules and the claims share this, so that the prover knows that they add up the same thing.
+fn report_count(group: Group) -> Int {
+  claim result == group.reports
+
+  group.reports
+}
+
 pub State is saved_state.Stored {
   // This runs after every change, and nothing is saved if a rule is broken.
   fn rules(before: State, after: State, edit tx: saved_state.Tx) {
-    groups_add_up = after.groups.total_change(before.groups, group => group.reports)
+    groups_add_up = after.groups.total_change(before.groups, report_count)
       == i128(after.reports) - i128(before.reports)
     kept_total = tx.keeps_rule("the groups' counts add up to the reports received", groups_add_up)
     proved require kept_total

@@ -100,6 +100,82 @@ proof fn part_follows(
   prove is_borne_out(part, part_id, after)
 }
 
+proof fn rebuilt_group_follows(table: Variants, members: [VariantId], id: GroupId, group: Group) {
+  require members.size > 0, is_status_of(group.status, table, members, group.mark)
+  require is_newest_of(group.seen.newest, table, members)
+  require every member: VariantId { members.has(member) == is_in(table, member, id) }
+
+  claim is_rebuilt(group, group.mark, id, table)
+
+  prove is_in(table, members[0], id)
+
+  if are_readable(table, id, group.mark) {
+    prove every member in members {
+      table.row(member) is some(variant) and covers(group, variant)
+    }
+
+    prove is_borne_out(group, id, table)
+  }
+}
+
+proof fn gathered_groups_follow(
+  before: State,
+  after: State,
+  strays: [VariantId],
+  losers: [GroupId],
+  into: GroupId,
+  mark: Mark,
+) {
+  require before.groups.row(into)?.mark == mark
+  require are_gathered(before.variants, after.variants, before.groups, strays, into, mark)
+  require every id in strays {
+    before.variants.row(id) is some(variant) and losers.has(variant.group)
+  }
+
+  require every id: GroupId {
+    if id == into or losers.has(id) {
+      before.groups.row(id) is some(was)
+        and is_rebuilt(after.groups.row(id), was.mark, id, after.variants)
+    } else {
+      after.groups.row(id) == before.groups.row(id)
+    }
+  }
+
+  claim after.keeps_standings(before)
+  claim if before.is_consistent() { after.is_consistent() }
+
+  if before.is_consistent() {
+    prove every id: GroupId {
+      if before.groups.row(id) is some(was) { are_readable(before.variants, id, was.mark) }
+    }
+
+    prove every id: GroupId {
+      if before.groups.row(id) is some(was) { are_readable(after.variants, id, was.mark) }
+    }
+
+    prove every id: GroupId {
+      if id != into and not losers.has(id) and before.groups.row(id) is some(group) {
+        follows(group, id, after.variants)
+      }
+    } by {
+      if before.groups.row(id) is some(same) {
+        untouched_group_follows(before.variants, after.variants, id, same)
+      }
+    }
+  }
+}
+
+proof fn untouched_group_follows(before: Variants, after: Variants, id: GroupId, group: Group) {
+  require follows(group, id, before)
+  require every member: VariantId {
+    if is_in(before, member, id) or is_in(after, member, id) {
+      after.row(member) == before.row(member)
+    }
+  }
+
+  claim follows(group, id, after)
+}
+
 proof fn counted_group_follows(
   before: Variants,
   after: Variants,

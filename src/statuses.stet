@@ -52,6 +52,24 @@ spec fn is_borne_out(group: Group, id: GroupId, table: Variants) -> Bool {
     and if group.status is :reopened(fix) { has_live_variant(table, id, group.mark, fix) }
 }
 
+// Whether the group is gone if it has no variants, and otherwise follows from them.
+spec fn is_rebuilt(row: Group?, mark: Mark, id: GroupId, table: Variants) -> Bool {
+  group = row else return not has_members(table, id)
+  has_members(table, id)
+    and group.mark == mark
+    and if are_readable(table, id, mark) { follows(group, id, table) }
+}
+
+// The part of `covers` that doesn't depend on the group's status or releases.
+spec fn are_readable(table: Variants, id: GroupId, mark: Mark) -> Bool {
+  every member: VariantId {
+    if table.row(member) is some(variant) and variant.group == id {
+      variant.standing_under(mark).fits(variant.seen.newest)
+        and variant.standing.mark <= mark.number
+    }
+  }
+}
+
 spec fn has_live_variant(table: Variants, id: GroupId, mark: Mark, fix: Version) -> Bool {
   any member: VariantId {
     is_in(table, member, id) and standing_in(table, member, mark).is_live_in(fix)
