@@ -64,6 +64,12 @@ pub fn State.record(edit self, crash: Crash, now: Moment, has_room: Bool = true)
     if is_followed(old @variants, id, crash) { is_in(old @variants, id, result) }
   }
 
+  // **Rules.** Any other crash goes to the group of the newest rule that matches it. And whichever
+  // way it goes, a rule that was obeyed still is.
+  claim goes_by_rules(old self, crash, result)
+  claim if (old self).has_no_collision(crash) { @still_obeys(old self) }
+  claim if (old self).has_sound_rules() { @has_sound_rules() }
+
   // **Together.** If no split has parted variants of one signature, no report does.
   claim if has_signatures_together(old @variants) { has_signatures_together(@variants) }
 
@@ -116,6 +122,10 @@ pub fn State.record(edit self, crash: Crash, now: Moment, has_room: Bool = true)
   }
 
   @reports += 1
+  prove if (old self).has_no_collision(crash) { @still_obeys(old self) } by {
+    counting_keeps_rules_obeyed(old self, self, crash, group)
+  }
+
   group
 }
 
@@ -131,6 +141,7 @@ fn State.group_for(self, crash: Crash) -> GroupId? {
   }
 
   claim joins_its_signature(@variants, crash, result)
+  claim goes_by_rules(self, crash, result)
 
   if @variants.find(it => it.shape, crash.shape) is some((_, known)) { return known.group }
   relatives = @variants.all_with_key(it => it.signature, crash.signature).limit(1).keys()
@@ -214,6 +225,15 @@ fn State.count_in_variant(
   claim every id: VariantId {
     @clues.row(id) == (old @clues).row(id)
       or (@clues.row(id) == crash.clue and @variants.row(id)?.shape == crash.shape)
+  }
+
+  claim every id: VariantId {
+    if @variants.row(id)?.shape != crash.shape {
+      @outlines.row(id) == (old @outlines).row(id)
+    } else {
+      @outlines.row(id) == crash.outline
+        or ((old @variants).row(id) is not none and @outlines.row(id) == (old @outlines).row(id))
+    }
   }
 
   Crash { signature, shape, clue, outline, example } = crash
@@ -308,6 +328,27 @@ spec fn is_followed(table: Variants, id: VariantId, crash: Crash) -> Bool {
     })
 }
 
+// Whether the variant has the crash's shape or its signature.
+spec fn is_relative(table: Variants, id: VariantId, crash: Crash) -> Bool {
+  table.row(id) is some(variant)
+    and (variant.shape == crash.shape or variant.signature == crash.signature)
+}
+
+// Whether the crash goes to a relative if it has one, and otherwise by the newest rule for it.
+spec fn goes_by_rules(state: State, crash: Crash, group: GroupId?) -> Bool {
+  if any id: VariantId { is_relative(state.variants, id, crash) } {
+    any id: VariantId {
+      is_relative(state.variants, id, crash) and state.variants.row(id)?.group == group
+    }
+  } else {
+    every id: RuleId {
+      if is_newest_for(state.group_rules, id, crash.outline) {
+        group == state.group_rules.row(id)?.group
+      }
+    }
+  }
+}
+
 // Whether the variant of the crash's shape is in the group and has one more report, and no other
 // variant has changed.
 spec fn is_counted(
@@ -381,9 +422,7 @@ proof fn counting_keeps_signatures_together(
 
 spec fn State.has_relative_in(self, group: GroupId, crash: Crash) -> Bool {
   @has_clue_in(group, crash.clue) or any id: VariantId {
-    @variants.row(id) is some(variant)
-      and variant.group == group
-      and (variant.shape == crash.shape or variant.signature == crash.signature)
+    is_in(@variants, id, group) and is_relative(@variants, id, crash)
   }
 }
 

@@ -44,12 +44,16 @@ pub fn parse(source: [u8]) -> Pattern {
   pattern
 }
 
-// An overflow's calls are sorted, so it has no first ones to go by.
 pub fn Pattern.matches(self, outline: Outline) -> Bool {
-  if outline.calls.size < @calls.size { return false }
+  @matches_parts(outline.error, outline.calls)
+}
+
+// An overflow's calls are sorted, so it has no first ones to go by.
+fn Pattern.matches_parts(self, error: Str, calls: [Text]) -> Bool {
+  if calls.size < @calls.size { return false }
   for at, call in @calls {
-    if not call.matches(outline.calls[at]) { return false }
+    if not call.matches(calls[at]) { return false }
   }
 
-  @error.matches(outline.error) and not signature.is_stack_overflow(outline.error)
+  @error.matches(error) and not signature.is_stack_overflow(error)
 }

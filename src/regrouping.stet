@@ -31,7 +31,11 @@ pub fn State.merge(edit self, from: GroupId, into: GroupId) {
   }
 
   claim if has_signatures_together(old @variants) { has_signatures_together(@variants) }
+
+  // The rules go along, so any that was obeyed still is.
   claim if succeeds { are_carried(old @group_rules, @group_rules, from, into) }
+  claim @still_obeys(old self)
+  claim if (old self).has_sound_rules() { @has_sound_rules() }
 
   if from == into { fail Rejection.same_group }
   kept = @group(into)
@@ -127,6 +131,8 @@ pub fn State.split(edit self, id: GroupId, chosen: Set<VariantId>) -> GroupId {
     }
   }
 
+  claim if (old self).has_sound_rules() { @has_sound_rules() }
+
   whole = @group(id)
   leaving = chosen.keys()
   staying = @variants_of(id).keys().filter(variant => not chosen.has(variant))
@@ -186,6 +192,22 @@ fn State.gather(edit self, strays: [VariantId], into: GroupId) {
     } else {
       @variants.row(id) == (old @variants).row(id)
     }
+  }
+
+  // A group that's left empty is gone, and its rules come here.
+  claim @groups.row(into) is not none
+  claim every id: GroupId {
+    if (old @groups).row(id) is not none and has_members(@variants, id) {
+      @groups.row(id) is not none
+    }
+  }
+
+  claim every id: RuleId {
+    is_orphan = (old @group_rules).row(id) is some(rule)
+      and (old @groups).row(rule.group) is not none
+      and @groups.row(rule.group) is none
+    @group_rules.row(id)
+      == if is_orphan { moved_rule(old @group_rules, id, into) } else { (old @group_rules).row(id) }
   }
 
   kept = @groups.get(into) else panic("the group exists")

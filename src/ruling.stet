@@ -35,6 +35,27 @@ pub fn State.add_rule(edit self, group: GroupId, pattern: Pattern) -> (RuleId, S
     }
   }
 
+  // **Together.** It parts no crashes that have the same error and calls.
+  claim every a: VariantId {
+    every b: VariantId {
+      if @outlines.row(a) is some(outline)
+          and @looks_like(b, outline)
+          and (old @variants).row(a)?.group == (old @variants).row(b)?.group {
+        @variants.row(a)?.group == @variants.row(b)?.group
+      }
+    }
+  }
+
+  // The rule has the next id. It's obeyed, and so is each older one that was.
+  claim if succeeds {
+    Int(result.0) == old @rules_made + 1
+      and @rules_made == Int(result.0)
+      and @group_rules.row(result.0) == Rule { group, pattern }
+      and @obeys(result.0)
+  }
+
+  claim if (old self).has_sound_rules() { @has_sound_rules() and @still_obeys(old self) }
+
   if not @groups.has(group) { fail Rejection.no_such_group }
   if @group_rules.size() >= max_rules { fail Rejection.too_many_rules }
 
@@ -51,6 +72,7 @@ pub fn State.remove_rule(edit self, id: RuleId) {
   claim succeeds == old @group_rules.has(id)
   claim @group_rules.row(id) is none and @group_rules.differs_only_at(old @group_rules, id)
   claim identical(self, State { ..old self, group_rules: @group_rules })
+  claim if (old self).has_sound_rules() { @has_sound_rules() }
 
   if not @group_rules.has(id) { fail Rejection.no_such_rule }
   @group_rules.remove(id)
@@ -59,6 +81,9 @@ pub fn State.remove_rule(edit self, id: RuleId) {
 // Returns the group of the newest rule that matches.
 fn State.ruled_group(self, outline: Outline) -> GroupId? {
   claim if result is some(group) { has_rule_for(@group_rules, group, outline) }
+  claim every id: RuleId {
+    if is_newest_for(@group_rules, id, outline) { result == @group_rules.row(id)?.group }
+  }
 
   ids = @group_rules.all().keys()
   @group_rules.get(try ids.last_where(id => @rule_matches(id, outline)))?.group
@@ -134,6 +159,51 @@ spec fn applies(rules: Rules, id: RuleId, outline: Outline) -> Bool {
   rules.row(id) is some(rule) and rule.pattern.matches(outline)
 }
 
+spec fn is_newest_for(rules: Rules, id: RuleId, outline: Outline) -> Bool {
+  applies(rules, id, outline)
+    and every other: RuleId { other <= id or not applies(rules, other, outline) }
+}
+
+// Whether the rule's group has every variant that it matches, unless a newer rule matches that too.
+spec fn State.obeys(self, rule: RuleId) -> Bool {
+  every id: VariantId {
+    if @variants.row(id) is some(variant)
+        and @outlines.row(id) is some(outline)
+        and is_newest_for(@group_rules, rule, outline) {
+      @group_rules.row(rule)?.group == variant.group
+    }
+  }
+}
+
+spec fn State.still_obeys(self, before: State) -> Bool {
+  every rule: RuleId {
+    if before.obeys(rule) { @obeys(rule) }
+  }
+}
+
+// Whether every rule's group exists, and the next rule will be the newest.
+spec fn State.has_sound_rules(self) -> Bool {
+  every id: RuleId {
+    if @group_rules.row(id) is some(rule) {
+      Int(id) <= @rules_made and @groups.row(rule.group) is not none
+    }
+  }
+}
+
+pub proof fn new_state_has_sound_rules() { claim State {}.has_sound_rules() }
+
+// Whether SHOW gives the variant this error and these calls.
+spec fn State.looks_like(self, id: VariantId, outline: Outline) -> Bool {
+  @outlines.row(id) is some(own) and own.error == outline.error and own.calls == outline.calls
+}
+
+// Whether the variants that have the crash's hashes also have its error and calls.
+spec fn State.has_no_collision(self, crash: Crash) -> Bool {
+  every id: VariantId {
+    if is_relative(@variants, id, crash) { @looks_like(id, crash.outline) }
+  }
+}
+
 spec fn State.matches_any(self, rule: RuleId, ids: [VariantId]) -> Bool {
   any id in ids {
     @outlines.row(id) is some(outline) and applies(@group_rules, rule, outline)
@@ -167,4 +237,29 @@ spec fn State.keeps_descriptions(self, before: State) -> Bool {
   identical(@outlines, before.outlines)
     and identical(@examples, before.examples)
     and identical(@clues, before.clues)
+}
+
+proof fn counting_keeps_rules_obeyed(before: State, after: State, crash: Crash, group: GroupId) {
+  require identical(after.group_rules, before.group_rules)
+  require before.has_no_collision(crash), goes_by_rules(before, crash, group)
+  require every id: VariantId {
+    if after.variants.row(id) is some(now) {
+      if before.variants.row(id) is some(was) {
+        now.group == was.group
+          and (after.outlines.row(id) == before.outlines.row(id)
+            or (was.shape == crash.shape and after.outlines.row(id) == crash.outline))
+      } else {
+        now.group == group and after.outlines.row(id) == crash.outline
+      }
+    }
+  }
+
+  claim after.still_obeys(before)
+
+  // A rule can't tell the crash from a relative, so following one obeys the rule too.
+  prove every rule: RuleId {
+    if before.obeys(rule) and is_newest_for(before.group_rules, rule, crash.outline) {
+      before.group_rules.row(rule)?.group == group
+    }
+  }
 }
