@@ -143,10 +143,25 @@ fn State.group_for(self, crash: Crash) -> GroupId? {
   claim joins_its_signature(@variants, crash, result)
   claim goes_by_rules(self, crash, result)
 
+  @group_of_relative(crash) else @ruled_group(crash.outline) else @guess_group(crash.clue)
+}
+
+fn State.group_of_relative(self, crash: Crash) -> GroupId? {
+  claim every id: VariantId {
+    if is_followed(@variants, id, crash) { result == @variants.row(id)?.group }
+  }
+
+  claim if result is some(group) {
+    any id: VariantId {
+      is_followed(@variants, id, crash) and is_in(@variants, id, group)
+    }
+  } else {
+    every id: VariantId { not is_relative(@variants, id, crash) }
+  }
+
   if @variants.find(it => it.shape, crash.shape) is some((_, known)) { return known.group }
   relatives = @variants.all_with_key(it => it.signature, crash.signature).limit(1).keys()
-  if relatives.first() is some(oldest) { return @group_of(oldest) }
-  @ruled_group(crash.outline) else @guess_group(crash.clue)
+  @group_of(try relatives.first())
 }
 
 fn State.guess_group(self, clue: Clue) -> GroupId? {
@@ -154,17 +169,30 @@ fn State.guess_group(self, clue: Clue) -> GroupId? {
 
   match clue {
     :plain(trail) => @group_continued_by(trail)
-    :recursive(stem) => @group_beginning_with(stem) else @group_continued_by(stem)
-    :overflow(cycle) => {
-      @group_of(try @clues.all_with_key(it => it.cycle, cycle).limit(1).keys().first())
+    :recursive(stem) => {
+      if @oldest_beginning_with(stem) is some(id) {
+        @group_of(id)
+      } else {
+        @group_continued_by(stem)
+      }
     }
+    :overflow(cycle) => @group_of(try @oldest_with_cycle(cycle))
   }
 }
 
-fn State.group_beginning_with(self, stem: Trail) -> GroupId? {
-  claim if result is some(group) { @has_clue_in(group, :recursive(stem)) }
+// The searches of the clues read nothing else, which is how `hides_details` knows that they agree.
+fn State.oldest_beginning_with(self, stem: Trail) -> VariantId? {
+  claim if result is some(id) {
+    @clues.row(id) is some(saved) and saved.fits(:recursive(stem))
+  }
 
-  @group_of(try @clues.all_by(it => it.trail).with_prefix(stem).keys().min())
+  @clues.all_by(it => it.trail).with_prefix(stem).keys().min()
+}
+
+fn State.oldest_with_cycle(self, cycle: Digest) -> VariantId? {
+  claim if result is some(id) { @clues.row(id) == Clue.overflow(cycle) }
+
+  @clues.all_with_key(it => it.cycle, cycle).limit(1).keys().first()
 }
 
 // Returns the group of a stem that this trail is the first to continue. Otherwise one cut stack
@@ -172,23 +200,56 @@ fn State.group_beginning_with(self, stem: Trail) -> GroupId? {
 fn State.group_continued_by(self, trail: Trail) -> GroupId? {
   claim if result is some(group) { @has_clue_in(group, :plain(trail)) }
 
-  // Whatever sorts between a stem and this trail has continued the stem already.
-  nearest = @clues.all_by(it => it.trail).through(trail).reversed().limit(1).values()
-  stem = try (try nearest.first()).trail()
-  if not trail.starts_with(stem) { return none }
-  is_continued = @clues.all_by(it => it.trail).with_prefix(stem).after(stem).limit(1).count() > 0
-  if is_continued { return none }
+  @first_group_with_no_plain(@variants_continued_by(trail))
+}
 
-  // Splits may have spread the stem's variants over several groups. Stacks that show no recursion
-  // stay apart, so it takes the first group that has none.
-  cut = @clues.all_with_key(it => it.trail, stem).keys().filter(id => not @is_plain(id))
-  prove every id in cut { @clues.row(id) == Clue.recursive(stem) }
-  candidates = Set.of(cut.map(id => @group_of(id))).keys()
-  prove every group in candidates {
-    any id in cut { is_in(@variants, id, group) }
+fn State.variants_continued_by(self, trail: Trail) -> List<VariantId> {
+  claim every id in result {
+    @clues.row(id) is some(:recursive(stem)) and trail.starts_with(stem)
   }
 
-  candidates.first_where(group => not @variants_of(group).keys().any(id => @is_plain(id)))
+  // Whatever sorts between a stem and this trail has continued the stem already.
+  nearest = @clues.all_by(it => it.trail).through(trail).reversed().limit(1).values()
+  clue = nearest.first() else return []
+  stem = clue.trail() else return []
+  if not trail.starts_with(stem) { return [] }
+  is_continued = @clues.all_by(it => it.trail).with_prefix(stem).after(stem).limit(1).count() > 0
+  if is_continued { return [] }
+
+  cut = @clues.all_with_key(it => it.trail, stem).keys().filter(id => not @is_plain(id))
+  prove every id in cut { @clues.row(id) == Clue.recursive(stem) }
+  cut
+}
+
+// Splits may have spread a stem's variants over several groups. Stacks that show no recursion stay
+// apart, so a longer one takes the first group that has none.
+fn State.first_group_with_no_plain(self, cut: [VariantId]) -> GroupId? {
+  claim if result is some(group) {
+    any at in 0..cut.size {
+      is_in(@variants, cut[at], group) and not @holds_plain(group) and @are_beside_plain(cut[..at])
+    }
+  } else {
+    @are_beside_plain(cut)
+  }
+
+  var tried = Set<GroupId>()
+  for at, id in cut {
+    invariant @are_beside_plain(cut[..at])
+    invariant every group in tried { @holds_plain(group) }
+
+    group = @group_of(id)
+    if tried.add(group) and not @has_plain_variant(group) { return group }
+  }
+
+  none
+}
+
+fn State.has_plain_variant(self, group: GroupId) -> Bool {
+  claim result == @holds_plain(group)
+
+  members = @variants_of(group).keys()
+  prove every id: VariantId { members.has(id) == is_in(@variants, id, group) }
+  members.any(id => @is_plain(id))
 }
 
 fn State.is_plain(self, id: VariantId) -> Bool {
@@ -288,29 +349,6 @@ fn State.add_group(edit self, take group: Group) -> GroupId {
   id = GroupId(@groups_made)
   @groups.insert(id, group)
   id
-}
-
-// **Secrecy.** Anyone may report, and so learn whether a crash is known and which group it lands
-// in. Neither depends on a group's status, fix, count or releases, or on a variant's examples or
-// outline.
-pub fn hides_details(
-  take state: State,
-  crash: Crash,
-  now: Moment,
-  has_room: Bool,
-  group: (GroupId, Group),
-  variant: (VariantId, Outline, List<Example>),
-) -> Bool fails nothing {
-  claim result
-
-  var other = copy state
-
-  // allow(lost-edit): it's only there to be compared.
-  if other.groups.has(group.0) { other.groups.put(group.0, group.1) }
-  other.outlines.put(variant.0, variant.1)
-  other.examples.put(variant.0, variant.2)
-  state.has_variant(crash) == other.has_variant(crash)
-    and state.record(crash, now, has_room) == other.record(crash, now, has_room)
 }
 
 // ## Terms for the claims
@@ -429,5 +467,17 @@ spec fn State.has_relative_in(self, group: GroupId, crash: Crash) -> Bool {
 spec fn State.has_clue_in(self, group: GroupId, clue: Clue) -> Bool {
   any id: VariantId {
     is_in(@variants, id, group) and @clues.row(id) is some(saved) and saved.fits(clue)
+  }
+}
+
+spec fn State.holds_plain(self, group: GroupId) -> Bool {
+  any id: VariantId {
+    is_in(@variants, id, group) and @clues.row(id) is some(:plain(_))
+  }
+}
+
+spec fn State.are_beside_plain(self, ids: [VariantId]) -> Bool {
+  every id in ids {
+    @variants.row(id) is some(variant) and @holds_plain(variant.group)
   }
 }

@@ -1,5 +1,5 @@
 // The stored data, and the changes that can be made to it.
-part landing, regrouping, ruling, statuses, status_proofs
+part landing, regrouping, ruling, secrecy, statuses, status_proofs
 
 import server/saved_state
 import server/store
