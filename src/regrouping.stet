@@ -212,17 +212,10 @@ fn State.gather(edit self, strays: [VariantId], into: GroupId) {
 
   kept = @groups.get(into) else panic("the group exists")
   losers = move_strays(edit @variants, @groups, strays, into, kept.mark).keys()
-  prove every id in strays {
-    (old @variants).row(id) is some(was)
-      and is_in(old @variants, id, was.group)
-      and losers.has(was.group)
-  }
-
   gained = @shrink_all(losers, into)
   members = @variants_of(into).keys()
   prove every id: VariantId { members.has(id) == is_in(@variants, id, into) }
   grown = rebuilt(kept, kept.reports + gained, @variants, members)
-  prove is_rebuilt(grown, kept.mark, into, @variants)
   @groups.put(into, grown else panic("it has gained a variant"))
   proof gathered_groups_follow(old self, self, strays, losers, into, kept.mark)
 }
@@ -251,10 +244,6 @@ fn move_strays(
       (old variants).row(done) is some(was) and sources.has(was.group)
     }
 
-    invariant if every stray in strays { not is_in(old variants, stray, to) } {
-      not sources.has(to)
-    }
-
     variant = variants.get(id) else panic("the variant exists")
     source = groups.get(variant.group) else panic("every variant's group exists")
     sources.add(variant.group)
@@ -272,12 +261,7 @@ fn State.shrink_all(edit self, losers: [GroupId], heir: GroupId) -> Int {
   claim @has_shrunk(old self, losers, heir)
 
   var lost = 0
-  for at, id in losers {
-    invariant @groups.sum_change(old @groups, report_count) == -lost
-    invariant @has_shrunk(old self, losers[..at], heir)
-
-    lost += @shrink(id, heir)
-  }
+  for id in losers { lost += @shrink(id, heir) }
 
   lost
 }

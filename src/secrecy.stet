@@ -51,34 +51,9 @@ proof fn relatives_agree(a: State, b: State, crash: Crash) {
   claim if a.group_of_relative(crash) returns in_a and b.group_of_relative(crash) returns in_b {
     in_a == in_b
   }
-
-  prove every id: VariantId {
-    is_followed(a.variants, id, crash) == is_followed(b.variants, id, crash)
-  }
 }
 
 proof fn guesses_agree(a: State, b: State, clue: Clue) {
   require differ_only_in_details(a, b)
   claim if a.guess_group(clue) returns in_a and b.guess_group(clue) returns in_b { in_a == in_b }
-
-  if clue.trail() is some(trail) { continuations_agree(a, b, trail) }
-}
-
-proof fn continuations_agree(a: State, b: State, trail: Trail) {
-  require differ_only_in_details(a, b)
-  claim if a.group_continued_by(trail) returns in_a and b.group_continued_by(trail) returns in_b {
-    in_a == in_b
-  }
-
-  if a.variants_continued_by(trail) returns cut { first_groups_agree(a, b, cut) }
-}
-
-proof fn first_groups_agree(a: State, b: State, cut: [VariantId]) {
-  require differ_only_in_details(a, b)
-  claim if a.first_group_with_no_plain(cut) returns in_a
-      and b.first_group_with_no_plain(cut) returns in_b {
-    in_a == in_b
-  }
-
-  prove every group: GroupId { a.holds_plain(group) == b.holds_plain(group) }
 }

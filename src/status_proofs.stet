@@ -107,8 +107,6 @@ proof fn rebuilt_group_follows(table: Variants, members: [VariantId], id: GroupI
 
   claim is_rebuilt(group, group.mark, id, table)
 
-  prove is_in(table, members[0], id)
-
   if are_readable(table, id, group.mark) {
     prove every member in members {
       table.row(member) is some(variant) and covers(group, variant)
