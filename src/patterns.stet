@@ -8,8 +8,8 @@ import ./signature
 const max_calls = 8
 
 // A text that isn't empty, in which "*" stands for any characters. `for_glob` says the same in that
-// library's terms.
-pub type Wildcard { spelling: Text, for_glob: Text }
+// library's terms, and `min_size` is that of the shortest text that matches.
+pub type Wildcard { spelling: Text, for_glob: Text, min_size: Int }
 
 pub Wildcard is Equal
 
@@ -26,11 +26,14 @@ pub Wildcard is FromText {
 
     // Each star that's left uses up a character, so a match takes no longer for having more.
     while for_glob.contains("**") { for_glob = for_glob.replace("**", "*") }
-    Wildcard { spelling: text, for_glob }
+    Wildcard { spelling: text, for_glob, min_size: text.size - text.count("*") }
   }
 }
 
-fn Wildcard.matches(self, text: Str) -> Bool { glob.matches_wildcard(@for_glob, text) }
+// The library reads all of a long pattern, however short the text is.
+fn Wildcard.matches(self, text: Str) -> Bool {
+  text.size >= @min_size and glob.matches_wildcard(@for_glob, text)
+}
 
 fn Wildcard.is_only_stars(self) -> Bool { @for_glob == "*" }
 
