@@ -39,6 +39,7 @@ None.
 - A pattern sees only the 300 bytes of a call that SHOW gives. There's no way to escape a `*`, so `operator*` also matches `operator+`.
 - A rule comes before the guesses, so it can part a cut stack from a whole one, if it names calls that the cut one lost.
 - A variant that a rule has placed stays there after UNRULE, and new variants with its error and calls still join it, even if an older rule matches them.
+- Other writes wait while a RULE reads every variant, and while a SPLIT tries its group's rules on that group's variants. They don't wait for a PREVIEW.
 
 **Releases and fixes**
 - Versions compare by their numbers, so 1.2 is 1.2.0. A prerelease comes before its release, rc9 before rc10, and what follows a `+` is ignored. A report with any other form of version, or one over 128 bytes, is refused.

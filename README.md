@@ -1,5 +1,5 @@
 # Crash Report Grouper
-A TCP server that sorts crash reports into distinct bugs. It ignores addresses, line numbers, library frames and recursion, and keeps a few examples of each bug. Developers list the groups, merge or split them, mark them fixed, and see which have come back.
+A TCP server that sorts crash reports into distinct bugs. It ignores addresses, line numbers, library frames and recursion, and keeps a few examples of each bug. Developers list the groups, merge or split them, give them rules, mark them fixed, and see which have come back.
 
 ## Running it
 Build it with `stet build`, and start it in bash:
@@ -46,12 +46,16 @@ A request is a line of words, of up to 4,096 bytes, and its reply is one line of
 | `UNFIX group` | Makes it open again, and forgets the fix |
 | `MERGE from into` | Moves all of one group into another |
 | `SPLIT group variant…` | Moves those variants to a new group |
+| `PREVIEW pattern` | Counts the matching `variants`, their `reports` and the `groups` that hold them. `top` has the first 100 of those, as in LIST |
+| `RULE group pattern` | Gives the group a rule, and moves every matching variant into it. Replies with its id as `rule`, how many `moved`, and the group's `summary` |
+| `RULES` | Lists the `rules`, oldest first, each with its `rule`, `group`, `error` and `calls` |
+| `UNRULE rule` | Removes a rule, moves nothing, and replies as RULES then would |
 
-A reply with a `next` has more pages, and that's the cursor. The last four reply with the group that they changed or made. A refusal is like `{"refused":"no_such_group"}`, and src/rejection.stet explains each word. The server closes the connection after a line that it can't parse, a bad token, or a command before `AUTH`.
+A reply with a `next` has more pages, and that's the cursor. FIX, UNFIX, MERGE and SPLIT reply with the group that they changed or made. A refusal is like `{"refused":"no_such_group"}`, and src/rejection.stet explains each word. The server closes the connection after a line that it can't parse, a bad token, or a command before `AUTH`.
 
 The replies to requests that arrive together are sent together. So if the server dies partway through a batch, the reports that it had saved may be sent and counted again. And a sender that closes without reading its replies may lose all but the first report of a batch.
 
-**What a sender learns.** A report's reply names its group. Ids count up and only new variants get `over_quota`, so a stranger who sends a stack can tell whether it was known, which of their stacks share a group, and how many groups have been made.
+**What a sender learns.** A report's reply names its group. Ids count up and only new variants get `over_quota`, so a stranger who sends a stack can tell whether it was known, which of their stacks share a group, and how many groups have been made. By trying stacks, they can also work out what a rule matches.
 
 **A report** is up to 1 MiB of JSON. `error` is the error's type, without its message, in up to 1,024 bytes. `version` is like `1.4.2` or `v2.0-rc1+linux`. `stack` lists the frames, innermost first, and each may have a `function`, a `file`, a `line`, an `address` as text, and `library`, which overrides the server's guess at whether it's a library's code.
 
@@ -60,6 +64,35 @@ If you use `git describe`, send its `1.4.2-5-gabc` as `1.4.2.5+gabc`. The former
 **A group** starts as the reports that have the same error and the same calls of the application's own. Where a function recursed, one of its calls is kept, and those in between are dropped. **A variant** is a part of a group: the reports that also failed in the same library call, and recursed through the same functions. A split moves whole variants, with their counts and examples, and their later reports follow them.
 
 **A FIX** belongs to the variants that are in the group when it's given. Each keeps it until a later FIX or UNFIX of whichever group it's then in, and a variant that's first seen afterwards has none. A group has the latest fix among its variants, and is open if they have none. It's reopened exactly when one of its variants has been reported from that release or a newer one since that variant's own FIX, or at any time if it has none. So a mistaken merge can be undone by a split.
+
+## Rules
+One bad function with many callers makes many groups, and so does a bundle whose name has a hash. A rule says once, for past and future reports, what a bug looks like. There can be 500.
+
+**A pattern** is JSON that takes the rest of the line. It matches a variant if `error` matches its error, and `calls` match its first calls, one each, in order, all as SHOW gives them. So a call includes its file, if it has one. Each text must match whole, and case counts. `*` stands for any characters, or none, and nothing else is special. No pattern matches a stack overflow. It has one to eight calls and no empty text, and its first call isn't only stars. Anything else gets `bad_rule`, and the connection stays open.
+
+**Preview a rule, and then make it.** Going on in the shell from above:
+
+    crash() { report '{"error":"TypeError","version":"1.6","stack":[{"function":"'$1'","file":"'$2'"}]}'; }
+    crash price main.3fa1.js   # group 2
+    crash price main.77b0.js   # group 3
+    crash print main.77b0.js   # group 4, which is another bug
+
+    ask 'PREVIEW {"error":"TypeError","calls":["price (main.*.js)"]}'   # top has groups 2 and 3
+    ask 'RULE 2 {"error":"TypeError","calls":["price (main.*.js)"]}'    # rule 1, and group 3 is gone
+    crash price main.c9d2.js   # group 2
+
+**To recover from a rule that's too broad,** remove it, and then split off what it shouldn't have taken, since UNRULE moves nothing:
+
+    ask 'RULE 2 {"error":"*","calls":["pri*"]}'   # rule 2, which takes print too
+    ask "UNRULE 2"
+    ask "SHOW 2"      # print is variant 4
+    ask "SPLIT 2 4"   # it's now group 5
+
+Variants keep their ids, counts, examples and fixes throughout, so the bug gets its status back, though not its group's id. If it has too many variants to name, split off one, and give the new group a narrower rule to fetch the rest. Then check RULES, since a rule that the bug had before may have stayed behind.
+
+**A later report** goes to the group of its variant, or else of the oldest variant with the same error and calls. Failing that, it goes to the group of the newest rule that matches, and only then by the guesses below. It uses quota and reopens a fixed bug as any report does.
+
+**Rules follow their bugs.** MERGE carries a group's rules along, and so does a RULE that leaves the group empty. After a SPLIT, a rule goes to the new group if it matches a variant there and none that stayed.
 
 ## Where a report can't settle it
 **Cut stacks.** A stack that shows recursion may have lost its outer frames. So it's grouped with a stack that begins with the same error and calls, whichever arrives first: `leaf walk walk walk` lands with `leaf walk render main`. A turn of a cycle that's unfinished at the stack's end is left out. It's a guess, so each stays a variant of its own, which SPLIT can move. Its limits are:
@@ -82,12 +115,12 @@ If you use `git describe`, send its `1.4.2-5-gabc` as `1.4.2.5+gabc`. The former
 - Reports have the same variant if they differ only in their versions, their frames' `line` and `address` fields, or how many more times a cycle of frames repeats in a whole stack.
 - Adding library or nameless frames, to a stack that has a call of the application's own, leaves its *signature* as it was. That's the error and calls that it's grouped by.
 - A report is counted in its variant, and goes to that variant's group. A new variant goes to the group of the oldest with its signature. So until there's been a split, neither reports nor merges part the variants of one signature.
-- A report joins an existing group only if a variant there has its signature, is its own, or fits it as a cut stack or an overflow. That compares hashes, so that different calls give different ones is only tested.
+- A report joins an existing group only if a variant there has its signature, is its own, or fits it as a cut stack or an overflow, or if one of the group's rules matches it. That compares hashes, so that different calls give different ones is only tested.
 - Collapsing keeps the call that crashed, and leaves a stack with no recursion as it is.
 
 **Fixes** (src/statuses.stet, src/landing.stet, src/state.stet)
 - A report reopens a fixed group exactly when it lands in that group and the release in its body isn't older than the fix. It changes no other status and no fix, and a new group is open.
-- FIX and UNFIX are refused only for a group that doesn't exist, and change no other group, and no count or release. They give each of its variants that fix, or none, and no report, merge or split changes a variant's fix. A new variant has none.
+- FIX and UNFIX are refused only for a group that doesn't exist, and change no other group, and no count or release. They give each of its variants that fix, or none, and no report, merge, split or rule changes a variant's fix. A new variant has none.
 - After any of those changes, every group has the status that "A FIX" describes above, and the `newest` release of its variants. So a report from before its variant's FIX never reopens a bug.
 - No change leaves a group reopened whose `newest` release is older than its fix.
 - The order of releases is consistent. That it's the right order, with 1.9 before 1.10, is only tested.
@@ -95,6 +128,13 @@ If you use `git describe`, send its `1.4.2-5-gabc` as `1.4.2.5+gabc`. The former
 **Merging and splitting** (src/regrouping.stet)
 - Any two groups can be merged, and a split succeeds exactly when it names some of a group's variants, but not all, and no others. Just the variants concerned move, and no other group changes. A refusal changes nothing.
 - A split that undoes the merge just before it gives both bugs back the statuses and fixes that they had.
+
+**Rules** (src/ruling.stet, src/landing.stet, src/regrouping.stet). These take matching as given, and what a pattern matches is only tested.
+- With a valid pattern, RULE is refused only for a group that doesn't exist or if there are 500 rules, and a refusal changes nothing. It puts every matching variant in the group, and moves no other. UNRULE changes nothing but that rule.
+- Neither changes the total, or any variant's count, fix or examples, or parts variants that have the same error and calls.
+- A crash whose signature is new goes to the group of the newest rule that matches it.
+- If a rule's group has all the variants for which it's the newest match, as it does when the rule is made, then it still has after any report, merge or RULE. For a report, that takes crashes with the same hash to have the same error and calls.
+- A merge and a split move just the rules that "Rules follow their bugs" says. No report, merge, split or RULE leaves a rule with a group that's gone. That an emptied group's rules go to the new rule's group is proved of the step that moves the variants.
 
 **Counts** (`State.rules`, src/talk.stet)
 - Merging and splitting leave the total count unchanged. A report adds one to its own group and nothing to any other, and after every change the groups' counts add up to the reports received.
@@ -105,7 +145,7 @@ If you use `git describe`, send its `1.4.2-5-gabc` as `1.4.2.5+gabc`. The former
 
 **Developers only** (src/talk.stet, src/access.stet)
 - Signing in succeeds only if the token check accepted the token, and a command runs only after a sign-in on the same connection. Apart from commands, a connection can only ask the store whether a variant is known, and record a report.
-- Whether a variant is known, and which group a report lands in, don't depend on a group's status, fix, count or releases, or on a variant's examples. "What a sender learns" has the rest. The proof leaves out timing, refusals for lack of room, and a variant's own fix.
+- Whether a variant is known, and which group a report lands in, don't depend on any group's or variant's fix, status, count or releases, or on a variant's examples. "What a sender learns" has the rest. The proof leaves out timing, and refusals for lack of room.
 
 **Where the proofs stop.** Those about variants' fixes, and about undoing a merge, start from groups that agree with their variants. That's proved of a new server and kept by every change, but for an older build's data it's only tested. The proofs take the store library's word for how its tables work and what it has saved. They're about calls that return, so a request that they say succeeds can still fail for lack of memory, disk or time. That none panics is only tested.
 
@@ -114,7 +154,8 @@ That each group's count is the sum of its variants' is checked on every change, 
 
 ## What's only tested
 - **Reading a stack:** spotting library frames, stripping numbers from names, anonymous functions and placeholders, and finding a cut stack's stem or an overflow's cycle and `at`, on examples and generated stacks.
-- **The guesses:** that a cut stack or an overflow does find its group, and which it takes of several. src/model.tests is a model that keeps every report, and it's compared with the stored state on drawn histories that mix those with prereleases, fixes, merges and splits of several variants.
-- **The protocol:** parsing, that each command runs the change that it names, and what LIST and SHOW reply. The model is also compared with the whole server, across a power failure.
+- **The guesses:** that a cut stack or an overflow does find its group, and which it takes of several. src/model.tests is a model that keeps every report, and it's compared with the stored state on drawn histories that mix those with prereleases, fixes, rules, merges and splits of several variants.
+- **Patterns:** which are valid, and what they match, on examples and against a slow matcher.
+- **The protocol:** parsing, that each command runs the change that it names, and what each replies. The model is also compared with the whole server, across a power failure.
 - **Races, the quota and failures,** including that confirmed writes survive crashes and power failures, in simulation.
-- **The built server:** test/storm.py runs it with 50 senders, the largest reports and a full store. test/full_store.py sends known crashes and fixes to a full store, and test/upgrade.py runs it on data that older builds saved. test/tls.py, which needs `openssl`, tries real handshakes, stalled ones, several addresses and bad certificates.
+- **The built server:** test/storm.py runs it with 50 senders, the largest reports and a full store. test/full_store.py sends known crashes, fixes and rules to a full store, test/rules.py gathers 10,000 groups and times reports against 500 slow patterns, and test/upgrade.py runs it on data that older builds saved. test/tls.py, which needs `openssl`, tries real handshakes, stalled ones, several addresses and bad certificates.
