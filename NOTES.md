@@ -1,7 +1,7 @@
 # Notes
 
 ## Open questions about the spec
-None.
+- Should `2.0.dev3` be the same release as `2.0-dev3`? Here it isn't. A `.devN` ships before `2.0a1`, so it comes before every prerelease. But `2.0-dev3` has to keep its place, which is between `2.0-b1` and `2.0-rc1`.
 
 ## Rules that must always hold
 1. Crashes that differ only in line numbers, addresses, library frames or recursion depth land together. No report is parted from another by how often a cycle repeats in a whole stack.
@@ -14,6 +14,8 @@ None.
 8. A crash that a rule matches is in that rule's group, whether it was reported before the rule or after, unless a newer rule or a later split put it elsewhere.
 9. Making or removing a rule changes neither the total count nor any variant's count or fix.
 10. No rule parts crashes that have the same error and calls.
+11. A report is neither refused nor put in another group for which of the accepted forms its version has.
+12. Accepting more forms of version never changes the order of those that were accepted before, in saved data too.
 
 ## Other rules
 **Senders**
@@ -42,7 +44,9 @@ None.
 - Other writes wait while a RULE reads every variant, and while a SPLIT tries its group's rules on that group's variants. They don't wait for a PREVIEW.
 
 **Releases and fixes**
-- Versions compare by their numbers, so 1.2 is 1.2.0. A prerelease comes before its release, rc9 before rc10, and what follows a `+` is ignored. A report with any other form of version, or one over 128 bytes, is refused.
+- Versions compare by their numbers first, so 1.2 is 1.2.0. With the same numbers, `.devN` comes first, then every prerelease, then the release, and then `.postN`, even `.post0`.
+- A prerelease's words compare alphabetically, and none is short for another. So `1.0a2`, which is `1.0-a2`, comes before `1.0-alpha1`.
+- A version is refused if one of its numbers, an ending's N included, is 2^63 or more.
 - A fix names the first release that has it, so a crash in that very release reopens the bug.
 - The latest of several fixes is the one in the newest release, whenever it was given. If that release is spelled in several ways, the group shows the spelling that sorts last.
 
