@@ -47,3 +47,41 @@ expect "{release("v1.20-RC1+b")}" == "v1.20-RC1+b"
 test "plain versions compare as their numbers do" (a: (u8, u8, u8), b: (u8, u8, u8)) {
   expect release("{a.0}.{a.1}.{a.2}").is_older_than(release("{b.0}.{b.1}.{b.2}")) == (a < b)
 }
+
+// ## The first forms
+// Versions are saved as they were spelled, and read again by each build. So this is how the first
+// builds read and compared them, which must stay as it is.
+
+type FirstForm { numbers: List<Int>, label: List<(Text, Int)> }
+
+fn FirstForm.of(text: Str) -> FirstForm? {
+  (dotted, label) = text.trim_prefix("v").cut('+').0.cut('-')
+  var form = FirstForm { numbers: [], label: [] }
+  for part in dotted.split('.') { form.numbers.push(try part.parse_digits(10)) }
+  while form.numbers.last() == 0 { _ = form.numbers.pop() }
+
+  words = label else return form
+  if not words.bytes.all(c => c.is_digit() or c.is_letter() or c is '.' | '-' | '_') { return none }
+  for run in words.bytes.chunks_by(c => (c.is_digit(), c.is_letter())) {
+    if run[0].is_digit() { form.label.push(("", try run.parse_digits(10))) }
+    if run[0].is_letter() { form.label.push((run.utf8_lossy().lower_ascii(), 0)) }
+  }
+
+  if form.label.is_empty() { none } else { form }
+}
+
+fn FirstForm.is_older_than(self, other: FirstForm) -> Bool {
+  (@numbers, @label.is_empty(), @label) < (other.numbers, other.label.is_empty(), other.label)
+}
+
+test "versions with a hyphen or no ending keep the order that they've always had" {
+  labels = "0 1 a a1 A.2 alpha1 b1 dev dev3 DEV.10 final ga post1 rc1 rc1.dev2 rc1-2 release z_1"
+  endings = ["", "+rc1", "+b.post1"].map(it => "{it}") + labels.words().map(label => "-{label}")
+  texts = ["0", "1", "v1.0", "1.0.0.1"].flat_map(dotted => endings.map(it => "{dotted}{it}"))
+  forms = texts.map(text => FirstForm.of(text) else panic("{text} was a version"))
+  for i, a in texts {
+    for j, b in texts {
+      expect release(a).is_older_than(release(b)) == forms[i].is_older_than(forms[j])
+    }
+  }
+}

@@ -3,6 +3,7 @@
 # - before_clues: that build was sent KNOWN, in order, and then `FIX 1 1.1`.
 # - before_variant_fixes: that build was sent `std::a f` and `std::b f` from 1.0, `FIX 1 1.1`, and
 #   `std::b f` from 1.2. Then `std::a g` from 999, `std::b g` from 1.0, `FIX 2 1.1`, and `h` from 1.3.
+# - before_endings: that build was sent `total` from 1.0-final, and then `FIX 1 1.0`.
 import contextlib, json, os, shutil, socket, subprocess, tarfile
 
 PORT = int(os.environ["PORT"])
@@ -96,6 +97,20 @@ def check_rules_on_old_variants():
     assert (statuses()[2], statuses()[4]) == (("reopened", "1.1", 4), ("fixed", "1.1", 2))
 
 
+def check_old_versions():
+    # These are the replies that the older build gave.
+    seen = {"reports": 1, "error": "TypeError", "oldest": "1.0-final", "newest": "1.0-final"}
+    summary = {**seen, "group": 1, "status": "fixed", "fix": "1.0", "at": "total", "variants": 1}
+    summary["last_seen"] = "2027-01-06T16:20:48.508Z"
+    example = {"version": "1.0-final", "depth": 1, "stack": named("total")}
+    variant = {**seen, "variant": 1, "calls": ["total"], "via": [], "examples": [example]}
+    assert ask("LIST") == {"total_reports": 1, "groups": [summary]}
+    assert ask("SHOW 1") == {"summary": summary, "variants": [variant]}
+
+    assert report(("TypeError", named("total")), "1.0-final") == 1
+    assert statuses() == {1: ("fixed", "1.0", 2)}
+
+
 @contextlib.contextmanager
 def server_on(sample):
     with tarfile.open(os.path.join(SAMPLES, f"{sample}.tar.gz")) as archive:
@@ -126,3 +141,7 @@ with server_on("before_variant_fixes") as connection:
 with server_on("before_variant_fixes") as connection:
     ask(f"AUTH {TOKEN}")
     check_rules_on_old_variants()
+
+with server_on("before_endings") as connection:
+    ask(f"AUTH {TOKEN}")
+    check_old_versions()
