@@ -1,7 +1,8 @@
-// A release's version, such as "2.10.1" or "v3.0-rc2+build.7", and the order of releases.
+// A release's version, such as "2.10.1", "1.0rc1" or "v3.0-rc2+build.7", and the order of releases.
 
 const max_size = 128
 const digits = ascii_set("0123456789")
+const digits_and_dots = ascii_set("0123456789.")
 const letters = ascii_set_where(c => c is 'a'..='z' | 'A'..='Z')
 
 // A run of digits, as ("", 12), or of letters, as ("rc", 0). So "rc9" comes before "rc10".
@@ -30,13 +31,29 @@ pub fn parse(text: Str) -> Version? {
 
   // What follows a "+" names a build, and has no place in the order.
   (release, _) = text.trim_prefix("v").cut('+')
-  (dotted, label) = release.cut('-')
+  dotted = release[..release.skip(0, digits_and_dots)].trim_suffix(".")
   var numbers = List<Int>()
   for part in dotted.split('.') { numbers.push(try part.parse_digits(10)) }
   while numbers.last() == 0 { _ = numbers.pop() }
 
-  prerelease = if label is some(words) { try parse_prerelease(words) } else { List<Piece>() }
+  prerelease = try parse_ending(release[dotted.size..])
   Version { spelling: text, numbers, prerelease }
+}
+
+// Reads all that follows the dotted numbers, such as "-beta.2", "rc1", ".Final" or nothing.
+fn parse_ending(ending: Str) -> List<Piece>? {
+  if ending.strip_prefix("-") is some(label) { return parse_prerelease(label) }
+
+  word = ending[..ending.bytes.find_in(digits) else ending.size].lower_ascii()
+  number = ending[word.size..]
+  match word {
+    "" | ".release" | ".final" | ".ga" if number.is_empty() => []
+    "a" | ".a" | "b" | ".b" | "rc" | ".rc" => [
+      (word.trim_prefix("."), 0),
+      ("", try number.parse_digits(10)),
+    ]
+    else => none
+  }
 }
 
 fn parse_prerelease(label: Str) -> List<Piece>? {

@@ -8,14 +8,18 @@ test "releases are ordered by their numbers, and prereleases come first" {
     0.9
     0.10
     1.0.0-1
+    1.0-a2 1.0a2 1.A2
     1.0.0-alpha 1-ALPHA
     1.0.0-alpha.1
     1.0.0-alpha.beta
+    1.0-b9 1.0b9
+    1.0-b10 1.0B10 1.0.b010
     1.0.0-beta.2
     1.0.0-beta.11
-    1.0.0-rc9 1.0-rc.9+linux
+    1.0-final
+    1.0.0-rc9 1.0-rc.9+linux 1.0rc9 v1.0.0.RC9+linux
     1.0.0-rc10
-    1 v1.0 1.0.0+build-7 01.00
+    1 v1.0 1.0.0+build-7 01.00 1.0.RELEASE 1.Final v1.0.0.ga+linux
     1.0.0.1-rc1
     1.0.0.1
     1.2
@@ -40,6 +44,18 @@ test "a version that has no clear place in the order is refused" {
   expect parse(text) is none
 }
 
+test "an ending is refused unless it's exactly one of those that are known" {
+  texts = """
+    1.0rc 1.0.rc 1.0rc+1 1.0rc.1 1.0rc-1 1.0rc_1 1.0rc1. 1.0rc1.2 1.0rc1-2 1.0rc1x 1.0a1b2
+    1.0..rc1 1.0_rc1 1.0.-rc1 rc1 .rc1 vrc1 V1.0rc1 1.0c1 1.0alpha1 1.0.Beta1 1.0.M1 1.0.latest
+    1.0RELEASE 1.0.RELEASE2 1.0.RELEASE. 1.0.GA.1 1.0.Final-1 1.0.GA.Final 1.0rc1.Final .GA
+    1.0rc99999999999999999999
+    """
+  for text in texts.words() { expect parse(text) is none }
+}
+
+expect parse("1.0rc1+{"x".repeat(121)}") is not none
+expect parse("1.0rc1+{"x".repeat(122)}") is none
 expect parse("99999999999999999999") is none
 expect parse("1+{"x".repeat(127)}") is none
 expect "{release("v1.20-RC1+b")}" == "v1.20-RC1+b"
@@ -82,6 +98,39 @@ test "versions with a hyphen or no ending keep the order that they've always had
   for i, a in texts {
     for j, b in texts {
       expect release(a).is_older_than(release(b)) == forms[i].is_older_than(forms[j])
+    }
+  }
+}
+
+// Every text of up to five parts that begins with this one.
+fn texts_from(first: Str) -> List<Text> {
+  parts = ["", "0", "1", ".", "-", "+", "_", "v", "a", "RC", ".Final", ".dev", ".post"]
+  var texts: List<Text> = [first]
+  for _ in 0..4 {
+    texts = texts.flat_map(text => parts.map(part => "{text}{part}"))
+  }
+
+  texts
+}
+
+// Whether it's dotted numbers with just one of the endings that README.md lists.
+fn has_listed_ending(text: Str) -> Bool {
+  name = text.trim_prefix("v").cut('+').0.lower_ascii()
+  stem = name[..(name.bytes.find_last_where(c => not c.is_digit()) else -1) + 1]
+  endings = if stem == name { ".release .final .ga" } else { "a b rc .a .b .rc" }
+  endings.words().any(ending => {
+    stem.strip_suffix(ending) is some(dotted)
+      and dotted.split('.').all(part => part.parse_digits(10) is not none)
+  })
+}
+
+test "the first forms are read as they were, and only the listed endings are accepted besides" {
+  for text in texts_from(each("", "1", "v1.0")) {
+    if FirstForm.of(text) is some(form) {
+      expect release(text)
+        == Version { spelling: text, numbers: form.numbers, prerelease: form.label }
+    } else {
+      expect (parse(text) is not none) == has_listed_ending(text)
     }
   }
 }

@@ -109,6 +109,8 @@ def check_old_versions():
 
     assert report(("TypeError", named("total")), "1.0-final") == 1
     assert statuses() == {1: ("fixed", "1.0", 2)}
+    assert report(("TypeError", named("total")), "1.0.Final") == 1
+    assert statuses() == {1: ("reopened", "1.0", 3)}
 
 
 @contextlib.contextmanager
