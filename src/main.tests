@@ -585,6 +585,28 @@ test "RELEASE, Final and GA name the release itself, and are shown as they were 
   })
 }
 
+test "development builds come before their release, and repairs before the next" {
+  (versions, oldest, newest) = each(
+    ("1.4.2.dev10 1.4.2.dev9 1.4.2", "1.4.2.dev9", "1.4.2"),
+    ("1.4.post10 1.4.0.1 1.4.post9", "1.4.post9", "1.4.0.1"),
+  )
+  with_server(() => { expect report_from(versions) == (oldest, newest) })
+}
+
+test "nothing that a project shipped before the fix reopens a bug, and everything since does" {
+  shipped = ["2.0.dev3", "2.0a1", "2.0b1", "2.0rc1", "2.0", "2.0.post1"]
+  with_server(() => {
+    _ = report_from("1.0")
+    for i, fix in shipped {
+      for j, version in shipped {
+        _ = ask("FIX 1 {fix}")
+        _ = report_from(version)
+        expect status_of(1) == if j < i { "fixed {fix}" } else { "reopened {fix}" }
+      }
+    }
+  })
+}
+
 test "a version with an unknown ending, two endings or a missing number is refused" {
   versions = [
     "1.0rc", "1.1.1a", "1.0dev3", "1.0.post", "1.0rc1.dev2", "1.0rc1-2", "1.0.RELEASE2",

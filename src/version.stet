@@ -8,10 +8,14 @@ const letters = ascii_set_where(c => c is 'a'..='z' | 'A'..='Z')
 // A run of digits, as ("", 12), or of letters, as ("rc", 0). So "rc9" comes before "rc10".
 type Piece = (Text, Int)
 
+// Versions with the same numbers come in this order.
+type Phase = development | prerelease | release | repair
+
 pub type Version {
   spelling: Text,
   numbers: List<Int>,  // Without zeros at the end, since 1.2 is 1.2.0.
-  prerelease: List<Piece>,
+  phase: Phase,
+  label: List<Piece>,  // Its place in that phase.
 }
 
 pub Version is Equal
@@ -36,22 +40,23 @@ pub fn parse(text: Str) -> Version? {
   for part in dotted.split('.') { numbers.push(try part.parse_digits(10)) }
   while numbers.last() == 0 { _ = numbers.pop() }
 
-  prerelease = try parse_ending(release[dotted.size..])
-  Version { spelling: text, numbers, prerelease }
+  (phase, label) = try parse_ending(release[dotted.size..])
+  Version { spelling: text, numbers, phase, label }
 }
 
 // Reads all that follows the dotted numbers, such as "-beta.2", "rc1", ".Final" or nothing.
-fn parse_ending(ending: Str) -> List<Piece>? {
-  if ending.strip_prefix("-") is some(label) { return parse_prerelease(label) }
+fn parse_ending(ending: Str) -> (Phase, List<Piece>)? {
+  if ending.strip_prefix("-") is some(label) { return (:prerelease, try parse_prerelease(label)) }
 
-  word = ending[..ending.bytes.find_in(digits) else ending.size].lower_ascii()
-  number = ending[word.size..]
+  name = ending.lower_ascii()
+  if name is "" | ".release" | ".final" | ".ga" { return (:release, []) }
+
+  word = name[..try name.bytes.find_in(digits)]
+  number: Piece = ("", try name[word.size..].parse_digits(10))
   match word {
-    "" | ".release" | ".final" | ".ga" if number.is_empty() => []
-    "a" | ".a" | "b" | ".b" | "rc" | ".rc" => [
-      (word.trim_prefix("."), 0),
-      ("", try number.parse_digits(10)),
-    ]
+    ".dev" => (:development, [number])
+    "a" | ".a" | "b" | ".b" | "rc" | ".rc" => (:prerelease, [(word.trim_prefix("."), 0), number])
+    ".post" => (:repair, [number])
     else => none
   }
 }
@@ -78,9 +83,8 @@ fn parse_prerelease(label: Str) -> List<Piece>? {
 
 pub fn Version.is_older_than(self, other: Version) -> Bool {
   if @numbers != other.numbers { return @numbers < other.numbers }
-
-  // A prerelease comes before the release itself.
-  not @prerelease.is_empty() and (other.prerelease.is_empty() or @prerelease < other.prerelease)
+  if @phase != other.phase { return Int(@phase) < Int(other.phase) }
+  @label < other.label
 }
 
 // This also orders the spellings of one release, such as 1.2 and 1.2.0.

@@ -1,12 +1,17 @@
 fn release(text: Str) -> Version { parse(text) else panic("{text} isn't a version") }
 
-test "releases are ordered by their numbers, and prereleases come first" {
+test "releases are ordered by their numbers, and then by their endings" {
   // Those on one line are the same release.
   lines = """
     0 0.0.0
     0.0.1
     0.9
     0.10
+    0.10.post1
+    1.0.dev0
+    1.0.dev9 v1.DEV09+linux
+    1.0.dev10
+    1.0.0-0
     1.0.0-1
     1.0-a2 1.0a2 1.A2
     1.0.0-alpha 1-ALPHA
@@ -16,10 +21,16 @@ test "releases are ordered by their numbers, and prereleases come first" {
     1.0-b10 1.0B10 1.0.b010
     1.0.0-beta.2
     1.0.0-beta.11
+    1.0-dev9
     1.0-final
+    1.0-post9
     1.0.0-rc9 1.0-rc.9+linux 1.0rc9 v1.0.0.RC9+linux
     1.0.0-rc10
     1 v1.0 1.0.0+build-7 01.00 1.0.RELEASE 1.Final v1.0.0.ga+linux
+    1.0.post0
+    1.0.post9 v1.POST09+linux
+    1.0.post10
+    1.0.0.1.dev1
     1.0.0.1-rc1
     1.0.0.1
     1.2
@@ -49,7 +60,8 @@ test "an ending is refused unless it's exactly one of those that are known" {
     1.0rc 1.0.rc 1.0rc+1 1.0rc.1 1.0rc-1 1.0rc_1 1.0rc1. 1.0rc1.2 1.0rc1-2 1.0rc1x 1.0a1b2
     1.0..rc1 1.0_rc1 1.0.-rc1 rc1 .rc1 vrc1 V1.0rc1 1.0c1 1.0alpha1 1.0.Beta1 1.0.M1 1.0.latest
     1.0RELEASE 1.0.RELEASE2 1.0.RELEASE. 1.0.GA.1 1.0.Final-1 1.0.GA.Final 1.0rc1.Final .GA
-    1.0rc99999999999999999999
+    1.0dev3 1.0.dev 1.0.dev.3 1.0post1 1.0.post 1.0.post1.dev2 1.0rc1.post1 1.0.post1-2 .post1
+    1.0rc99999999999999999999 1.0.post99999999999999999999
     """
   for text in texts.words() { expect parse(text) is none }
 }
@@ -117,7 +129,7 @@ fn texts_from(first: Str) -> List<Text> {
 fn has_listed_ending(text: Str) -> Bool {
   name = text.trim_prefix("v").cut('+').0.lower_ascii()
   stem = name[..(name.bytes.find_last_where(c => not c.is_digit()) else -1) + 1]
-  endings = if stem == name { ".release .final .ga" } else { "a b rc .a .b .rc" }
+  endings = if stem == name { ".release .final .ga" } else { "a b rc .a .b .rc .dev .post" }
   endings.words().any(ending => {
     stem.strip_suffix(ending) is some(dotted)
       and dotted.split('.').all(part => part.parse_digits(10) is not none)
@@ -127,8 +139,9 @@ fn has_listed_ending(text: Str) -> Bool {
 test "the first forms are read as they were, and only the listed endings are accepted besides" {
   for text in texts_from(each("", "1", "v1.0")) {
     if FirstForm.of(text) is some(form) {
+      phase: Phase = if form.label.is_empty() { :release } else { :prerelease }
       expect release(text)
-        == Version { spelling: text, numbers: form.numbers, prerelease: form.label }
+        == Version { spelling: text, numbers: form.numbers, phase, label: form.label }
     } else {
       expect (parse(text) is not none) == has_listed_ending(text)
     }
