@@ -41,12 +41,16 @@ pub type Id = Int where 1 <= it <= 5
 pub table Release | spelling: Str   | rank: Int {
   v8              | "1.8"           | 1
   v9              | "1.9"           | 2
-  v10_rc9         | "1.10-rc9"      | 3
-  v10_rc10        | "1.10.0-rc10"   | 4
-  v10             | "1.10"          | 5
-  v10_linux       | "v1.10.0+linux" | 5
-  v11_beta        | "1.11-beta"     | 6
-  v11             | "1.11"          | 7
+  v9_post         | "1.9.post1"     | 3
+  v10_dev         | "1.10.dev11"    | 4
+  v10_rc9         | "1.10-rc9"      | 5
+  v10_rc10        | "1.10.0-rc10"   | 6
+  v10_bare_rc10   | "1.10RC10"      | 6
+  v10             | "1.10"          | 7
+  v10_linux       | "v1.10.0+linux" | 7
+  v10_final       | "1.10.Final"    | 7
+  v11_beta        | "1.11-beta"     | 8
+  v11             | "1.11"          | 9
 }
 
 fn Release.version(self) -> Version { version.parse(@spelling) else panic("it's a version") }
