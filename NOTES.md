@@ -44,7 +44,7 @@
 - Other writes wait while a RULE reads every variant, and while a SPLIT tries its group's rules on that group's variants. They don't wait for a PREVIEW.
 
 **Releases and fixes**
-- Versions compare by their numbers first, so 1.2 is 1.2.0. With the same numbers, `.devN` comes first, then every prerelease, then the release, and then `.postN`, even `.post0`.
+- Zeros at the end of a version's dotted numbers don't count, so 1.2 is 1.2.0. But `1.2.post0` is newer than both.
 - A prerelease's words compare alphabetically, and none is short for another. So `1.0a2`, which is `1.0-a2`, comes before `1.0-alpha1`.
 - A version is refused if one of its numbers, an ending's N included, is 2^63 or more.
 - A fix names the first release that has it, so a crash in that very release reopens the bug.

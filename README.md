@@ -57,7 +57,18 @@ The replies to requests that arrive together are sent together. So if the server
 
 **What a sender learns.** A report's reply names its group. Ids count up and only new variants get `over_quota`, so a stranger who sends a stack can tell whether it was known, which of their stacks share a group, and how many groups have been made. By trying stacks, they can also work out what a rule matches.
 
-**A report** is up to 1 MiB of JSON. `error` is the error's type, without its message, in up to 1,024 bytes. `version` is like `1.4.2` or `v2.0-rc1+linux`. `stack` lists the frames, innermost first, and each may have a `function`, a `file`, a `line`, an `address` as text, and `library`, which overrides the server's guess at whether it's a library's code.
+**A report** is up to 1 MiB of JSON. `error` is the error's type, without its message, in up to 1,024 bytes. `version` has one of the forms below. `stack` lists the frames, innermost first, and each may have a `function`, a `file`, a `line`, an `address` as text, and `library`, which overrides the server's guess at whether it's a library's code.
+
+**A version,** in a report or a FIX, is dotted numbers with at most one ending, in up to 128 bytes. It may begin with `v`, and end with a `+` and a build's name, as in `v2.0rc1+linux`. Those and the ending's case make no difference to its order, and it's shown as it was spelled. The dotted numbers are compared first, and then the endings, from the top of this table down. N is a number, and compares as one.
+
+| Ending | Examples | What it is |
+|-|-|-|
+| `.devN` | `2.0.dev3` | A development build |
+| `-` and a label, or `aN`, `bN` or `rcN` with a dot before it or without | `2.0-beta.2`, `2.0a1`, `2.0.RC1` | A prerelease. `2.0rc1` is the same as `2.0-rc1` |
+| None, `.RELEASE`, `.Final` or `.GA` | `2.0`, `5.3.1.RELEASE` | The release itself |
+| `.postN` | `2.0.post1` | A small repair of it |
+
+A label has words and numbers, which may have `.`, `-` or `_` between them. It always makes a prerelease, even in `2.0-dev3`, `2.0-final` or `2.0-post1`. Any other version, such as `1.0rc` or `1.0rc1.dev2`, gets `bad_report`, or `bad_request` in a FIX.
 
 If you use `git describe`, send its `1.4.2-5-gabc` as `1.4.2.5+gabc`. The former is a prerelease, as in SemVer, so a report from 1.4.2 would reopen a bug that was fixed in it.
 
@@ -155,6 +166,7 @@ That each group's count is the sum of its variants' is checked on every change, 
 ## What's only tested
 - **Reading a stack:** spotting library frames, stripping numbers from names, anonymous functions and placeholders, and finding a cut stack's stem or an overflow's cycle and `at`, on examples and generated stacks.
 - **The guesses:** that a cut stack or an overflow does find its group, and which it takes of several. src/model.tests is a model that keeps every report, and it's compared with the stored state on drawn histories that mix those with prereleases, fixes, rules, merges and splits of several variants.
+- **Versions:** which are accepted, and where each comes in the order. Those with a hyphen or no ending are also compared with how the first builds read and ordered them.
 - **Patterns:** which are valid, and what they match, on examples and against a slow matcher.
 - **The protocol:** parsing, that each command runs the change that it names, and what each replies. The model is also compared with the whole server, across a power failure.
 - **Races, the quota and failures,** including that confirmed writes survive crashes and power failures, in simulation.
