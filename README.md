@@ -122,35 +122,37 @@ Variants keep their ids, counts, examples and fixes throughout, so the bug gets 
 **Older data.** Groups that were saved before these rules stay as they are, so merge any duplicates by hand. A known crash goes to its group, unless it has anonymous frames, a placeholder such as `<unknown>`, or a position in a frame's text that an older build didn't see past, as in `0x7f3a std::abort`, `total + 28` or `[0x4005d0]`. Such a crash may get a new group once. The first start reads the saved examples before it listens, so that new depths and helpers find the old groups too, as far as those 50 frames show. Old variants have their group's fix, and their reports so far count as after that FIX only if the group is reopened. An older build can't open data that this one has written to.
 
 ## What's proved
+The proofs don't say that a report is read rightly. How a frame is named, whether it's a library's, which cycle a stack shows, what a version means and what a pattern matches are all only tested.
+
 **Landing together** (src/crash.stet, src/landing.stet)
 - Reports have the same variant if they differ only in their versions, their frames' `line` and `address` fields, or how many more times a cycle of frames repeats in a whole stack.
 - Adding library or nameless frames, to a stack that has a call of the application's own, leaves its *signature* as it was. That's the error and calls that it's grouped by.
 - A report is counted in its variant, and goes to that variant's group. A new variant goes to the group of the oldest with its signature. So until there's been a split, neither reports nor merges part the variants of one signature.
-- A report joins an existing group only if a variant there has its signature, is its own, or fits it as a cut stack or an overflow, or if one of the group's rules matches it. That compares hashes, so that different calls give different ones is only tested.
+- A report joins an existing group only if a variant there has its signature, is its own, or fits it as a cut stack or an overflow, or if one of the group's rules matches it. That doesn't prove that different bugs stay apart, since two can have the same signature. For example, overflows with the same error and functions have one signature, even if their cycles differ.
 - Collapsing keeps the call that crashed, and leaves a stack with no recursion as it is.
 
 **Fixes** (src/statuses.stet, src/landing.stet, src/state.stet)
 - A report reopens a fixed group exactly when it lands in that group and the release in its body isn't older than the fix. It changes no other status and no fix, and a new group is open.
 - FIX and UNFIX are refused only for a group that doesn't exist, and change no other group, and no count or release. They give each of its variants that fix, or none, and no report, merge, split or rule changes a variant's fix. A new variant has none.
 - After any of those changes, every group has the status that "A FIX" describes above, and the `newest` release of its variants. So a report from before its variant's FIX never reopens a bug.
-- No change leaves a group reopened whose `newest` release is older than its fix.
-- The order of releases is consistent. That it's the right order, with 1.9 before 1.10, is only tested.
+- No report, FIX or UNFIX leaves a group reopened whose `newest` release is older than its fix. For a merge, a split or a RULE, that's checked on every call.
+- The order of releases never contradicts itself. That it's the right order, with 1.9 before 1.10, is only tested.
 
 **Merging and splitting** (src/regrouping.stet)
 - Any two groups can be merged, and a split succeeds exactly when it names some of a group's variants, but not all, and no others. Just the variants concerned move, and no other group changes. A refusal changes nothing.
 - A split that undoes the merge just before it gives both bugs back the statuses and fixes that they had.
 
-**Rules** (src/ruling.stet, src/landing.stet, src/regrouping.stet). These take matching as given, and what a pattern matches is only tested.
+**Rules** (src/ruling.stet, src/landing.stet, src/regrouping.stet)
 - With a valid pattern, RULE is refused only for a group that doesn't exist or if there are 500 rules, and a refusal changes nothing. It puts every matching variant in the group, and moves no other. UNRULE changes nothing but that rule.
 - Neither changes the total, or any variant's count, fix or examples, or parts variants that have the same error and calls.
 - A crash whose signature is new goes to the group of the newest rule that matches it.
-- If a rule's group has all the variants for which it's the newest match, as it does when the rule is made, then it still has after any report, merge or RULE. For a report, that takes crashes with the same hash to have the same error and calls.
-- A merge and a split move just the rules that "Rules follow their bugs" says. No report, merge, split or RULE leaves a rule with a group that's gone. That an emptied group's rules go to the new rule's group is proved of the step that moves the variants.
+- Once a rule is made, its group has every variant that it matches, except those that a newer rule matches too. Reports, merges and other RULEs keep it so, though a split or an UNRULE may not.
+- A merge and a split move just the rules that "Rules follow their bugs" says. No report, merge, split or RULE leaves a rule with a group that's gone. When a RULE's moves empty a group, that group's rules go to the new rule's group.
 
 **Counts** (`State.rules`, src/talk.stet)
 - Merging and splitting leave the total count unchanged. A report adds one to its own group and nothing to any other, and after every change the groups' counts add up to the reports received.
 - No change removes a variant or lowers its count, and one that counts a report moves no variant, and so no earlier report, to another group.
-- A REPORT makes one change at most, and is answered with a group only once the store says that it's saved.
+- A REPORT makes one change at most, and is answered with a group only once the store says that it's saved. It's only tested that a valid report is accepted at all, and that `try_later` means that it wasn't counted.
 - Preparing older data adds clues for the guesses, and changes nothing else.
 - Choosing examples leaves one to three, and never drops the first.
 
@@ -158,10 +160,10 @@ Variants keep their ids, counts, examples and fixes throughout, so the bug gets 
 - Signing in succeeds only if the token check accepted the token, and a command runs only after a sign-in on the same connection. Apart from commands, a connection can only ask the store whether a variant is known, and record a report.
 - Whether a variant is known, and which group a report lands in, don't depend on any group's or variant's fix, status, count or releases, or on a variant's examples. "What a sender learns" has the rest. The proof leaves out timing, and refusals for lack of room.
 
-**Where the proofs stop.** Those about variants' fixes, and about undoing a merge, start from groups that agree with their variants. That's proved of a new server and kept by every change, but for an older build's data it's only tested. The proofs take the store library's word for how its tables work and what it has saved. They're about calls that return, so a request that they say succeeds can still fail for lack of memory, disk or time. That none panics is only tested.
+**Where the proofs stop.** Those about variants' fixes, and about undoing a merge, start from groups that agree with their variants. That's proved of a new server and kept by every change, but for an older build's data it's only tested. Crashes are compared by their hashes, and the proofs take it that equal hashes mean the same error and calls. They also take the store library's word for how its tables work and what it has saved. They're about calls that return, so a request that they say succeeds can still fail for lack of memory, disk or time. That none panics is only tested.
 
 ## What's checked as it runs
-That each group's count is the sum of its variants' is checked on every change, and nothing is saved if it isn't. That's what holds each part of a split to the right count.
+That each group's count is the sum of its variants' is checked on every change, and nothing is saved if it isn't. That's what holds each group to the right count after a split or a RULE, where only the total is proved.
 
 ## What's only tested
 - **Reading a stack:** spotting library frames, stripping numbers from names, anonymous functions and placeholders, and finding a cut stack's stem or an overflow's cycle and `at`, on examples and generated stacks.
