@@ -67,3 +67,73 @@ Each of these was seen, and follows from what README.md or NOTES.md says, but co
 **Strangers**
 - One address can fill the store within the default quota: fewer than 400 made-up crashes, each sent three times, filled 64M in two seconds, and 660 filled 128M. Everyone's new crashes then get `try_later`, and nothing can be deleted.
 - One report from version 999 reopens a bug, and once its variant has three examples, it gets no later ones.
+
+## 2027-01-07, a second review, of 0aeff92
+Five more bugs were found, all on the built server. The code hasn't changed since the review above, so its three are still open. Stacks are written as there, and each case starts with no data.
+
+### What was tried
+This review looked where that one didn't. These showed nothing wrong:
+- Data that the builds of e2418c3, 753d517, 3bf2748 and 29de65a saved, each alone and all in turn, in 20 drawn histories of reports, fixes, merges and splits. LIST and SHOW were as before, known crashes found their groups, and 1,200 merges were undone by splits. Each of those builds refused this one's data, and left it whole.
+- Upgrading a full store. Filling and restarting stores of 64M to 256M, five times each, with 40,000 known crashes each time. 60,000 FIXes on a full store.
+- Failing disk writes, SIGTERM under 16 senders, and a RULE that runs out of memory under 8. Exactly the confirmed reports were counted.
+- 400 senders of 590 KB at once at 64M, paging through ties and 300,000 variants, and cursors after a merge or a restart.
+- The quota's limit, lines of 4,096 bytes, stacks of 1,024 calls, odd tokens and `--data` values, three kinds of TLS key, and a killed TLS helper.
+
+The idle and request timeouts weren't tried.
+
+### Bugs
+**4. After an upgrade, an old overflow's group can stand for the wrong cycle, so another bug reopens it and its own doesn't.** With the build of e2418c3, send `format×40 walk×950 main` from 1.0, and `FIX 1 1.1`. Then start today's build on that data. Each error is `RecursionError`.
+
+| Request | Reply |
+|-|-|
+| `format×40 walk×950 main` again, from 1.0 | group 1 |
+| `key walk×990 main`, from 1.1 | **group 2, and group 1 stays fixed** |
+| `format×990 report start`, from 1.1 | **group 1, which is now reopened** |
+
+Group 1 is the runaway in `walk`, so the second report belongs there, and the third is another bug. That's how they land with no upgrade. README.md says that new helpers find old groups only "as far as those 50 frames show", but not that another bug may take the group. And here the server has since been sent the whole stack. Likewise, if an old cycle's function has a name of over 200 bytes, a new helper gets a new group, though the 50 frames do show the cycle.
+
+**5. Two ways of writing an address part crashes that differ only in an address or a library frame.** In each row, send the first stack from 1.0, then `FIX 1 1.1`, and then the second from 1.1.
+
+| First stack's frames | Second stack's frames | Groups' `at` |
+|-|-|-|
+| `7ff6a1b2c3d4+0x1c`, `total` | `7ff7c2b2c3d4+0x1c`, `total` | `7ff6a1b2c3d4` and `7ff7c2b2c3d4` |
+| `[0x7f3a] std::abort`, `total` | `[0x7f3a] std::terminate`, `total` | `[] std::abort` and `[] std::terminate` |
+
+By rule 1, each row is one group, at `total`, and reopened. Instead the second stack gets group 2, and group 1 stays fixed. In the first row, every load address makes another group. NOTES.md knows both forms as addresses when they stand alone, and `7ff6a1b2c3d4`, `0x7ff7c2b2c3d4+0x1c`, `[0x7f3a]` and `0x7f3a std::abort` all do land with `total`. `<unknown> [0x4005d0]` is also taken for a call, named `<unknown> []`.
+
+**6. After an upgrade, a known crash gets a new group if a `--library` marker has a backslash.** Run both builds with `--library '\vendor\'`. With the build of e2418c3 or 753d517, send `get` in `C:\shop\vendor\db.php` under `total` in `C:\shop\cart.php`, from 1.0, and `FIX 1 1.1`. Start today's build, and send the same stack from 1.2.
+
+It should reopen group 1. README.md says that "a known crash goes to its group", and this is none of its exceptions, nor has the option changed. It got group 2, and group 1 stayed fixed. Data from 3bf2748 works.
+
+**7. On a full store, a PREVIEW that matches most groups is reset with no reply.** Start with `STET_MEMORY=128M` and `--quota 1000000`. Send TypeErrors whose one frame is `price` in `main.N.js`, for N from 0, until all get `try_later`, which leaves about 166,000. Then send README.md's `PREVIEW {"error":"TypeError","calls":["price (main.*.js)"]}`.
+
+It should give three counts and 100 groups, or at worst `try_later`. NOTES.md allows a reset only for a MERGE, a SPLIT or a RULE. The connection was reset every time, at 256M and 512M too. It works for a pattern that matches 4,096, for stacks of ten frames, or after a restart.
+
+This is like bug 3, which also goes beyond 64M: on a full store at 128M, a known `StackOverflow` of 49,000 frames of `walk` (980 KB) is reset.
+
+**8. A MERGE of 300,000 variants is refused if their version names a commit.** Send `other`, and then `std::fN m` for 300,000 values of N, all from `2.14.0+` and 40 hex digits, with the quota raised. Then send `FIX 2 2.14.1` and `MERGE 2 1`.
+
+NOTES.md says that a change has room "for 300,000 variants unless the fix is very long", so it should succeed. It got `try_later`, for being over 64 MiB, which waiting can't mend. It works with a version of 30 bytes.
+
+### For the owner to decide
+Each of these was seen, and follows from what README.md or NOTES.md says or leaves open, but could hurt a user.
+
+**A fixed bug that comes back isn't reopened**
+- A name that changes with each release makes a new group, as with Rust's `total::h0123456789abcdef`, or the file `libshop.so.1.0` becoming `libshop.so.1.1`. It takes a rule for each bug.
+- A build's flavor after a hyphen makes a prerelease, so `1.5-prod` doesn't reopen a fix in `1.5`.
+- Merging a whole stack into a cut one's group stops the guess. After `leaf walk×9`, `other main`, `MERGE 2 1` and `FIX 1 1.1`, the stack `leaf walk render main` from 1.1 gets a new group.
+
+**A fixed bug is reopened wrongly**
+- Builds that differ only after the `+`, as Flutter's do: `1.4.0+203` reopens a fix in `1.4.0+204`.
+- Runaways in two libraries, such as `deepcopy` and `json`, under the same `save main`. They're one variant, so no split or rule can part them.
+
+**One bug in several groups**
+- An overflow inside a library, cut to 1,024 frames, gets a group for each of the application's getters that it ran out in, and one more for none. No rule can gather overflows.
+- Node's `async Promise.all` in the file `index 3` makes a group for each index, and an inline script's URL, such as `index.html#/cart/12`, one for each page.
+- An address with no `0x` that begins with a letter, such as `b6f3a1c4`, is a name, so each run makes a group.
+- Python's standard library in `lib64/python3.9` isn't in the lists.
+
+**Running it**
+- A RULE can run out of memory on a store that's only a quarter full. At 128M it gathered 30,000 one-frame groups, but was reset at 40,000. Nothing was lost.
+- A token with a space is accepted at startup with no warning, but its AUTH always gets `bad_request`.
+- One folder's name that isn't UTF-8 gets the whole report `bad_report`, though folders aren't part of a call.
