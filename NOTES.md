@@ -1,8 +1,5 @@
 # Notes
 
-## Open questions about the spec
-- Should `2.0.dev3` be the same release as `2.0-dev3`? Here it isn't. A `.devN` ships before `2.0a1`, so it comes before every prerelease. But `2.0-dev3` has to keep its place, which is between `2.0-b1` and `2.0-rc1`.
-
 ## Rules that must always hold
 1. Crashes that differ only in line numbers, addresses, library frames or recursion depth land together. No report is parted from another by how often a cycle repeats in a whole stack.
 2. A report from a release older than the fix never reopens a bug, and neither does one from before its variant's FIX. Any other report of a fixed bug always does.
@@ -45,6 +42,7 @@
 
 **Releases and fixes**
 - Zeros at the end of a version's dotted numbers don't count, so 1.2 is 1.2.0. But `1.2.post0` is newer than both.
+- `2.0.dev3` isn't the same release as `2.0-dev3`. It comes before every prerelease, while that one is between `2.0-b1` and `2.0-rc1`.
 - A prerelease's words compare alphabetically, and none is short for another. So `1.0a2`, which is `1.0-a2`, comes before `1.0-alpha1`.
 - A version is refused if one of its numbers, an ending's N included, is 2^63 or more.
 - A fix names the first release that has it, so a crash in that very release reopens the bug.
