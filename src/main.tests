@@ -189,6 +189,44 @@ test "bare addresses neither part one crash nor join two" {
   })
 }
 
+// Sends a stack of these functions, innermost first, and returns the group that it landed in.
+fn land_in(functions: [Str], version: Str = "1.0") -> Int {
+  frames = functions.map(name => json.object().put("function", name).finish())
+  land(crash_in(frames.join(","), version))
+}
+
+// Returns where each listed group is.
+fn places() -> List<Text> { listing().groups.map(it => it.at else "") }
+
+test "an address with an offset, or beside a name, doesn't pass for the application's call" {
+  with_server(() => {
+    for first in [
+      "7ff6a1b2c3d4+0x1c",
+      "7ff7c2b2c3d4+0x1c",
+      "<unknown> [0x4005d0]",
+      "?? [0x4005d0]",
+      "[0x7f3a] std::abort",
+      "00007ff6a1b2c3d4 std::terminate",
+    ] {
+      expect land_in([first, "total"]) == 1
+    }
+
+    expect places() == ["total"] and details("SHOW 1").summary.variants == 3
+    _ = ask("FIX 1 1.1")
+    expect land_in(["[0x7f4b] std::abort", "total"], "1.1") == 1
+    expect status_of(1) == "reopened 1.1" and details("SHOW 1").summary.variants == 3
+  })
+}
+
+test "a name is the same with an address before it or after" {
+  with_server(() => {
+    functions = ["price [0x4005d0]", "00007ff6a1b2c3d4 price", "price", "operator[]", "b6f3a1c4"]
+    expect functions.map(function => land_in([function])) == [1, 1, 1, 2, 3]
+    expect places() == ["price", "operator[]", "b6f3a1c4"]
+    expect details("SHOW 1").summary.variants == 1
+  })
+}
+
 test "crashes that differ only in library frames land together" {
   with_server(() => {
     for calls in ["fetch main", "java.net.URL.open okhttp3.Call.run fetch main"] {
