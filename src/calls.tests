@@ -86,3 +86,112 @@ test "an address alone is no name, however it's written" (address: u32) {
   (open, close) = each(("", ""), ("[", "]"), ("(", ")"), ("<", ">"))
   expect named("{open}{written}{close}", "shop") is none
 }
+
+// ## Addresses, however they're written
+
+type Base = prefixed | capitals | eight_digits | sixteen_digits
+type Offset = missing | hex | spaced_hex | decimal | spaced_decimal | with_size
+type Line = missing | colon | word | brackets | spaced_brackets
+
+table Brackets | open: Str | close: Str {
+  bare         | ""        | ""
+  square       | "["       | "]"
+  round        | "("       | ")"
+  angled       | "<"       | ">"
+}
+
+data Address {
+  number: u32,
+  base: Base,
+  has_sign: Bool,
+  brackets: Brackets,
+  offset: Offset,
+  distance: u32,
+  is_offset_inside: Bool,
+}
+
+fn Address.written(self) -> Text {
+  number = match @base {
+    :prefixed => "0x{@number.hex(1)}"
+    :capitals => "0X{@number.hex(8).upper_ascii()}"
+    :eight_digits => "7{(@number >> 4).hex(7)}"
+    :sixteen_digits => "00007ff6{@number.hex(8)}"
+  }
+
+  offset: Text = match @offset {
+    :missing => ""
+    :hex => "+0x{@distance.hex(1)}"
+    :spaced_hex => " + 0x{@distance.hex(1)}"
+    :decimal => "+{@distance}"
+    :spaced_decimal => " + {@distance}"
+    :with_size => "+0x{@distance.hex(1)}/0x40"
+  }
+
+  start = "{@brackets.open}{if @has_sign { "+" } else { "" }}{number}"
+  start + if @is_offset_inside { offset + @brackets.close } else { "{@brackets.close}{offset}" }
+}
+
+table Line.written(self) -> Str {
+  :missing         => ""
+  :colon           => ":12:7"
+  :word            => ":line 12"
+  :brackets        => "(12)"
+  :spaced_brackets => " (12,7)"
+}
+
+type Addresses = List<Address> where it.size <= 2
+
+fn between(before: [Address], function: Str, after: [Address]) -> Text {
+  (before.map(it => it.written()) + ["{function}"] + after.map(it => it.written())).join(" ")
+}
+
+test "a frame that has only addresses is ignored, whatever its file" (
+  first: Address,
+  others: Addresses,
+  line: Line,
+) {
+  expect named(between(others, first.written() + line.written(), []), each("", "cart.c")) is none
+}
+
+test "addresses before a function and after it change nothing of how it's read" (
+  before: Addresses,
+  after: Addresses,
+  line: Line,
+) {
+  function = each(
+    "price",
+    "std::abort",
+    "<unknown>",
+    "(anonymous)",
+    "??",
+    "price + 28",
+    "price(12)",
+    "operator[]",
+    "operator+",
+    "operator/",
+    "operator new",
+    "+[Cart total:]",
+    "b6f3a1c4",
+    "4821",
+    "größe",
+  )
+  written = between(before, function, after) + if after.is_empty() { "" } else { line.written() }
+  expect function_in(written) == function_in(function)
+  expect named(written, "cart.c") == named(function, "cart.c")
+}
+
+test "a number that isn't an address, or isn't set off at one end, stays in the name" {
+  function = each(
+    "b6f3a1c4 price",
+    "price 1234567",
+    "price [12]",
+    "7ff6a1b2c3d4g price",
+    "7ff6a1b2c3d4.price",
+    "price_7ff6a1b2c3d4",
+    "price[7ff6a1b2c3d4]",
+    "price [7ff6a1b2c3d4)",
+    "price 7ff6a1b2c3d4 const",
+    "20240101+price",
+  )
+  expect named(function) == function
+}
