@@ -22,8 +22,9 @@
 
 **Grouping**
 - A call is its function's name and its file's name, without the folder. So stacks need their symbols or source maps applied before they're sent, and a renamed function or file makes a new group unless a rule matches it.
-- A frame whose function is `??` or only an address is ignored, whatever its file. The address may be in brackets, and needs no `0x` if it has eight hex digits or more and begins with 0 to 9. Reports whose frames are all ignored are grouped by their error alone.
-- Addresses and line numbers are taken out of a function's name and a file's name, though not its folder, before they're compared with the library lists, `--library` or the placeholders. So `<unknown>+0x1c` lands with `<unknown>`, by rule 1. The numbers taken out are `0x1c`, `:12` and `:line 12` anywhere, and `+ 28`, `(12)` and `(12,7)` at the end. Any other number is part of the name, such as a hash in a bundle's file name.
+- A frame whose function is `??` or only an address is ignored, whatever its file. The address may be in brackets, may have an offset or a line, and needs no `0x` if it has eight hex digits or more and begins with 0 to 9. Reports whose frames are all ignored are grouped by their error alone.
+- Any such address is dropped from the start or the end of a function's text, if a space sets it off. So `[0x7f3a] std::abort` is `std::abort`, and `operator+ 0x4005d0` is `operator+`. But in `total + 0x1c`, the `+` goes too.
+- Other addresses and line numbers are taken out of a function's name and a file's name, though not its folder, before they're compared with the library lists, `--library` or the placeholders. So `<unknown>+0x1c` lands with `<unknown>`, by rule 1. The numbers taken out are `0x1c`, `:12` and `:line 12` anywhere, and `+ 28`, `(12)` and `(12,7)` at the end. Any other number is part of the name, such as a hash in a bundle's file name.
 - If every frame that counts is a library's, those frames are used.
 - If the error names a stack overflow, a variant is the set of its calls, in any order, and variants are grouped by their cycle. Its `calls` are shown sorted. `at` is the first of those only if it has shown no cycle, or an older build saved its cycle. For any other error, crashes in different functions of a cycle are different bugs.
 - A new variant joins the group of the oldest variant with the same error and calls. Failing that, it goes to the group of the newest rule that matches it. Only if there's neither does the server guess, as README.md describes, and then it takes the oldest variant that fits.

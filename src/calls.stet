@@ -2,7 +2,9 @@
 import ./report { Frame }
 
 const digits = ascii_set("0123456789")
+const digits_and_commas = ascii_set("0123456789,")
 const hex_digits = ascii_set("0123456789abcdefABCDEF")
+const blanks = ascii_set(" \t\n\r\u{c}")
 const word_bytes = ascii_set_where(c => c is 'a'..='z' | 'A'..='Z' | '0'..='9' | '_')
 
 const binary_extensions: List<Text> = [
@@ -17,34 +19,89 @@ const placeholders: List<Text> = ["<unknown>", "<anonymous>", "(anonymous)", "?"
 // symbols. The file is part of it because many languages don't qualify their functions' names.
 pub fn name_of(frame: Frame) -> Text? {
   file = without_positions(base_name(frame.file else ""))
-  written = frame.function else ""
-  function = function_in(written) else {
+  function = function_in(frame.function else "") else {
     return if is_source(file) { "<anonymous> ({file})" } else { none }
   }
 
-  // Debuggers write "??" for a function that they have no symbol for.
-  if function.trim_chars("?").is_empty() or is_address(written) { return none }
+  // Debuggers write "??", or just its address, for a function that they have no symbol for.
+  if function.trim_chars("?").is_empty() { return none }
   if file.is_empty() { function } else { "{function} ({file})" }
 }
 
 // Returns the function without its positions, or none if it was left blank or is a placeholder.
 pub fn function_in(written: Str) -> Text? {
-  function = without_positions(written)
+  function = without_positions(without_outer_addresses(written))
   if written.is_blank() or placeholders.has(function) { none } else { function }
 }
 
-// One may be in brackets, or have no "0x". But a short number may be a name, as in a bundle.
-fn is_address(text: Str) -> Bool {
-  number = without_brackets(text.trim()).trim_prefix("+")
-  address_end(number.bytes, 0) == number.size
-    or (number.size >= 8 and number[0].is_digit() and number.skip(0, hex_digits) == number.size)
+// Drops the addresses that spaces set off at either end, as in "[0x7f3a] abort 7ff6a1b2c3d4+0x1c".
+fn without_outer_addresses(text: Str) -> Str {
+  var from: Int? = none, to = 0, at = text.skip(0, blanks)
+  while at < text.size {
+    past_address = address_end(text.bytes, at) else at
+    end = word_end(text.bytes, past_address)
+    if end > past_address {
+      from = from else at
+      to = end
+    }
+
+    at = text.skip(end, blanks)
+  }
+
+  text[(from else 0)..to]
 }
 
-fn without_brackets(text: Str) -> Str {
-  if text.bytes is ['[', .., ']'] | ['(', .., ')'] | ['<', .., '>'] {
-    text[1..text.size - 1]
-  } else {
-    text
+// The space in ":line 12" doesn't set its number off.
+fn word_end(text: [u8], from: Int) -> Int {
+  var end = from
+  while end < text.size and not blanks.has(text[end]) {
+    end = line_number_end(text, end) else (end + 1)
+  }
+
+  end
+}
+
+// Returns where the address at `at` ends, along with any brackets, offset and line that it has.
+fn address_end(text: [u8], at: Int) -> Int? {
+  closing = closing_bracket(text[at]) else return bare_address_end(text, at)
+  end = try bare_address_end(text, at + 1)
+  if text.get(end) == closing { past_positions(text, end + 1) } else { none }
+}
+
+table closing_bracket(opening: u8) -> u8? {
+  '['  => ']'
+  '('  => ')'
+  '<'  => '>'
+  else => none
+}
+
+// One may have no "0x". But a short number may be a name, as in a bundle.
+fn bare_address_end(text: [u8], at: Int) -> Int? {
+  from = if text.get(at) == '+' { text.skip(at + 1, blanks) } else { at }
+  if hex_number_end(text, from) is some(end) { return past_positions(text, end) }
+  end = try number_end(text, from, hex_digits)
+  if end - from >= 8 and text[from].is_digit() { past_positions(text, end) } else { none }
+}
+
+fn past_positions(text: [u8], from: Int) -> Int {
+  var end = from
+  while position_end(text, text.skip(end, blanks)) is some(next) { end = next }
+  end
+}
+
+// Returns where an offset such as "+ 28", a size such as "/0x40", or a line ends.
+fn position_end(text: [u8], at: Int) -> Int? {
+  match try text.get(at) {
+    '+' => {
+      from = text.skip(at + 1, blanks)
+      hex_number_end(text, from) else number_end(text, from, digits)
+    }
+    '/' => hex_number_end(text, at + 1)
+    '(' => {
+      end = try number_end(text, at + 1, digits_and_commas)
+      if text.get(end) == ')' { end + 1 } else { none }
+    }
+    else => line_number_end(text, at)
   }
 }
 
@@ -92,7 +149,7 @@ fn without_marked_numbers(text: Str) -> Text {
 
   var kept = "", from = 0, at = 0
   while at < text.size {
-    if address_end(text.bytes, at) is some(end) {
+    if hex_number_end(text.bytes, at) is some(end) {
       before = text[from..at].trim_end()
       kept.add((before.strip_suffix("+") else before.trim_suffix("/")).trim_end())
       from = end
@@ -110,7 +167,7 @@ fn without_marked_numbers(text: Str) -> Text {
   kept.trim()
 }
 
-fn address_end(text: [u8], at: Size) -> Int? {
+fn hex_number_end(text: [u8], at: Size) -> Int? {
   if is_in_word(text, at - 1) or text[at..] is not ['0', 'x' | 'X', ..] { return none }
   number_end(text, at + 2, hex_digits)
 }

@@ -10,6 +10,7 @@ test "names that only look like positions are kept" {
   expect named(function) == function
 }
 
+expect named(each("total:line 12345678", "total + 12345678")) == "total"
 expect named("operator++0x10") == "operator+"
 expect named("Cart$$Lambda/0x0000000800c03000.run") == "Cart$$Lambda.run"
 

@@ -74,6 +74,7 @@ def check_largest_reports():
         [{"function": f"f{i}"} for i in range(47_000)],
         [{}] * 349_000,
         [{"function": "0x:1" * 130_000, "file": "\\/" * 170_000}],
+        [{"function": "[0x1 + " * 70_000 + "0x1 + " * 90_000 + "0x1.x"}],
     ]
     for stack in stacks:
         group = client.report("E" * 1024, "1", stack, MAX_REPORT)
@@ -99,7 +100,7 @@ try:
     check_largest_reports()
     assert developer().ask("FIX 1 1.5")["status"] == "fixed"
     before = developer().ask("LIST")
-    assert before["total_reports"] == 5005
+    assert before["total_reports"] == 5006
 
     server.kill()
     server.wait()
