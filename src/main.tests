@@ -227,6 +227,38 @@ test "a name is the same with an address before it or after" {
   })
 }
 
+// Sends a stack of one frame, and returns the group that it landed in.
+fn land_at(function: Text?, file: Str) -> Int {
+  land(crash_in(json.object().put("function", function).put("file", file).finish()))
+}
+
+test "a ? in a folder doesn't hide the file's name" {
+  with_server(() => {
+    expect land_at("run", `\\?\C:\shop\cart.py`) == 1
+    _ = ask("FIX 1 1.0")
+    expect land_at("run", `\\?\C:\shop\login.py`) == 2 and status_of(1) == "fixed 1.0"
+    for file in [`C:\shop\cart.py`, "/srv/what?/cart.py"] { expect land_at("run", file) == 1 }
+    expect land_at(none, `\\?\C:\shop\a.js`) == 3
+    expect places() == ["run (cart.py)", "run (login.py)", "<anonymous> (a.js)"]
+  })
+}
+
+test "any other ? begins a query" {
+  with_server(() => {
+    for file in [
+      "app.js",
+      "app.js?v=3",
+      "https://shop.example/app.js?/v3",
+      "./app.js?./loader/index.js",
+      `\\?\C:\shop\app.js?v=3`,
+    ] {
+      expect land_at("run", file) == 1
+    }
+
+    expect places() == ["run (app.js)"] and details("SHOW 1").summary.variants == 1
+  })
+}
+
 test "crashes that differ only in library frames land together" {
   with_server(() => {
     for calls in ["fetch main", "java.net.URL.open okhttp3.Call.run fetch main"] {
