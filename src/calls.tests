@@ -19,6 +19,42 @@ test "only a file's own name counts" {
   expect named("total", file) == "total (cart.js)"
 }
 
+type Folder = plain | empty | dotted | drive | question | only_question
+type Query = missing | empty | version | path | address | questions
+
+table Folder.written(self) -> Str {
+  :plain         => "shop"
+  :empty         => ""
+  :dotted        => "v1.js"
+  :drive         => "C:shop"
+  :question      => "what?"
+  :only_question => "?"
+}
+
+table Query.written(self) -> Str {
+  :missing   => ""
+  :empty     => "?"
+  :version   => "?v=3"
+  :path      => "?./loader/index.js"
+  :address   => "?from=https://shop.example/index.js"
+  :questions => `?a?/b?\c.js`
+}
+
+test "a call has its file's name, whatever folders come before that and whatever query after" (
+  folders: List<(Folder, Bool)>,
+  query: Query,
+) {
+  path =
+    folders.map(((it, is_windows)) => "{it.written()}{if is_windows { `\` } else { "/" }}").join("")
+  file = "{path}cart.js{query.written()}"
+  expect named("run", file) == "run (cart.js)" and named("", file) == "<anonymous> (cart.js)"
+}
+
+test "in a URL, any ? begins the query" (query: Text) {
+  start = each("https://shop.example/", "webpack:///./", `file:///C:\shop\`)
+  expect named("run", "{start}cart.js?{each("", "/", `\`)}{query}") == "run (cart.js)"
+}
+
 test "a frame with no symbol has no name" {
   expect named(each("", " ", "??", "0x7f3a9c00"), "app.so") is none
   expect name_of(Frame { address: "0x7f3a9c00" }) is none
