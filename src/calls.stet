@@ -116,8 +116,18 @@ fn is_source(file: Str) -> Bool {
 
 // A file's folder depends on where the program was built or installed, and a URL's query on when.
 fn base_name(path: Str) -> Text {
-  (before_query, _) = path.cut('?')
-  before_query.replace("\\", "/").split('/').last() else ""
+  path[..query_start(path.bytes)].replace("\\", "/").split('/').last() else ""
+}
+
+// Outside a URL, a "?" just before a slash is part of a folder, as in `\\?\C:\shop`.
+fn query_start(path: [u8]) -> Int {
+  var at = path.find_or_end('?')
+  scheme_end = path.find_bytes("://") else path.size
+  while at < scheme_end and path[at..] is ['?', '/' | '\\', ..] {
+    at += 1 + path[at + 1..].find_or_end('?')
+  }
+
+  at
 }
 
 // Removes addresses, as in "parse+0x1c", and line and column numbers, as in "cart.js:12:7".
