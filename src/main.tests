@@ -569,6 +569,20 @@ test "a few examples are kept as they were sent" {
   })
 }
 
+test "one mistaken version doesn't stop later releases from giving examples" {
+  with_server(() => {
+    _ = report_from("1.0 1.0 999")
+    _ = ask("FIX 1 1.1")
+    first = details("SHOW 1").variants[0].examples[0]
+    for (versions, kept) in [("1.2", "999 1.2"), ("1.3", "999 1.3"), ("1.1 1.3.0 999", "999 1.3")] {
+      _ = report_from(versions)
+      examples = details("SHOW 1").variants[0].examples
+      expect status_of(1) == "reopened 1.1" and examples[0] == first
+      expect examples[1..].map(it => "{it.version}").join(" ") == kept
+    }
+  })
+}
+
 test "a report from a release older than the fix is counted, and doesn't reopen the bug" {
   with_server(() => {
     _ = send("app", crash("total main", "1.2"))
