@@ -33,10 +33,27 @@ pub fn after_offer(kept: [Example], offered: Example) -> List<Example>? {
   claim 1 <= now_kept.size <= max_examples
   claim if kept.size > 0 { now_kept[0] == kept[0] }
 
+  // **No one report can stop them.** The offered release has an example afterwards, unless two are
+  // from newer ones.
+  claim has_release(now_kept, offered.version)
+    or now_kept.count(example => offered.version.is_older_than(example.version)) >= 2
+
+  // And a release loses its example only to two newer ones.
+  claim every example in kept {
+    has_release(now_kept, example.version)
+      or now_kept.count(it => example.version.is_older_than(it.version)) >= 2
+  }
+
   if kept.size < max_examples { return kept + [offered] }
   if not kept.all(example => example.version.is_older_than(offered.version)) { return none }
 
   // The very first one stays, and of the other two the one from the newer release.
   other = if kept[2].version.is_older_than(kept[1].version) { kept[1] } else { kept[2] }
   [kept[0], other, offered]
+}
+
+spec fn has_release(examples: [Example], release: Version) -> Bool {
+  any example in examples {
+    not example.version.is_older_than(release) and not release.is_older_than(example.version)
+  }
 }

@@ -24,6 +24,13 @@ test "there's always an example from the newest release" (releases: List<u8>) {
   expect kept_of(releases).any(((release, _)) => release == "{newest}")
 }
 
+test "and from the one before it, so the newest may be a mistake" (releases: List<u8>) {
+  newest = releases.max() else return
+  before = releases.filter(release => release < newest).max() else return
+  kept = kept_of(releases).map(((release, _)) => release)
+  expect kept.has("{before}") or kept[1..] == ["{newest}", "{newest}"]
+}
+
 test "an example is small, however large its report was" {
   frame = Frame { function: "é".repeat(999), file: "{"dir/".repeat(99)}cart.c", line: 7 }
   release = version.parse("1") else panic("it's a version")
