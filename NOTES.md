@@ -51,7 +51,7 @@
 
 **Counts and examples**
 - Reports have no ids, so one that's sent again after `maybe_saved` or a lost reply may be counted twice.
-- A variant keeps its first three examples. After that, one from a newer release than any of them replaces the second or the third. An example has its innermost 50 frames, and 200 bytes of each field.
+- If the second and third examples are from one release, it's the second that's replaced. A new one is listed last. An example has its innermost 50 frames, and 200 bytes of each field.
 - SHOW gives 50 of a variant's calls and 300 bytes of each, though all of the stack is compared.
 - A merged group's id is gone, and no id is used again.
 - A group whose count changes while a list is being paged may be on two pages or on none. A cursor that isn't that list's gets the first page.

@@ -74,6 +74,8 @@ If you use `git describe`, send its `1.4.2-5-gabc` as `1.4.2.5+gabc`. The former
 
 **A group** starts as the reports that have the same error and the same calls of the application's own. Where a function recursed, one of its calls is kept, and those in between are dropped. **A variant** is a part of a group: the reports that also failed in the same library call, and recursed through the same functions. A split moves whole variants, with their counts and examples, and their later reports follow them.
 
+**Examples.** A variant keeps its first three reports. After that, a report from a release that none of them has replaces the older of the second and third, if it's newer than that one. The first always stays. So one mistaken version, such as 999, doesn't stop later releases from giving examples. Two mistaken versions still can, and so can the same one in both the second report and the third.
+
 **A FIX** belongs to the variants that are in the group when it's given. Each keeps it until a later FIX or UNFIX of whichever group it's then in, and a variant that's first seen afterwards has none. A group has the latest fix among its variants, and is open if they have none. It's reopened exactly when one of its variants has been reported from that release or a newer one since that variant's own FIX, or at any time if it has none. So a mistaken merge can be undone by a split.
 
 ## Rules
@@ -156,7 +158,7 @@ The proofs don't say that a report is read rightly. How a frame is named, whethe
 - No change removes a variant or lowers its count, and one that counts a report moves no variant, and so no earlier report, to another group.
 - A REPORT makes one change at most, and is answered with a group only once the store says that it's saved. It's only tested that a valid report is accepted at all, and that `try_later` means that it wasn't counted.
 - Preparing older data adds clues for the guesses, and changes nothing else.
-- Choosing examples leaves one to three, and never drops the first.
+- Choosing examples leaves one to three, and never drops the first. A release that's offered, or that had an example, is left without one only if two are from newer releases. A full store offers none.
 
 **Developers only** (src/talk.stet, src/access.stet)
 - Signing in succeeds only if the token check accepted the token, and a command runs only after a sign-in on the same connection. Apart from commands, a connection can only ask the store whether a variant is known, and record a report.

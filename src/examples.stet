@@ -25,7 +25,7 @@ fn shortened(frame: Frame) -> Frame {
 }
 
 // Returns the examples to keep now, or none if they stay as they are. The first few are kept, and
-// after that only one from a newer release than any of them, so most reports write no example.
+// after that only one from a release that none of them has, so most reports write no example.
 pub fn after_offer(kept: [Example], offered: Example) -> List<Example>? {
   require kept.size <= max_examples
 
@@ -45,15 +45,14 @@ pub fn after_offer(kept: [Example], offered: Example) -> List<Example>? {
   }
 
   if kept.size < max_examples { return kept + [offered] }
-  if not kept.all(example => example.version.is_older_than(offered.version)) { return none }
+  if kept.any(example => example.version.is_same_release(offered.version)) { return none }
 
-  // The very first one stays, and of the other two the one from the newer release.
-  other = if kept[2].version.is_older_than(kept[1].version) { kept[1] } else { kept[2] }
-  [kept[0], other, offered]
+  // The very first one stays, and so does the newer of the other two.
+  (older, newer) = if kept[2].version.is_older_than(kept[1].version) { (2, 1) } else { (1, 2) }
+  if not kept[older].version.is_older_than(offered.version) { return none }
+  [kept[0], kept[newer], offered]
 }
 
 spec fn has_release(examples: [Example], release: Version) -> Bool {
-  any example in examples {
-    not example.version.is_older_than(release) and not release.is_older_than(example.version)
-  }
+  any example in examples { example.version.is_same_release(release) }
 }

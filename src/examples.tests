@@ -18,6 +18,8 @@ fn kept_of(releases: [u8]) -> List<(Text, Int)> {
 
 expect kept_of([1, 1, 1, 1, 1]) == [("1", 0), ("1", 1), ("1", 2)]
 expect kept_of([1, 3, 2, 4, 4, 0]) == [("1", 0), ("3", 1), ("4", 3)]
+expect kept_of([9, 5, 3, 4, 2, 9]) == [("9", 0), ("5", 1), ("4", 3)]
+expect kept_of([1, 8, 9, 2]) == [("1", 0), ("8", 1), ("9", 2)]
 
 test "there's always an example from the newest release" (releases: List<u8>) {
   newest = releases.max() else return

@@ -87,6 +87,10 @@ pub fn Version.is_older_than(self, other: Version) -> Bool {
   @label < other.label
 }
 
+pub fn Version.is_same_release(self, other: Version) -> Bool {
+  not @is_older_than(other) and not other.is_older_than(self)
+}
+
 // This also orders the spellings of one release, such as 1.2 and 1.2.0.
 pub fn Version.sorts_before(self, other: Version) -> Bool {
   @is_older_than(other) or (not other.is_older_than(self) and @spelling < other.spelling)
