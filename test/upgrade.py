@@ -4,6 +4,8 @@
 # - before_variant_fixes: that build was sent `std::a f` and `std::b f` from 1.0, `FIX 1 1.1`, and
 #   `std::b f` from 1.2. Then `std::a g` from 999, `std::b g` from 1.0, `FIX 2 1.1`, and `h` from 1.3.
 # - before_endings: that build was sent `total` from 1.0-final, and then `FIX 1 1.0`.
+# - before_cycles: that build was sent RUNAWAY from 1.0, and then `FIX 1 1.1`.
+# - guessed_cycle: the same, once a later build had opened it and worked out a cycle from its example.
 import contextlib, json, os, shutil, socket, subprocess, tarfile
 
 PORT = int(os.environ["PORT"])
@@ -27,6 +29,13 @@ def anonymous(file):
     router = {"function": "next", "file": "node_modules/router/route.js"}
     return "TypeError", [{"file": file, "line": 3}, router]
 
+
+def runaway(calls):
+    return "RecursionError", named(calls)
+
+
+# Its innermost 50 frames are mostly a helper's.
+RUNAWAY = runaway(f"{'format ' * 40} {'walk ' * 950} main")
 
 # Each is a crash and the group that it's in.
 KNOWN = [
@@ -113,12 +122,28 @@ def check_old_versions():
     assert statuses() == {1: ("reopened", "1.0", 3)}
 
 
+def check_true_cycle():
+    assert report(runaway(f"{'format ' * 990} report start"), "1.1") == 2
+    assert statuses() == {1: ("fixed", "1.1", 2), 2: ("open", None, 1)}
+    assert report(runaway(f"key {'walk ' * 990} main"), "1.1") == 1
+    assert statuses()[1] == ("reopened", "1.1", 3)
+    assert ask("SHOW 1")["summary"]["at"] == "walk"
+
+
 @contextlib.contextmanager
-def server_on(sample):
+def unpacked(sample):
     with tarfile.open(os.path.join(SAMPLES, f"{sample}.tar.gz")) as archive:
         archive.extractall(sample)
+    try:
+        yield f"{sample}/data"
+    finally:
+        shutil.rmtree(sample)
+
+
+@contextlib.contextmanager
+def server_in(data):
     server = subprocess.Popen(
-        [os.environ["PROGRAM"], "--listen", f"127.0.0.1:{PORT}", "--data", f"{sample}/data"],
+        [os.environ["PROGRAM"], "--listen", f"127.0.0.1:{PORT}", "--data", data],
         env={**os.environ, "TOKENS": f"ann:{TOKEN}"},
         stdout=subprocess.PIPE,
     )
@@ -128,7 +153,12 @@ def server_on(sample):
     finally:
         server.kill()
         server.wait()
-        shutil.rmtree(sample)
+
+
+@contextlib.contextmanager
+def server_on(sample):
+    with unpacked(sample) as data, server_in(data) as connection:
+        yield connection
 
 
 with server_on("before_clues") as connection:
@@ -147,3 +177,11 @@ with server_on("before_variant_fixes") as connection:
 with server_on("before_endings") as connection:
     ask(f"AUTH {TOKEN}")
     check_old_versions()
+
+for sample in ["before_cycles", "guessed_cycle"]:
+    with unpacked(sample) as data:
+        with server_in(data) as connection:
+            assert report(RUNAWAY) == 1
+        with server_in(data) as connection:
+            ask(f"AUTH {TOKEN}")
+            check_true_cycle()
