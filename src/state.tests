@@ -4,6 +4,7 @@ import ./protocol { Change }
 import ./queries
 import ./recursion
 import ./report { ErrorType, Frame, Report }
+import ./signature { Trace }
 import ./version
 
 fn version_of(release: Int) -> Version { version.parse("1.{release}") else panic("it's a version") }
@@ -467,4 +468,68 @@ test "an old variant that has no clue yet still gets its reports" {
   expect state.send(["leaf", "walk"]) == GroupId(1)
   expect state.send(["twig"]) == GroupId(2)
   expect state.variants_without_clues() == [VariantId(1)]
+}
+
+// Leaves the data as an older build saved it, which had clues but no `cycle_start`.
+fn State.forget_cycle_starts(edit self) {
+  for id in @outlines.all().keys() {
+    @outlines.put(id, Outline { ..@outline(id), cycle_start: none })
+  }
+}
+
+// An overflow in one of two functions, which names both. Its helpers may fill an example.
+data Spiral { cycle: Loop, helpers: u8 }
+
+// Each name is padded to `width`, since an example has only the start of a long one.
+fn Spiral.calls(self, width: Size = 0) -> List<Text> {
+  helper = if @cycle is :walk { Loop.parse } else { Loop.walk }
+  repeated([helper.name.pad_end(width, 'x')], 1 + @helpers % 60)
+    + repeated([@cycle.name.pad_end(width, 'x')], 70)
+}
+
+// Returns the groups that runaways in `walk` and in `parse` would join, with another helper.
+fn State.guesses(self, width: Size = 0) -> List<GroupId?> {
+  Loop.all.map(cycle => {
+    calls = ["key"] + repeated([cycle.name.pad_end(width, 'x')], 2)
+    @guess_group(Clue.of(Trace { error: "RecursionError", calls, library_call: none }))
+  })
+}
+
+type Spirals = List<Spiral> where it.size <= 3
+
+test "once an old overflow is reported again, its group is as if that report had begun it" (
+  saved: Spiral,
+  later: Spirals,
+  has_long_names: Bool,
+) {
+  set_time_limit(120s)
+  width = if has_long_names { 201 } else { 0 }
+  var upgraded = State {}, fresh = State {}
+  _ = upgraded.send(saved.calls(width), "RecursionError")
+  upgraded.forget_cycle_starts()
+  upgraded.clues.clear()
+  upgraded.recover_clues(upgraded.variants_without_clues(), Libraries {})
+
+  for spiral in later {
+    calls = spiral.calls(width)
+    expect upgraded.send(calls, "RecursionError") == fresh.send(calls, "RecursionError")
+    expect upgraded.guesses(width) == fresh.guesses(width)
+    expect upgraded.outline(VariantId(1)) == fresh.outline(VariantId(1))
+  }
+}
+
+test "an old cycle that differs from its first example's came from a report, and stays" {
+  var state = State {}
+  _ = state.send(Spiral { cycle: :walk, helpers: 40 }.calls(), "RecursionError")
+  state.forget_cycle_starts()
+  _ = state.send(Spiral { cycle: :parse, helpers: 0 }.calls(), "RecursionError")
+  expect state.variants.size() == 1 and state.guesses() == [GroupId(1), none]
+}
+
+test "a report that shows no cycle leaves an old one as it is" {
+  var state = State {}
+  _ = state.send(["walk", "walk", "main"], "RecursionError")
+  state.forget_cycle_starts()
+  _ = state.send(["walk", "main"], "RecursionError")
+  expect state.send(["key", "walk", "walk"], "RecursionError") == GroupId(1)
 }
