@@ -26,12 +26,13 @@
 - Any such address is dropped from the start or the end of a function's text, if a space sets it off. So `[0x7f3a] std::abort` is `std::abort`, and `operator+ 0x4005d0` is `operator+`. But in `total + 0x1c`, the `+` goes too.
 - Other addresses and line numbers are taken out of a function's name and a file's name, though not its folder, before they're compared with the library lists, `--library` or the placeholders. So `<unknown>+0x1c` lands with `<unknown>`, by rule 1. The numbers taken out are `0x1c`, `:12` and `:line 12` anywhere, and `+ 28`, `(12)` and `(12,7)` at the end. Any other number is part of the name, such as a hash in a bundle's file name.
 - If every frame that counts is a library's, those frames are used.
-- If the error names a stack overflow, a variant is the set of its calls, in any order, and variants are grouped by their cycle. Its `calls` are shown sorted. `at` is the first of those only if it has shown no cycle, or an older build saved its cycle. For any other error, crashes in different functions of a cycle are different bugs.
+- If the error names a stack overflow, a variant is the set of its calls, in any order, and variants are grouped by their cycle. Its `calls` are shown sorted. `at` is the first of those only if it has shown no cycle, or if its cycle is from older data and hasn't given way to a report's. For any other error, crashes in different functions of a cycle are different bugs.
 - A new variant joins the group of the oldest variant with the same error and calls. Failing that, it goes to the group of the newest rule that matches it. Only if there's neither does the server guess, as README.md describes, and then it takes the oldest variant that fits.
 - A longer stack doesn't join a cut one whose group already has a stack that shows no recursion.
 - Stacks that show no recursion are told apart by all their calls. But one that has the same calls as a recursive one goes where that went, by rule 1.
 - A developer's split overrides rule 1: it can part crashes that failed in different library calls, recursed through different functions, or were cut at different calls. It can't part those that differ only in lines, addresses or how often a cycle repeats.
 - If memory runs short while older data is being prepared at startup, the server logs it and runs. Until a later start has room, the variants that are left get their known crashes, but no guesses.
+- The builds from 753d517 to 3bf2748 didn't record whether a cycle came from a report or from examples. So one of theirs gives way to a later report's too, unless it differs from the one that its first example shows.
 - Changing `--library` doesn't regroup old reports, so a known bug may then start a new group.
 
 **Rules that developers make**

@@ -123,7 +123,7 @@ Variants keep their ids, counts, examples and fixes throughout, so the bug gets 
 
 **A `?` in a file's path.** A call has its file's name, without the folder or a URL's query. A `?` just before a `/` or `\` is part of a folder, as in `\\?\C:\shop\cart.py`, unless `://` comes before it. Any other `?` begins a query. The limit is that `/srv/wh?t/cart.py` is taken for a file named `wh`, so that folder's files look alike, and `app.js?/v3` for one named `v3`.
 
-**Older data.** Groups that were saved before these rules stay as they are, so merge any duplicates by hand. A known crash goes to its group, unless it has anonymous frames, a placeholder such as `<unknown>`, a `?` that ends a folder, or a position in a frame's text that an older build didn't see past, as in `0x7f3a std::abort`, `total + 28`, `[0x4005d0]`, `7ff6a1b2c3d4+0x1c` or `price [0x4005d0]`. Such a crash may get a new group once, and a rule that names its old spelling, such as `price []`, may stop matching. The first start reads the saved examples before it listens, so that new depths and helpers find the old groups too, as far as those 50 frames show. Old variants have their group's fix, and their reports so far count as after that FIX only if the group is reopened. An older build can't open data that this one has written to.
+**Older data.** Groups that were saved before these rules stay as they are, so merge any duplicates by hand. A known crash goes to its group, unless it has anonymous frames, a placeholder such as `<unknown>`, a `?` that ends a folder, or a position in a frame's text that an older build didn't see past, as in `0x7f3a std::abort`, `total + 28`, `[0x4005d0]`, `7ff6a1b2c3d4+0x1c` or `price [0x4005d0]`. Such a crash may get a new group once, and a rule that names its old spelling, such as `price []`, may stop matching. The first start reads the saved examples before it listens, so that new depths and helpers find the old groups too, as far as those 50 frames show. They may show a helper's cycle and not the one that ran away, so such a cycle gives way to the first that a later report of that variant shows. That moves no reports. Until then, another bug may take the group, and reopen it. Old variants have their group's fix, and their reports so far count as after that FIX only if the group is reopened. An older build can't open data that this one has written to.
 
 ## What's proved
 The proofs don't say that a report is read rightly. How a frame is named, whether it's a library's, which cycle a stack shows, what a version means and what a pattern matches are all only tested.

@@ -49,6 +49,14 @@ pub fn Clue.recover(outline: Outline, kept: [Example], libraries: Libraries) -> 
   found.max_by(clue => clue.rank()) else :plain(trail_of(outline.error, outline.calls))
 }
 
+// Whether this cycle may have come from `recover`. A report's is saved with its `cycle_start`, but
+// some older builds didn't do that. Theirs can be told only if `recover` would have given another.
+pub fn Clue.may_be_recovered(self, outline: Outline, first: Example, libraries: Libraries) -> Bool {
+  if outline.cycle_start is not none { return false }
+  shown = Clue.recover(outline, [first], libraries)
+  shown == self or shown is not :overflow(_)
+}
+
 // A variant's reports may give different clues, and it keeps the first of the highest rank. Once
 // one has shown no recursion, the variant no longer stands for longer stacks. But an overflow's
 // cycle is worth keeping, whichever report shows it.

@@ -95,7 +95,7 @@ fn compare(steps: [Step]) -> State {
     before = copy state
     match step {
       :report(sent) => {
-        group = state.record(Crash.of(sent.report(), Libraries {}), Moment.epoch())
+        group = state.record(Crash.of(sent.report(), Libraries {}), Libraries {}, Moment.epoch())
         expect Int(group) == expected.receive(sent)
       }
       :order(order) => {
@@ -174,7 +174,10 @@ test "that includes a fix's spelling, where a group's variants spell one release
 test "without room, a report is counted but isn't kept as an example" {
   var state = State {}
   crash = Crash.of(Sent { site: :total }.report(), Libraries {})
-  for has_room in [true, false, true, false] { _ = state.record(crash, Moment.epoch(), has_room) }
+  for has_room in [true, false, true, false] {
+    _ = state.record(crash, Libraries {}, Moment.epoch(), has_room)
+  }
+
   expect state.reports == 4 and state.examples_of(VariantId(1)).size == 2
 }
 
@@ -226,7 +229,7 @@ type Turns = Int where 1 <= it <= 40
 
 fn State.send_frames(edit self, stack: List<Frame>, error: ErrorType = "TypeError") -> GroupId {
   report = Report { error, version: version_of(8), stack }
-  @record(Crash.of(report, Libraries {}), Moment.epoch())
+  @record(Crash.of(report, Libraries {}), Libraries {}, Moment.epoch())
 }
 
 // `calls` has the functions' names, innermost first.

@@ -109,7 +109,9 @@ fn send(edit connection: listener.Connection, reply: Str) { connection.send("{re
 fn receive_report(body: [u8], source: u64, settings: Settings) -> Text {
   // **Once.** A request makes one change at most, which records the crash that its body describes.
   claim saved_state.Database.change.calls.size <= 1
-  claim before State.record(_, recorded, _, _) { is_crash_in(body, settings.libraries, recorded) }
+  claim before State.record(_, recorded, _, _, _) {
+    is_crash_in(body, settings.libraries, recorded)
+  }
 
   // **The reply.** It names a group only if the store has saved the report there. Otherwise it's a
   // bare refusal, or says what's wrong with the body, so it never quotes what's stored.
@@ -122,7 +124,7 @@ fn receive_report(body: [u8], source: u64, settings: Settings) -> Text {
   }
 
   claim before confirmation(group) {
-    any State.record(_, _, _, _) returned landed { landed == group }
+    any State.record(_, _, _, _, _) returned landed { landed == group }
   }
 
   decoded = decode_crash(body, settings.libraries) catch e { return bad_report(e) }
@@ -140,14 +142,17 @@ fn receive_report(body: [u8], source: u64, settings: Settings) -> Text {
     if not quota.admits(settings.new_variants, source, crash.shape) { return refusal(:over_quota) }
   }
 
-  confirmation(save(crash, has_room))
+  confirmation(save(crash, settings.libraries, has_room))
 }
 
 // A stranger reaches the store only through these two. state.hides_details says what they hide.
 fn is_known(crash: Crash) -> Bool { database.state().has_variant(crash) }
 
-fn save(crash: Crash, has_room: Bool) -> GroupId {
-  database.change(rules.no_caller(), (state, tx) => state.record(crash, tx.now, has_room))
+fn save(crash: Crash, libraries: Libraries, has_room: Bool) -> GroupId {
+  database.change(
+    rules.no_caller(),
+    (state, tx) => state.record(crash, libraries, tx.now, has_room),
+  )
 }
 
 // A large report takes tens of milliseconds, so it's read on another thread. Returns none if that
