@@ -9,5 +9,4 @@ limits src/main.stet
   only src/commands may use src/state.State.mark_fixed, src/state.State.mark_open
   only src/commands may use src/state.State.add_rule, src/state.State.remove_rule
   only src/queries may use src/state.State.outline, src/state.State.examples_of
-  only src/queries may use src/state.State.variants_matching
   nobody may use saved_state.Tx.skip_proof

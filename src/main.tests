@@ -921,6 +921,15 @@ test "a preview's groups are as LIST has them, with the reports that don't match
   })
 }
 
+test "a preview counts every group, and lists the first 100" {
+  with_server(() => {
+    requests = List.filled_by(102, i => crash("a call{i}")).join("")
+    _ = write_bytes_until("app", requests, 10s, reply => reply.contains(`{"group":102}`))
+    _ = land_all(["std::stoi a call101", "std::stoi a call1", "a call101"])
+    expect preview("a") == (104, 105, 102, [102, 2, 1] + List.filled_by(97, i => i + 3))
+  })
+}
+
 test "a pattern sees calls as SHOW gives them, and keeps its own spaces" {
   with_server(() => {
     _ = land(crash("std::stoi {"a".repeat(300)}z walk visit walk+0x1f main"))

@@ -59,18 +59,27 @@ pub fn show(state: State, id: GroupId, cursor: Str) -> GroupDetails {
   GroupDetails { summary, variants: page.items, next: page.next }
 }
 
+// This takes no more memory for more matches, since a full store has little to spare.
 pub fn preview(state: State, pattern: Pattern) -> Preview {
-  matching = state.variants_matching(pattern)
-  var reports = 0, holders = Set<GroupId>()
-  for id in matching {
-    variant = state.variants.get(id) else panic("the variant exists")
+  var variants = 0, reports = 0, groups = 0
+  var latest: GroupId? = none, ranked = List<(Int, GroupId)>()
+
+  // In this order, each group's variants come together.
+  for row in state.variants.all_by(it => it.group) {
+    if not pattern.matches(state.outline(row.key())) { continue }
+    variant = row.value()
+    variants += 1
     reports += variant.reports
-    holders.add(variant.group)
+    if latest == variant.group { continue }
+
+    latest = variant.group
+    groups += 1
+    rank = (-state.group(variant.group).reports, variant.group)
+    ranked.insert(ranked.partition_point(it => it < rank), rank)
+    ranked.truncate(groups_per_page)
   }
 
-  ranked = holders.map(id => (-state.group(id).reports, id)).sorted()
-  top = ranked.first_items(groups_per_page).map(((_, id)) => summary_of(state, id))
-  Preview { variants: matching.size, reports, groups: holders.size, top }
+  Preview { variants, reports, groups, top: ranked.map(((_, id)) => summary_of(state, id)) }
 }
 
 pub fn describe_rule(id: RuleId, rule: Rule) -> RuleDetails {

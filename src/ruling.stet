@@ -4,7 +4,7 @@ part of state
 const max_rules = 500
 
 // The oldest comes first.
-pub fn State.variants_matching(self, pattern: Pattern) -> List<VariantId> {
+fn State.variants_matching(self, pattern: Pattern) -> List<VariantId> {
   claim every id: VariantId { result.has(id) == @is_match(pattern, id) }
   claim are_distinct(result)
 
