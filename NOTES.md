@@ -13,6 +13,8 @@
 10. No rule parts crashes that have the same error and calls.
 11. A report is neither refused nor put in another group for which of the accepted forms its version has.
 12. Accepting more forms of version never changes the order of those that were accepted before, in saved data too.
+13. A full store never leaves a report or a read without a reply, and a report that gets `try_later` isn't counted.
+14. Saved data opens with the same groups, counts and statuses, and a crash that found its group still does, but for the forms that README.md lists.
 
 ## Other rules
 **Senders**
@@ -56,7 +58,9 @@
 - SHOW gives 50 of a variant's calls and 300 bytes of each, though all of the stack is compared.
 - A merged group's id is gone, and no id is used again.
 - A group whose count changes while a list is being paged may be on two pages or on none. A cursor that isn't that list's gets the first page.
-- No report is ever deleted. Once the data takes 70% of the memory limit, new variants get `try_later` and no more examples are kept. Known crashes are still counted and still reopen their bugs. From 75%, a report, a MERGE, a SPLIT or a RULE that needs any room gets `try_later` too, while UNRULE still works, and so does FIX, however large its group.
+- No report is ever deleted. The store is full once its data comes within 18 MiB of 70% of the memory limit, which at 128M or less is 56% of the limit. New variants then get `try_later` and no more examples are kept. Known crashes are still counted and still reopen their bugs.
+- Longer versions, fixes and rules can still add to a full store, and so use up the room for large requests. From 75%, a report, a MERGE, a SPLIT or a RULE that needs any room gets `try_later` too, while UNRULE still works, and so does FIX, however large its group.
+- If the limit is lowered until the data takes over 90% of it, the server may have no room even to accept a connection.
 - A MERGE, a SPLIT or a RULE saves each variant that it moves, with its fix, in one change of at most 64 MiB. That's enough for 300,000 variants unless the fix is very long, and beyond it the reply is `try_later`. If memory runs out first, the connection is reset. So merge the smaller group into the larger.
 - A connection is closed after five idle minutes, or sooner if the server is full and it isn't a developer's. A request has a minute to arrive, and a TLS handshake ten seconds.
 - Over TLS, half as many connections fit in the memory limit, since each takes more. A client that's turned away before its handshake is closed with no `try_later`.

@@ -14,6 +14,8 @@ Build it with `stet build`, and start it in bash:
 - `--library TEXT`: a frame is a library's if its function begins with this or its file's path contains it, with `\` and `/` taken to be the same in a path. It can be repeated, and adds to the lists in src/libraries.stet.
 - `--quota N`: how many new variants one address may report in an hour (1,000 by default). Known ones aren't limited.
 
+The data is kept in memory, within `STET_MEMORY` (as in `STET_MEMORY=512M`) or else the machine's. Once the store is full, new crashes get `try_later`. So does any REPORT, LIST, SHOW or PREVIEW that the server lacks the memory to answer, and such a report isn't counted. From 128M up, the store stops soon enough that one client at a time can still send any known crash, and make any of those reads. A store that an older build filled needs a higher limit for that.
+
 The build also writes a helper, tmp/stet-tls-…. If you move the server, keep that file beside it, since it won't start without it, even with TLS off.
 
 Then, once it's listening, in the same shell:
@@ -170,10 +172,10 @@ The proofs don't say that a report is read rightly. How a frame is named, whethe
 That each group's count is the sum of its variants' is checked on every change, and nothing is saved if it isn't. That's what holds each group to the right count after a split or a RULE, where only the total is proved.
 
 ## What's only tested
-- **Reading a stack:** spotting library frames, stripping numbers from names, anonymous functions and placeholders, and finding a cut stack's stem or an overflow's cycle and `at`, on examples and generated stacks.
-- **The guesses:** that a cut stack or an overflow does find its group, and which it takes of several. src/model.tests is a model that keeps every report, and it's compared with the stored state on drawn histories that mix those with prereleases, fixes, rules, merges and splits of several variants.
+- **Reading a stack:** spotting library frames, stripping addresses and numbers from names, finding a file's name, leaving out blank frames, anonymous functions and placeholders, and finding a cut stack's stem or an overflow's cycle and `at`, on examples and generated stacks.
+- **The guesses:** that a cut stack or an overflow does find its group, which it takes of several, and when an old cycle gives way. src/model.tests is a model that keeps every report, and it's compared with the stored state on drawn histories that mix those with prereleases, fixes, rules, merges and splits of several variants.
 - **Versions:** which are accepted, and where each comes in the order. Those with a hyphen or no ending are also compared with how the first builds read and ordered them.
 - **Patterns:** which are valid, and what they match, on examples and against a slow matcher.
-- **The protocol:** parsing, that each command runs the change that it names, and what each replies. The model is also compared with the whole server, across a power failure.
+- **The protocol:** parsing, what PREVIEW counts, that each command runs the change that it names, and what each replies. The model is also compared with the whole server, across a power failure.
 - **Races, the quota and failures,** including that confirmed writes survive crashes and power failures, in simulation.
-- **The built server:** test/storm.py runs it with 50 senders, the largest reports and a full store. test/full_store.py sends known crashes, fixes and rules to a full store, test/rules.py gathers 10,000 groups and times reports against 500 slow patterns, and test/upgrade.py runs it on data that older builds saved. test/tls.py, which needs `openssl`, tries real handshakes, stalled ones, several addresses and bad certificates.
+- **The built server:** test/storm.py runs it with 50 senders, the largest reports and a full store. test/full_store.py sends known crashes, fixes and rules to a full store, test/large_requests.py sends it the reports and reads that take the most memory, test/rules.py gathers 10,000 groups and times reports against 500 slow patterns, and test/upgrade.py runs it on data that older builds saved. test/tls.py, which needs `openssl`, tries real handshakes, stalled ones, several addresses and bad certificates.

@@ -8,17 +8,21 @@ import ./patterns
 import ./protocol { Command, Change }
 import ./queries
 import ./rejection { Rejection }
+import ./room
 import ./state { database, GroupId, Rules, State }
 
 const part_size = 32 << 10
 
-pub type Reply = text(Text) | rules(Rules)
+// A page can take megabytes. In a Frozen it isn't counted as the connection's, which may be allowed
+// less than that once the store is full.
+pub type Reply = text(Text) | page(Frozen<Text>) | rules(Rules)
 
 // A list of rules can take 2 MB, which is more than a request may hold once the store is full. So
 // it's sent in parts.
 pub fn Reply.send(self, edit connection: listener.Connection) {
   match self {
     :text(text) => connection.send("{text}\n")
+    :page(line) => connection.send(line.value)
     :rules(listed) => {
       var part: Text = `{"rules":[`
       for at, id in listed.all().keys() {
@@ -35,15 +39,17 @@ pub fn Reply.send(self, edit connection: listener.Connection) {
 
 pub fn run(developer: Developer, command: Command) -> Reply {
   match command {
-    :list(stage, cursor) => :text(json.encode(queries.list(database.state(), stage, cursor)))
-    :show(group, cursor) => :text(json.encode(queries.show(database.state(), group, cursor)))
+    :list(stage, cursor) => answer(state => json.encode(queries.list(state, stage, cursor)))
+    :show(group, cursor) => answer(state => json.encode(queries.show(state, group, cursor)))
     :preview(source) => {
       pattern = patterns.parse(source)
-      state = database.state()
 
       // This reads every variant, so other requests are served meanwhile.
-      preview = cores.compute(() => queries.preview(state, pattern)) else fail Rejection.try_later
-      :text(json.encode(preview))
+      answer(state => {
+        json.encode(
+          cores.compute(() => queries.preview(state, pattern)) else fail Rejection.try_later
+        )
+      })
     }
     :list_rules => :rules(copy database.state().group_rules)
     :add_rule(group, source) => {
@@ -77,6 +83,10 @@ pub fn run(developer: Developer, command: Command) -> Reply {
       :text(json.encode(summary))
     }
   }
+}
+
+fn answer(query: concurrent fn(State) -> Text fails Rejection) -> Reply {
+  :page(room.attempt(() => Frozen.of(query(database.state()) + "\n")) else fail Rejection.try_later)
 }
 
 // Returns the group to show in the reply.

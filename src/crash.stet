@@ -25,27 +25,33 @@ pub data Outline {
 // The digests cover the whole stack, though the outline may not.
 pub data Crash { signature: Digest, shape: Digest, clue: Clue, outline: Outline, example: Example }
 
-pub fn Crash.of(report: Report, libraries: Libraries) -> Crash {
+pub fn Crash.of(take report: Report, libraries: Libraries) -> Crash {
   // **The release.** The one that's compared with a fix is the one that the report names.
-  claim result.example.version == report.version
+  claim result.example.version == old report.version
 
   trace = Trace.of(report, libraries)
-  shape = Shape.of(trace)
+  example = Example.of(report)
+
+  // The frames, the cycle and the shape may each take megabytes, so just one is held at a time.
+  _ = take report
   clue = Clue.of(trace)
-  cycle = if clue is :overflow(_) { recursion.runaway_cycle(trace.calls) } else { none }
+  cycle_start = if clue is :overflow(_) { start_of_cycle(trace.calls) } else { none }
+  shape = Shape.of(trace)
   Crash {
     signature: sha256.sha256(json.encode(shape.signature)),
     shape: sha256.sha256(json.encode(shape)),
     clue,
     outline: Outline {
-      error: report.error,
+      error: trace.error,
       calls: shortened(shape.signature.calls),
       via: shortened(shape.via),
-      cycle_start: shortened(cycle else []).first(),
+      cycle_start,
     },
-    example: Example.of(report),
+    example,
   }
 }
+
+fn start_of_cycle(calls: [Text]) -> Text? { shortened(try recursion.runaway_cycle(calls)).first() }
 
 fn shortened(calls: [Text]) -> List<Text> {
   calls.first_items(max_calls_shown).map(call => "{call.first_bytes(max_call_size)}")

@@ -1,18 +1,17 @@
 // The few reports that are kept of each variant, with their line numbers and addresses.
 import json { Json }
-import ./report { Frame, Report }
+import ./report { Frame, max_frames_shown, Report }
 import ./version { Version }
 
 const max_examples = 3
-const max_frames = 50
 const max_field_size = 200
 
 // A report, cut down to its innermost frames. `depth` is how many it had.
 pub data Example is Json { version: Version, depth: Int, stack: List<Frame> }
 
 pub fn Example.of(report: Report) -> Example {
-  stack = report.stack.first_items(max_frames).map(frame => shortened(frame))
-  Example { version: report.version, depth: report.stack.size, stack }
+  stack = report.stack.first_items(max_frames_shown).map(frame => shortened(frame))
+  Example { version: report.version, depth: report.stack.size + report.omitted, stack }
 }
 
 fn shortened(frame: Frame) -> Frame {

@@ -6,7 +6,7 @@
 pub fn collapse(calls: [Text]) -> List<Text> {
   claim result == collapsed(calls)
 
-  var outermost = Map<Text, Size>()
+  var outermost = Map<Str, Size>()
   for at, call in calls {
     invariant every i in 0..at {
       outermost.get(calls[i]) is some(last) and i <= last < at and calls[last] == calls[i]
@@ -34,7 +34,7 @@ pub fn stem(calls: [Text]) -> List<Text>? {
   var kept = collapse(calls)
   if kept.size == calls.size { return none }
 
-  var spans = Map<Text, (Size, Size)>()
+  var spans = Map<Str, (Size, Size)>()
   for at, call in calls { spans.get_or_insert(call, (at, at)).1 = at }
 
   // The last call is part of a cycle if it's also seen inside the one before it.
@@ -50,7 +50,7 @@ pub fn stem(calls: [Text]) -> List<Text>? {
 
 // Returns the functions of the cycle that filled a stack, sorted, or none if it shows no recursion.
 pub fn runaway_cycle(calls: [Text]) -> List<Text>? {
-  var places = Map<Text, List<Size>>()
+  var places = Map<Str, List<Size>>()
   for at, call in calls { places.get_or_insert(call, []).push(at) }
 
   // In a tie the outer function wins, since helpers are at the inner end.

@@ -1,6 +1,10 @@
 // A crash report, as an application sends it in JSON.
+import format { Coded }
 import json { Json }
 import ./version { Version }
+
+// How many of its innermost frames a report always keeps, for an example to show.
+pub const max_frames_shown = 50
 
 pub type ErrorType = Text where 1 <= it.size <= 1_024
 
@@ -13,8 +17,51 @@ pub data Frame is Json {
   library: Bool? = none,  // Whether it's a library's code, if the sender knows.
 }
 
-pub data Report is Json {
+pub data Report {
   error: ErrorType,
   version: Version,
   stack: List<Frame>,  // The call that crashed comes first.
+  omitted: Size = 0,   // How many more frames were sent, which had no function and no file.
+}
+
+// ## In JSON
+
+pub data Body is Json { error: ErrorType, version: Version, stack: Stack }
+pub data Stack { frames: List<Frame>, omitted: Size = 0 }
+
+pub Report is StandIn {
+  fn stand_in(self) -> Body {
+    Body { error: @error, version: @version, stack: Stack { frames: @stack, omitted: @omitted } }
+  }
+
+  fn from_stand_in(take body: Body) -> Report? {
+    Body { error, version, stack: Stack { frames, omitted } } = take body
+    Report { error, version, stack: frames, omitted }
+  }
+}
+
+pub Stack is Json {
+  fn put_to(self, edit out: json.Out, levels: format.Levels) {
+    Coded.put_to<List<Frame>, json.Format>(
+      @frames + List.filled(@omitted, Frame {}),
+      edit out,
+      levels,
+    )
+  }
+
+  // A frame takes 32 times the memory of "{},", so those that can't name a call aren't all kept.
+  fn get_from<I: format.Reader of json.In>(edit input: I, levels: format.Levels) -> Stack? {
+    _ = try input.begin_list()
+    var stack = Stack { frames: [] }
+    while try input.more_items(stack.frames.size + stack.omitted) {
+      frame = try Frame.get_from(edit input, levels)
+      if stack.frames.size >= max_frames_shown and frame.function is none and frame.file is none {
+        stack.omitted += 1
+      } else {
+        stack.frames.push(frame)
+      }
+    }
+
+    stack
+  }
 }

@@ -46,7 +46,15 @@ pub fn Shape.of(trace: Trace) -> Shape {
   }
 
   kept = recursion.collapse(stack)
-  var via = Set.of(stack).difference(Set.of(kept))
+  var via = Set.of(stack)
+  for at, call in kept {
+    invariant every name: Text {
+      via.has(name) == (stack.has(name) and not kept[..at].has(name))
+    }
+
+    via.swap_remove(call)
+  }
+
   if library_call is some(call) { via.add(call) }
   Shape { signature: Signature { error, calls: kept }, via: via.keys().sorted() }
 }

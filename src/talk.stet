@@ -18,9 +18,11 @@ import ./protocol
 import ./quota
 import ./rejection { Rejection }
 import ./report { Report }
+import ./room
 import ./state { database, GroupId, State }
 
 const max_quick_report_size = 16 << 10
+const discard_size = 16 << 10
 
 // While the store is full, a storm of reports would otherwise flood the log.
 const failure_lines = rate.Rate { name: "failed saves", n: 10, per: 1m }
@@ -64,6 +66,10 @@ pub fn handle_connection(edit connection: listener.Connection, settings: Setting
     // After a bad line there's no telling where the next request begins, so the connection ends.
     request = protocol.parse(line) catch reason { return send(edit connection, refusal(reason)) }
     reply: Reply = match request {
+      :report(size) if not room.has_room_to_read(size) => {
+        discard(edit connection, size)
+        :text(refusal(:try_later))
+      }
       :report(size) => {
         body = connection.read_exact(size)
         :text(receive_report(body, connection.source(), settings) catch e { refusal_for(e) })
@@ -106,6 +112,11 @@ pub fn send_goodbye(socket: net.Conn, reason: listener.EndReason, settings: Sett
 
 fn send(edit connection: listener.Connection, reply: Str) { connection.send("{reply}\n") }
 
+fn discard(edit connection: listener.Connection, size: Size) {
+  var left = size
+  while left > 0 { left -= connection.read_some(min(left, discard_size)).size }
+}
+
 fn receive_report(body: [u8], source: u64, settings: Settings) -> Text {
   // **Once.** A request makes one change at most, which records the crash that its body describes.
   claim saved_state.Database.change.calls.size <= 1
@@ -130,9 +141,9 @@ fn receive_report(body: [u8], source: u64, settings: Settings) -> Text {
   decoded = decode_crash(body, settings.libraries) catch e { return bad_report(e) }
   crash = decoded else return refusal(:try_later)
 
-  // New variants and examples stop a little before the store is full. That leaves it the few bytes
-  // that a known crash may need, so one is still counted, and still reopens its bug.
-  has_room = config.has_memory_for_growth()
+  // New variants and examples stop before the store is full. That leaves the memory that a known
+  // crash may need, so one is still counted, and still reopens its bug.
+  has_room = room.has_room_to_grow()
   if not is_known(crash) {
     if not has_room {
       log_failure("memory is short, so new crashes are being refused")
@@ -156,12 +167,14 @@ fn save(crash: Crash, libraries: Libraries, has_room: Bool) -> GroupId {
 }
 
 // A large report takes tens of milliseconds, so it's read on another thread. Returns none if that
-// was canceled.
+// was canceled, or if memory ran out.
 fn decode_crash(body: [u8], libraries: Libraries) -> Crash? {
   claim if succeeds and result is some(decoded) { is_crash_in(body, libraries, decoded) }
 
-  if body.size <= max_quick_report_size { return Crash.of(json.decode<Report>(body), libraries) }
-  cores.compute(() => Crash.of(json.decode<Report>(body), libraries))
+  try room.attempt(() => {
+    if body.size <= max_quick_report_size { return Crash.of(json.decode<Report>(body), libraries) }
+    cores.compute(() => Crash.of(json.decode<Report>(body), libraries))
+  })
 }
 
 spec fn is_crash_in(body: [u8], libraries: Libraries, decoded: Crash) -> Bool {

@@ -201,7 +201,7 @@ def without_total(reply):
     return {**reply, "total_reports": None}
 
 
-def check_largest_requests(memory, may_refuse, smaller):
+def check_largest_requests(memory, may_refuse, lower_limits):
     with server_with(memory) as client:
         groups = [client.ask(request) for request in LARGEST_REPORTS]
         reads = {request: client.ask(request) for request in add_largest_pages(client)}
@@ -209,15 +209,16 @@ def check_largest_requests(memory, may_refuse, smaller):
         check_all_are_answered(client, groups, reads, may_refuse)
         check_all_are_answered(client, groups, reads, may_refuse=True, at_once=32)
 
-    # With a lower limit, the same data is more than the server would have let in.
-    with server_with(smaller, keeps_data=True) as client:
-        for at_once in [1, 32]:
-            check_all_are_answered(client, groups, reads, may_refuse=True, at_once=at_once)
+    # With these limits, the same data is more than the server would have let in.
+    for limit in lower_limits:
+        with server_with(limit, keeps_data=True) as client:
+            for at_once in [1, 32]:
+                check_all_are_answered(client, groups, reads, may_refuse=True, at_once=at_once)
 
 
 check_large_group_is_shown()
 check_known_overflow("128M", may_refuse=False)
 check_known_overflow("64M", may_refuse=True)
 check_preview_of_every_group()
-check_largest_requests("128M", may_refuse=False, smaller="96M")
-check_largest_requests("64M", may_refuse=True, smaller="48M")
+check_largest_requests("128M", may_refuse=False, lower_limits=["102M", "96M", "84M"])
+check_largest_requests("64M", may_refuse=True, lower_limits=["48M"])
