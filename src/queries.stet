@@ -59,20 +59,18 @@ pub fn show(state: State, id: GroupId, cursor: Str) -> GroupDetails {
   GroupDetails { summary, variants: page.items, next: page.next }
 }
 
-// This takes no more memory for more matches, since a full store has little to spare.
+// A full store has little memory to spare, so this takes only a byte for each group.
 pub fn preview(state: State, pattern: Pattern) -> Preview {
   var variants = 0, reports = 0, groups = 0
-  var latest: GroupId? = none, ranked = List<(Int, GroupId)>()
-
-  // In this order, each group's variants come together.
-  for row in state.variants.all_by(it => it.group) {
+  var is_counted = List<Bool>(), ranked = List<(Int, GroupId)>()
+  for row in state.variants.all() {
     if not pattern.matches(state.outline(row.key())) { continue }
     variant = row.value()
     variants += 1
     reports += variant.reports
-    if latest == variant.group { continue }
+    is_counted.grow_to(Int(variant.group) + 1, false)
+    if replace(edit is_counted[Int(variant.group)], true) { continue }
 
-    latest = variant.group
     groups += 1
     rank = (-state.group(variant.group).reports, variant.group)
     ranked.insert(ranked.partition_point(it => it < rank), rank)
