@@ -53,12 +53,12 @@ fn without_outer_addresses(text: Str) -> Str {
 
 // The space in ":line 12" doesn't set its number off.
 fn word_end(text: [u8], from: Int) -> Int {
-  var end = from
-  while end < text.size and not blanks.has(text[end]) {
-    end = line_number_end(text, end) else (end + 1)
+  var at = from
+  loop {
+    end = at + (text[at..].find_in(blanks) else return text.size)
+    word = text[at..end].strip_suffix(":line") else return end
+    at = line_number_end(text, at + word.size) else return end
   }
-
-  end
 }
 
 // Returns where the address at `at` ends, along with any brackets, offset and line that it has.
