@@ -111,8 +111,6 @@ proof fn rebuilt_group_follows(table: Variants, members: [VariantId], id: GroupI
     prove every member in members {
       table.row(member) is some(variant) and covers(group, variant)
     }
-
-    prove is_borne_out(group, id, table)
   }
 }
 
@@ -143,10 +141,6 @@ proof fn gathered_groups_follow(
   claim if before.is_consistent() { after.is_consistent() }
 
   if before.is_consistent() {
-    prove every id: GroupId {
-      if before.groups.row(id) is some(was) { are_readable(before.variants, id, was.mark) }
-    }
-
     prove every id: GroupId {
       if before.groups.row(id) is some(was) { are_readable(after.variants, id, was.mark) }
     }
