@@ -190,6 +190,23 @@ fn Model.telling_reports(self) -> List<Received> {
   })
 }
 
+// The releases of a variant's examples.
+pub fn Model.examples_of(self, variant: Int) -> List<Release> {
+  var kept = List<Release>()
+  for report in @received.filter(it => it.variant == variant) {
+    release = report.sent.release
+    if kept.size == 3 {
+      older = if kept[1].rank <= kept[2].rank { 1 } else { 2 }
+      if kept.any(it => it.rank == release.rank) or release.rank < kept[older].rank { continue }
+      _ = kept.remove(older)
+    }
+
+    kept.push(release)
+  }
+
+  kept
+}
+
 // The call that a group is listed at. An overflow's `clue` is its cycle, sorted.
 pub fn Model.place_of(self, group: Int) -> Text {
   oldest = @telling_reports().first_where(it => it.group == group) else panic("no group is empty")

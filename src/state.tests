@@ -83,6 +83,8 @@ fn expect_agreement(state: State, expected: Model) {
       reports = expected.received.filter(it => it.variant == variant.variant)
       expect_summary(reports, variant.reports, variant.oldest, variant.newest)
       expect variant.examples.size == min(reports.size, 3)
+      expect variant.examples.map(it => "{it.version}")
+        == expected.examples_of(variant.variant).map(it => "{it.spelling}")
       expect variant.examples[0].stack == reports[0].sent.report().stack
     }
   }
