@@ -160,11 +160,11 @@ The proofs don't say that a report is read rightly. How a frame is named, whethe
 - No change removes a variant or lowers its count, and one that counts a report moves no variant, and so no earlier report, to another group.
 - A REPORT makes one change at most, and is answered with a group only once the store says that it's saved. It's only tested that a valid report is accepted at all, and that `try_later` means that it wasn't counted.
 - Preparing older data adds clues for the guesses, and changes nothing else.
-- Choosing examples leaves one to three, and never drops the first. A release that's offered, or that had an example, is left without one only if two are from newer releases. A full store offers none.
+- Choosing examples leaves one to three, and never drops the first. A release that's offered, or that had an example, is left without one only if two are from newer releases. None is offered on a full store, and which one is replaced is only tested.
 
 **Developers only** (src/talk.stet, src/access.stet)
 - Signing in succeeds only if the token check accepted the token, and a command runs only after a sign-in on the same connection. Apart from commands, a connection can only ask the store whether a variant is known, and record a report.
-- Whether a variant is known, and which group a report lands in, don't depend on any group's or variant's fix, status, count or releases, or on a variant's examples. "What a sender learns" has the rest. The proof leaves out timing, and refusals for lack of room.
+- Whether a variant is known, and which group a report lands in, don't depend on any group's or variant's fix, status, count or releases, or on a variant's examples. "What a sender learns" has the rest. The proof leaves out timing, refusals for lack of room, and that older data's guesses are worked out from its examples.
 
 **Where the proofs stop.** Those about variants' fixes, and about undoing a merge, start from groups that agree with their variants. That's proved of a new server and kept by every change, but for an older build's data it's only tested. Crashes are compared by their hashes, and the proofs take it that equal hashes mean the same error and calls. They also take the store library's word for how its tables work and what it has saved. They're about calls that return, so a request that they say succeeds can still fail for lack of memory, disk or time. That none panics is only tested.
 
