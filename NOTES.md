@@ -58,7 +58,7 @@
 - SHOW gives 50 of a variant's calls and 300 bytes of each, though all of the stack is compared.
 - A merged group's id is gone, and no id is used again.
 - A group whose count changes while a list is being paged may be on two pages or on none. A cursor that isn't that list's gets the first page.
-- No report is ever deleted. The store is full once its data comes within 18 MiB of 70% of the memory limit, which at 128M or less is 56% of the limit. New variants then get `try_later` and no more examples are kept. Known crashes are still counted and still reopen their bugs.
+- No report is ever deleted. From 128M up, the store is full once its data comes within 18 MiB of 70% of the memory limit. Below that, it's full at 70%, or at the 72 MiB that it would hold at 128M. New variants then get `try_later` and no more examples are kept. Known crashes are still counted and still reopen their bugs.
 - Longer versions, fixes and rules can still add to a full store, and so use up the room for large requests. From 75%, a report, a MERGE, a SPLIT or a RULE that needs any room gets `try_later` too, while UNRULE still works, and so does FIX, however large its group.
 - If the limit is lowered until the data takes over 90% of it, the server may have no room even to accept a connection.
 - A MERGE, a SPLIT or a RULE saves each variant that it moves, with its fix, in one change of at most 64 MiB. That's enough for 300,000 variants unless the fix is very long, and beyond it the reply is `try_later`. If memory runs out first, the connection is reset. So merge the smaller group into the larger.

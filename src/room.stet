@@ -12,10 +12,11 @@ const reserve = 18 << 20
 const connection_size = 128 << 10
 
 // The runtime stops large requests once 75% of the limit is in use, and the library would let the
-// store take 70%. The largest report needs about 18 MiB, so the store stops `reserve` sooner.
+// store take 70%. The largest report needs about 18 MiB, so the store stops `reserve` sooner. Under
+// a lower limit it only has to stay small enough for that to hold if the limit is raised.
 pub fn has_room_to_grow() -> Bool {
-  limit = min(runtime.read(:memory_limit) else ample_limit, ample_limit)
-  config.has_memory_for_growth(reserve * limit / ample_limit)
+  shortfall = max(ample_limit - (runtime.read(:memory_limit) else ample_limit), 0)
+  config.has_memory_for_growth(max(reserve - shortfall * 70 / 100, 0))
 }
 
 // Whether the store leaves room to receive a body. Reading one takes up to three times its size.

@@ -221,4 +221,4 @@ check_known_overflow("128M", may_refuse=False)
 check_known_overflow("64M", may_refuse=True)
 check_preview_of_every_group()
 check_largest_requests("128M", may_refuse=False, lower_limits=["102M", "96M", "84M"])
-check_largest_requests("64M", may_refuse=True, lower_limits=["48M"])
+check_largest_requests("64M", may_refuse=True, lower_limits=["60M"])
