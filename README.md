@@ -7,12 +7,12 @@ Build it with `stet build`, and start it in bash:
     secret=$(head -c 16 /dev/urandom | base64)
     TOKENS="ann:$secret" tmp/main --listen 127.0.0.1:9000 &
 
-`TOKENS` has a `name:token` pair for each developer, with commas between. On a public port, turn on TLS with `--cert` and `--key`, or nothing is encrypted. Don't use a proxy for that, since all senders would share its address and so its quota. The other options are:
+`TOKENS` has a `name:token` pair for each developer, with commas between. A token can't have a space: the server starts with one that does, but nobody can sign in with it. On a public port, turn on TLS with `--cert` and `--key`, or nothing is encrypted. Don't use a proxy for that, since all senders would share its address and so its quota. The other options are:
 
 - `--cert FILE --key FILE`: a certificate chain and its private key, both in PEM. The port then speaks only TLS, with the same protocol, as in `openssl s_client -quiet -connect HOST:PORT`. Given just one of them, a file that it can't read or a key that doesn't match, the server exits with 2 before it listens.
 - `--data DIR`: where the groups are saved (`data` by default).
 - `--library TEXT`: a frame is a library's if its function begins with this or its file's path contains it, with `\` and `/` taken to be the same in a path. It can be repeated, and adds to the lists in src/libraries.stet.
-- `--quota N`: how many new variants one address may report in an hour (1,000 by default). Known ones aren't limited.
+- `--quota N`: how many new variants one address may report in an hour (1,000 by default). Known ones aren't limited. The default lets one address fill a 128M store.
 
 The data is kept in memory, within `STET_MEMORY` (as in `STET_MEMORY=512M`) or else the machine's. Once the store is full, new crashes get `try_later`. So does any REPORT, LIST, SHOW or PREVIEW that the server lacks the memory to answer, and such a report isn't counted. From 128M up, the store stops soon enough that one client at a time can still send any known crash, and make any of those reads. A store that an older build filled needs a higher limit for that.
 
@@ -110,22 +110,31 @@ Variants keep their ids, counts, examples and fixes throughout, so the bug gets 
 **Rules follow their bugs.** MERGE carries a group's rules along, and so does a RULE that leaves the group empty. After a SPLIT, a rule goes to the new group if it matches a variant there and none that stayed.
 
 ## Where a report can't settle it
+**Names.** A call is its function's name and its file's name, without the folder. The limits are:
+- Files with one name in different folders look alike, so `get` in `cart/views.py` and in `login/views.py` are one call.
+- A renamed function or file makes a new group unless a rule matches it. So a name that changes with each release, such as `libshop.so.1.1`, needs a rule for each bug.
+
+**Library frames** are known by the lists in src/libraries.stet. The limits are:
+- An application that's installed in `site-packages` passes for a library, so it has to set `library` to `false` on its own frames.
+- The standard libraries of Go and Ruby aren't in the lists, and nor is Python's on Windows or in `lib64`. Name them with `--library`.
+
 **Cut stacks.** A stack that shows recursion may have lost its outer frames. So it's grouped with a stack that begins with the same error and calls, whichever arrives first: `leaf walk walk walk` lands with `leaf walk render main`. A turn of a cycle that's unfinished at the stack's end is left out. It's a guess, so each stays a variant of its own, which SPLIT can move. Its limits are:
 - If the bug has several callers, the cut stack goes with the first to be reported, and the others keep their own groups.
 - A whole stack with recursion looks like a cut one. And a cut stack is taken to be whole if it shows none of the application's functions twice, or if over 1,024 calls are left after collapsing. So one more library frame, which pushes a call past the cut, can make another group.
 - The two stay apart if the lost frames would have collapsed some that were kept, as when the cut falls in a branch of the recursion that isn't seen further in.
 
 **Stack overflows** with the same error are grouped by their cycle, whichever helper ran out and whatever called it. The cycle is the function that the stack has most often, and all that come between the middle half of its calls. Overflows with other helpers or outer frames are separate variants. If a group's oldest variant has a cycle, the group's `at` is that cycle's first call in sorted order. The limits are:
-- Two bugs that run away in the same functions share a group until it's split, and a recursion that takes different branches each time may make several.
+- Two bugs that run away in the same cycle share a group until it's split, and a recursion that takes different branches each time may make several.
+- Overflows with the same error and functions, in any order, are one variant even if their cycles differ, so no split parts them. `lookup render render main` is counted with `lookup lookup render main`.
 - If the application's own frames show no function twice, there's no cycle, and all of them are compared.
-- An overflow inside a library is grouped by the application's frames. So runaways in `deepcopy` and in `json` share a group if both were called under the same two uses of one wrapper, which passes for their cycle.
+- An overflow inside a library is grouped by the application's frames. So runaways in `deepcopy` and in `json` share a group if both were called under the same two uses of one wrapper, which passes for their cycle. Under the very same calls they're one variant, which no split parts.
 - Only the error's name makes an overflow. It has to contain `StackOverflow`, `RecursionError`, `SystemStackError`, `Maximum call stack` or `too much recursion`, ignoring case, spaces, `_` and `-`. JavaScript and C senders should send `StackOverflow`, since a `RangeError` or a `SIGSEGV` makes a group for each helper that ran out.
 
 **Anonymous functions.** A frame with a source file, whose `function` is missing or empty, is a call such as `<anonymous> (cart.js)`. A function that's exactly `<unknown>`, `<anonymous>`, `(anonymous)` or `?` counts as missing. A file is a source file if its extension begins with a letter and isn't a binary's, such as `.so` or `.dll` (src/calls.stet has the list). So a nameless frame in `shop`, `libfoo.so` or `libc.so.6` is ignored, with a line or without. The limit is that one file's anonymous functions look alike: their crashes are told apart only by the other frames, and two of them in one stack are taken for recursion. Crashes that differ only between those two share a group until it's split, which matters most where an application is bundled into one file.
 
 **A `?` in a file's path.** A call has its file's name, without the folder or a URL's query. A `?` just before a `/` or `\` is part of a folder, as in `\\?\C:\shop\cart.py`, unless `://` comes before it. Any other `?` begins a query. The limit is that `/srv/wh?t/cart.py` is taken for a file named `wh`, so that folder's files look alike, and `app.js?/v3` for one named `v3`.
 
-**Older data.** Groups that were saved before these rules stay as they are, so merge any duplicates by hand. A known crash goes to its group, unless it has anonymous frames, a placeholder such as `<unknown>`, a `?` that ends a folder, or a position in a frame's text that an older build didn't see past, as in `0x7f3a std::abort`, `total + 28`, `[0x4005d0]`, `7ff6a1b2c3d4+0x1c` or `price [0x4005d0]`. Such a crash may get a new group once, and a rule that names its old spelling, such as `price []`, may stop matching. The first start reads the saved examples before it listens, so that new depths and helpers find the old groups too, as far as those 50 frames show. They may show a helper's cycle and not the one that ran away, so such a cycle gives way to the first that a later report of that variant shows. That moves no reports. Until then, another bug may take the group, and reopen it. Old variants have their group's fix, and their reports so far count as after that FIX only if the group is reopened. An older build can't open data that this one has written to.
+**Older data.** Groups that were saved before these rules stay as they are, so merge any duplicates by hand. A known crash goes to its group, unless it has anonymous frames, a placeholder such as `<unknown>`, a `?` that ends a folder, or a position in a frame's text that an older build didn't see past, as in `0x7f3a std::abort`, `total + 28`, `[0x4005d0]`, `7ff6a1b2c3d4+0x1c` or `price [0x4005d0]`. Such a crash may get a new group once, and a rule that names its old spelling, such as `price []`, may stop matching. So may a crash that the earliest builds saved get a new group once, if a `--library` marker with a backslash matches one of its files. The first start reads the saved examples before it listens, so that new depths and helpers find the old groups too, as far as those 50 frames show. They may show a helper's cycle and not the one that ran away, so such a cycle gives way to the first that a later report of that variant shows. That moves no reports. Until then, another bug may take the group, and reopen it. Old variants have their group's fix, and their reports so far count as after that FIX only if the group is reopened. An older build can't open data that this one has written to.
 
 ## What's proved
 The proofs don't say that a report is read rightly. How a frame is named, whether it's a library's, which cycle a stack shows, what a version means and what a pattern matches are all only tested.
