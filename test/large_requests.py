@@ -1,106 +1,41 @@
 #!/usr/bin/env python3
 # Sends the built server the requests that take the most memory, once its store is full.
-import contextlib, itertools, json, os, shutil, socket, string, subprocess
+import contextlib, itertools, shutil, string
 from concurrent.futures import ThreadPoolExecutor
-
-PORT = int(os.environ["PORT"])
-TOKEN = "a-token-that-is-only-for-tests"
-MAX_REPORT = 1 << 20
-TRY_LATER = {"refused": "try_later"}
-
-
-def compact(value):
-    return json.dumps(value, separators=(",", ":"))
-
-
-def report(stack, version="1.0", error="TypeError"):
-    body = compact({"error": error, "version": version, "stack": stack})
-    return f"REPORT {len(body)}\n{body}"
-
-
-def named(calls):
-    return [{"function": call} for call in calls]
-
-
-class Client:
-    def __init__(self):
-        self.socket = socket.create_connection(("127.0.0.1", PORT), timeout=120)
-        self.replies = self.socket.makefile("rb")
-        assert self.ask(f"AUTH {TOKEN}") == {"developer": "ann"}
-
-    def ask_all(self, requests):
-        self.socket.sendall("".join(f"{request}\n" for request in requests).encode())
-        return [json.loads(self.replies.readline()) for _ in requests]
-
-    def ask(self, request):
-        return self.ask_all([request])[0]
-
-    def summary(self, group):
-        summary = self.ask(f"SHOW {group}")["summary"]
-        return summary["status"], summary["reports"]
+from harness import MAX_REPORT, TRY_LATER, compact, connect, fill, named, report, server, sign_in
 
 
 # The runtime is more lenient with a connection that has held much memory before.
 def ask_afresh(request):
-    return Client().ask(request)
+    return sign_in(connect(timeout=120)).ask(request)
 
 
 @contextlib.contextmanager
-def server_with(memory, keeps_data=False):
-    if not keeps_data:
-        shutil.rmtree("data", ignore_errors=True)
-    server = subprocess.Popen(
-        [os.environ["PROGRAM"], "--listen", f"127.0.0.1:{PORT}", "--quota", "1000000"],
-        env={**os.environ, "TOKENS": f"ann:{TOKEN}", "STET_MEMORY": memory},
-        stdout=subprocess.PIPE,
-    )
-    try:
-        assert server.stdout.readline().startswith(b"listening"), "the server didn't start"
-        yield Client()
-    finally:
-        server.kill()
-        server.wait()
-
-
-def large_stack(number):
-    return named(f"f{number}_{depth}".ljust(300, "x") for depth in range(50))
+def empty_server(memory):
+    shutil.rmtree("data", ignore_errors=True)
+    with server(memory=memory):
+        yield sign_in()
 
 
 def small_stack(number):
     return [{"function": "price", "file": f"main.{number}.js"}]
 
 
-# Sends new crashes until 200 in a row are refused, and returns how many were confirmed. Several
-# senders are quicker, since their reports are saved together.
-def fill(stack_for, senders=1):
-    def send_from(first):
-        client, numbers, confirmed = Client(), itertools.count(first, senders), 0
-        while True:
-            replies = client.ask_all([report(stack_for(next(numbers))) for _ in range(200)])
-            assert all(reply == TRY_LATER or "group" in reply for reply in replies), replies
-            confirmed += 200 - replies.count(TRY_LATER)
-            if replies.count(TRY_LATER) == 200:
-                return confirmed
-
-    with ThreadPoolExecutor(senders) as pool:
-        return sum(pool.map(send_from, range(senders)))
-
-
 def check_known_overflow(memory, may_refuse):
     stack = named(["walk"] * 49_000 + ["main"])
-    with server_with(memory) as client:
-        assert client.ask(report(stack, "1.0", "StackOverflowError")) == {"group": 1}
+    with empty_server(memory) as client:
+        assert client.land(report(stack, "1.0", "StackOverflowError")) == 1
         client.ask("FIX 1 1.5")
-        fill(large_stack)
+        fill()
         reply = ask_afresh(report(stack, "1.6", "StackOverflowError"))
         if may_refuse and reply == TRY_LATER:
-            assert client.summary(1) == ("fixed", 1)
+            assert client.status_and_count(1) == ("fixed", 1)
         else:
-            assert (reply, client.summary(1)) == ({"group": 1}, ("reopened", 2))
+            assert (reply, client.status_and_count(1)) == ({"group": 1}, ("reopened", 2))
 
 
 def check_preview_of_every_group():
-    with server_with("128M"):
+    with empty_server("128M"):
         confirmed = fill(small_stack, senders=32)
         found = ask_afresh('PREVIEW {"error":"TypeError","calls":["price (main.*.js)"]}')
         assert (found["variants"], found["reports"], found["groups"]) == (confirmed,) * 3
@@ -108,13 +43,13 @@ def check_preview_of_every_group():
 
 
 def check_large_group_is_shown():
-    with server_with("64M") as client:
+    with empty_server("64M") as client:
         frame = {"file": "y" * 200, "address": "z" * 200}
         frames = [{**frame, "function": f"g{depth}".ljust(200, "x")} for depth in range(50)]
         for variant in range(20):
             client.ask_all([report(named([f"std::f{variant}"]) + frames)] * 3)
         shown = client.ask("SHOW 1")
-        fill(large_stack)
+        fill()
         assert ask_afresh("SHOW 1") in [shown, TRY_LATER]
 
 
@@ -202,16 +137,17 @@ def without_total(reply):
 
 
 def check_largest_requests(memory, may_refuse, lower_limits):
-    with server_with(memory) as client:
+    with empty_server(memory) as client:
         groups = [client.ask(request) for request in LARGEST_REPORTS]
         reads = {request: client.ask(request) for request in add_largest_pages(client)}
-        fill(large_stack)
+        fill()
         check_all_are_answered(client, groups, reads, may_refuse)
         check_all_are_answered(client, groups, reads, may_refuse=True, at_once=32)
 
     # With these limits, the same data is more than the server would have let in.
     for limit in lower_limits:
-        with server_with(limit, keeps_data=True) as client:
+        with server(memory=limit):
+            client = sign_in()
             for at_once in [1, 32]:
                 check_all_are_answered(client, groups, reads, may_refuse=True, at_once=at_once)
 

@@ -1,11 +1,8 @@
 #!/usr/bin/env python3
 # Runs the built server with real certificates and handshakes, which a scene only pretends to have.
-import json, os, resource, socket, ssl, subprocess
+import resource, ssl, subprocess
+from harness import COMMAND, ENV, MAX_REPORT, Client, connect, named, report, server, sign_in
 
-PORT = int(os.environ["PORT"])
-TOKEN = "a-token-that-is-only-for-tests"
-COMMAND = [os.environ["PROGRAM"], "--listen", f"127.0.0.1:{PORT}", "--quota", "2"]
-ENV = {**os.environ, "TOKENS": f"ann:{TOKEN}"}
 MAX_FILES = 256
 
 
@@ -18,24 +15,13 @@ def make_certificate(name):
     )
 
 
-def connect(address):
-    return socket.create_connection(("127.0.0.1", PORT), 60, (address, 0))
+def connect_securely(address="127.0.0.1"):
+    trust = ssl.create_default_context(cafile="ours.pem")
+    return trust.wrap_socket(connect(address), server_hostname="127.0.0.1")
 
 
-def crash(function, size=0):
-    report = {"error": "TypeError", "version": "1.0", "stack": [{"function": function}]}
-    body = json.dumps(report).ljust(size)
-    return f"REPORT {len(body)}\n{body}"
-
-
-class Client:
-    def __init__(self, address="127.0.0.1"):
-        self.socket = trust.wrap_socket(connect(address), server_hostname="127.0.0.1")
-        self.replies = self.socket.makefile("rb")
-
-    def ask(self, request):
-        self.socket.sendall(f"{request}\n".encode())
-        return json.loads(self.replies.readline())
+def limit_files():
+    resource.setrlimit(resource.RLIMIT_NOFILE, (MAX_FILES, MAX_FILES))
 
 
 def read_to_end(connection):
@@ -48,27 +34,21 @@ def read_to_end(connection):
     return received
 
 
-def total_reports():
-    developer = Client()
-    assert developer.ask(f"AUTH {TOKEN}") == {"developer": "ann"}
-    return developer.ask("LIST")["total_reports"]
-
-
 def check_quotas():
     with connect("127.0.0.4"), connect("127.0.0.5") as plain:
-        plain.sendall(crash("e").encode())
-        stranger = Client("127.0.0.2")
-        replies = [stranger.ask(crash(function)) for function in "abc"]
+        plain.sendall(report(named(["e"])).encode())
+        stranger = Client(connect_securely("127.0.0.2"))
+        replies = [stranger.ask(report(named([function]))) for function in "abc"]
         assert replies == [{"group": 1}, {"group": 2}, {"refused": "over_quota"}], replies
-        assert Client("127.0.0.3").ask(crash("d")) == {"group": 3}
+        assert Client(connect_securely("127.0.0.3")).land(report(named(["d"]))) == 3
         assert b"{" not in read_to_end(plain)
-        assert total_reports() == 3
+        assert sign_in(connect_securely()).ask("LIST")["total_reports"] == 3
 
 
 def check_limits():
-    assert Client().ask(crash("a", 1 << 20)) == {"group": 1}
-    for line in [f"REPORT {(1 << 20) + 1}", "x" * 5000]:
-        assert Client().ask(line) == {"refused": "too_large"}
+    assert Client(connect_securely()).land(report(named(["a"]), size=MAX_REPORT)) == 1
+    for line in [f"REPORT {MAX_REPORT + 1}", "x" * 5000]:
+        assert Client(connect_securely()).ask(line) == {"refused": "too_large"}
 
 
 # These are more than the server has room for. Those that it turns away get no plain text.
@@ -77,7 +57,7 @@ def check_stalled_handshakes():
     for start in [b"", b"\x16\x03\x01"] * (MAX_FILES // 2):
         stalled.append(connect("127.0.0.4"))
         stalled[-1].sendall(start)
-    assert Client().ask(crash("a")) == {"group": 1}
+    assert Client(connect_securely()).land(report(named(["a"]))) == 1
     assert not any(b"{" in read_to_end(connection) for connection in stalled)
 
 
@@ -98,19 +78,9 @@ def check_bad_settings():
 
 for name in ["ours", "theirs"]:
     make_certificate(name)
-trust = ssl.create_default_context(cafile="ours.pem")
 check_bad_settings()
 
-server = subprocess.Popen(
-    COMMAND + ["--cert", "ours.pem", "--key", "ours.key"],
-    env=ENV,
-    stdout=subprocess.PIPE,
-    preexec_fn=lambda: resource.setrlimit(resource.RLIMIT_NOFILE, (MAX_FILES, MAX_FILES)),
-)
-try:
-    assert server.stdout.readline().startswith(b"listening"), "the server didn't start"
+with server("--cert", "ours.pem", "--key", "ours.key", quota=2, preexec_fn=limit_files):
     check_quotas()
     check_limits()
     check_stalled_handshakes()
-finally:
-    server.kill()

@@ -6,128 +6,122 @@
 # - before_endings: that build was sent `total` from 1.0-final, and then `FIX 1 1.0`.
 # - before_cycles: that build was sent RUNAWAY from 1.0, and then `FIX 1 1.1`.
 # - guessed_cycle: the same, once a later build had opened it and worked out a cycle from its example.
-import contextlib, json, os, shutil, socket, subprocess, tarfile
+import contextlib, os, shutil, tarfile
+from harness import Client, named, pattern, report, server, sign_in
 
-PORT = int(os.environ["PORT"])
-TOKEN = "a-token-that-is-only-for-tests"
 SAMPLES = os.path.join(os.path.dirname(__file__), "samples")
 
 
-def named(calls, limit=None):
-    return [{"function": call} for call in calls.split()[:limit]]
+def crash(calls, version="1.0", error="TypeError", max_frames=None):
+    return report(named(calls.split()[:max_frames]), version, error)
 
 
-def walk(site, depth):
-    return "TypeError", named(f"{site} {'walk ' * depth} render page main start", 10)
+def walk(site, depth, version="1.0"):
+    return crash(f"{site} {'walk ' * depth} render page main start", version, max_frames=10)
 
 
 def overflow(helpers):
-    return "StackOverflowError", named(f"{helpers} {'walk visit ' * 512}", 1024)
+    return crash(f"{helpers} {'walk visit ' * 512}", error="StackOverflowError", max_frames=1024)
 
 
 def anonymous(file):
     router = {"function": "next", "file": "node_modules/router/route.js"}
-    return "TypeError", [{"file": file, "line": 3}, router]
+    return report([{"file": file, "line": 3}, router])
 
 
-def runaway(calls):
-    return "RecursionError", named(calls)
+def runaway(calls, version="1.0"):
+    return crash(calls, version, "RecursionError")
 
 
 # Its innermost 50 frames are mostly a helper's.
 RUNAWAY = runaway(f"{'format ' * 40} {'walk ' * 950} main")
 
-# Each is a crash and the group that it's in.
+# Each is a report and the group that it's in.
 KNOWN = [
     (walk("leaf", 1), 1),
     (walk("leaf", 7), 2),
     (walk("twig", 12), 3),
     (overflow("key size"), 4),
     (overflow("label weigh"), 5),
-    (("TypeError", named("std::stoi parse main")), 6),
+    (crash("std::stoi parse main"), 6),
     (anonymous("cart.js"), 7),
 ]
 
 
-def ask(line, body=""):
-    connection.write(f"{line}\n{body}")
-    connection.flush()
-    return json.loads(connection.readline())
-
-
-def report(crash, version="1.0"):
-    body = json.dumps({"error": crash[0], "version": version, "stack": crash[1]})
-    return ask(f"REPORT {len(body)}", body)["group"]
-
-
-def check_old_groups():
-    listed = [(it["group"], it["reports"], it.get("fix")) for it in ask("LIST")["groups"]]
+def check_old_groups(client):
+    groups = client.ask("LIST")["groups"]
+    listed = [(it["group"], it["reports"], it.get("fix")) for it in groups]
     assert listed == [(1, 1, "1.1")] + [(group, 1, None) for group in range(2, 8)], listed
-    for crash, group in KNOWN[:-1]:
-        assert report(crash) == group, group
+    for request, group in KNOWN[:-1]:
+        assert client.land(request) == group, group
 
 
-def check_new_crashes():
-    assert report(walk("leaf", 12), "1.2") == 1
-    assert ask("SHOW 1")["summary"]["status"] == "reopened"
-    assert report(walk("twig", 1)) == 3
-    assert report(overflow("hash")) == 4
-    assert [report(anonymous(file)) for file in ["cart.js", "login.js"]] == [8, 9]
+def check_new_crashes(client):
+    assert client.land(walk("leaf", 12, "1.2")) == 1
+    assert client.ask("SHOW 1")["summary"]["status"] == "reopened"
+    assert client.land(walk("twig", 1)) == 3
+    assert client.land(overflow("hash")) == 4
+    assert [client.land(anonymous(file)) for file in ["cart.js", "login.js"]] == [8, 9]
 
 
-def statuses():
-    groups = ask("LIST")["groups"]
+def statuses(client):
+    groups = client.ask("LIST")["groups"]
     return {it["group"]: (it["status"], it.get("fix"), it["reports"]) for it in groups}
 
 
-def check_old_fixes():
-    assert statuses() == {1: ("reopened", "1.1", 3), 2: ("fixed", "1.1", 2), 3: ("open", None, 1)}
-    ask("SPLIT 1 2")
-    assert (statuses()[1], statuses()[4]) == (("fixed", "1.1", 1), ("reopened", "1.1", 2))
+def check_old_fixes(client):
+    saved = {1: ("reopened", "1.1", 3), 2: ("fixed", "1.1", 2), 3: ("open", None, 1)}
+    assert statuses(client) == saved
+    client.ask("SPLIT 1 2")
+    assert statuses(client)[1] == ("fixed", "1.1", 1)
+    assert statuses(client)[4] == ("reopened", "1.1", 2)
 
     # Group 2 was saved as fixed, so its report from 999 came before the FIX.
-    assert report(("TypeError", named("std::b g")), "1.2") == 2
-    ask("SPLIT 2 4")
-    assert (statuses()[2], statuses()[5]) == (("fixed", "1.1", 1), ("reopened", "1.1", 2))
+    assert client.land(crash("std::b g", "1.2")) == 2
+    client.ask("SPLIT 2 4")
+    assert statuses(client)[2] == ("fixed", "1.1", 1)
+    assert statuses(client)[5] == ("reopened", "1.1", 2)
 
-    assert ask("MERGE 2 3")["status"] == "reopened"
-    ask("SPLIT 3 3")
-    assert (statuses()[3], statuses()[6]) == (("open", None, 1), ("fixed", "1.1", 1))
-
-
-def check_rules_on_old_variants():
-    pattern = json.dumps({"error": "*", "calls": ["f"]})
-    assert ask(f"PREVIEW {pattern}")["reports"] == 3
-    assert ask(f"RULE 2 {pattern}")["moved"] == 2
-    assert report(("TypeError", named("f main"))) == 2
-    assert statuses() == {2: ("reopened", "1.1", 6), 3: ("open", None, 1)}
-
-    ask("SPLIT 2 3 4")
-    assert (statuses()[2], statuses()[4]) == (("reopened", "1.1", 4), ("fixed", "1.1", 2))
+    assert client.ask("MERGE 2 3")["status"] == "reopened"
+    client.ask("SPLIT 3 3")
+    assert statuses(client)[3] == ("open", None, 1)
+    assert statuses(client)[6] == ("fixed", "1.1", 1)
 
 
-def check_old_versions():
+def check_rules_on_old_variants(client):
+    any_f = pattern(["f"], error="*")
+    assert client.ask(f"PREVIEW {any_f}")["reports"] == 3
+    assert client.ask(f"RULE 2 {any_f}")["moved"] == 2
+    assert client.land(crash("f main")) == 2
+    assert statuses(client) == {2: ("reopened", "1.1", 6), 3: ("open", None, 1)}
+
+    client.ask("SPLIT 2 3 4")
+    assert statuses(client)[2] == ("reopened", "1.1", 4)
+    assert statuses(client)[4] == ("fixed", "1.1", 2)
+
+
+def check_old_versions(client):
     # These are the replies that the older build gave.
     seen = {"reports": 1, "error": "TypeError", "oldest": "1.0-final", "newest": "1.0-final"}
     summary = {**seen, "group": 1, "status": "fixed", "fix": "1.0", "at": "total", "variants": 1}
     summary["last_seen"] = "2027-01-06T16:20:48.508Z"
-    example = {"version": "1.0-final", "depth": 1, "stack": named("total")}
+    example = {"version": "1.0-final", "depth": 1, "stack": named(["total"])}
     variant = {**seen, "variant": 1, "calls": ["total"], "via": [], "examples": [example]}
-    assert ask("LIST") == {"total_reports": 1, "groups": [summary]}
-    assert ask("SHOW 1") == {"summary": summary, "variants": [variant]}
+    assert client.ask("LIST") == {"total_reports": 1, "groups": [summary]}
+    assert client.ask("SHOW 1") == {"summary": summary, "variants": [variant]}
 
-    assert report(("TypeError", named("total")), "1.0-final") == 1
-    assert statuses() == {1: ("fixed", "1.0", 2)}
-    assert report(("TypeError", named("total")), "1.0.Final") == 1
-    assert statuses() == {1: ("reopened", "1.0", 3)}
+    assert client.land(crash("total", "1.0-final")) == 1
+    assert statuses(client) == {1: ("fixed", "1.0", 2)}
+    assert client.land(crash("total", "1.0.Final")) == 1
+    assert statuses(client) == {1: ("reopened", "1.0", 3)}
 
 
-def check_true_cycle():
-    assert report(runaway(f"{'format ' * 990} report start"), "1.1") == 2
-    assert statuses() == {1: ("fixed", "1.1", 2), 2: ("open", None, 1)}
-    assert report(runaway(f"key {'walk ' * 990} main"), "1.1") == 1
-    assert statuses()[1] == ("reopened", "1.1", 3)
-    assert ask("SHOW 1")["summary"]["at"] == "walk"
+def check_true_cycle(client):
+    assert client.land(runaway(f"{'format ' * 990} report start", "1.1")) == 2
+    assert statuses(client) == {1: ("fixed", "1.1", 2), 2: ("open", None, 1)}
+    assert client.land(runaway(f"key {'walk ' * 990} main", "1.1")) == 1
+    assert statuses(client)[1] == ("reopened", "1.1", 3)
+    assert client.ask("SHOW 1")["summary"]["at"] == "walk"
 
 
 @contextlib.contextmanager
@@ -141,47 +135,27 @@ def unpacked(sample):
 
 
 @contextlib.contextmanager
-def server_in(data):
-    server = subprocess.Popen(
-        [os.environ["PROGRAM"], "--listen", f"127.0.0.1:{PORT}", "--data", data],
-        env={**os.environ, "TOKENS": f"ann:{TOKEN}"},
-        stdout=subprocess.PIPE,
-    )
-    try:
-        assert server.stdout.readline().startswith(b"listening"), "the server didn't start"
-        yield socket.create_connection(("127.0.0.1", PORT), timeout=60).makefile("rw")
-    finally:
-        server.kill()
-        server.wait()
-
-
-@contextlib.contextmanager
 def server_on(sample):
-    with unpacked(sample) as data, server_in(data) as connection:
-        yield connection
+    with unpacked(sample) as data, server("--data", data):
+        yield sign_in()
 
 
-with server_on("before_clues") as connection:
-    ask(f"AUTH {TOKEN}")
-    check_old_groups()
-    check_new_crashes()
+with server_on("before_clues") as client:
+    check_old_groups(client)
+    check_new_crashes(client)
 
-with server_on("before_variant_fixes") as connection:
-    ask(f"AUTH {TOKEN}")
-    check_old_fixes()
+with server_on("before_variant_fixes") as client:
+    check_old_fixes(client)
 
-with server_on("before_variant_fixes") as connection:
-    ask(f"AUTH {TOKEN}")
-    check_rules_on_old_variants()
+with server_on("before_variant_fixes") as client:
+    check_rules_on_old_variants(client)
 
-with server_on("before_endings") as connection:
-    ask(f"AUTH {TOKEN}")
-    check_old_versions()
+with server_on("before_endings") as client:
+    check_old_versions(client)
 
 for sample in ["before_cycles", "guessed_cycle"]:
     with unpacked(sample) as data:
-        with server_in(data) as connection:
-            assert report(RUNAWAY) == 1
-        with server_in(data) as connection:
-            ask(f"AUTH {TOKEN}")
-            check_true_cycle()
+        with server("--data", data):
+            assert Client().land(RUNAWAY) == 1
+        with server("--data", data):
+            check_true_cycle(sign_in())
