@@ -4,12 +4,7 @@ import ./version
 fn kept_of(releases: [u8]) -> List<(Text, Int)> {
   var kept = List<Example>()
   for turn, release in releases {
-    offered = Example {
-      version: version.parse("{release}") else panic("it's a version"),
-      depth: turn,
-      stack: [],
-    }
-
+    offered = Example { version: version.parsed("{release}"), depth: turn, stack: [] }
     if after_offer(kept, offered) is some(changed) { kept = changed }
   }
 
@@ -26,7 +21,9 @@ test "there's always an example from the newest release" (releases: List<u8>) {
   expect kept_of(releases).any(((release, _)) => release == "{newest}")
 }
 
-test "and from the one before it, so the newest may be a mistake" (releases: List<u8>) {
+test "the second newest release has an example too, so the newest may be a mistake" (
+  releases: List<u8>,
+) {
   newest = releases.max() else return
   before = releases.filter(release => release < newest).max() else return
   kept = kept_of(releases).map(((release, _)) => release)
@@ -35,7 +32,7 @@ test "and from the one before it, so the newest may be a mistake" (releases: Lis
 
 test "an example is small, however large its report was" {
   frame = Frame { function: "é".repeat(999), file: "{"dir/".repeat(99)}cart.c", line: 7 }
-  release = version.parse("1") else panic("it's a version")
+  release = version.parsed("1")
   example = Example.of(Report { error: "E", version: release, stack: List.filled(900, frame) })
   expect example.depth == 900 and example.stack.size == 50
   expect example.stack[0]

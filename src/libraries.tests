@@ -10,7 +10,7 @@ test "well-known libraries are recognized by name or by path" {
   )
 }
 
-test "an application's code with a similar name isn't" {
+test "an application's code isn't taken for a library's that has a similar name" {
   expect not Libraries {}.has(
     each(
       Frame { function: "javascript.Parser.run" },

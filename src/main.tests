@@ -167,7 +167,7 @@ test "crashes that differ only in line numbers and addresses land together" {
   })
 }
 
-test "so do those whose positions are written as Apple's, .NET's or MSVC's tools write them" {
+test "crashes land together if their positions are written as by Apple's, .NET's or MSVC's tools" {
   (one, another) = each(
     (`{"function":"total + 28"}`, `{"function":"total + 44"}`),
     (
@@ -243,7 +243,7 @@ test "a ? in a folder doesn't hide the file's name" {
   })
 }
 
-test "any other ? begins a query" {
+test "a ? that doesn't end a folder begins a query" {
   with_server(() => {
     for file in [
       "app.js",
@@ -292,7 +292,7 @@ test "a recursive crash is one bug wherever its stack is cut, whichever depth co
   })
 }
 
-test "so is one that recurses through two functions" {
+test "a crash that recurses through two functions is one bug wherever its stack is cut" {
   depths = each(List.filled_by(7, i => i), List.filled_by(7, i => 6 - i))
   with_server(() => {
     for depth in depths {
@@ -1159,7 +1159,7 @@ test "the server agrees with the model, across a power failure" (seed: u64) {
   compare_with_model(model.long_history(seed, 32), Int(seed % 32))
 }
 
-test "so it does with rules" (seed: u64) {
+test "the server agrees with the model when there are rules, across a power failure" (seed: u64) {
   set_time_limit(120s)
   compare_with_model(model.ruled_history(seed, 32), Int(seed % 32))
 }
@@ -1233,7 +1233,7 @@ test "a new crash takes one from the quota, however many send it while it's bein
   })
 }
 
-test "or however often it's sent again after try_later" {
+test "a new crash takes one from the quota, however often it's sent again after try_later" {
   with_quota(2, () => {
     set_disk_fault(:full)
     for _ in 0..3 { expect send("app", crash("total")) == refused("try_later") }

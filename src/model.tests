@@ -53,7 +53,7 @@ pub table Release | spelling: Str   | rank: Int {
   v11             | "1.11"          | 9
 }
 
-fn Release.version(self) -> Version { version.parse(@spelling) else panic("it's a version") }
+fn Release.version(self) -> Version { version.parsed(@spelling) }
 
 pub fn rank_of(release: Version) -> Int {
   Release.all.first_where(it => it.spelling == "{release}")?.rank else panic("nobody sent that")

@@ -2,7 +2,7 @@ import ./report { ErrorType }
 import ./version
 
 fn shape_of(error: ErrorType, stack: List<Frame>) -> Shape {
-  report = Report { error, version: version.parse("1.0") else panic("it's a version"), stack }
+  report = Report { error, version: version.parsed("1.0"), stack }
   Shape.of(Trace.of(report, Libraries {}))
 }
 
@@ -40,7 +40,7 @@ test "a stack overflow is one bug, wherever in its cycle the stack ran out" {
 expect is_stack_overflow(each("SystemStackError", "Maximum call stack", "too much recursion"))
 expect not is_stack_overflow(each("RangeError", "SIGSEGV"))
 
-test "for any other error, it matters which function of a cycle crashed" {
+test "unless the stack overflowed, it matters which function of a cycle crashed" {
   expect calls_of("odd even odd even main") != calls_of("even odd even main")
 }
 

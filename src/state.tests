@@ -7,8 +7,6 @@ import ./report { ErrorType, Frame, Report }
 import ./signature { Trace }
 import ./version
 
-fn version_of(release: Int) -> Version { version.parse("1.{release}") else panic("it's a version") }
-
 // ## Against the model
 
 fn State.answer(edit self, change: Change) -> Answer {
@@ -131,12 +129,14 @@ test "the State agrees with a list of every report" (steps: List<Step>) {
   _ = compare(opening + steps)
 }
 
-test "it agrees over long histories too, where guesses meet merges, splits and fixes" (seed: u64) {
+test "the State agrees with the model where guesses meet merges, splits and fixes" (seed: u64) {
   set_time_limit(120s)
   _ = compare(model.long_history(seed, 48))
 }
 
-test "and where rules meet all of those" (seed: u64) {
+test "the State agrees with the model where rules meet guesses, merges, splits and fixes" (
+  seed: u64,
+) {
   set_time_limit(120s)
   _ = compare(model.ruled_history(seed, 48))
 }
@@ -158,11 +158,11 @@ test "after any history, a split that undoes a merge gives both bugs their statu
   }
 }
 
-test "that includes a fix's spelling, where a group's variants spell one release differently" {
+test "undoing a merge gives back a fix's spelling, where variants spell one release differently" {
   var state = State {}
   for site, spelling in ["1.5", "v1.5.0", "1.5+linux"] {
     group = state.send(["call{site}"])
-    state.mark_fixed(group, version.parse(spelling) else panic("it's a version"))
+    state.mark_fixed(group, version.parsed(spelling))
   }
 
   (from, into) = each((GroupId(1), GroupId(2)), (GroupId(2), GroupId(1)))
@@ -230,7 +230,7 @@ type Few = Int where 0 <= it <= 4
 type Turns = Int where 1 <= it <= 40
 
 fn State.send_frames(edit self, stack: List<Frame>, error: ErrorType = "TypeError") -> GroupId {
-  report = Report { error, version: version_of(8), stack }
+  report = Report { error, version: version.parsed("1.8"), stack }
   @record(Crash.of(report, Libraries {}), Libraries {}, Moment.epoch())
 }
 

@@ -1,4 +1,5 @@
-fn release(text: Str) -> Version { parse(text) else panic("{text} isn't a version") }
+// For any test that needs a version.
+pub fn parsed(text: Str) -> Version { parse(text) else panic("{text} isn't a version") }
 
 test "releases are ordered by their numbers, and then by their endings" {
   // Those on one line are the same release.
@@ -44,7 +45,7 @@ test "releases are ordered by their numbers, and then by their endings" {
   for i, line in lines {
     for j, other_line in lines {
       for a in line.words() {
-        for b in other_line.words() { expect release(a).is_older_than(release(b)) == (i < j) }
+        for b in other_line.words() { expect parsed(a).is_older_than(parsed(b)) == (i < j) }
       }
     }
   }
@@ -70,10 +71,10 @@ expect parse("1.0rc1+{"x".repeat(121)}") is not none
 expect parse("1.0rc1+{"x".repeat(122)}") is none
 expect parse("99999999999999999999") is none
 expect parse("1+{"x".repeat(127)}") is none
-expect "{release("v1.20-RC1+b")}" == "v1.20-RC1+b"
+expect "{parsed("v1.20-RC1+b")}" == "v1.20-RC1+b"
 
 test "plain versions compare as their numbers do" (a: (u8, u8, u8), b: (u8, u8, u8)) {
-  expect release("{a.0}.{a.1}.{a.2}").is_older_than(release("{b.0}.{b.1}.{b.2}")) == (a < b)
+  expect parsed("{a.0}.{a.1}.{a.2}").is_older_than(parsed("{b.0}.{b.1}.{b.2}")) == (a < b)
 }
 
 // ## The first forms
@@ -109,7 +110,7 @@ test "versions with a hyphen or no ending keep the order that they've always had
   forms = texts.map(text => FirstForm.of(text) else panic("{text} was a version"))
   for i, a in texts {
     for j, b in texts {
-      expect release(a).is_older_than(release(b)) == forms[i].is_older_than(forms[j])
+      expect parsed(a).is_older_than(parsed(b)) == forms[i].is_older_than(forms[j])
     }
   }
 }
@@ -140,7 +141,7 @@ test "the first forms are read as they were, and only the listed endings are acc
   for text in texts_from(each("", "1", "v1.0")) {
     if FirstForm.of(text) is some(form) {
       phase: Phase = if form.label.is_empty() { :release } else { :prerelease }
-      expect release(text)
+      expect parsed(text)
         == Version { spelling: text, numbers: form.numbers, phase, label: form.label }
     } else {
       expect (parse(text) is not none) == has_listed_ending(text)
