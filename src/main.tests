@@ -8,89 +8,21 @@ import server/scenarios {
 }
 import ./model { Model, Ruling, Step }
 import ./protocol { Change }
-import ./queries { GroupDetails, Listing, NewRule, Preview, RuleDetails }
+import ./queries { Preview }
+import ./scenes/helpers {
+  ask, confirmed, counts, crash, crash_in, details, frame, frame_in, framed, land, land_all,
+  listing, owners, pattern, places, refused, restart_after_power_loss, rule, send, status_of, token,
+  with_server,
+}
 
 with scenarios
 
-const token = "a-token-that-is-only-for-tests"
-
-fn with_server(scenario: fn()) {
-  scenarios.run(
-    main,
-    settings: ["TOKENS=ann:{token}", "--listen", "127.0.0.1:8090", "--library", "okhttp3."],
-    scenario,
-  )
-}
-
-fn with_quota(quota: Int, scenario: fn()) {
-  scenarios.run(
-    main,
-    settings: ["TOKENS=ann:{token}", "--listen", "127.0.0.1:8090", "--quota", "{quota}"],
-    scenario,
-  )
-}
-
-// Sends text on the named connection, which stays open. Returns the reply, or "" if there's none.
-fn send(connection: Str, text: Str) -> Text {
-  write_bytes(connection, text, 10s).bytes().utf8_lossy().trim_end()
-}
-
-// Runs a command as a developer, on a new connection.
-fn ask(command: Str, connection: Str = "developer") -> Text {
-  replies = send(connection, "AUTH {token}\n{command}\n")
-  close(connection)
-  replies.lines().get(1) else ""
-}
-
-fn listing(command: Str = "LIST") -> Listing {
-  json.decode<Listing>(ask(command)) catch e { panic("that isn't a listing: {e}") }
-}
-
-fn details(command: Str) -> GroupDetails {
-  json.decode<GroupDetails>(ask(command)) catch e { panic("those aren't details: {e}") }
-}
-
-// Returns a group's status, as in "open" or "fixed 1.2".
-fn status_of(group: Int) -> Text {
-  summary = details("SHOW {group}").summary
-  if summary.fix is some(fix) { "{summary.status.name} {fix}" } else { summary.status.name }
-}
-
-// Returns each listed group's id and count.
-fn counts(command: Str = "LIST") -> List<(Int, Int)> {
-  listing(command).groups.map(summary => (summary.group, summary.reports))
-}
-
-fn framed(body: Str) -> Text { "REPORT {body.size}\n{body}" }
-
-// `calls` has the functions' names, innermost first.
-fn crash(calls: Str, version: Str = "1.0", error: Str = "TypeError") -> Text {
-  frames = calls.words().map(name => json.object().put("function", name).finish())
-  crash_in(frames.join(","), version, error)
-}
-
-// `frames` has the stack's frames in JSON, with commas between.
-fn crash_in(frames: Str, version: Str = "1.0", error: Str = "TypeError") -> Text {
-  head = `{"error":` + json.quote(error) + `,"version":` + json.quote(version)
-  framed(head + `,"stack":[` + frames + "]}")
-}
-
-// `calls` has the pattern's calls, with spaces between.
-fn pattern(calls: Str, error: Str = "TypeError") -> Text {
-  json.object().put("error", error).put("calls", calls.words().map(call => "{call}")).finish()
-}
-
-fn refused(reason: Str) -> Text { json.object().put("refused", reason).finish() }
-
 test "reports of one crash land in one group, even after a power failure" {
   with_server(() => {
-    expect send("app", crash("total main")) == `{"group":1}`
-    expect send("app", crash("save main")) == `{"group":2}`
+    expect land_all(["total main", "save main"]) == [1, 2]
 
-    power_loss()
-    start([])
-    expect send("later", crash("save main")) == `{"group":2}`
-    expect send("later", crash("load main")) == `{"group":3}`
+    restart_after_power_loss()
+    expect land_all(["save main", "load main"]) == [2, 3]
   })
 }
 
@@ -99,7 +31,7 @@ test "a report may arrive in pieces, or together with the next" {
     request = crash("total main")
     expect send("app", request[..20]) == ""
     expect send("app", "{request[20..]}\r\n{crash("save main")}").lines()
-      == [`{"group":1}`, `{"group":2}`]
+      == [confirmed(1), confirmed(2)]
   })
 }
 
@@ -109,15 +41,13 @@ test "a bad report is refused with a reason, and the connection carries on" {
       == `{"refused":"bad_report","why":"\"error\": is needed"}`
     expect send("app", crash("total main", "latest")).contains("must be a version")
     expect send("app", framed("")).starts_with(`{"refused":"bad_report"`)
-    expect send("app", crash("total main")) == `{"group":1}`
+    expect land(crash("total main")) == 1
   })
 }
 
 test "a large report is grouped or refused as a small one is" {
   with_server(() => {
-    for depth in [1, 2_000] {
-      expect send("app", crash("walk ".repeat(depth))) == `{"group":1}`
-    }
+    for depth in [1, 2_000] { expect land(crash("walk ".repeat(depth))) == 1 }
 
     expect send("app", crash("walk ".repeat(2_000), "latest")).contains("must be a version")
   })
@@ -142,7 +72,7 @@ test "a bad line closes the connection, and what follows it isn't run" {
     reply = write_bytes("stranger", "{line}\n{crash("total main")}", 1s)
     expect reply.bytes() == "{refused(reason)}\n"
     expect reply.is_closed()
-    expect send("app", crash("save main")) == `{"group":1}`
+    expect land(crash("save main")) == 1
   })
 }
 
@@ -151,18 +81,17 @@ test "a report that can't be saved isn't confirmed" {
     set_disk_fault(:full)
     expect send("app", crash("total main")) == refused("try_later")
     set_disk_fault(:ok)
-    expect send("app", crash("save main")) == `{"group":1}`
+    expect land(crash("save main")) == 1
   })
 }
 
 test "crashes that differ only in line numbers and addresses land together" {
   with_server(() => {
-    for frame in [
+    for frames in [
       `{"function":"total","file":"cart.c","line":12,"address":"0x4005d0"}`,
       `{"function":"total+0x2f","file":"/build/7/cart.c","line":97}`,
     ] {
-      body = `{"error":"SIGSEGV","version":"1.0","stack":[` + frame + "]}"
-      expect send("app", framed(body)) == `{"group":1}`
+      expect land(crash_in(frames, error: "SIGSEGV")) == 1
     }
   })
 }
@@ -177,26 +106,17 @@ test "crashes land together if their positions are written as by Apple's, .NET's
     (`{"function":"total","file":"cart.cpp(42)"}`, `{"function":"total","file":"cart.cpp(57)"}`),
   )
   with_server(() => {
-    for frame in [one, another] { expect send("app", crash_in(frame)) == `{"group":1}` }
+    for frames in [one, another] { expect land(crash_in(frames)) == 1 }
   })
 }
 
 test "bare addresses neither part one crash nor join two" {
   with_server(() => {
-    expect send("app", crash("[0x4005d0] total [0x400700] main")) == `{"group":1}`
-    expect send("app", crash("[0x4005d0] save [0x400700] main")) == `{"group":2}`
-    expect send("app", crash("00007ff6a1b2c3d4 total main")) == `{"group":1}`
+    expect land(crash("[0x4005d0] total [0x400700] main")) == 1
+    expect land(crash("[0x4005d0] save [0x400700] main")) == 2
+    expect land(crash("00007ff6a1b2c3d4 total main")) == 1
   })
 }
-
-// Sends a stack of these functions, innermost first, and returns the group that it landed in.
-fn land_in(functions: [Str], version: Str = "1.0") -> Int {
-  frames = functions.map(name => json.object().put("function", name).finish())
-  land(crash_in(frames.join(","), version))
-}
-
-// Returns where each listed group is.
-fn places() -> List<Text> { listing().groups.map(it => it.at else "") }
 
 test "an address with an offset, or beside a name, doesn't pass for the application's call" {
   with_server(() => {
@@ -208,12 +128,12 @@ test "an address with an offset, or beside a name, doesn't pass for the applicat
       "[0x7f3a] std::abort",
       "00007ff6a1b2c3d4 std::terminate",
     ] {
-      expect land_in([first, "total"]) == 1
+      expect land(crash_in("{frame(first)},{frame("total")}")) == 1
     }
 
     expect places() == ["total"] and details("SHOW 1").summary.variants == 3
     _ = ask("FIX 1 1.1")
-    expect land_in(["[0x7f4b] std::abort", "total"], "1.1") == 1
+    expect land(crash_in("{frame("[0x7f4b] std::abort")},{frame("total")}", "1.1")) == 1
     expect status_of(1) == "reopened 1.1" and details("SHOW 1").summary.variants == 3
   })
 }
@@ -221,24 +141,23 @@ test "an address with an offset, or beside a name, doesn't pass for the applicat
 test "a name is the same with an address before it or after" {
   with_server(() => {
     functions = ["price [0x4005d0]", "00007ff6a1b2c3d4 price", "price", "operator[]", "b6f3a1c4"]
-    expect functions.map(function => land_in([function])) == [1, 1, 1, 2, 3]
+    expect functions.map(function => land(crash_in(frame(function)))) == [1, 1, 1, 2, 3]
     expect places() == ["price", "operator[]", "b6f3a1c4"]
     expect details("SHOW 1").summary.variants == 1
   })
 }
 
-// Sends a stack of one frame, and returns the group that it landed in.
-fn land_at(function: Text?, file: Str) -> Int {
-  land(crash_in(json.object().put("function", function).put("file", file).finish()))
-}
-
 test "a ? in a folder doesn't hide the file's name" {
   with_server(() => {
-    expect land_at("run", `\\?\C:\shop\cart.py`) == 1
+    expect land(crash_in(frame_in("run", `\\?\C:\shop\cart.py`))) == 1
     _ = ask("FIX 1 1.0")
-    expect land_at("run", `\\?\C:\shop\login.py`) == 2 and status_of(1) == "fixed 1.0"
-    for file in [`C:\shop\cart.py`, "/srv/what?/cart.py"] { expect land_at("run", file) == 1 }
-    expect land_at(none, `\\?\C:\shop\a.js`) == 3
+    expect land(crash_in(frame_in("run", `\\?\C:\shop\login.py`))) == 2
+      and status_of(1) == "fixed 1.0"
+    for file in [`C:\shop\cart.py`, "/srv/what?/cart.py"] {
+      expect land(crash_in(frame_in("run", file))) == 1
+    }
+
+    expect land(crash_in(frame_in(none, `\\?\C:\shop\a.js`))) == 3
     expect places() == ["run (cart.py)", "run (login.py)", "<anonymous> (a.js)"]
   })
 }
@@ -252,7 +171,7 @@ test "a ? that doesn't end a folder begins a query" {
       "./app.js?./loader/index.js",
       `\\?\C:\shop\app.js?v=3`,
     ] {
-      expect land_at("run", file) == 1
+      expect land(crash_in(frame_in("run", file))) == 1
     }
 
     expect places() == ["run (app.js)"] and details("SHOW 1").summary.variants == 1
@@ -260,17 +179,15 @@ test "a ? that doesn't end a folder begins a query" {
 }
 
 test "crashes that differ only in library frames land together" {
-  with_server(() => {
-    for calls in ["fetch main", "java.net.URL.open okhttp3.Call.run fetch main"] {
-      expect send("app", crash(calls)) == `{"group":1}`
-    }
+  with_server("--library okhttp3.", () => {
+    expect land_all(["fetch main", "java.net.URL.open okhttp3.Call.run fetch main"]) == [1, 1]
   })
 }
 
 test "crashes that differ only in recursion depth land together" {
   with_server(() => {
     for depth in [1, 2, 500] {
-      expect send("app", crash("leaf {"visit list ".repeat(depth)} main")) == `{"group":1}`
+      expect land(crash("leaf {"visit list ".repeat(depth)} main")) == 1
     }
   })
 }
@@ -287,7 +204,7 @@ fn walk_crash(depth: Size, version: Str = "1.0") -> Text {
 test "a recursive crash is one bug wherever its stack is cut, whichever depth comes first" {
   depths = each(List.filled_by(12, i => i + 1), List.filled_by(12, i => 12 - i))
   with_server(() => {
-    for depth in depths { expect send("app", walk_crash(depth)) == `{"group":1}` }
+    for depth in depths { expect land(walk_crash(depth)) == 1 }
     expect counts() == [(1, 12)]
   })
 }
@@ -296,7 +213,7 @@ test "a crash that recurses through two functions is one bug wherever its stack 
   depths = each(List.filled_by(7, i => i), List.filled_by(7, i => 6 - i))
   with_server(() => {
     for depth in depths {
-      _ = send("app", cut_crash("leaf walk {"visit walk ".repeat(depth)} render page main"))
+      _ = land(cut_crash("leaf walk {"visit walk ".repeat(depth)} render page main"))
     }
 
     expect counts() == [(1, 7)]
@@ -305,23 +222,23 @@ test "a crash that recurses through two functions is one bug wherever its stack 
 
 test "a fix covers its bug's cut stacks, which reopen it only from a new enough release" {
   with_server(() => {
-    _ = send("app", walk_crash(1))
+    _ = land(walk_crash(1))
     _ = ask("FIX 1 1.1")
-    _ = send("app", walk_crash(12))
+    _ = land(walk_crash(12))
     expect counts() == [(1, 2)] and status_of(1) == "fixed 1.1"
 
-    _ = send("app", walk_crash(7, "1.2"))
+    _ = land(walk_crash(7, "1.2"))
     expect counts() == [(1, 3)] and status_of(1) == "reopened 1.1"
   })
 }
 
 test "a cut stack can be split from a whole one, and later reports follow the split" {
   with_server(() => {
-    for depth in [1, 12] { _ = send("app", walk_crash(depth)) }
+    for depth in [1, 12] { _ = land(walk_crash(depth)) }
     expect details("SHOW 1").variants.map(it => it.variant) == [1, 2]
     expect ask("SPLIT 1 2").starts_with(`{"group":2,`)
-    expect send("app", walk_crash(11)) == `{"group":2}`
-    expect send("app", walk_crash(2)) == `{"group":1}`
+    expect land(walk_crash(11)) == 2
+    expect land(walk_crash(2)) == 1
     expect listing().total_reports == 4
   })
 }
@@ -341,19 +258,19 @@ test "a runaway recursion is one bug, whichever helper ran out, with or without 
   ]
   first = each(0..4)
   with_server(() => {
-    for i in 0..4 { _ = send("app", reports[(first + i) % 4]) }
+    for i in 0..4 { _ = land(reports[(first + i) % 4]) }
     expect counts() == [(1, 4)]
 
     expect ask("SPLIT 1 2").starts_with(`{"group":2,`)
-    expect send("app", reports[(first + 1) % 4]) == `{"group":2}`
-    expect send("app", reports[first]) == `{"group":1}`
+    expect land(reports[(first + 1) % 4]) == 2
+    expect land(reports[first]) == 1
   })
 }
 
 test "Python's overflows are listed at their cycles" {
   with_server(() => {
     for cycle in ["walk visit ", "parse expr "] {
-      _ = send("app", crash("key {cycle.repeat(50)} app <module>", error: "RecursionError"))
+      _ = land(crash("key {cycle.repeat(50)} app <module>", error: "RecursionError"))
     }
 
     expect listing().groups.map(it => "{it.group} {it.at else ""}") == ["1 visit", "2 expr"]
@@ -370,7 +287,7 @@ test "different crash sites, callers and runaway cycles are different bugs" {
     overflow("key size", "parse expr"),
   ]
   with_server(() => {
-    for report in reports { _ = send("app", report) }
+    for report in reports { _ = land(report) }
     expect counts() == List.filled_by(6, i => (i + 1, 1))
   })
 }
@@ -379,46 +296,43 @@ test "crashes in anonymous functions are told apart by their files, and shown wi
   router = `{"function":"next","file":"node_modules/router/route.js"}`
   with_server(() => {
     for i, file in ["cart.js", "login.js", "search.js"] {
-      frame = json.object().put("file", file).put("line", 3).finish()
-      expect send("app", crash_in("{frame},{router}")) == json.object().put("group", i + 1).finish()
+      own = json.object().put("file", file).put("line", 3).finish()
+      expect land(crash_in("{own},{router}")) == i + 1
     }
 
     for frames in [
       `{"file":"cart.js","line":40}`,
       `{"file":"libfoo.so","address":"0x1f"},{"function":"??"},{"file":"cart.js","line":3}`,
     ] {
-      expect send("app", crash_in("{frames},{router}")) == `{"group":1}`
+      expect land(crash_in("{frames},{router}")) == 1
     }
 
-    expect listing().groups.map(it => it.at else "")
+    expect places()
       == ["<anonymous> (cart.js)", "<anonymous> (login.js)", "<anonymous> (search.js)"]
   })
 }
 
 test "placeholders for a name neither join different crashes nor part one" {
   with_server(() => {
-    for site in ["total", "login", "search"] {
-      _ = send("app", crash("<unknown> {site} <unknown> main"))
-    }
+    for site in ["total", "login", "search"] { _ = land(crash("<unknown> {site} <unknown> main")) }
 
     expect counts() == [(1, 1), (2, 1), (3, 1)]
-    expect send("app", crash("total main")) == `{"group":1}`
+    expect land(crash("total main")) == 1
 
     for function in ["", "<anonymous>", "(anonymous)", "?", "<unknown>"] {
-      frame = json.object().put("function", function).put("file", "cart.js").finish()
-      expect send("app", crash_in(frame)) == `{"group":4}`
+      expect land(crash_in(frame_in(function, "cart.js"))) == 4
     }
 
     summary = details("SHOW 4").summary
     expect summary.variants == 1 and summary.at == "<anonymous> (cart.js)"
-    expect send("app", crash_in(`{"function":"??","file":"cart.js"}`)) == `{"group":5}`
+    expect land(crash_in(`{"function":"??","file":"cart.js"}`)) == 5
   })
 }
 
 test "groups are listed with the most reports first, and the releases that they were seen in" {
   with_server(() => {
-    _ = send("app", crash("save main"))
-    for version in ["1.9", "1.10", "1.2"] { _ = send("app", crash("total main", version)) }
+    _ = land(crash("save main"))
+    for version in ["1.9", "1.10", "1.2"] { _ = land(crash("total main", version)) }
 
     expect counts() == [(2, 3), (1, 1)]
     expect ask("LIST").starts_with(
@@ -431,7 +345,7 @@ test "groups are listed with the most reports first, and the releases that they 
 test "a long list comes in pages" {
   with_server(() => {
     requests = List.filled_by(101, i => crash("call{i}")).join("")
-    _ = write_bytes_until("app", requests, 10s, reply => reply.contains(`{"group":101}`))
+    _ = write_bytes_until("app", requests, 10s, reply => reply.contains(confirmed(101)))
     expect counts() == List.filled_by(100, i => (i + 1, 1))
     next = "LIST all {listing().next else ""}"
     expect counts(next) == [(101, 1)]
@@ -464,11 +378,11 @@ test "only a developer can run commands" {
 }
 
 test "a stranger gets the same replies whatever a bug's examples, count and fix are" {
-  frame = json.object().put("function", "total").put("address", each("0xcafe", "0xf00d")).finish()
+  total = json.object().put("function", "total").put("address", each("0xcafe", "0xf00d")).finish()
   (version, count) = each(("1.0", 1), ("3.0", 4))
   command = each("UNFIX 1", "FIX 1 1.5", "FIX 1 9.0")
-  with_quota(2, () => {
-    for _ in 0..count { _ = send("app", crash_in(frame, version)) }
+  with_server("--quota 2", () => {
+    for _ in 0..count { _ = land(crash_in(total, version)) }
     _ = ask(command)
 
     requests = [
@@ -479,8 +393,8 @@ test "a stranger gets the same replies whatever a bug's examples, count and fix 
       "SHOW {each(1, 9)}\n",
     ]
     expect requests.map(request => send("stranger", request)) == [
-      `{"group":1}`,
-      `{"group":2}`,
+      confirmed(1),
+      confirmed(2),
       refused("over_quota"),
       `{"refused":"bad_report","why":"\"error\": is needed"}`,
       refused("not_signed_in"),
@@ -491,7 +405,7 @@ test "a stranger gets the same replies whatever a bug's examples, count and fix 
 test "a stranger's command changes nothing" {
   command = each("FIX 1 1.0", "UNFIX 2", "MERGE 1 2", "SPLIT 1 2", "RULE 1 {pattern("save")}")
   with_server(() => {
-    for calls in ["parse", "std::stoi parse", "save"] { _ = send("app", crash(calls)) }
+    _ = land_all(["parse", "std::stoi parse", "save"])
     _ = ask("FIX 2 1.5")
     before = ask("LIST")
     _ = send("stranger", "{each("", "AUTH {token}x\n")}{command}\n")
@@ -505,7 +419,7 @@ test "a stranger's command changes nothing" {
 test "applications that report a new crash at once make one group" {
   with_server(() => {
     replies = simulate(only: [], () => tasks.map_index(3, i => send("app-{i}", crash("total"))))
-    expect replies.all(reply => reply == `{"group":1}`)
+    expect replies.all(reply => reply == confirmed(1))
     expect counts() == [(1, 3)]
   })
 }
@@ -519,7 +433,7 @@ test "a deep, a middling and a shallow report that arrive at once make one group
 
 test "a group shows its variants, each with its own count" {
   with_server(() => {
-    for call in ["std::stoi", "std::stod", "std::stoi"] { _ = send("app", crash("{call} parse")) }
+    for call in ["std::stoi", "std::stod", "std::stoi"] { _ = land(crash("{call} parse")) }
 
     shown = details("SHOW 1")
     expect shown.summary.reports == 3
@@ -531,7 +445,7 @@ test "a group shows its variants, each with its own count" {
 
 test "a group's variants come in pages" {
   with_server(() => {
-    for i in 0..21 { _ = send("app", crash("std::call{i} parse")) }
+    for i in 0..21 { _ = land(crash("std::call{i} parse")) }
 
     first = details("SHOW 1")
     expect first.variants.size == 20 and first.summary.variants == 21
@@ -542,24 +456,23 @@ test "a group's variants come in pages" {
 test "stacks that differ only beyond what's shown are different bugs" {
   with_server(() => {
     common = List.filled_by(60, i => "call{i}").join(" ")
-    expect send("app", crash("{common} import")) == `{"group":1}`
-    expect send("app", crash("{common} export")) == `{"group":2}`
+    expect land(crash("{common} import")) == 1
+    expect land(crash("{common} export")) == 2
     expect details("SHOW 2").variants[0].calls.size == 50
   })
 }
 
 test "a stack with very many different calls is saved, and found by a cut one" {
   with_server(() => {
-    expect send("app", crash(List.filled_by(1_100, i => "call{i}").join(" "))) == `{"group":1}`
-    expect send("app", crash("call0 call1 call1")) == `{"group":1}`
+    expect land(crash(List.filled_by(1_100, i => "call{i}").join(" "))) == 1
+    expect land(crash("call0 call1 call1")) == 1
   })
 }
 
 test "a few examples are kept as they were sent" {
   with_server(() => {
     for line in 1..=5 {
-      frame = json.object().put("function", "total+0x1f").put("line", line).finish()
-      _ = send("app", framed(`{"error":"E","version":"1.0","stack":[` + frame + "]}"))
+      _ = land(crash_in(json.object().put("function", "total+0x1f").put("line", line).finish()))
     }
 
     examples = details("SHOW 1").variants[0].examples
@@ -585,10 +498,10 @@ test "one mistaken version doesn't stop later releases from giving examples" {
 
 test "a report from a release older than the fix is counted, and doesn't reopen the bug" {
   with_server(() => {
-    _ = send("app", crash("total main", "1.2"))
+    _ = land(crash("total main", "1.2"))
     expect ask("FIX 1 1.10").starts_with(`{"group":1,"status":"fixed","fix":"1.10",`)
-    for version in ["1.2", "1.9.9", "1.10.0-rc2"] { _ = send("app", crash("total main", version)) }
-    _ = send("app", crash("std::stoi total main", "1.9"))
+    for version in ["1.2", "1.9.9", "1.10.0-rc2"] { _ = land(crash("total main", version)) }
+    _ = land(crash("std::stoi total main", "1.9"))
 
     expect status_of(1) == "fixed 1.10"
     expect counts("LIST fixed") == [(1, 5)]
@@ -600,10 +513,10 @@ test "a report from the fix's release or a newer one reopens the bug, until it's
   version = each("1.10", "1.10.0+linux", "1.11-rc1", "2")
   calls = each("total main", "std::stoi total main")
   with_server(() => {
-    for first in ["total main", "save main", "load main"] { _ = send("app", crash(first)) }
+    _ = land_all(["total main", "save main", "load main"])
     for command in ["FIX 1 1.10", "FIX 2 1.10"] { _ = ask(command) }
-    _ = send("app", crash(calls, version))
-    _ = send("app", crash(calls, "1.0"))
+    _ = land(crash(calls, version))
+    _ = land(crash(calls, "1.0"))
 
     expect status_of(1) == "reopened 1.10"
     expect counts("LIST reopened") == [(1, 3)]
@@ -611,16 +524,16 @@ test "a report from the fix's release or a newer one reopens the bug, until it's
     expect counts("LIST open") == [(3, 1)]
 
     _ = ask("FIX 1 3.0")
-    _ = send("app", crash(calls, version))
+    _ = land(crash(calls, version))
     expect status_of(1) == "fixed 3.0"
   })
 }
 
 test "an earlier report with a far higher version doesn't undo a fix" {
   with_server(() => {
-    _ = send("app", crash("total main", "999"))
+    _ = land(crash("total main", "999"))
     _ = ask("FIX 1 1.5")
-    _ = send("app", crash("total main", "1.4"))
+    _ = land(crash("total main", "1.4"))
     expect status_of(1) == "fixed 1.5"
   })
 }
@@ -709,7 +622,7 @@ test "a version with an unknown ending, two endings or a missing number is refus
 
 test "a fix can be taken back" {
   with_server(() => {
-    _ = send("app", crash("total main"))
+    _ = land(crash("total main"))
     for command in ["FIX 1 1.5", "UNFIX 1"] { _ = ask(command) }
     expect status_of(1) == "open"
     for command in ["FIX 2 1.5", "UNFIX 2"] { expect ask(command) == refused("no_such_group") }
@@ -718,20 +631,20 @@ test "a fix can be taken back" {
 
 test "a merged group has both groups' reports, and gets their later ones" {
   with_server(() => {
-    for calls in ["total", "save", "save", "load"] { _ = send("app", crash(calls)) }
+    _ = land_all(["total", "save", "save", "load"])
     expect ask("MERGE 2 1").starts_with(`{"group":1,"status":"open","reports":3,`)
     expect counts() == [(1, 3), (3, 1)]
     expect listing().total_reports == 4
 
-    for calls in ["save", "std::stoi save"] { expect send("app", crash(calls)) == `{"group":1}` }
-    expect send("app", crash("print")) == `{"group":4}`
+    expect land_all(["save", "std::stoi save"]) == [1, 1]
+    expect land(crash("print")) == 4
     expect ask("SHOW 2") == refused("no_such_group")
   })
 }
 
 test "a merge needs two groups" {
   with_server(() => {
-    _ = send("app", crash("total"))
+    _ = land(crash("total"))
     expect ask("MERGE 1 1") == refused("same_group")
     for command in ["MERGE 1 2", "MERGE 2 1"] { expect ask(command) == refused("no_such_group") }
     expect counts() == [(1, 1)]
@@ -741,9 +654,9 @@ test "a merge needs two groups" {
 test "a merge keeps the later fix, so a release between the two doesn't reopen the bug" {
   merge = each("MERGE 1 2", "MERGE 2 1")
   with_server(() => {
-    for calls in ["total", "save"] { _ = send("app", crash(calls)) }
+    _ = land_all(["total", "save"])
     for command in ["FIX 1 1.5", "FIX 2 2.0", merge] { _ = ask(command) }
-    _ = send("app", crash("total", "1.7"))
+    _ = land(crash("total", "1.7"))
     expect counts("LIST fixed").map(it => it.1) == [3]
   })
 }
@@ -752,8 +665,8 @@ test "a duplicate that's merged with a fixed bug reopens it only if it was seen 
   (version, status) = each(("1.4", "fixed 1.5"), ("1.5", "reopened 1.5"))
   (merge, merged) = each(("MERGE 1 2", 2), ("MERGE 2 1", 1))
   with_server(() => {
-    _ = send("app", crash("total"))
-    _ = send("app", crash("save", version))
+    _ = land(crash("total"))
+    _ = land(crash("save", version))
     for command in ["FIX 1 1.5", merge] { _ = ask(command) }
     expect status_of(merged) == status
   })
@@ -761,7 +674,7 @@ test "a duplicate that's merged with a fixed bug reopens it only if it was seen 
 
 test "when two developers merge two groups into each other at once, only one succeeds" {
   with_server(() => {
-    for calls in ["total", "save"] { _ = send("app", crash(calls)) }
+    _ = land_all(["total", "save"])
     replies = simulate(only: [], () => tasks.map(["MERGE 1 2", "MERGE 2 1"], it => ask(it, it)))
     expect replies.count(reply => reply == refused("no_such_group")) == 1
     expect counts().map(it => it.1) == [2]
@@ -770,29 +683,29 @@ test "when two developers merge two groups into each other at once, only one suc
 
 test "a split takes a variant's reports and examples to a new group, and its later reports follow" {
   with_server(() => {
-    for call in ["stoi", "stod", "stod", "stol"] { _ = send("app", crash("std::{call} parse")) }
+    for call in ["stoi", "stod", "stod", "stol"] { _ = land(crash("std::{call} parse")) }
     expect ask("SPLIT 1 2 3 2").starts_with(`{"group":2,"status":"open","reports":3,`)
     expect counts() == [(2, 3), (1, 1)]
     expect listing().total_reports == 4
     expect details("SHOW 2").variants.map(it => it.examples.size) == [2, 1]
 
-    expect send("app", crash("std::stod parse parse parse")) == `{"group":2}`
-    expect send("app", crash("std::stof parse")) == `{"group":1}`
+    expect land(crash("std::stod parse parse parse")) == 2
+    expect land(crash("std::stof parse")) == 1
   })
 }
 
 test "a split undoes a merge" {
   with_server(() => {
-    for calls in ["total", "save", "save"] { _ = send("app", crash(calls)) }
+    _ = land_all(["total", "save", "save"])
     for command in ["MERGE 2 1", "SPLIT 1 2"] { _ = ask(command) }
     expect counts() == [(3, 2), (1, 1)]
-    expect send("app", crash("std::stoi save")) == `{"group":3}`
+    expect land(crash("std::stoi save")) == 3
   })
 }
 
 test "a split that's refused changes nothing" {
   with_server(() => {
-    for calls in ["parse", "std::stoi parse", "save"] { _ = send("app", crash(calls)) }
+    _ = land_all(["parse", "std::stoi parse", "save"])
     expect ask("SPLIT 1 1 2") == refused("empty_part")
     for command in ["SPLIT 1 2 3", "SPLIT 1 9"] { expect ask(command) == refused("not_in_group") }
     expect ask("SPLIT 9 1") == refused("no_such_group")
@@ -802,9 +715,9 @@ test "a split that's refused changes nothing" {
 
 test "when a reopened group is split, only the part that came back stays reopened" {
   with_server(() => {
-    for calls in ["parse", "std::stoi parse"] { _ = send("app", crash(calls)) }
+    _ = land_all(["parse", "std::stoi parse"])
     _ = ask("FIX 1 1.5")
-    _ = send("app", crash("std::stoi parse", "1.6"))
+    _ = land(crash("std::stoi parse", "1.6"))
     _ = ask("SPLIT 1 2")
     expect status_of(1) == "fixed 1.5" and status_of(2) == "reopened 1.5"
   })
@@ -812,7 +725,7 @@ test "when a reopened group is split, only the part that came back stays reopene
 
 test "an open bug that's merged into a fixed one is open again once it's split off" {
   with_server(() => {
-    for calls in ["a", "b"] { _ = send("app", crash(calls)) }
+    _ = land_all(["a", "b"])
     for command in ["FIX 2 1.5", "MERGE 1 2"] { _ = ask(command) }
     expect status_of(2) == "fixed 1.5"
 
@@ -824,9 +737,9 @@ test "an open bug that's merged into a fixed one is open again once it's split o
 
 test "in a split, a report from before a FIX reopens nothing, and a later variant has no fix" {
   with_server(() => {
-    _ = send("app", crash("std::a f", "999"))
+    _ = land(crash("std::a f", "999"))
     _ = ask("FIX 1 1.1")
-    _ = send("app", crash("std::b f", "1.2"))
+    _ = land(crash("std::b f", "1.2"))
     expect status_of(1) == "reopened 1.1"
 
     send_sigterm()
@@ -843,9 +756,9 @@ test "a variant keeps its own fix through a merge, until its group gets a FIX or
     ("UNFIX 2", "open", "open"),
   )
   with_server(() => {
-    for calls in ["a", "b"] { _ = send("app", crash(calls)) }
+    _ = land_all(["a", "b"])
     for earlier in ["FIX 1 1.1", "FIX 2 1.5", "MERGE 1 2"] { _ = ask(earlier) }
-    _ = send("app", crash("a", "1.2"))
+    _ = land(crash("a", "1.2"))
     expect status_of(2) == "fixed 1.5"
 
     for later in [command, "SPLIT 2 1"] { _ = ask(later) }
@@ -855,7 +768,7 @@ test "a variant keeps its own fix through a merge, until its group gets a FIX or
 
 test "reports that arrive during a merge and a split are all counted" {
   with_server(() => {
-    for calls in ["parse", "std::stoi parse", "save"] { _ = send("app", crash(calls)) }
+    _ = land_all(["parse", "std::stoi parse", "save"])
     _ = simulate(
       only: [],
       () => tasks.all(
@@ -872,7 +785,7 @@ test "reports that arrive during a merge and a split are all counted" {
 test "a report that races a fix is counted, and reopens the bug only from a new enough release" {
   version = each("1.4", "1.5")
   with_server(() => {
-    _ = send("app", crash("total"))
+    _ = land(crash("total"))
     (fixed, _) = simulate(
       only: [],
       () => tasks.all(() => ask("FIX 1 1.5"), () => send("app", crash("total", version))),
@@ -884,11 +797,6 @@ test "a report that races a fix is counted, and reopens the bug only from a new 
       == if came_later and version == "1.5" { "reopened 1.5" } else { "fixed 1.5" }
   })
 }
-
-// Sends a report, and returns the group that it landed in.
-fn land(request: Str) -> Int { json.parse(send("app", request)).at("group").int() }
-
-fn land_all(stacks: [Str]) -> List<Int> { stacks.map(calls => land(crash(calls))) }
 
 // Returns the numbers of variants, reports and groups, and the top groups.
 fn preview(calls: Str) -> (Int, Int, Int, List<Int>) {
@@ -924,7 +832,7 @@ test "a preview's groups are as LIST has them, with the reports that don't match
 test "a preview counts every group, and lists the first 100" {
   with_server(() => {
     requests = List.filled_by(102, i => crash("a call{i}")).join("")
-    _ = write_bytes_until("app", requests, 10s, reply => reply.contains(`{"group":102}`))
+    _ = write_bytes_until("app", requests, 10s, reply => reply.contains(confirmed(102)))
     _ = land_all(["std::stoi a call101", "std::stoi a call1", "a call101"])
     expect preview("a") == (104, 105, 102, [102, 2, 1] + List.filled_by(97, i => i + 3))
   })
@@ -942,20 +850,6 @@ test "a pattern sees calls as SHOW gives them, and keeps its own spaces" {
   })
 }
 
-// Returns the rule's id, and how many variants it moved.
-fn rule(group: Int, calls: Str) -> (Int, Int) {
-  made = json.decode<NewRule>(ask("RULE {group} {pattern(calls)}"))
-  expect made.summary == details("SHOW {group}").summary
-  (made.rule, made.moved)
-}
-
-data RuleListing is json.Json { rules: List<RuleDetails> }
-
-// Returns each listed rule's id and group.
-fn owners(command: Str = "RULES") -> List<(Int, Int)> {
-  json.decode<RuleListing>(ask(command)).rules.map(it => (it.rule, it.group))
-}
-
 test "a rule gathers its crashes in one group, even after a power failure" {
   with_server(() => {
     send_price_crashes()
@@ -963,9 +857,7 @@ test "a rule gathers its crashes in one group, even after a power failure" {
     expect counts() == [(2, 3), (3, 1), (4, 1)]
     expect ask("SHOW 1") == refused("no_such_group")
 
-    close("app")
-    power_loss()
-    start([])
+    restart_after_power_loss()
     expect ask("RULES")
       == `{"rules":[{"rule":1,"group":2,"error":"TypeError","calls":["price","total"]}]}`
     expect land_all(["std::stoi price total total admin", "price"]) == [2, 5]
@@ -974,8 +866,7 @@ test "a rule gathers its crashes in one group, even after a power failure" {
 }
 
 fn bundled(function: Str, hash: Str, version: Str = "1.0", error: Str = "TypeError") -> Text {
-  frame = json.object().put("function", function).put("file", "main.{hash}.js").finish()
-  crash_in(frame, version, error)
+  crash_in(frame_in(function, "main.{hash}.js"), version, error)
 }
 
 test "a rule finds a fixed bug in a renamed bundle, which reopens it only from a new release" {
@@ -995,7 +886,7 @@ test "a rule finds a fixed bug in a renamed bundle, which reopens it only from a
 
 test "a rule comes before the guesses, and its crashes use the quota" {
   has_rule = each(true, false)
-  with_quota(3, () => {
+  with_server("--quota 3", () => {
     _ = land_all(["leaf walk walk walk", "z"])
     if has_rule { expect rule(2, "leaf walk render") == (1, 0) }
     expect land(crash("leaf walk render main")) == if has_rule { 2 } else { 1 }
@@ -1041,9 +932,7 @@ test "the newest rule wins, and removing it moves nothing" {
     expect land_all(["a b y", "a d"]) == [3, 2]
 
     expect owners("UNRULE 2") == [(1, 2)]
-    close("app")
-    power_loss()
-    start([])
+    restart_after_power_loss()
     expect ask("UNRULE 2") == refused("no_such_rule")
     expect land_all(["a b w", "a b y", "std::f a b y"]) == [2, 3, 3]
 
@@ -1180,8 +1069,8 @@ fn compare_with_model(steps: [Step], power_fails_after: Int) {
     for i, step in steps {
       match step {
         :report(sent) => {
-          reply = send("app-{i}", framed(json.encode(sent.report())))
-          expect reply == json.object().put("group", expected.receive(sent)).finish()
+          group = land(framed(json.encode(sent.report())), "app-{i}")
+          expect group == expected.receive(sent)
         }
         :order(order) => {
           change = expected.change_for(order)
@@ -1214,32 +1103,32 @@ fn compare_with_model(steps: [Step], power_fails_after: Int) {
 }
 
 test "one address can add only so many new crashes in an hour, but known ones are still counted" {
-  with_quota(2, () => {
-    for calls in ["total", "total", "save"] { _ = send("app", crash(calls)) }
+  with_server("--quota 2", () => {
+    _ = land_all(["total", "total", "save"])
     expect send("another", crash("load")) == refused("over_quota")
-    expect send("another", crash("total")) == `{"group":1}`
+    expect land(crash("total"), "another") == 1
 
     wait(61m)
-    expect send("later", crash("load")) == `{"group":3}`
+    expect land(crash("load"), "later") == 3
     expect counts() == [(1, 3), (2, 1), (3, 1)]
   })
 }
 
 test "a new crash takes one from the quota, however many send it while it's being saved" {
-  with_quota(2, () => {
+  with_server("--quota 2", () => {
     set_disk_fault(:slow(1s))
-    expect tasks.map_index(4, i => send("app-{i}", crash("total"))).all(it => it == `{"group":1}`)
-    expect send("app", crash("save")) == `{"group":2}`
+    expect tasks.map_index(4, i => send("app-{i}", crash("total"))).all(it => it == confirmed(1))
+    expect land(crash("save")) == 2
   })
 }
 
 test "a new crash takes one from the quota, however often it's sent again after try_later" {
-  with_quota(2, () => {
+  with_server("--quota 2", () => {
     set_disk_fault(:full)
     for _ in 0..3 { expect send("app", crash("total")) == refused("try_later") }
     set_disk_fault(:ok)
-    expect send("app", crash("total")) == `{"group":1}`
-    expect send("app", crash("save")) == `{"group":2}`
+    expect land(crash("total")) == 1
+    expect land(crash("save")) == 2
   })
 }
 
@@ -1254,7 +1143,7 @@ test "a quota of two lets in two crashes and no others, whatever the timing or t
   bursts: Bursts,
 ) {
   set_time_limit(120s)
-  with_quota(2, () => {
+  with_server("--quota 2", () => {
     var let_in = Set<Site>(), kept_out = Set<Site>()
     for Burst { disk, sites } in bursts {
       set_disk_fault(
@@ -1273,24 +1162,6 @@ test "a quota of two lets in two crashes and no others, whatever the timing or t
       expect let_in.size == min(let_in.union(kept_out).size, 2) and not let_in.has_any(kept_out)
     }
   })
-}
-
-fn with_tls(scenario: fn()) {
-  scenarios.run(
-    main,
-    settings: [
-      "TOKENS=ann:{token}",
-      "--listen",
-      "0.0.0.0:8090",
-      "--quota",
-      "2",
-      "--cert",
-      "cert.pem",
-      "--key",
-      "key.pem",
-    ],
-    scenario,
-  )
 }
 
 type Machine = desk | laptop | phone
@@ -1316,7 +1187,7 @@ test "over TLS, whether a new crash is let in depends only on what its own addre
   visits: Visits,
 ) {
   set_time_limit(120s)
-  with_tls(() => {
+  with_server("--quota 2 --cert cert.pem --key key.pem", () => {
     var first_senders = Map<Site, Machine>()
     for (machine, site) in visits {
       reply = send_from(machine, crash(site.name))
@@ -1325,7 +1196,7 @@ test "over TLS, whether a new crash is let in depends only on what its own addre
       }
 
       expect reply == match first_senders.keys().find(site) {
-        some(at) => json.object().put("group", at + 1).finish()
+        some(at) => confirmed(at + 1)
         none => refused("over_quota")
       }
     }
@@ -1336,14 +1207,14 @@ test "over TLS, whether a new crash is let in depends only on what its own addre
 // full disk or a failed sync, at each write and sync in turn.
 test "whatever fails, a confirmed report is counted once, and reopens its bug" {
   with_server(() => {
-    _ = send("app", crash("total"))
+    _ = land(crash("total"))
     _ = ask("FIX 1 1.5")
     reply = simulate(() => send("app", crash("total", "1.6")))
 
     was_saved = counts() == [(1, 2)] and status_of(1) == "reopened 1.5"
     was_dropped = counts() == [(1, 1)] and status_of(1) == "fixed 1.5"
     expect was_saved or was_dropped
-    if reply == `{"group":1}` { expect was_saved }
+    if reply == confirmed(1) { expect was_saved }
     if reply == refused("try_later") { expect was_dropped }
   })
 }
@@ -1360,7 +1231,7 @@ test "whatever fails, reports that are saved together are each counted once if c
       group = saved.groups.first_where(it => it.at == site)?.group
       if replies[i] == refused("try_later") { expect group is none }
       if replies[i].starts_with(`{"group"`) {
-        expect group is some(id) and replies[i] == json.object().put("group", id).finish()
+        expect group is some(id) and replies[i] == confirmed(id)
       }
     }
   })
@@ -1369,7 +1240,7 @@ test "whatever fails, reports that are saved together are each counted once if c
 test "whatever fails, a merge or a split happens whole or not at all" {
   (command, expected) = each(("MERGE 2 1", "[(1, 3)]"), ("SPLIT 1 2", "[(1, 1), (2, 1), (3, 1)]"))
   with_server(() => {
-    for calls in ["parse", "std::stoi parse", "save"] { _ = send("app", crash(calls)) }
+    _ = land_all(["parse", "std::stoi parse", "save"])
     reply = simulate(() => ask(command))
 
     was_dropped = counts() == [(1, 2), (2, 1)]
@@ -1389,7 +1260,7 @@ test "a shutdown answers a report that's being saved, and drops one that's half 
         send_sigterm()
       },
     )
-    expect reply == `{"group":1}`
+    expect reply == confirmed(1)
 
     set_disk_fault(:ok)
     start([])
