@@ -3,7 +3,7 @@ import tasks
 import server/scenarios { send_sigterm, set_disk_fault, start, wait, write_bytes }
 import ./scenes/helpers {
   ask, confirmed, counts, crash, framed, land, land_all, listing, pattern, refused,
-  restart_after_power_loss, send, status_of, with_server,
+  restart_after_power_loss, send, status_of, token, with_server,
 }
 
 with scenarios
@@ -64,6 +64,26 @@ test "a bad line closes the connection, and what follows it isn't run" {
     expect reply.bytes() == "{refused(reason)}\n"
     expect reply.is_closed()
     expect land(crash("save main")) == 1
+  })
+}
+
+test "a sender that stops partway through a report is closed after a minute, with no reply" {
+  with_server(() => {
+    early = write_bytes("slow", crash("total")[..20], 55s)
+    expect early.bytes().is_empty() and not early.is_closed()
+    late = write_bytes("slow", "", 10s)
+    expect late.bytes().is_empty() and late.is_closed()
+    expect listing().total_reports == 0
+  })
+}
+
+test "a silent developer is still answered after four minutes, and is closed within six" {
+  with_server(() => {
+    _ = send("ann", "AUTH {token}\n")
+    wait(4m)
+    expect send("ann", "RULES\n") == `{"rules":[]}`
+    silence = write_bytes("ann", "", 6m)
+    expect silence.bytes().is_empty() and silence.is_closed()
   })
 }
 

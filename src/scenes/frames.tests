@@ -1,10 +1,10 @@
 // Scenes about which differences in a frame's text part two crashes.
 import json
 import net
-import server/scenarios
+import server/scenarios { close, send_sigterm, start }
 import ./helpers {
-  ask, counts, crash, crash_in, details, frame, frame_in, land, land_all, places, status_of,
-  with_server,
+  address, ask, counts, crash, crash_in, details, frame, frame_in, land, land_all, places,
+  status_of, with_server,
 }
 
 with scenarios
@@ -142,5 +142,41 @@ test "placeholders for a name neither join different crashes nor part one" {
     summary = details("SHOW 4").summary
     expect summary.variants == 1 and summary.at == "<anonymous> (cart.js)"
     expect land(crash_in(`{"function":"??","file":"cart.js"}`)) == 5
+  })
+}
+
+test "files with one name in different folders look alike, and a ? may be misread" {
+  with_server(() => {
+    files = ["cart/views.py", "login/views.py", "/srv/wh?t/cart.py", "app.js?/v3"]
+    expect files.map(file => land(crash_in(frame_in("get", file)))) == [1, 1, 2, 3]
+    expect places() == ["get (views.py)", "get (wh)", "get (v3)"]
+    expect details("SHOW 1").summary.variants == 1
+  })
+}
+
+test "an application in site-packages passes for a library, unless its frames say otherwise" {
+  files = ["site-packages/shop/cart.py", "site-packages/shop/login.py"]
+  with_server(() => {
+    expect files.map(file => land(crash_in("{frame_in("get", file)},{frame("main")}"))) == [1, 1]
+    for i, file in files {
+      own = json.object().put("function", "get").put("file", file).put("library", false).finish()
+      expect land(crash_in("{own},{frame("main")}")) == i + 2
+    }
+
+    expect places() == ["main", "get (cart.py)", "get (login.py)"]
+    expect details("SHOW 1").summary.variants == 2
+  })
+}
+
+test "a new --library leaves old groups as they are, so a known bug may start another" {
+  with_server(() => {
+    expect land(crash("okhttp3.Call.run fetch")) == 1
+    before = ask("SHOW 1")
+
+    close("app")
+    send_sigterm()
+    start(["--listen", address, "--library", "okhttp3."])
+    expect land(crash("okhttp3.Call.run fetch")) == 2
+    expect places() == ["okhttp3.Call.run", "fetch"] and ask("SHOW 1") == before
   })
 }

@@ -6,11 +6,12 @@ import ../queries { GroupDetails, Listing, NewRule, RuleDetails }
 
 // ## The server
 
+pub const address = "0.0.0.0:8090"
 pub const token = "a-token-that-is-only-for-tests"
 
 // `options` has more of the server's arguments, with spaces between.
 pub fn with_server(options: Str = "", scene: fn()) {
-  settings = "TOKENS=ann:{token} --listen 0.0.0.0:8090 {options}"
+  settings = "TOKENS=ann:{token} --listen {address} {options}"
   scenarios.run(main.main, settings: settings.words().list(), scene)
 }
 

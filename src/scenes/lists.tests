@@ -20,14 +20,16 @@ test "groups are listed with the most reports first, and the releases that they 
   })
 }
 
-test "a long list comes in pages" {
+test "a long list comes in pages, and a cursor that isn't that list's gets the first" {
   with_server(() => {
     requests = List.filled_by(101, i => crash("call{i}")).join("")
     _ = write_bytes_until("app", requests, 10s, reply => reply.contains(confirmed(101)))
-    expect counts() == List.filled_by(100, i => (i + 1, 1))
-    next = "LIST all {listing().next else ""}"
-    expect counts(next) == [(101, 1)]
-    expect listing(next).next is none
+    first_page = List.filled_by(100, i => (i + 1, 1))
+    expect counts() == first_page
+
+    next = listing().next else ""
+    expect counts("LIST all {next}") == [(101, 1)] and listing("LIST all {next}").next is none
+    expect counts("LIST open {next}") == first_page and counts("LIST all zzz") == first_page
   })
 }
 

@@ -2,7 +2,9 @@
 import net
 import tasks
 import server/scenarios { host, set_disk_fault, wait }
-import ./helpers { confirmed, counts, crash, land, land_all, refused, send, with_server }
+import ./helpers {
+  confirmed, counts, crash, land, land_all, refused, restart_after_power_loss, send, with_server,
+}
 
 with scenarios
 
@@ -41,6 +43,18 @@ test "one address can add only so many new crashes in an hour, but known ones ar
     wait(61m)
     expect land(crash("load"), "later") == 3
     expect counts() == [(1, 3), (2, 1), (3, 1)]
+  })
+}
+
+test "a restart resets the quotas, and known crashes still take nothing from them" {
+  with_server("--quota 1", () => {
+    expect land(crash("a")) == 1
+    expect send("app", crash("b")) == refused("over_quota")
+
+    restart_after_power_loss()
+    expect land(crash("b")) == 2
+    expect send("app", crash("c")) == refused("over_quota")
+    expect land(crash("a")) == 1
   })
 }
 

@@ -1,7 +1,9 @@
 // Scenes about recursion, cut stacks and stack overflows.
 import tasks
 import server/scenarios
-import ./helpers { ask, counts, crash, details, land, listing, send, status_of, with_server }
+import ./helpers {
+  ask, counts, crash, details, land, listing, refused, send, status_of, with_server,
+}
 
 with scenarios
 
@@ -124,5 +126,18 @@ test "a stack with very many different calls is saved, and found by a cut one" {
   with_server(() => {
     expect land(crash(List.filled_by(1_100, i => "call{i}").join(" "))) == 1
     expect land(crash("call0 call1 call1")) == 1
+  })
+}
+
+test "overflows with the same functions are one variant, even if their cycles differ" {
+  with_server(() => {
+    expect land(crash("{"lookup ".repeat(990)} render main", error: "RecursionError")) == 1
+    expect land(crash("{"render ".repeat(990)} main", error: "RecursionError")) == 2
+    _ = ask("FIX 1 1.1")
+    expect land(crash("lookup {"render ".repeat(990)} main", "1.1", "RecursionError")) == 1
+
+    summary = details("SHOW 1").summary
+    expect status_of(1) == "reopened 1.1" and summary.at == "lookup" and summary.variants == 1
+    expect ask("SPLIT 1 1") == refused("empty_part")
   })
 }

@@ -101,3 +101,14 @@ test "a version with an unknown ending, two endings or a missing number is refus
     expect ask("FIX 1 1.0rc") == refused("bad_request")
   })
 }
+
+test "a flavor after a hyphen makes a prerelease, and a build's number has no place in the order" {
+  with_server(() => {
+    _ = report_from("1.0")
+    _ = ask("FIX 1 1.4.0+204")
+    _ = report_from("1.4.0-prod")
+    expect status_of(1) == "fixed 1.4.0+204"
+    _ = report_from("1.4.0+203")
+    expect status_of(1) == "reopened 1.4.0+204"
+  })
+}
