@@ -1,5 +1,6 @@
 // Tells a library's frames from the application's own.
 import ./calls
+import ./positions
 import ./report { Frame }
 
 // A function is a library's if its name begins with one of these.
@@ -38,7 +39,7 @@ pub fn Libraries.has(self, frame: Frame) -> Bool {
 fn path_of(file: Str) -> Text {
   written = with_slashes("/{file}")
   (folder, name) = written.cut_last('/')
-  "{folder}/{calls.without_positions(name else "")}"
+  "{folder}/{positions.without_positions(name else "")}"
 }
 
 fn with_slashes(path: Str) -> Text { path.replace("\\", "/") }
