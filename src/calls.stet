@@ -1,4 +1,5 @@
 // Names a stack frame in a way that stays the same from one run or build to the next.
+import ./paths
 import ./positions { without_outer_addresses, without_positions, word_bytes }
 import ./report { Frame }
 
@@ -13,7 +14,7 @@ const placeholders: List<Text> = ["<unknown>", "<anonymous>", "(anonymous)", "?"
 // Returns a name such as "total (cart.py)" or "<anonymous> (cart.js)", or none if the frame has no
 // symbols. The file is part of it because many languages don't qualify their functions' names.
 pub fn name_of(frame: Frame) -> Text? {
-  file = without_positions(base_name(frame.file else ""))
+  file = paths.file_name(frame.file else "")
   function = function_in(frame.function else "") else {
     return if is_source(file) { "<anonymous> ({file})" } else { none }
   }
@@ -36,22 +37,6 @@ fn is_source(file: Str) -> Bool {
   ending = after_dot else return false
   extension = ending[..ending.skip(0, word_bytes)].lower_ascii()
   extension.get(0) is some('a'..='z') and not binary_extensions.has(extension)
-}
-
-// A file's folder depends on where the program was built or installed, and a URL's query on when.
-fn base_name(path: Str) -> Text {
-  path[..query_start(path.bytes)].replace("\\", "/").split('/').last() else ""
-}
-
-// Outside a URL, a "?" just before a slash is part of a folder, as in `\\?\C:\shop`.
-fn query_start(path: [u8]) -> Int {
-  var at = path.find_or_end('?')
-  scheme_end = path.find_bytes("://") else path.size
-  while at < scheme_end and path[at..] is ['?', '/' | '\\', ..] {
-    at += 1 + path[at + 1..].find_or_end('?')
-  }
-
-  at
 }
 
 // A frame's line and address make no difference to its name.

@@ -1,5 +1,5 @@
-// How earlier builds read positions. Saved variants were named by it, so today's code has to agree
-// with it on any text. It shares no code with that, and isn't to be tidied or kept in step.
+// How earlier builds read positions and paths. Saved variants were named by this, so today's code
+// has to agree with it on any text. It's a copy on purpose: don't merge it with what it checks.
 
 const digits = ascii_set("0123456789")
 const digits_and_commas = ascii_set("0123456789,")
@@ -88,3 +88,27 @@ fn number_end(text: [u8], from: Int, allowed: AsciiSet) -> Int? {
 }
 
 fn is_in_word(text: [u8], at: Int) -> Bool { text.get(at) is some(byte) and word_bytes.has(byte) }
+
+pub fn file_name(path: Str) -> Text { without_positions(base_name(path)) }
+
+fn base_name(path: Str) -> Text {
+  path[..query_start(path.bytes)].replace("\\", "/").split('/').last() else ""
+}
+
+fn query_start(path: [u8]) -> Int {
+  var at = path.find_or_end('?')
+  scheme_end = path.find_bytes("://") else path.size
+  while at < scheme_end and path[at..] is ['?', '/' | '\\', ..] {
+    at += 1 + path[at + 1..].find_or_end('?')
+  }
+
+  at
+}
+
+pub fn path_of(file: Str) -> Text {
+  written = with_slashes("/{file}")
+  (folder, name) = written.cut_last('/')
+  "{folder}/{without_positions(name else "")}"
+}
+
+fn with_slashes(path: Str) -> Text { path.replace("\\", "/") }

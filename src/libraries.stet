@@ -1,6 +1,6 @@
 // Tells a library's frames from the application's own.
 import ./calls
-import ./positions
+import ./paths { with_slashes }
 import ./report { Frame }
 
 // A function is a library's if its name begins with one of these.
@@ -30,16 +30,7 @@ pub fn Libraries.has(self, frame: Frame) -> Bool {
   function = calls.function_in(frame.function else "") else ""
   if known_namespaces.any(namespace => function.starts_with(namespace)) { return true }
 
-  path = if frame.file is some(file) { path_of(file) } else { "/" }
+  path = if frame.file is some(file) { paths.searchable(file) } else { "/" }
   known_places.any(place => path.contains(place))
     or @extra.any(marker => function.starts_with(marker) or path.contains(with_slashes(marker)))
 }
-
-// A folder keeps its numbers, since a marker may name a host's port.
-fn path_of(file: Str) -> Text {
-  written = with_slashes("/{file}")
-  (folder, name) = written.cut_last('/')
-  "{folder}/{positions.without_positions(name else "")}"
-}
-
-fn with_slashes(path: Str) -> Text { path.replace("\\", "/") }

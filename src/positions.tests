@@ -49,13 +49,12 @@ fn expect_as_earlier(text: Str) {
 
 test "positions are read as earlier builds read them, in every text of up to four pieces" {
   set_time_limit(120s)
-  for a in Piece.all {
-    for b in Piece.all {
-      for c in Piece.all {
-        for d in Piece.all { expect_as_earlier("{a.text}{b.text}{c.text}{d.text}") }
-      }
-    }
+  var texts: List<Text> = [""]
+  for _ in 0..4 {
+    texts = texts.flat_map(text => Piece.all.map(it => "{text}{it.text}"))
   }
+
+  for text in texts { expect_as_earlier(text) }
 }
 
 test "positions are read as earlier builds read them, in drawn text" (
