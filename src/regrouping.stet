@@ -375,57 +375,6 @@ fn Variant.moved(self, to: GroupId, old_mark: Mark, new_mark: Mark) -> Variant {
 
 // ## Terms for the claims
 
-spec fn are_distinct<Id: Exact + Equal>(ids: [Id]) -> Bool {
-  every i in 0..ids.size {
-    every j in 0..i { ids[i] != ids[j] }
-  }
-}
-
-spec fn has_members(table: Variants, group: GroupId) -> Bool {
-  any id: VariantId { is_in(table, id, group) }
-}
-
-spec fn is_in(table: Variants, id: VariantId, group: GroupId) -> Bool {
-  table.row(id)?.group == group
-}
-
-spec fn moved_row(
-  table: Variants,
-  id: VariantId,
-  to: GroupId,
-  old_mark: Mark,
-  new_mark: Mark,
-) -> Variant? {
-  (try table.row(id)).moved(to, old_mark, new_mark)
-}
-
-// Whether the variant is now in this group, with the same reports.
-spec fn is_moved(before: Variants, after: Variants, id: VariantId, group: GroupId) -> Bool {
-  before.row(id) is some(was)
-    and after.row(id) is some(now)
-    and now == Variant { ..was, group, standing: now.standing }
-}
-
-// Whether just these variants have moved to the group, which has this mark, each from its own.
-spec fn are_gathered(
-  before: Variants,
-  after: Variants,
-  groups: Groups,
-  ids: [VariantId],
-  to: GroupId,
-  mark: Mark,
-) -> Bool {
-  every id: VariantId {
-    if ids.has(id) {
-      before.row(id) is some(was)
-        and groups.row(was.group) is some(source)
-        and after.row(id) == moved_row(before, id, to, source.mark, mark)
-    } else {
-      after.row(id) == before.row(id)
-    }
-  }
-}
-
 // Whether just these groups have been rebuilt, and the empty ones' rules have gone to `heir`.
 spec fn State.has_shrunk(self, before: State, losers: [GroupId], heir: GroupId) -> Bool {
   (every id: GroupId {
@@ -460,33 +409,4 @@ spec fn State.keeps_all_but(self, before: State, one: GroupId, another: GroupId)
     and every id: GroupId {
       id == one or id == another or @groups.row(id) == before.groups.row(id)
     }
-}
-
-spec fn was_seen_since(table: Variants, id: VariantId, fix: Version) -> Bool {
-  table.row(id) is some(variant) and not variant.seen.newest.is_older_than(fix)
-}
-
-spec fn is_newest_of(release: Version, table: Variants, ids: [VariantId]) -> Bool {
-  every fix: Version {
-    release.is_older_than(fix) == every id in ids { not was_seen_since(table, id, fix) }
-  }
-}
-
-// Whether it has the latest fix of these variants, and reopens just what one of them would.
-spec fn sums_up(all: Standing, table: Variants, ids: [VariantId], mark: Mark) -> Bool {
-  is_latest_of(all.fix, table, ids, mark) and every fix: Version {
-    all.is_live_in(fix) == any id in ids { standing_in(table, id, mark).is_live_in(fix) }
-  }
-}
-
-spec fn is_status_of(status: Status, table: Variants, ids: [VariantId], mark: Mark) -> Bool {
-  is_latest_of(status.fix(), table, ids, mark)
-    and (status is :reopened(_))
-      == (status.fix() is some(fix)
-        and any id in ids { standing_in(table, id, mark).is_live_in(fix) })
-}
-
-spec fn is_latest_of(fix: Version?, table: Variants, ids: [VariantId], mark: Mark) -> Bool {
-  (every id in ids { not fixes.is_earlier(fix, standing_in(table, id, mark).fix) })
-    and (fix is none or any id in ids { standing_in(table, id, mark).fix == fix })
 }

@@ -1,5 +1,5 @@
 // The stored data, and the changes that can be made to it.
-part landing, regrouping, ruling, secrecy, statuses, status_proofs
+part guessing, landing, regrouping, ruling, secrecy, statuses, status_proofs, terms
 
 import server/saved_state
 import server/store
@@ -154,6 +154,10 @@ pub fn State.variants_of(
   @variants.all_with_key(it => it.group, id)
 }
 
+fn State.group_of(self, id: VariantId) -> GroupId {
+  @variants.get(id)?.group else panic("the variant exists")
+}
+
 pub fn State.has_variant(self, crash: Crash) -> Bool {
   @variants.count_by(it => it.shape, crash.shape) > 0
 }
@@ -185,49 +189,11 @@ pub fn State.recover_clues(edit self, ids: [VariantId], libraries: Libraries) {
   }
 }
 
-// ## Fixes
+// ## Adding
 
-pub fn State.mark_fixed(edit self, id: GroupId, fix: Version) {
-  // **Fixing.** Any group can be marked fixed in any release, and nothing else changes.
-  claim succeeds == old @groups.has(id)
-  claim if succeeds { @groups.row(id)?.status == Status.fixed(fix) }
-  claim @differs_only_in_status(old self, id)
-
-  // Each of its variants gets the fix, and none of their reports so far can reopen it.
-  claim if (old self).is_consistent() {
-    every variant: VariantId {
-      if is_in(@variants, variant, id) { @standing(variant) == Standing { fix } }
-    }
-  }
-
-  claim if (old self).is_consistent() { @is_consistent() }
-
-  if not @groups.update(id, group => group.mark_fixed(fix)) { fail Rejection.no_such_group }
-}
-
-pub fn State.mark_open(edit self, id: GroupId) {
-  // **Unfixing.** Any group can be made open, which forgets its fix, and nothing else changes.
-  claim succeeds == old @groups.has(id)
-  claim if succeeds { @groups.row(id)?.status == Status.open }
-  claim @differs_only_in_status(old self, id)
-
-  // Each of its variants loses its fix, and all of their reports count again.
-  claim if (old self).is_consistent() {
-    every variant: VariantId {
-      if is_in(@variants, variant, id) {
-        @standing(variant) == Standing { newest: @variants.row(variant)?.seen.newest }
-      }
-    }
-  }
-
-  claim if (old self).is_consistent() { @is_consistent() }
-
-  if not @groups.update(id, group => group.mark_open()) { fail Rejection.no_such_group }
-}
-
-spec fn State.differs_only_in_status(self, before: State, id: GroupId) -> Bool {
-  identical(self, State { ..before, groups: @groups })
-    and @groups.differs_only_at(before.groups, id)
-    and @groups.row(id)?.reports == before.groups.row(id)?.reports
-    and @groups.row(id)?.seen == before.groups.row(id)?.seen
+fn State.add_group(edit self, take group: Group) -> GroupId {
+  @groups_made += 1
+  id = GroupId(@groups_made)
+  @groups.insert(id, group)
+  id
 }

@@ -1,5 +1,52 @@
-// The rule that gives a group its status, in the terms that the claims use.
+// FIX and UNFIX, and the rule that gives a group its status.
 part of state
+
+pub fn State.mark_fixed(edit self, id: GroupId, fix: Version) {
+  // **Fixing.** Any group can be marked fixed in any release, and nothing else changes.
+  claim succeeds == old @groups.has(id)
+  claim if succeeds { @groups.row(id)?.status == Status.fixed(fix) }
+  claim @differs_only_in_status(old self, id)
+
+  // Each of its variants gets the fix, and none of their reports so far can reopen it.
+  claim if (old self).is_consistent() {
+    every variant: VariantId {
+      if is_in(@variants, variant, id) { @standing(variant) == Standing { fix } }
+    }
+  }
+
+  claim if (old self).is_consistent() { @is_consistent() }
+
+  if not @groups.update(id, group => group.mark_fixed(fix)) { fail Rejection.no_such_group }
+}
+
+pub fn State.mark_open(edit self, id: GroupId) {
+  // **Unfixing.** Any group can be made open, which forgets its fix, and nothing else changes.
+  claim succeeds == old @groups.has(id)
+  claim if succeeds { @groups.row(id)?.status == Status.open }
+  claim @differs_only_in_status(old self, id)
+
+  // Each of its variants loses its fix, and all of their reports count again.
+  claim if (old self).is_consistent() {
+    every variant: VariantId {
+      if is_in(@variants, variant, id) {
+        @standing(variant) == Standing { newest: @variants.row(variant)?.seen.newest }
+      }
+    }
+  }
+
+  claim if (old self).is_consistent() { @is_consistent() }
+
+  if not @groups.update(id, group => group.mark_open()) { fail Rejection.no_such_group }
+}
+
+spec fn State.differs_only_in_status(self, before: State, id: GroupId) -> Bool {
+  identical(self, State { ..before, groups: @groups })
+    and @groups.differs_only_at(before.groups, id)
+    and @groups.row(id)?.reports == before.groups.row(id)?.reports
+    and @groups.row(id)?.seen == before.groups.row(id)?.seen
+}
+
+// ## The rule, in the terms that the claims use
 
 // A variant's fix, and its reports since.
 spec fn State.standing(self, id: VariantId) -> Standing? {
