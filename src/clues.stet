@@ -3,11 +3,8 @@
 import codec
 import json
 import sha256
-import ./crash { Digest, Outline }
-import ./examples { Example }
-import ./libraries { Libraries }
+import ./crash { Digest }
 import ./recursion
-import ./report { Report }
 import ./signature { Signature, Trace }
 
 // A trail has to fit in an index's key, which may take 8,192 bytes.
@@ -32,34 +29,15 @@ pub fn Clue.of(trace: Trace) -> Clue {
     return :recursive(trail_of(trace.error, stem))
   }
 
-  :plain(trail_of(trace.error, recursion.collapse(trace.calls)))
+  Clue.of_whole_stack(trace.error, recursion.collapse(trace.calls))
 }
 
-// Works out a clue for a variant that was saved without one. An example is only the inner end of a
-// stack, which is enough to show an overflow's cycle, but otherwise has to have all the calls.
-pub fn Clue.recover(outline: Outline, kept: [Example], libraries: Libraries) -> Clue {
-  found = kept.filter_map(example => {
-    report = Report { error: outline.error, version: example.version, stack: example.stack }
-    trace = Trace.of(report, libraries)
-    clue = Clue.of(trace)
-    is_enough = clue is :overflow(_) or outline.calls.all(call => trace.calls.has(call))
-    if is_enough { clue } else { none }
-  })
+pub fn Clue.of_whole_stack(error: Str, calls: [Text]) -> Clue { :plain(trail_of(error, calls)) }
 
-  found.max_by(clue => clue.rank()) else :plain(trail_of(outline.error, outline.calls))
-}
-
-// Whether this cycle may have come from `recover`. A report's is saved with its `cycle_start`, but
-// some older builds didn't do that. Theirs can be told only if `recover` would have given another.
-pub fn Clue.may_be_recovered(self, outline: Outline, first: Example, libraries: Libraries) -> Bool {
-  if outline.cycle_start is not none { return false }
-  shown = Clue.recover(outline, [first], libraries)
-  shown == self or shown is not :overflow(_)
-}
-
-// A variant's reports may give different clues, and it keeps the first of the highest rank. Once
-// one has shown no recursion, the variant no longer stands for longer stacks. But an overflow's
-// cycle is worth keeping, whichever report shows it.
+// A variant's reports may give different clues, and it keeps the first of the highest rank that
+// they give. Once one has shown no recursion, the variant no longer stands for longer stacks. But
+// an overflow's cycle is worth keeping, whichever report shows it. A cycle that no report gave may
+// yield to one of the same rank, as older_data.stet says.
 pub table Clue.rank(self) -> Int {
   :recursive(_) => 0
   :plain(_)     => 1

@@ -19,8 +19,13 @@ pub data Outline {
   error: Text,
   calls: List<Text>,
   via: List<Text>,
-  cycle_start: Text? = none,  // The first call of an overflow's cycle, in sorted order.
+
+  // The first call of an overflow's cycle, in sorted order, once a report has shown that cycle. A
+  // cycle that was recovered from older data has none.
+  cycle_start: Text? = none,
 }
+
+pub fn Outline.has_reported_cycle(self) -> Bool { @cycle_start is not none }
 
 // The digests cover the whole stack, though the outline may not.
 pub data Crash { signature: Digest, shape: Digest, clue: Clue, outline: Outline, example: Example }

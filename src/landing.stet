@@ -3,13 +3,7 @@ part of state
 
 // Counts a report, and returns the group that it landed in. Without `has_room`, a known variant
 // gets no new example.
-pub fn State.record(
-  edit self,
-  crash: Crash,
-  libraries: Libraries,
-  now: Moment,
-  has_room: Bool = true,
-) -> GroupId {
+pub fn State.record(edit self, crash: Crash, now: Moment, has_room: Bool = true) -> GroupId {
   spec sighting = Sightings.one(crash.example.version, now)
 
   // **Reopening.** A fixed bug is reopened exactly when the report lands in it, and comes from a
@@ -101,7 +95,7 @@ pub fn State.record(
     @add_group(Group(seen))
   }
 
-  @count_in_variant(crash, libraries, group, seen, has_room)
+  @count_in_variant(crash, group, seen, has_room)
 
   // Only a new variant could part a signature, and `group_for` has put it with the others.
   proof counting_keeps_signatures_together(old @variants, @variants, crash, group, seen)
@@ -173,7 +167,6 @@ fn State.group_of_relative(self, crash: Crash) -> GroupId? {
 fn State.count_in_variant(
   edit self,
   crash: Crash,
-  libraries: Libraries,
   group: GroupId,
   seen: Sightings,
   has_room: Bool,
@@ -216,7 +209,7 @@ fn State.count_in_variant(
       @examples.put(id, kept)
     }
 
-    if @gives_way(id, clue, libraries) {
+    if @clues.get(id) is some(saved) and saved.rank() < clue.rank() {
       @clues.put(id, clue)
       if clue is :overflow(_) { @outlines.put(id, outline) }  // It now has a cycle to show.
     }
@@ -228,15 +221,6 @@ fn State.count_in_variant(
     @examples.insert(id, [example])
     @clues.insert(id, clue)
   }
-}
-
-// Whether the variant's clue should be replaced by this one, which a report of it has just given.
-fn State.gives_way(self, id: VariantId, clue: Clue, libraries: Libraries) -> Bool {
-  saved = @clues.get(id) else return false
-  if (saved, clue) is not (:overflow(_), :overflow(_)) { return saved.rank() < clue.rank() }
-
-  // An example's few frames may show a helper's cycle, and not the one that ran away.
-  saved.may_be_recovered(@outline(id), @examples_of(id)[0], libraries)
 }
 
 fn Variant.with_report(self, report: Sightings, mark: Mark) -> Variant {

@@ -10,7 +10,6 @@ import tls
 import server/config
 import server/listener
 import server/rate
-import server/rules
 import server/saved_state
 import ./libraries { Libraries, Marker }
 import ./state { database }
@@ -32,21 +31,6 @@ fn Options.load_identity(self) -> tls.Identity? {
     (some(cert), some(key)) => config.load_identity(cert.path(), key.path())
     (none, none) => none
     else => fail cli.invalid("crashd", "--cert and --key have to be given together")
-  }
-}
-
-const clues_per_change = 200
-
-// If the store is too full for this, the server still runs, and the next start does the rest.
-fn recover_clues(libraries: Libraries) {
-  ids = database.state().variants_without_clues()
-  for batch in ids.chunks(clues_per_change) {
-    database.change(
-      rules.no_caller(),
-      (state, _) => state.recover_clues(batch, libraries),
-    ) catch e {
-      return Log.line("can't prepare old variants for matching: {e}")
-    }
   }
 }
 
@@ -76,7 +60,7 @@ fn main() {
 
   data: Path = options.data?.path() else "data"
   with saved_state.Store = database.open_in(data, saved_state.Options {}) {
-    recover_clues(settings.libraries)
+    state.prepare_older_data(settings.libraries)
     database.upkeep().run(() => run_listener(options.listen, settings))
   }
 }

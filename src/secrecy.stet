@@ -8,7 +8,6 @@ pub fn hides_details(
   take one: State,
   take another: State,
   crash: Crash,
-  libraries: Libraries,
   now: Moment,
   has_room: Bool,
 ) -> Bool fails nothing {
@@ -24,8 +23,7 @@ pub fn hides_details(
 
   // allow(lost-edit): they're only there to be compared.
   one.has_variant(crash) == another.has_variant(crash)
-    and one.record(crash, libraries, now, has_room)
-      == another.record(crash, libraries, now, has_room)
+    and one.record(crash, now, has_room) == another.record(crash, now, has_room)
 }
 
 // This names all that a reply may depend on.

@@ -1,6 +1,7 @@
 // The stored data, and the changes that can be made to it.
-part guessing, landing, regrouping, ruling, secrecy, statuses, status_proofs, terms
+part guessing, landing, older_data, regrouping, ruling, secrecy, statuses, status_proofs, terms
 
+import server/rules { no_caller }
 import server/saved_state
 import server/store
 import ./clues { Clue, Trail }
@@ -11,7 +12,9 @@ import ./groups { Group, Status }
 import ./libraries { Libraries }
 import ./patterns { Pattern }
 import ./rejection { Rejection }
+import ./report { Report }
 import ./sightings { Sightings }
+import ./signature { Trace }
 import ./version { Version }
 
 // These count up from 1, and are never used again.
@@ -168,25 +171,6 @@ pub fn State.outline(self, id: VariantId) -> Outline {
 
 pub fn State.examples_of(self, id: VariantId) -> List<Example> {
   @examples.get(id) else panic("every variant has examples")
-}
-
-// ## Data from before there were clues
-
-pub fn State.variants_without_clues(self) -> List<VariantId> {
-  if @clues.size() == @variants.size() { return [] }
-  @variants.all().keys().filter(id => not @clues.has(id))
-}
-
-pub fn State.recover_clues(edit self, ids: [VariantId], libraries: Libraries) {
-  // **Upgrading.** It gives each of these variants a clue, and changes nothing else.
-  claim identical(self, State { ..old self, clues: @clues })
-  claim every id: VariantId {
-    if ids.has(id) { @clues.row(id) is not none } else { @clues.row(id) == (old @clues).row(id) }
-  }
-
-  for id in ids {
-    @clues.insert(id, Clue.recover(@outline(id), @examples_of(id), libraries))
-  }
 }
 
 // ## Adding

@@ -1,11 +1,17 @@
-import ./libraries { Libraries }
 import ./model { Answer, Look, Model, rank_of, Received, RuleAnswer, Ruling, Sent, Step }
 import ./protocol { Change }
 import ./queries
 import ./recursion
-import ./report { ErrorType, Frame, Report }
-import ./signature { Trace }
+import ./report { ErrorType, Frame }
 import ./version
+
+// Makes the change that the server makes for a report.
+fn State.receive(edit self, report: Report) -> GroupId {
+  crash = Crash.of(report, Libraries {})
+  group = @record(crash, Moment.epoch())
+  @replace_recovered_cycle(crash, Libraries {})
+  group
+}
 
 // ## Against the model
 
@@ -95,7 +101,7 @@ fn compare(steps: [Step]) -> State {
     before = copy state
     match step {
       :report(sent) => {
-        group = state.record(Crash.of(sent.report(), Libraries {}), Libraries {}, Moment.epoch())
+        group = state.receive(sent.report())
         expect Int(group) == expected.receive(sent)
       }
       :order(order) => {
@@ -176,9 +182,7 @@ test "undoing a merge gives back a fix's spelling, where variants spell one rele
 test "without room, a report is counted but isn't kept as an example" {
   var state = State {}
   crash = Crash.of(Sent { site: :total }.report(), Libraries {})
-  for has_room in [true, false, true, false] {
-    _ = state.record(crash, Libraries {}, Moment.epoch(), has_room)
-  }
+  for has_room in [true, false, true, false] { _ = state.record(crash, Moment.epoch(), has_room) }
 
   expect state.reports == 4 and state.examples_of(VariantId(1)).size == 2
 }
@@ -230,8 +234,7 @@ type Few = Int where 0 <= it <= 4
 type Turns = Int where 1 <= it <= 40
 
 fn State.send_frames(edit self, stack: List<Frame>, error: ErrorType = "TypeError") -> GroupId {
-  report = Report { error, version: version.parsed("1.8"), stack }
-  @record(Crash.of(report, Libraries {}), Libraries {}, Moment.epoch())
+  @receive(Report { error, version: version.parsed("1.8"), stack })
 }
 
 // `calls` has the functions' names, innermost first.

@@ -120,9 +120,7 @@ fn discard(edit connection: listener.Connection, size: Size) {
 fn receive_report(body: [u8], source: u64, settings: Settings) -> Text {
   // **Once.** A request makes one change at most, which records the crash that its body describes.
   claim saved_state.Database.change.calls.size <= 1
-  claim before State.record(_, recorded, _, _, _) {
-    is_crash_in(body, settings.libraries, recorded)
-  }
+  claim before State.record(_, recorded, _, _) { is_crash_in(body, settings.libraries, recorded) }
 
   // **The reply.** It names a group only if the store has saved the report there. Otherwise it's a
   // bare refusal, or says what's wrong with the body, so it never quotes what's stored.
@@ -135,7 +133,7 @@ fn receive_report(body: [u8], source: u64, settings: Settings) -> Text {
   }
 
   claim before confirmation(group) {
-    any State.record(_, _, _, _, _) returned landed { landed == group }
+    any State.record(_, _, _, _) returned landed { landed == group }
   }
 
   decoded = decode_crash(body, settings.libraries) catch e { return bad_report(e) }
@@ -160,10 +158,11 @@ fn receive_report(body: [u8], source: u64, settings: Settings) -> Text {
 fn is_known(crash: Crash) -> Bool { database.state().has_variant(crash) }
 
 fn save(crash: Crash, libraries: Libraries, has_room: Bool) -> GroupId {
-  database.change(
-    rules.no_caller(),
-    (state, tx) => state.record(crash, libraries, tx.now, has_room),
-  )
+  database.change(rules.no_caller(), (state, tx) => {
+    group = state.record(crash, tx.now, has_room)
+    state.replace_recovered_cycle(crash, libraries)  // Only older data needs this.
+    group
+  })
 }
 
 // A large report takes tens of milliseconds, so it's read on another thread. Returns none if that
