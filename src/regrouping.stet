@@ -46,9 +46,9 @@ pub fn State.merge(edit self, from: GroupId, into: GroupId) {
   )
   merged = kept.regrouped(kept.reports + gone.reports, kept.seen.plus(gone.seen), status)
   spec saved_group = merged
+  _ = move_variants(edit @variants, @groups, @variants_of(from).keys(), into, kept.mark)
   @groups.put(into, merged)
   @groups.remove(from)
-  move_variants(edit @variants, @variants_of(from).keys(), into, gone.mark, kept.mark)
   move_rules(edit @group_rules, @rules_of(from), into)
 
   prove if (old self).is_consistent() { @is_consistent() } by {
@@ -141,17 +141,13 @@ pub fn State.split(edit self, id: GroupId, chosen: Set<VariantId>) -> GroupId {
     staying.has(variant) == (is_in(@variants, variant, id) and not chosen.has(variant))
   }
 
-  leaving_seen = sightings_of(@variants, leaving) else fail Rejection.empty_part
-  staying_seen = sightings_of(@variants, staying) else fail Rejection.empty_part
-  leaving_status = status_of(@variants, leaving, whole.mark)
-  staying_status = status_of(@variants, staying, whole.mark)
   moved = reports_of(@variants, leaving)
-  rest = whole.regrouped(whole.reports - moved, staying_seen, staying_status)
-  part = whole.regrouped(moved, leaving_seen, leaving_status)
+  part = rebuilt(whole, moved, @variants, leaving) else fail Rejection.empty_part
+  rest = rebuilt(whole, whole.reports - moved, @variants, staying) else fail Rejection.empty_part
   spec parts = (rest, part)
   @groups.put(id, rest)
   new_id = @add_group(part)
-  move_variants(edit @variants, leaving, new_id, whole.mark, whole.mark)
+  _ = move_variants(edit @variants, @groups, leaving, new_id, whole.mark)
   move_rules(edit @group_rules, @rules_leaving(id, leaving, staying), new_id)
   prove every variant: VariantId { staying.has(variant) == is_in(@variants, variant, id) }
   prove every variant: VariantId { leaving.has(variant) == chosen.has(variant) }
@@ -211,46 +207,13 @@ fn State.gather(edit self, strays: [VariantId], into: GroupId) {
   }
 
   kept = @groups.get(into) else panic("the group exists")
-  losers = move_strays(edit @variants, @groups, strays, into, kept.mark).keys()
+  losers = move_variants(edit @variants, @groups, strays, into, kept.mark).keys()
   gained = @shrink_all(losers, into)
   members = @variants_of(into).keys()
   prove every id: VariantId { members.has(id) == is_in(@variants, id, into) }
   grown = rebuilt(kept, kept.reports + gained, @variants, members)
   @groups.put(into, grown else panic("it has gained a variant"))
   proof gathered_groups_follow(old self, self, strays, losers, into, kept.mark)
-}
-
-// Returns the groups that they came from.
-fn move_strays(
-  edit variants: Variants,
-  groups: Groups,
-  strays: [VariantId],
-  to: GroupId,
-  mark: Mark,
-) -> Set<GroupId> {
-  proved require are_distinct(strays)
-
-  claim are_gathered(old variants, variants, groups, strays, to, mark)
-  claim every id in strays {
-    (old variants).row(id) is some(was) and result.has(was.group)
-  }
-
-  claim if every id in strays { not is_in(old variants, id, to) } { not result.has(to) }
-
-  var sources = Set<GroupId>()
-  for at, id in strays {
-    invariant are_gathered(old variants, variants, groups, strays[..at], to, mark)
-    invariant every done in strays[..at] {
-      (old variants).row(done) is some(was) and sources.has(was.group)
-    }
-
-    variant = variants.get(id) else panic("the variant exists")
-    source = groups.get(variant.group) else panic("every variant's group exists")
-    sources.add(variant.group)
-    variants.put(id, variant.moved(to, source.mark, mark))
-  }
-
-  sources
 }
 
 // Returns how many reports the groups lost.
@@ -288,7 +251,14 @@ fn State.shrink(edit self, id: GroupId, heir: GroupId) -> Int {
 
 // Returns the group as it is with just these variants, or none if there aren't any.
 fn rebuilt(group: Group, reports: Size, variants: Variants, members: [VariantId]) -> Group? {
-  claim if result is some(now) { now.reports == reports } else { members.is_empty() }
+  claim (result is none) == members.is_empty()
+  claim if result is some(now) {
+    now.reports == reports
+      and now.mark == group.mark
+      and is_newest_of(now.seen.newest, variants, members)
+      and is_status_of(now.status, variants, members, group.mark)
+  }
+
   claim every id: GroupId {
     if every member: VariantId { members.has(member) == is_in(variants, member, id) } {
       is_rebuilt(result, group.mark, id, variants)
@@ -342,28 +312,38 @@ fn standing_of(variants: Variants, ids: [VariantId], mark: Mark) -> Standing {
   standing
 }
 
+// Moves variants to the group that has this mark, and returns the groups that they came from. Those
+// have to be in `groups` still, for their marks.
 fn move_variants(
   edit variants: Variants,
+  groups: Groups,
   ids: [VariantId],
   to: GroupId,
-  old_mark: Mark,
-  new_mark: Mark,
-) {
+  mark: Mark,
+) -> Set<GroupId> {
   proved require are_distinct(ids)
 
-  claim every id: VariantId {
-    variants.row(id)
-      == if ids.has(id) {
-        moved_row(old variants, id, to, old_mark, new_mark)
-      } else {
-        (old variants).row(id)
-      }
+  claim are_gathered(old variants, variants, groups, ids, to, mark)
+  claim every id in ids {
+    (old variants).row(id) is some(was) and result.has(was.group)
   }
 
-  for id in ids {
+  claim if every id in ids { not is_in(old variants, id, to) } { not result.has(to) }
+
+  var sources = Set<GroupId>()
+  for at, id in ids {
+    invariant are_gathered(old variants, variants, groups, ids[..at], to, mark)
+    invariant every done in ids[..at] {
+      (old variants).row(done) is some(was) and sources.has(was.group)
+    }
+
     variant = variants.get(id) else panic("the variant exists")
-    variants.put(id, variant.moved(to, old_mark, new_mark))
+    source = groups.get(variant.group) else panic("every variant's group exists")
+    sources.add(variant.group)
+    variants.put(id, variant.moved(to, source.mark, mark))
   }
+
+  sources
 }
 
 // It keeps its standing, which is saved again under its new group's mark.

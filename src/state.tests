@@ -201,7 +201,7 @@ test "the rules refuse a change that makes the counts disagree" {
 
   var miscounted = copy before, misplaced = copy before
   miscounted.reports += 1
-  move_variants(edit misplaced.variants, [VariantId(1)], GroupId(2), Mark {}, Mark {})
+  _ = move_variants(edit misplaced.variants, before.groups, [VariantId(1)], GroupId(2), Mark {})
   expect not rules_allow(before, miscounted)
   expect not rules_allow(before, misplaced)
 }
