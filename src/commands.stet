@@ -1,41 +1,15 @@
 // Carries out a developer's command, and returns the reply.
 import cores
 import json
-import server/listener
 import server/rules
 import ./access { Developer }
 import ./patterns
 import ./protocol { Command, Change }
 import ./queries
 import ./rejection { Rejection }
+import ./replies { Reply }
 import ./room
-import ./state { database, GroupId, Rules, State }
-
-const part_size = 32 << 10
-
-// A page can take megabytes. In a Frozen it isn't counted as the connection's, which may be allowed
-// less than that once the store is full.
-pub type Reply = text(Text) | page(Frozen<Text>) | rules(Rules)
-
-// A list of rules can take 2 MB, which is more than a request may hold once the store is full. So
-// it's sent in parts.
-pub fn Reply.send(self, edit connection: listener.Connection) {
-  match self {
-    :text(text) => connection.send("{text}\n")
-    :page(line) => connection.send(line.value)
-    :rules(listed) => {
-      var part: Text = `{"rules":[`
-      for at, id in listed.all().keys() {
-        rule = listed.get(id) else panic("the rule exists")
-        if at > 0 { part.add(",") }
-        part.add(json.encode(queries.describe_rule(id, rule)))
-        if part.size >= part_size { connection.send(replace(edit part, "")) }
-      }
-
-      connection.send(part + "]}\n")
-    }
-  }
-}
+import ./state { database, GroupId, State }
 
 pub fn run(developer: Developer, command: Command) -> Reply {
   match command {

@@ -2,8 +2,8 @@
 import json { Json }
 import ./examples { Example }
 import ./groups { Stage }
-import ./patterns { Pattern, Wildcard }
-import ./state { GroupId, Rule, RuleId, State, Variant, VariantId }
+import ./patterns { Pattern }
+import ./state { GroupId, State, Variant, VariantId }
 import ./version { Version }
 
 const groups_per_page = 100
@@ -37,7 +37,6 @@ pub data Listing is Json { total_reports: Int, groups: List<GroupSummary>, next:
 pub data GroupDetails is Json { summary: GroupSummary, variants: List<VariantDetails>, next: Text? }
 pub data Preview is Json { variants: Int, reports: Int, groups: Int, top: List<GroupSummary> }
 pub data NewRule is Json { rule: Int, moved: Int, summary: GroupSummary }
-pub data RuleDetails is Json { rule: Int, group: Int, error: Wildcard, calls: List<Wildcard> }
 
 // Lists the groups with the most reports first, either all of them or those at one stage.
 pub fn list(state: State, only: Stage?, cursor: Str) -> Listing {
@@ -78,11 +77,6 @@ pub fn preview(state: State, pattern: Pattern) -> Preview {
   }
 
   Preview { variants, reports, groups, top: ranked.map(((_, id)) => summary_of(state, id)) }
-}
-
-pub fn describe_rule(id: RuleId, rule: Rule) -> RuleDetails {
-  Pattern { error, calls } = rule.pattern
-  RuleDetails { rule: Int(id), group: Int(rule.group), error, calls }
 }
 
 // A group goes by the error and the call of its oldest variant.

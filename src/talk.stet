@@ -11,12 +11,13 @@ import server/rate
 import server/rules
 import server/saved_state
 import ./access { Developer }
-import ./commands { Reply }
+import ./commands
 import ./crash { Crash }
 import ./libraries { Libraries }
 import ./protocol
 import ./quota
 import ./rejection { Rejection }
+import ./replies { Reply }
 import ./report { Report }
 import ./room
 import ./state { database, GroupId, State }
@@ -64,7 +65,7 @@ pub fn handle_connection(edit connection: listener.Connection, settings: Setting
     if line.trim().is_empty() { continue }
 
     // After a bad line there's no telling where the next request begins, so the connection ends.
-    request = protocol.parse(line) catch reason { return send(edit connection, refusal(reason)) }
+    request = protocol.parse(line) catch reason { return refuse(edit connection, reason) }
     reply: Reply = match request {
       :report(size) if not room.has_room_to_read(size) => {
         discard(edit connection, size)
@@ -76,7 +77,7 @@ pub fn handle_connection(edit connection: listener.Connection, settings: Setting
       }
       :sign_in(token) => {
         developer = access.sign_in(connection.socket, token, settings.tokens) catch reason {
-          return send(edit connection, refusal(reason))
+          return refuse(edit connection, reason)
         }
 
         greeting = json.object().put("developer", developer.name).finish()
@@ -85,7 +86,7 @@ pub fn handle_connection(edit connection: listener.Connection, settings: Setting
         :text(greeting)
       }
       :command(command) => {
-        developer = signed_in else return send(edit connection, refusal(:not_signed_in))
+        developer = signed_in else return refuse(edit connection, :not_signed_in)
         commands.run(developer, command) catch e {
           match e {
             Rejection(reason) => :text(refusal(reason))
@@ -110,7 +111,9 @@ pub fn send_goodbye(socket: net.Conn, reason: listener.EndReason, settings: Sett
   }
 }
 
-fn send(edit connection: listener.Connection, reply: Str) { connection.send("{reply}\n") }
+fn refuse(edit connection: listener.Connection, reason: Rejection) {
+  Reply.text(refusal(reason)).send(edit connection)
+}
 
 fn discard(edit connection: listener.Connection, size: Size) {
   var left = size

@@ -2,7 +2,8 @@
 import json
 import server/scenarios { close, power_loss, start, write_bytes }
 import ../main
-import ../queries { GroupDetails, Listing, NewRule, RuleDetails }
+import ../queries { GroupDetails, Listing, NewRule }
+import ../replies { RuleDetails }
 
 // ## The server
 
