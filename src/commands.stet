@@ -4,7 +4,7 @@ import json
 import server/rules
 import ./access { Developer }
 import ./patterns
-import ./protocol { Command, Change }
+import ./protocol { Command, GroupChange }
 import ./queries
 import ./rejection { Rejection }
 import ./replies { Reply }
@@ -45,7 +45,7 @@ pub fn run(developer: Developer, command: Command) -> Reply {
       Log.line("{developer.name} removed rule {Int(rule)}")
       :rules(left)
     }
-    :change(change) => {
+    :change_group(change) => {
       summary = database.change(rules.no_caller(), (state, tx) => {
         // A flood of new crashes mustn't stop developers from marking the known ones.
         if change is :fix(_, _) { tx.allow_when_full() }
@@ -64,7 +64,7 @@ fn answer(query: concurrent fn(State) -> Text fails Rejection) -> Reply {
 }
 
 // Returns the group to show in the reply.
-fn apply(edit state: State, change: Change) -> GroupId {
+fn apply(edit state: State, change: GroupChange) -> GroupId {
   match change {
     :fix(group, release) => {
       state.mark_fixed(group, release)

@@ -2,7 +2,7 @@
 // from NOTES.md and README.md, and uses none of the server's rules.
 import json
 import random
-import ./protocol { Change }
+import ./protocol { GroupChange }
 import ./rejection { Rejection }
 import ./report { ErrorType, Frame, Report }
 import ./state { GroupId, VariantId }
@@ -247,7 +247,7 @@ pub fn Model.receive(edit self, sent: Sent) -> Int {
 }
 
 // Turns an order's picks into ids.
-pub fn Model.change_for(self, order: Order) -> Change {
+pub fn Model.change_for(self, order: Order) -> GroupChange {
   groups = @groups()
   match order {
     :fix(group, release) => :fix(GroupId(group.among(groups)), release.version())
@@ -260,7 +260,7 @@ pub fn Model.change_for(self, order: Order) -> Change {
   }
 }
 
-pub fn Model.apply(edit self, change: Change) -> Answer {
+pub fn Model.apply(edit self, change: GroupChange) -> Answer {
   group = {
     match change {
       :fix(id, release) => @mark(id, Fix { rank: rank_of(release), given_after: @received.size })

@@ -23,9 +23,11 @@ pub type Command =
   | list_rules
   | add_rule(group: GroupId, pattern: List<u8>)
   | remove_rule(RuleId)
-  | change(Change)
+  | change_group(GroupChange)
 
-pub type Change =
+// The commands that reply with just the group that they changed or made. RULE and UNRULE change the
+// store too, but have replies of their own.
+pub type GroupChange =
   | fix(group: GroupId, release: Version)
   | unfix(group: GroupId)
   | merge(from: GroupId, into: GroupId)
@@ -49,11 +51,12 @@ pub fn parse(line: [u8]) -> Request {
     ["LIST", stage, cursor] => :command(:list(parse_stage(stage), cursor))
     ["SHOW", group] => :command(:show(parse_group(group), ""))
     ["SHOW", group, cursor] => :command(:show(parse_group(group), cursor))
-    ["FIX", group, release] => :command(:change(:fix(parse_group(group), parse_version(release))))
-    ["UNFIX", group] => :command(:change(:unfix(parse_group(group))))
-    ["MERGE", from, into] => :command(:change(:merge(parse_group(from), parse_group(into))))
+    ["FIX", group, release] =>
+      :command(:change_group(:fix(parse_group(group), parse_version(release))))
+    ["UNFIX", group] => :command(:change_group(:unfix(parse_group(group))))
+    ["MERGE", from, into] => :command(:change_group(:merge(parse_group(from), parse_group(into))))
     ["SPLIT", group, _, ..] =>
-      :command(:change(:split(parse_group(group), parse_variants(words[2..]))))
+      :command(:change_group(:split(parse_group(group), parse_variants(words[2..]))))
     ["RULES"] => :command(:list_rules)
     ["UNRULE", rule] => :command(:remove_rule(RuleId(parse_number(rule))))
     [

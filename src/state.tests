@@ -1,5 +1,5 @@
 import ./model { Answer, Look, Model, rank_of, Received, RuleAnswer, Ruling, Sent, Step }
-import ./protocol { Change }
+import ./protocol { GroupChange }
 import ./queries
 import ./recursion
 import ./report { ErrorType, Frame }
@@ -15,7 +15,7 @@ fn State.receive(edit self, report: Report) -> GroupId {
 
 // ## Against the model
 
-fn State.answer(edit self, change: Change) -> Answer {
+fn State.answer(edit self, change: GroupChange) -> Answer {
   {
     match change {
       :fix(group, release) => @mark_fixed(group, release)

@@ -2,12 +2,12 @@
 import json
 import server/scenarios { power_loss, start }
 import ../model { Model, Ruling, Step }
-import ../protocol { Change }
+import ../protocol { GroupChange }
 import ./helpers { ask, framed, land, listing, owners, refused, with_server }
 
 with scenarios
 
-fn command_for(change: Change) -> Text {
+fn command_for(change: GroupChange) -> Text {
   match change {
     :fix(group, release) => "FIX {Int(group)} {release}"
     :unfix(group) => "UNFIX {Int(group)}"
