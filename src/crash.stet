@@ -69,10 +69,10 @@ fn shortened(calls: [Text]) -> List<Text> {
 // **Positions.** Reports that differ only in their frames' lines and addresses are one variant.
 pub proof fn positions_are_ignored(a: Report, b: Report, libraries: Libraries) {
   require Crash.of(a, libraries) returns _, Crash.of(b, libraries) returns _
-  require a.error == b.error, signature.differ_only_in_positions(a.stack, b.stack)
+  require a.error == b.error, signature.differ_only_in_positions(a.stack.frames, b.stack.frames)
   claim Crash.of(a, libraries).is_twin_of(Crash.of(b, libraries))
 
-  signature.trace_ignores_positions(a.stack, b.stack, libraries)
+  signature.trace_ignores_positions(a.stack.frames, b.stack.frames, libraries)
   same_calls_agree(a, b, libraries)
 }
 
@@ -87,7 +87,7 @@ pub proof fn depth_is_ignored(
 ) {
   require Crash.of(a, libraries) returns _, Crash.of(b, libraries) returns _
   require a.error == b.error
-  require a.stack == inner + cycle + outer, b.stack == inner + cycle + cycle + outer
+  require a.stack.frames == inner + cycle + outer, b.stack.frames == inner + cycle + cycle + outer
   claim Crash.of(a, libraries).is_twin_of(Crash.of(b, libraries))
 
   signature.trace_ignores_depth(inner, cycle, outer, libraries)
@@ -105,13 +105,15 @@ pub proof fn library_frames_are_ignored(
   libraries: Libraries,
 ) {
   require Crash.of(a, libraries) returns _, Crash.of(b, libraries) returns _
-  require a.error == b.error, a.stack == inner + outer, b.stack == inner + added + outer
+  require a.error == b.error,
+    a.stack.frames == inner + outer,
+    b.stack.frames == inner + added + outer
   require every frame in added { signature.own_name(frame, libraries) is none }
-  require any frame in a.stack { signature.own_name(frame, libraries) is not none }
+  require any frame in a.stack.frames { signature.own_name(frame, libraries) is not none }
   claim Crash.of(a, libraries).signature == Crash.of(b, libraries).signature
 
   prove signature.own_names(added, libraries).size == 0
-  prove signature.told(a.stack, libraries) == signature.told(b.stack, libraries)
+  prove signature.told(a.stack.frames, libraries) == signature.told(b.stack.frames, libraries)
 
   same_calls_agree(a, b, libraries)
 }
@@ -120,11 +122,12 @@ proof fn same_calls_agree(a: Report, b: Report, libraries: Libraries) {
   require Crash.of(a, libraries) returns _, Crash.of(b, libraries) returns _
   require a.error == b.error
   require signature.have_same_calls(
-    signature.told(a.stack, libraries),
-    signature.told(b.stack, libraries),
+    signature.told(a.stack.frames, libraries),
+    signature.told(b.stack.frames, libraries),
   )
   claim Crash.of(a, libraries).signature == Crash.of(b, libraries).signature
-  claim if signature.failed_call(a.stack, libraries) == signature.failed_call(b.stack, libraries) {
+  claim if signature.failed_call(a.stack.frames, libraries)
+      == signature.failed_call(b.stack.frames, libraries) {
     Crash.of(a, libraries).shape == Crash.of(b, libraries).shape
   }
 

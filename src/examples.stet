@@ -1,6 +1,6 @@
 // The few reports that are kept of each variant, with their line numbers and addresses.
 import json { Json }
-import ./report { Frame, max_frames_shown, Report }
+import ./report { Frame, max_frames_shown, Report, Stack }
 import ./version { Version }
 
 const max_examples = 3
@@ -10,8 +10,9 @@ const max_field_size = 200
 pub data Example is Json { version: Version, depth: Int, stack: List<Frame> }
 
 pub fn Example.of(report: Report) -> Example {
-  stack = report.stack.first_items(max_frames_shown).map(frame => shortened(frame))
-  Example { version: report.version, depth: report.stack.size + report.omitted, stack }
+  Stack { frames, omitted } = report.stack
+  stack = frames.first_items(max_frames_shown).map(frame => shortened(frame))
+  Example { version: report.version, depth: frames.size + omitted, stack }
 }
 
 fn shortened(frame: Frame) -> Frame {

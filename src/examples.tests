@@ -32,8 +32,8 @@ test "the second newest release has an example too, so the newest may be a mista
 
 test "an example is small, however large its report was" {
   frame = Frame { function: "é".repeat(999), file: "{"dir/".repeat(99)}cart.c", line: 7 }
-  release = version.parsed("1")
-  example = Example.of(Report { error: "E", version: release, stack: List.filled(900, frame) })
+  stack = Stack { frames: List.filled(900, frame) }
+  example = Example.of(Report { error: "E", version: version.parsed("1"), stack })
   expect example.depth == 900 and example.stack.size == 50
   expect example.stack[0]
     == Frame { function: "é".repeat(100), file: "r/{"dir/".repeat(48)}cart.c", line: 7 }

@@ -4,7 +4,7 @@ import json
 import random
 import ./protocol { GroupChange }
 import ./rejection { Rejection }
-import ./report { ErrorType, Frame, Report }
+import ./report { ErrorType, Frame, Report, Stack }
 import ./state { GroupId, VariantId }
 import ./version { Version }
 
@@ -66,10 +66,10 @@ fn Sent.calls(self) -> List<Text> {
 }
 
 pub fn Sent.report(self) -> Report {
-  var stack = @calls().map(function => Frame { function, line: @release.rank })
-  if @cause is not :own_code { stack.insert(0, Frame { function: "std::{@cause.name}" }) }
+  var frames = @calls().map(function => Frame { function, line: @release.rank })
+  if @cause is not :own_code { frames.insert(0, Frame { function: "std::{@cause.name}" }) }
   error: ErrorType = if @site.is_overflow() { "StackOverflowError" } else { "E" }
-  Report { error, version: @release.version(), stack }
+  Report { error, version: @release.version(), stack: Stack { frames } }
 }
 
 fn Sent.signature(self) -> (Bool, Str) { (@site.is_overflow(), @site.kept) }

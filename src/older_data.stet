@@ -37,8 +37,8 @@ fn State.recover_clues(edit self, ids: [VariantId], libraries: Libraries) {
 // otherwise has to have all the calls.
 fn recovered_clue(outline: Outline, kept: [Example], libraries: Libraries) -> Clue {
   found = kept.filter_map(example => {
-    report = Report { error: outline.error, version: example.version, stack: example.stack }
-    trace = Trace.of(report, libraries)
+    stack = Stack { frames: example.stack }
+    trace = Trace.of(Report { error: outline.error, version: example.version, stack }, libraries)
     clue = Clue.of(trace)
     is_enough = clue is :overflow(_) or outline.calls.all(call => trace.calls.has(call))
     if is_enough { clue } else { none }

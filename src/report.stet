@@ -17,27 +17,12 @@ pub data Frame is Json {
   library: Bool? = none,  // Whether it's a library's code, if the sender knows.
 }
 
-pub data Report {
-  error: ErrorType,
-  version: Version,
-  stack: List<Frame>,  // The call that crashed comes first.
-  omitted: Size = 0,   // How many more frames were sent, which had no function and no file.
-}
+pub data Report is Json { error: ErrorType, version: Version, stack: Stack }
 
-// ## In JSON
-
-pub data Body is Json { error: ErrorType, version: Version, stack: Stack }
-pub data Stack { frames: List<Frame>, omitted: Size = 0 }
-
-pub Report is StandIn {
-  fn stand_in(self) -> Body {
-    Body { error: @error, version: @version, stack: Stack { frames: @stack, omitted: @omitted } }
-  }
-
-  fn from_stand_in(take body: Body) -> Report? {
-    Body { error, version, stack: Stack { frames, omitted } } = take body
-    Report { error, version, stack: frames, omitted }
-  }
+// In JSON it's just a list of frames.
+pub data Stack {
+  frames: List<Frame>,  // The call that crashed comes first.
+  omitted: Size = 0,    // How many more frames were sent, which had no function and no file.
 }
 
 pub Stack is Json {

@@ -21,13 +21,13 @@ test "leaving out frames that can't name a call changes nothing that's saved" (
   })
 
   report = json.decode<Report>(body_with(json.encode(frames)))
-  whole = Report { error: "E", version: report.version, stack: frames }
+  whole = Report { error: "E", version: report.version, stack: Stack { frames } }
   expect Crash.of(report, Libraries {}) == Crash.of(whole, Libraries {})
 }
 
 test "blank frames past an example's take no room" {
   report = json.decode<Report>(body_with(json.encode(List.filled(900, Frame { line: 7 }))))
-  expect report.stack.size == 50 and report.omitted == 850
+  expect report.stack.frames.size == 50 and report.stack.omitted == 850
 }
 
 test "a bad report is explained as the library would" {

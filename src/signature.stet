@@ -16,13 +16,13 @@ const overflow_errors: List<Text> = [
 pub data Trace { error: Text, calls: List<Text>, library_call: Text? }
 
 pub fn Trace.of(report: Report, libraries: Libraries) -> Trace {
-  claim result.error == report.error and result.calls == told(report.stack, libraries)
-  claim result.library_call == failed_call(report.stack, libraries)
+  claim result.error == report.error and result.calls == told(report.stack.frames, libraries)
+  claim result.library_call == failed_call(report.stack.frames, libraries)
 
   Trace {
     error: report.error,
-    calls: telling_calls(report.stack, libraries),
-    library_call: failed_library_call(report.stack, libraries),
+    calls: telling_calls(report.stack.frames, libraries),
+    library_call: failed_library_call(report.stack.frames, libraries),
   }
 }
 

@@ -1,8 +1,8 @@
-import ./report { ErrorType }
+import ./report { ErrorType, Stack }
 import ./version
 
-fn shape_of(error: ErrorType, stack: List<Frame>) -> Shape {
-  report = Report { error, version: version.parsed("1.0"), stack }
+fn shape_of(error: ErrorType, frames: List<Frame>) -> Shape {
+  report = Report { error, version: version.parsed("1.0"), stack: Stack { frames } }
   Shape.of(Trace.of(report, Libraries {}))
 }
 
@@ -54,7 +54,7 @@ type Function = parse | walk | visit | main | library | unnamed
 data Call { function: Function, line: Int, address: u32 }
 
 // `shift` moves every line and address, as a new build would.
-fn frames(stack: [Call], shift: u8) -> List<Frame> {
+fn frames_of(stack: [Call], shift: u8) -> List<Frame> {
   stack.map(call => Frame {
     function: match call.function {
       :unnamed => "0x{(Int(call.address) + shift).hex(8)}"
@@ -77,8 +77,8 @@ test "line numbers, addresses and depth never change a shape" (
   error: ErrorType = each("SIGSEGV", "StackOverflowError")
   var deep = inner + cycle
   for _ in 0..depth % 8 { deep.extend(cycle) }
-  expect shape_of(error, frames(deep + outer, shift))
-    == shape_of(error, frames(inner + cycle + outer, 0))
+  expect shape_of(error, frames_of(deep + outer, shift))
+    == shape_of(error, frames_of(inner + cycle + outer, 0))
 }
 
 test "a position in a frame's text doesn't decide whether it's a library's" {

@@ -12,7 +12,7 @@ import ./groups { Group, Status }
 import ./libraries { Libraries }
 import ./patterns { Pattern }
 import ./rejection { Rejection }
-import ./report { Report }
+import ./report { Report, Stack }
 import ./sightings { Sightings }
 import ./signature { Trace }
 import ./version { Version }

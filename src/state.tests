@@ -89,7 +89,7 @@ fn expect_agreement(state: State, expected: Model) {
       expect variant.examples.size == min(reports.size, 3)
       expect variant.examples.map(it => "{it.version}")
         == expected.examples_of(variant.variant).map(it => "{it.spelling}")
-      expect variant.examples[0].stack == reports[0].sent.report().stack
+      expect variant.examples[0].stack == reports[0].sent.report().stack.frames
     }
   }
 }
@@ -233,8 +233,8 @@ test "the rules refuse a change that forgets a variant, even if the counts add u
 type Few = Int where 0 <= it <= 4
 type Turns = Int where 1 <= it <= 40
 
-fn State.send_frames(edit self, stack: List<Frame>, error: ErrorType = "TypeError") -> GroupId {
-  @receive(Report { error, version: version.parsed("1.8"), stack })
+fn State.send_frames(edit self, frames: List<Frame>, error: ErrorType = "TypeError") -> GroupId {
+  @receive(Report { error, version: version.parsed("1.8"), stack: Stack { frames } })
 }
 
 // `calls` has the functions' names, innermost first.
@@ -313,10 +313,10 @@ test "a stem may have 1,024 calls, and a longer one is compared exactly" {
 
 // These are few, so that one stack often begins with another.
 type Name = leaf | walk | visit
-type Stack = List<Name> where it.size <= 5
+type Names = List<Name> where it.size <= 5
 
 test "whatever came before, depth parts no whole stacks, and a guess joins no two plain ones" (
-  stacks: List<Stack>,
+  stacks: List<Names>,
 ) {
   var state = State {}, seen = Map<List<Text>, GroupId>(), plain_groups = Set<GroupId>()
   for stack in stacks {
