@@ -47,12 +47,9 @@ pub fn parse(source: [u8]) -> Pattern {
   pattern
 }
 
-pub fn Pattern.matches(self, outline: Outline) -> Bool {
-  @matches_parts(outline.error, outline.calls)
-}
-
 // An overflow's calls are sorted, so it has no first ones to go by.
-fn Pattern.matches_parts(self, error: Str, calls: [Text]) -> Bool {
+pub fn Pattern.matches(self, outline: Outline) -> Bool {
+  Outline { error, calls, .. } = outline
   if calls.size < @calls.size { return false }
   for at, call in @calls {
     if not call.matches(calls[at]) { return false }
