@@ -20,8 +20,8 @@ pub fn with_slashes(path: Str) -> Text { path.replace("\\", "/") }
 
 // The folder keeps the slash that ends it.
 fn cut_folder(path: Str) -> (Str, Str) {
-  slash = path.bytes.find_last_where(c => c is '/' | '\\') else return ("", path)
-  (path[..slash + 1], path[slash + 1..])
+  end = max(path.find_last('/') else -1, path.find_last('\\') else -1) + 1
+  (path[..end], path[end..])
 }
 
 // Outside a URL, a "?" just before a slash is part of a folder, as in `\\?\C:\shop`.

@@ -25,8 +25,8 @@ table Form   | in_name: Place | joins_address: Bool {
   gapped     | :nowhere       | true   // "(12,)" or "(,)"
 }
 
-// Returns the form of the position that begins at `at`, and where it ends.
-fn position_at(text: [u8], at: Int) -> (Form, Int)? {
+// Returns the form of the position that begins at `at`, and where it ends. It's inline for speed.
+inline fn position_at(text: [u8], at: Int) -> (Form, Int)? {
   match try text.get(at) {
     '0' => (:hex, try hex_number_end(text, at))
     ':' => (:line, try line_number_end(text, at))
@@ -62,9 +62,11 @@ fn without_marked_numbers(name: Str) -> Text {
 
   var kept = "", from = 0, at = 0
   while at < name.size {
-    if position_at(name.bytes, at) is some((form, end)) and form.in_name is :anywhere {
+    if start_of_marked(name.bytes, at) is some(start)
+        and position_at(name.bytes, start) is some((form, end))
+        and form.in_name is :anywhere {
       // The spaces before a line stay, and those before the other forms don't.
-      kept.add(if form is :line { name[from..at] } else { name[from..at].trim_end() })
+      kept.add(if form is :line { name[from..start] } else { name[from..start].trim_end() })
       from = end
       at = end
     } else {
@@ -76,9 +78,18 @@ fn without_marked_numbers(name: Str) -> Text {
   kept.trim()
 }
 
-// Removes one of the forms that are only dropped at the end, which all begin with a "+" or a "(".
+// If there's a "0x" or a ":" at `at`, returns where a position that has it would begin. Trying
+// every byte would give the same names, but more slowly.
+fn start_of_marked(text: [u8], at: Int) -> Int? {
+  if text[at] == ':' { return at }
+  if text[at..] is not ['0', 'x' | 'X', ..] { return none }
+  before = text[..at].trim_end()
+  if before is [.., '+' | '/'] { before.size - 1 } else { at }
+}
+
+// Removes one of the forms that are only dropped at the end, which are in brackets or follow a "+".
 fn without_last_number(name: Str) -> Text {
-  at = name.bytes.find_last_where(c => c is '+' | '(') else return name
+  at = name.find_last(if name.ends_with(")") { '(' } else { '+' }) else return name
   (form, end) = position_at(name.bytes, at) else return name
   if form.in_name is :at_end and end == name.size { name[..at].trim_end() } else { name }
 }

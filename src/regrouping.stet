@@ -330,17 +330,26 @@ fn move_variants(
 
   claim if every id in ids { not is_in(old variants, id, to) } { not result.has(to) }
 
-  var sources = Set<GroupId>()
+  var sources = Set<GroupId>(), last_source: GroupId? = none, old_mark = Mark {}
   for at, id in ids {
     invariant are_gathered(old variants, variants, groups, ids[..at], to, mark)
     invariant every done in ids[..at] {
       (old variants).row(done) is some(was) and sources.has(was.group)
     }
 
+    invariant if last_source is some(source) {
+      sources.has(source) and groups.row(source)?.mark == old_mark
+    }
+
+    // In a merge or a split they're all from one group, which is then read just once.
     variant = variants.get(id) else panic("the variant exists")
-    source = groups.get(variant.group) else panic("every variant's group exists")
-    sources.add(variant.group)
-    variants.put(id, variant.moved(to, source.mark, mark))
+    if last_source != variant.group {
+      last_source = variant.group
+      old_mark = groups.get(variant.group)?.mark else panic("every variant's group exists")
+      sources.add(variant.group)
+    }
+
+    variants.put(id, variant.moved(to, old_mark, mark))
   }
 
   sources
