@@ -1,28 +1,22 @@
 # Crash Report Grouper
-A TCP server that sorts crash reports into distinct bugs. It ignores addresses, line numbers, library frames and recursion, and keeps a few examples of each bug. Developers list the groups, merge or split them, give them rules, mark them fixed, and see which have come back.
+After a release, thousands of crash reports may come from just five bugs. This is a TCP server that sorts the reports into those bugs. It ignores addresses, line numbers, library frames and recursion, and it keeps a few examples of each bug.
 
-## Running it
-Build it with `stet build`, and start it in bash:
+Applications send it their crashes. Developers list the bugs, merge or split them, mark them fixed, and see which have come back. A report from a release older than the fix never reopens a bug.
 
+The rules for counting, fixing, merging and splitting are proved. Whether a stack or a version is read rightly is only tested. [What's proved](#whats-proved) and [What's only tested](#whats-only-tested) give the details.
+
+## Try it
+Run this in bash, from the project's top. It builds the server, starts it on an empty folder with one developer, and connects to it.
+
+    stet build
     secret=$(head -c 16 /dev/urandom | base64)
-    TOKENS="ann:$secret" tmp/main --listen 127.0.0.1:9000 &
+    TOKENS="ann:$secret" tmp/main --listen 127.0.0.1:9000 --data "$(mktemp -d)" &
+    until exec 3<> /dev/tcp/127.0.0.1/9000; do sleep 0.1; done 2> /dev/null
 
-`TOKENS` has a `name:token` pair for each developer, with commas between. A token can't have a space: the server starts with one that does, but nobody can sign in with it. On a public port, turn on TLS with `--cert` and `--key`, or nothing is encrypted. Don't use a proxy for that, since all senders would share its address and so its quota. The other options are:
-
-- `--cert FILE --key FILE`: a certificate chain and its private key, both in PEM. The port then speaks only TLS, with the same protocol, as in `openssl s_client -quiet -connect HOST:PORT`. Given just one of them, a file that it can't read or a key that doesn't match, the server exits with 2 before it listens.
-- `--data DIR`: where the groups are saved (`data` by default).
-- `--library TEXT`: a frame is a library's if its function begins with this or its file's path contains it, with `\` and `/` taken to be the same in a path. It can be repeated, and adds to the lists in src/libraries.stet.
-- `--quota N`: how many new variants one address may report in an hour (1,000 by default). Known ones aren't limited. The default lets one address fill a 128M store.
-
-The data is kept in memory, within `STET_MEMORY` (as in `STET_MEMORY=512M`) or else the machine's. Once the store is full, new crashes get `try_later`. So does any REPORT, LIST, SHOW or PREVIEW that the server lacks the memory to answer, and such a report isn't counted. From 128M up, the store stops soon enough that one client at a time can still send any known crash, and make any of those reads. A store that an older build filled needs a higher limit for that.
-
-The build also writes a helper, tmp/stet-tls-…. If you move the server, keep that file beside it, since it won't start without it, even with TLS off.
-
-Then, once it's listening, in the same shell:
-
-    exec 3<> /dev/tcp/127.0.0.1/9000
     ask() { printf '%s\n' "$@" >&3; head -n 1 <&3; }
     report() { ask "REPORT $(printf %s "$1" | wc -c)" "$1"; }
+
+Now report a crash, sign in, and mark the bug as fixed in 1.5. Then report it again, from 1.6 and at another line, and ask what has come back.
 
     report '{"error":"KeyError","version":"1.4","stack":[{"function":"total","line":12}]}'
     ask "AUTH $secret"
@@ -34,6 +28,19 @@ The last reply is like this, on one line:
 
     {"total_reports":2,"groups":[{"group":1,"status":"reopened","fix":"1.5","reports":2,"error":"KeyError",
     "at":"total","variants":1,"oldest":"1.4","newest":"1.6","last_seen":"2027-01-06T09:00:00.123Z"}]}
+
+When you've finished, including with the examples under [Rules](#rules), stop the server with `kill $!`.
+
+## Groups, variants and fixes
+A report has an error, a version and a stack of frames. Stacks are written here with the innermost frame first. **A call** is a frame's function and its file's name, as in `total (cart.py)`.
+
+**A group** is what the server takes to be one bug. It starts as the reports that have the same error and the same calls of the application's own. Where a function recursed, one of its calls is kept, and those in between are dropped.
+
+**A variant** is the smallest part of a group that a developer can split off. Its reports also failed in the same library call, and recursed through the same functions. For example, `std::stoi parse main` and `std::stod parse main` are two variants of one group. A split moves whole variants, with their counts and examples, and their later reports follow them.
+
+**Examples.** A variant keeps its first three reports. After that, a report from a release that none of them has replaces the older of the second and third, if it's newer than that one. The first always stays. So one mistaken version, such as 999, doesn't stop later releases from giving examples. Two mistaken versions still can, and so can the same one in both the second report and the third.
+
+**A FIX** is the command that marks a group fixed, and UNFIX takes it back. A FIX belongs to the variants that are in the group when it's given. Each keeps it until a later FIX or UNFIX of whichever group it's then in, and a variant that's first seen afterwards has none. A group has the latest fix among its variants, and is open if they have none. It's reopened exactly when one of its variants has been reported from that release or a newer one since that variant's own FIX, or at any time if it has none. So a mistaken merge can be undone by a split.
 
 ## The protocol
 A request is a line of words, of up to 4,096 bytes, and its reply is one line of JSON. A write is answered once it's on disk. Blank lines are skipped.
@@ -72,20 +79,14 @@ The replies to requests that arrive together are sent together. So if the server
 
 A label has words and numbers, which may have `.`, `-` or `_` between them. It always makes a prerelease, even in `2.0-dev3`, `2.0-final` or `2.0-post1`. Any other version, such as `1.0rc` or `1.0rc1.dev2`, gets `bad_report`, or `bad_request` in a FIX.
 
-If you use `git describe`, send its `1.4.2-5-gabc` as `1.4.2.5+gabc`. The former is a prerelease, as in SemVer, so a report from 1.4.2 would reopen a bug that was fixed in it.
-
-**A group** starts as the reports that have the same error and the same calls of the application's own. Where a function recursed, one of its calls is kept, and those in between are dropped. **A variant** is a part of a group: the reports that also failed in the same library call, and recursed through the same functions. A split moves whole variants, with their counts and examples, and their later reports follow them.
-
-**Examples.** A variant keeps its first three reports. After that, a report from a release that none of them has replaces the older of the second and third, if it's newer than that one. The first always stays. So one mistaken version, such as 999, doesn't stop later releases from giving examples. Two mistaken versions still can, and so can the same one in both the second report and the third.
-
-**A FIX** belongs to the variants that are in the group when it's given. Each keeps it until a later FIX or UNFIX of whichever group it's then in, and a variant that's first seen afterwards has none. A group has the latest fix among its variants, and is open if they have none. It's reopened exactly when one of its variants has been reported from that release or a newer one since that variant's own FIX, or at any time if it has none. So a mistaken merge can be undone by a split.
+Since a build's name isn't compared, `1.4.0+203` reopens a bug that was fixed in `1.4.0+204`, while `1.4.0-prod` is a prerelease and doesn't. If you use `git describe`, send its `1.4.2-5-gabc` as `1.4.2.5+gabc`. The former is a prerelease, as in SemVer, so a report from 1.4.2 would reopen a bug that was fixed in it.
 
 ## Rules
 One bad function with many callers makes many groups, and so does a bundle whose name has a hash. A rule says once, for past and future reports, what a bug looks like. There can be 500.
 
-**A pattern** is JSON that takes the rest of the line. It matches a variant if `error` matches its error, and `calls` match its first calls, one each, in order, all as SHOW gives them. So a call includes its file, if it has one. Each text must match whole, and case counts. `*` stands for any characters, or none, and nothing else is special. No pattern matches a stack overflow. It has one to eight calls and no empty text, and its first call isn't only stars. Anything else gets `bad_rule`, and the connection stays open.
+**A pattern** is JSON that takes the rest of the line. It matches a variant if `error` matches its error, and `calls` match its first calls, one each, in order, all as SHOW gives them. So a call includes its file, if it has one. Each text must match whole, and case counts. `*` stands for any characters, or none, and nothing else is special. No pattern matches a stack overflow. A pattern has one to eight calls and no empty text, and its first call isn't only stars. Anything else gets `bad_rule`, and the connection stays open.
 
-**Preview a rule, and then make it.** Going on in the shell from above:
+**Preview a rule, and then make it.** This goes on in the shell from [Try it](#try-it):
 
     crash() { report '{"error":"TypeError","version":"1.6","stack":[{"function":"'$1'","file":"'$2'"}]}'; }
     crash price main.3fa1.js   # group 2
@@ -105,12 +106,32 @@ One bad function with many callers makes many groups, and so does a bundle whose
 
 Variants keep their ids, counts, examples and fixes throughout, so the bug gets its status back, though not its group's id. If it has too many variants to name, split off one, and give the new group a narrower rule to fetch the rest. Then check RULES, since a rule that the bug had before may have stayed behind.
 
-**A later report** goes to the group of its variant, or else of the oldest variant with the same error and calls. Failing that, it goes to the group of the newest rule that matches, and only then by the guesses below. It uses quota and reopens a fixed bug as any report does.
+**A later report** goes to the group of its variant, or else of the oldest variant with the same error and calls. Failing that, it goes to the group of the newest rule that matches, and only then by the guesses about cut stacks and overflows under [Limits of grouping](#limits-of-grouping). It uses quota and reopens a fixed bug as any report does.
 
 **Rules follow their bugs.** MERGE carries a group's rules along, and so does a RULE that leaves the group empty. After a SPLIT, a rule goes to the new group if it matches a variant there and none that stayed.
 
-## Where a report can't settle it
-**Names.** A call is its function's name and its file's name, without the folder. The limits are:
+## Running it
+The server needs `--listen HOST:PORT`, and the environment variable `TOKENS`. That has a `name:token` pair for each developer, with commas between. A token can't have a space: the server starts with one that does, but nobody can sign in with it.
+
+These options may be left out:
+
+- `--data DIR` is the folder where the groups are saved, which is `data` by default.
+- `--library TEXT` makes a frame a library's if its function begins with this text or its file's path contains it. In a path, `\` and `/` are taken to be the same. The option can be repeated, and adds to the lists in src/libraries.stet.
+- `--quota N` is how many new variants one address may report in an hour, which is 1,000 by default. Known variants aren't limited.
+- `--cert FILE --key FILE` turn on TLS, with a certificate chain and its private key, both in PEM. The port then speaks only TLS, with the same protocol, as in `openssl s_client -quiet -connect HOST:PORT`. The server exits with 2 before it listens if it's given just one of them, a file that it can't read, or a key that doesn't match.
+
+**On a public port,** turn on TLS, or nothing is encrypted. Don't use a proxy for that, since all senders would share its address and so its quota.
+
+**Memory.** The data is kept in memory, within `STET_MEMORY` (as in `STET_MEMORY=512M`) or else the machine's. Once the store is full, new crashes get `try_later`. So does any REPORT, LIST, SHOW or PREVIEW that the server lacks the memory to answer, and such a report isn't counted. From 128M up, the store stops soon enough that one client at a time can still send any known crash, and make any of those reads. A store that an older build filled needs a higher limit for that.
+
+The default quota doesn't keep the store from filling. One address can fill a 128M store with about 500 large crashes, and nothing can be deleted. A very large MERGE, SPLIT or RULE can be refused or run out of memory even when the store isn't full, and NOTES.md gives those limits.
+
+**Moving the server.** The build also writes a helper, tmp/stet-tls-…. If you move the server, keep that file beside it, since it won't start without it, even with TLS off.
+
+## Limits of grouping
+A report doesn't always say which bug it's from. This is what the server does then, and how that can go wrong.
+
+**Names.** A call leaves out its file's folder, and keeps any number that isn't an address, an offset or a line. The limits are:
 - Files with one name in different folders look alike, so `get` in `cart/views.py` and in `login/views.py` are one call.
 - A renamed function or file makes a new group unless a rule matches it. So a name that changes with each release, such as `libshop.so.1.1`, needs a rule for each bug.
 
@@ -132,21 +153,34 @@ Variants keep their ids, counts, examples and fixes throughout, so the bug gets 
 
 **Anonymous functions.** A frame with a source file, whose `function` is missing or empty, is a call such as `<anonymous> (cart.js)`. A function that's exactly `<unknown>`, `<anonymous>`, `(anonymous)` or `?` counts as missing. A file is a source file if its extension begins with a letter and isn't a binary's, such as `.so` or `.dll` (src/calls.stet has the list). So a nameless frame in `shop`, `libfoo.so` or `libc.so.6` is ignored, with a line or without. The limit is that one file's anonymous functions look alike: their crashes are told apart only by the other frames, and two of them in one stack are taken for recursion. Crashes that differ only between those two share a group until it's split, which matters most where an application is bundled into one file.
 
-**A `?` in a file's path.** A call has its file's name, without the folder or a URL's query. A `?` just before a `/` or `\` is part of a folder, as in `\\?\C:\shop\cart.py`, unless `://` comes before it. Any other `?` begins a query. The limit is that `/srv/wh?t/cart.py` is taken for a file named `wh`, so that folder's files look alike, and `app.js?/v3` for one named `v3`.
+**A `?` in a file's path.** A call leaves out a URL's query too. A `?` just before a `/` or `\` is part of a folder, as in `\\?\C:\shop\cart.py`, unless `://` comes before it. Any other `?` begins a query. The limit is that `/srv/wh?t/cart.py` is taken for a file named `wh`, so that folder's files look alike, and `app.js?/v3` for one named `v3`.
 
-**Older data.** Groups that were saved before these rules stay as they are, so merge any duplicates by hand. A known crash goes to its group, unless it has anonymous frames, a placeholder such as `<unknown>`, a `?` that ends a folder, or a position in a frame's text that an older build didn't see past, as in `0x7f3a std::abort`, `total + 28`, `[0x4005d0]`, `7ff6a1b2c3d4+0x1c` or `price [0x4005d0]`. Such a crash may get a new group once, and a rule that names its old spelling, such as `price []`, may stop matching. So may a crash that the earliest builds saved get a new group once, if a `--library` marker with a backslash matches one of its files. The first start reads the saved examples before it listens, so that new depths and helpers find the old groups too, as far as those 50 frames show. They may show a helper's cycle and not the one that ran away, so such a cycle gives way to the first that a later report of that variant shows. That moves no reports. Until then, another bug may take the group, and reopen it. Old variants have their group's fix, and their reports so far count as after that FIX only if the group is reopened. An older build can't open data that this one has written to.
+## Older data
+A new build opens the data that older ones saved, and its groups stay as they are. So if an older build put one bug in several groups, merge those by hand. An older build can't open data that this one has written to.
+
+**A known crash goes to its old group,** unless today's build reads one of its frames differently. Then it may get a new group once, and a rule that names its old spelling, such as `price []`, may stop matching. That can happen in these cases:
+- The crash has an anonymous frame, or a placeholder such as `<unknown>`.
+- A `?` ends one of its folders.
+- A frame's text has a position that an older build didn't see past, as in `0x7f3a std::abort`, `total + 28`, `[0x4005d0]`, `7ff6a1b2c3d4+0x1c` or `price [0x4005d0]`.
+- One of the earliest builds saved it, and a `--library` marker with a backslash matches one of its files.
+
+**New depths and helpers find old groups too,** as far as the 50 frames of their examples show. The first start reads those examples before it listens.
+
+**An old overflow's examples may show a helper's cycle,** and not the one that ran away. So such a cycle gives way to the first that a later report of that variant shows, which moves no reports. Until then, another bug may take the group, and reopen it.
+
+**Old variants have their group's fix.** Their reports so far count as coming after that FIX only if the group is reopened.
 
 ## What's proved
 The proofs don't say that a report is read rightly. How a frame is named, whether it's a library's, which cycle a stack shows, what a version means and what a pattern matches are all only tested.
 
-**Landing together** (src/crash.stet, src/landing.stet)
+**Landing together** (src/crash.stet, src/landing.stet, src/guessing.stet)
 - Reports have the same variant if they differ only in their versions, their frames' `line` and `address` fields, or how many more times a cycle of frames repeats in a whole stack.
 - Adding library or nameless frames, to a stack that has a call of the application's own, leaves its *signature* as it was. That's the error and calls that it's grouped by.
 - A report is counted in its variant, and goes to that variant's group. A new variant goes to the group of the oldest with its signature. So until there's been a split, neither reports nor merges part the variants of one signature.
 - A report joins an existing group only if a variant there has its signature, is its own, or fits it as a cut stack or an overflow, or if one of the group's rules matches it. That doesn't prove that different bugs stay apart, since two can have the same signature. For example, overflows with the same error and functions have one signature, even if their cycles differ.
 - Collapsing keeps the call that crashed, and leaves a stack with no recursion as it is.
 
-**Fixes** (src/statuses.stet, src/landing.stet, src/state.stet)
+**Fixes** (src/statuses.stet, src/landing.stet)
 - A report reopens a fixed group exactly when it lands in that group and the release in its body isn't older than the fix. It changes no other status and no fix, and a new group is open.
 - FIX and UNFIX are refused only for a group that doesn't exist, and change no other group, and no count or release. They give each of its variants that fix, or none, and no report, merge, split or rule changes a variant's fix. A new variant has none.
 - After any of those changes, every group has the status that "A FIX" describes above, and the `newest` release of its variants. So a report from before its variant's FIX never reopens a bug.
@@ -164,14 +198,14 @@ The proofs don't say that a report is read rightly. How a frame is named, whethe
 - Once a rule is made, its group has every variant that it matches, except those that a newer rule matches too. Reports, merges and other RULEs keep it so, though a split or an UNRULE may not.
 - A merge and a split move just the rules that "Rules follow their bugs" says. No report, merge, split or RULE leaves a rule with a group that's gone. When a RULE's moves empty a group, that group's rules go to the new rule's group.
 
-**Counts** (`State.rules`, src/talk.stet)
+**Counts** (src/state.stet, src/talk.stet, src/older_data.stet, src/examples.stet)
 - Merging and splitting leave the total count unchanged. A report adds one to its own group and nothing to any other, and after every change the groups' counts add up to the reports received.
 - No change removes a variant or lowers its count, and one that counts a report moves no variant, and so no earlier report, to another group.
 - A REPORT makes one change at most, and is answered with a group only once the store says that it's saved. It's only tested that a valid report is accepted at all, and that `try_later` means that it wasn't counted.
-- Preparing older data adds clues for the guesses, and changes nothing else.
+- Preparing older data adds what the guesses go by, and changes nothing else. When an old cycle gives way, nothing changes but the cycle of the reported variant.
 - Choosing examples leaves one to three, and never drops the first. A release that's offered, or that had an example, is left without one only if two are from newer releases. None is offered on a full store, and which one is replaced is only tested.
 
-**Developers only** (src/talk.stet, src/access.stet)
+**Developers only** (src/talk.stet, src/access.stet, src/secrecy.stet)
 - Signing in succeeds only if the token check accepted the token, and a command runs only after a sign-in on the same connection. Apart from commands, a connection can only ask the store whether a variant is known, and record a report.
 - Whether a variant is known, and which group a report lands in, don't depend on any group's or variant's fix, status, count or releases, or on a variant's examples. "What a sender learns" has the rest. The proof leaves out timing, refusals for lack of room, and that older data's guesses are worked out from its examples.
 
@@ -181,10 +215,18 @@ The proofs don't say that a report is read rightly. How a frame is named, whethe
 That each group's count is the sum of its variants' is checked on every change, and nothing is saved if it isn't. That's what holds each group to the right count after a split or a RULE, where only the total is proved.
 
 ## What's only tested
-- **Reading a stack:** spotting library frames, stripping addresses and numbers from names, finding a file's name, leaving out blank frames, anonymous functions and placeholders, and finding a cut stack's stem or an overflow's cycle and `at`, on examples and generated stacks.
-- **The guesses:** that a cut stack or an overflow does find its group, which it takes of several, and when an old cycle gives way. src/model.tests is a model that keeps every report, and it's compared with the stored state on drawn histories that mix those with prereleases, fixes, rules, merges and splits of several variants.
-- **Versions:** which are accepted, and where each comes in the order. Those with a hyphen or no ending are also compared with how the first builds read and ordered them.
-- **Patterns:** which are valid, and what they match, on examples and against a slow matcher.
-- **The protocol:** parsing, what PREVIEW counts, that each command runs the change that it names, and what each replies. The model is also compared with the whole server, across a power failure.
-- **Races, the quota and failures,** including that confirmed writes survive crashes and power failures, in simulation.
-- **The built server:** test/storm.py runs it with 50 senders, the largest reports and a full store. test/full_store.py sends known crashes, fixes and rules to a full store, test/large_requests.py sends it the reports and reads that take the most memory, test/rules.py gathers 10,000 groups and times reports against 500 slow patterns, and test/upgrade.py runs it on data that older builds saved. test/tls.py, which needs `openssl`, tries real handshakes, stalled ones, several addresses and bad certificates.
+- **Reading a stack** is tested on examples and generated stacks. That covers spotting library frames, stripping addresses and numbers from names, finding a file's name, leaving out blank frames, anonymous functions and placeholders, and finding how a cut stack begins or an overflow's cycle and `at`. The reading of positions and paths is also compared with earlier builds', on drawn text.
+- **The guesses** are only tested: that a cut stack or an overflow does find its group, which it takes of several, and when an old cycle gives way. src/model.tests is a model that keeps every report. It's compared with the stored state on drawn histories that mix such crashes with prereleases, fixes, rules, merges and splits of several variants.
+- **Versions** are tested for which are accepted, and where each comes in the order. Those with a hyphen or no ending are also compared with how the first builds read and ordered them.
+- **Patterns** are tested for which are valid and what they match, on examples and against a slow matcher.
+- **The protocol** is tested for its parsing, its timeouts, what PREVIEW counts, that each command runs the change that it names, and what each replies. The model is also compared with the whole server, across a power failure.
+- **Races, the quota and failures** are tested in simulation, including that confirmed writes survive crashes and power failures.
+- **The built server** is run by the scripts in test/:
+  - storm.py runs it with 50 senders, the largest reports and a full store.
+  - full_store.py sends known crashes, fixes and rules to a full store.
+  - large_requests.py sends a full store the reports and reads that take the most memory.
+  - rules.py gathers 10,000 groups, and times reports against 500 slow patterns.
+  - upgrade.py runs it on data that older builds saved.
+  - tls.py tries real handshakes, stalled ones, several addresses and bad certificates. It needs `openssl`.
+
+To check all of this, run `stet prove --thorough` and then `stet test --thorough --scripts`. NOTES.md has the rules that must always hold, and the smaller ones that this page leaves out.
