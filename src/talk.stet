@@ -124,6 +124,9 @@ fn receive_report(body: [u8], source: u64, settings: Settings) -> Text {
   // **Once.** A request makes one change at most, which records the crash that its body describes.
   claim saved_state.Database.change.calls.size <= 1
   claim before State.record(_, recorded, _, _) { is_crash_in(body, settings.libraries, recorded) }
+  claim before State.replace_recovered_cycle(_, shown, _) {
+    is_crash_in(body, settings.libraries, shown)
+  }
 
   // **The reply.** It names a group only if the store has saved the report there. Otherwise it's a
   // bare refusal, or says what's wrong with the body, so it never quotes what's stored.
