@@ -151,6 +151,7 @@ proof fn gathered_groups_follow(
       }
     } by {
       if before.groups.row(id) is some(same) {
+        // It neither gained a variant nor lost one.
         untouched_group_follows(before.variants, after.variants, id, same)
       }
     }
